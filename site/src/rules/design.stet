@@ -1,0 +1,121 @@
+// A design: its screen modes, its commands, and which input runs which command in each mode.
+import json { Json }
+import ./controls { Input }
+
+pub type ModeId = distinct Int
+pub type CommandId = distinct Int
+
+// The mode that a drive starts in, and that every other mode should lead back to.
+pub const the_map = ModeId(0)
+
+pub table Situation | label: Str {
+  parked            | "Parked"
+  driving           | "Driving"
+}
+
+// What a command does to the screen. `goes_back` leads to the parent of whichever mode it's run in.
+pub type Effect = stays | goes_back | opens(ModeId)
+
+pub data Command {
+  name: Text,
+  effect: Effect = :stays,
+  is_locked: Bool = false,  // It's refused while the car is moving.
+  is_urgent: Bool = false,
+}
+
+// A deliberate slot is one that the designer has said may differ from the other modes.
+pub data Slot { command: CommandId, is_deliberate: Bool = false }
+
+// The picture that stands for a mode on the drawn display.
+pub type Picture = map | route | list | tiles | keyboard | switches
+
+pub data Mode {
+  name: Text,
+  parent: ModeId = the_map,
+  picture: Picture = :list,
+  slots: Map<Input, Slot> = Map(),
+}
+
+pub type PressLimit = Int where it >= 1, "must be at least 1"
+
+pub type Design {
+  pub name: Text,
+  pub urgent_limit: PressLimit = 2,  // The most presses that an urgent command may take.
+  pub readonly modes: Map<ModeId, Mode>,
+  pub readonly commands: Map<CommandId, Command>,
+}
+  // There's always a map, and nothing refers to a mode or a command that isn't there.
+  claim @modes.has(the_map)
+  claim every _, mode in @modes { @modes.has(mode.parent) }
+  claim every _, mode in @modes {
+    every _, slot in mode.slots { @commands.has(slot.command) }
+  }
+  claim every _, command in @commands {
+    if command.effect is :opens(target) { @modes.has(target) }
+  }
+
+pub Design is Json
+
+// A design that has only the map, and no commands.
+pub fn Design.new(name: Str) -> Design {
+  var modes = Map<ModeId, Mode>()
+  modes[the_map] = Mode { name: "Map", picture: :map }
+  Design { name, modes, commands: Map() }
+}
+
+pub fn Design.slot(self, mode: ModeId, input: Input) -> Slot? {
+  (try @modes.get(mode)).slots.get(input)
+}
+
+pub fn Design.assigned(self, mode: ModeId, input: Input) -> CommandId? {
+  @slot(mode, input)?.command
+}
+
+// The command that a press runs. The search and the test drive both ask here, so they can't
+// disagree.
+pub fn Design.runs(self, mode: ModeId, input: Input, situation: Situation) -> CommandId? {
+  claim match @assigned(mode, input) {
+    some(id) if situation == :parked or not @commands[id].is_locked => result == id
+    else => result is none
+  }
+
+  id = try @assigned(mode, input)
+  if situation == :driving and @commands[id].is_locked { none } else { id }
+}
+
+// The mode that's showing after a press. One that runs nothing leaves the screen as it was.
+pub fn Design.mode_after(self, mode: ModeId, input: Input, situation: Situation) -> ModeId {
+  claim if @modes.has(mode) { @modes.has(result) }
+
+  id = @runs(mode, input, situation) else return mode
+  match @commands[id].effect {
+    :stays => mode
+    :goes_back => @modes[mode].parent
+    :opens(target) => target
+  }
+}
+
+// Each edit below does nothing if it names a mode or a command that isn't there, as it may when
+// another tab has just removed one.
+
+// Fills a slot, or empties it if `command` is none.
+pub fn Design.assign(edit self, mode: ModeId, input: Input, command: CommandId?) {
+  if not @modes.has(mode) or @assigned(mode, input) == command { return }
+  match command {
+    some(id) => if @commands.has(id) { @modes[mode].slots[input] = Slot { command: id } }
+    none => @modes[mode].slots.swap_remove(input)
+  }
+}
+
+// Adds a mode, or changes one and keeps its slots.
+pub fn Design.put_mode(edit self, id: ModeId, name: Str, parent: ModeId, picture: Picture) {
+  if not @modes.has(parent) { return }
+  slots = if @modes.get(id) is some(mode) { copy mode.slots } else { Map<Input, Slot>() }
+  @modes[id] = Mode { name, parent, picture, slots }
+}
+
+// Adds a command, or changes one.
+pub fn Design.put_command(edit self, id: CommandId, command: Command) {
+  if command.effect is :opens(target) and not @modes.has(target) { return }
+  @commands[id] = command
+}

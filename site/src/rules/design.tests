@@ -1,0 +1,44 @@
+import ./small { back, mute, results, search, small_design, type_it }
+
+test "going back leads to the parent of the mode that it's run in" {
+  var design = small_design()
+  design.assign(search, :back, back)
+  design.assign(results, :back, back)
+  expect design.mode_after(results, :back, :driving) == search
+  expect design.mode_after(search, :back, :driving) == the_map
+}
+
+test "a locked command runs only when parked" {
+  var design = small_design()
+  design.assign(search, :ok, type_it)
+  expect design.runs(search, :ok, :parked) == type_it
+  expect design.mode_after(search, :ok, :parked) == results
+  expect design.runs(search, :ok, :driving) is none
+  expect design.mode_after(search, :ok, :driving) == search
+}
+
+test "a slot outlasts a change to its mode, and can be emptied" {
+  var design = small_design()
+  design.assign(search, :voice, mute)
+  design.put_mode(search, "Find", results, :tiles)
+  expect design.assigned(search, :voice) == mute
+  design.assign(search, :voice, none)
+  expect design.assigned(search, :voice) is none
+}
+
+test "an edit that names something missing does nothing" {
+  var design = small_design()
+  design.assign(ModeId(99), :ok, mute)
+  design.assign(search, :ok, CommandId(99))
+  design.put_mode(search, "Find", ModeId(99), :list)
+  design.put_command(mute, Command { name: "Mute", effect: :opens(ModeId(99)) })
+  expect design == small_design()
+}
+
+test "a design reads back from JSON, unless a slot names a missing command" {
+  var design = small_design()
+  design.assign(search, :voice, mute)
+  text = json.encode(design)
+  expect json.try_decode<Design>(text) == design
+  expect json.try_decode<Design>(text.replace(`"command":6`, `"command":60`)) is none
+}

@@ -1,0 +1,31 @@
+// A small design for the rules' tests. Its slots are empty, so that each test can fill its own.
+import ./design { Command, CommandId, Design, ModeId, the_map }
+
+pub const search = ModeId(1)
+pub const results = ModeId(2)
+pub const preview = ModeId(3)
+
+pub const show_map = CommandId(0)
+pub const back = CommandId(1)
+pub const open_search = CommandId(2)
+pub const say_it = CommandId(3)
+pub const type_it = CommandId(4)
+pub const open_preview = CommandId(5)
+pub const mute = CommandId(6)
+pub const finish = CommandId(7)
+
+pub fn small_design() -> Design {
+  var design = Design("Small")
+  design.put_mode(search, "Search", the_map, :list)
+  design.put_mode(results, "Results", search, :list)
+  design.put_mode(preview, "Preview", results, :route)
+  design.put_command(show_map, Command { name: "Show map", effect: :opens(the_map) })
+  design.put_command(back, Command { name: "Go back", effect: :goes_back })
+  design.put_command(open_search, Command { name: "Open search", effect: :opens(search) })
+  design.put_command(say_it, Command { name: "Say it", effect: :opens(results) })
+  design.put_command(type_it, Command { name: "Type it", effect: :opens(results), is_locked: true })
+  design.put_command(open_preview, Command { name: "Open preview", effect: :opens(preview) })
+  design.put_command(mute, Command { name: "Mute", is_urgent: true })
+  design.put_command(finish, Command { name: "Finish", effect: :opens(the_map), is_locked: true })
+  design
+}
