@@ -40,6 +40,42 @@ pub spec fn is_allowed(
   is_allowed(design, situation, from, earlier) and not (situation == :driving and command.is_locked)
 }
 
+// Each way is allowed and opens its mode. Wherever any presses lead, there's a way that's no
+// longer.
+pub spec fn has_shortest_to_modes(
+  ways: Map<ModeId, List<Input>>,
+  design: Design,
+  situation: Situation,
+  from: ModeId,
+) -> Bool {
+  are_real = every mode, way in ways {
+    ends_in(design, situation, from, way) == mode and is_allowed(design, situation, from, way)
+  }
+
+  are_real and every presses: List<Input> {
+    ways.get(ends_in(design, situation, from, presses)) is some(way) and way.size <= presses.size
+  }
+}
+
+// Each way is allowed and runs its command. Whatever any presses run, there's a way that's no
+// longer.
+pub spec fn has_shortest_to_commands(
+  ways: Map<CommandId, List<Input>>,
+  design: Design,
+  situation: Situation,
+  from: ModeId,
+) -> Bool {
+  are_real = every command, way in ways {
+    ends_with(design, situation, from, way) == command and is_allowed(design, situation, from, way)
+  }
+
+  are_real and every presses: List<Input> {
+    if ends_with(design, situation, from, presses) is some(command) {
+      ways.get(command) is some(way) and way.size <= presses.size
+    }
+  }
+}
+
 // Records a way unless one as short is known already, and returns whether it did.
 fn keep_shorter<K: Key + Copy + Owned>(
   edit ways: Map<K, List<Input>>,
@@ -57,16 +93,7 @@ pub fn ways_to_modes(
   situation: Situation,
   from: ModeId,
 ) -> Map<ModeId, List<Input>> {
-  claim every mode, way in result {
-    ends_in(design, situation, from, way) == mode and is_allowed(design, situation, from, way)
-  }
-
-  // Wherever any presses lead, there's a way that's no longer.
-  claim every presses: List<Input> {
-    result.get(ends_in(design, situation, from, presses)) is some(way) and way.size <= presses.size
-  } by {
-    settled_ways_are_shortest(design, situation, from, result, presses)
-  }
+  claim has_shortest_to_modes(result, design, situation, from)
 
   var ways = Map<ModeId, List<Input>>(), waiting: List<ModeId> = [from]
   ways[from] = []
@@ -99,6 +126,12 @@ pub fn ways_to_modes(
     }
   }
 
+  prove every presses: List<Input> {
+    is_within(ways, ends_in(design, situation, from, presses), presses.size)
+  } by {
+    settled_ways_are_shortest(design, situation, from, ways, presses)
+  }
+
   ways
 }
 
@@ -108,16 +141,7 @@ pub fn ways_to_commands(
   situation: Situation,
   from: ModeId,
 ) -> Map<CommandId, List<Input>> {
-  claim every command, way in result {
-    ends_with(design, situation, from, way) == command and is_allowed(design, situation, from, way)
-  }
-
-  // Whatever any presses run, there's a way to it that's no longer.
-  claim every presses: List<Input> {
-    if ends_with(design, situation, from, presses) is some(command) {
-      result.get(command) is some(way) and way.size <= presses.size
-    }
-  }
+  claim has_shortest_to_commands(result, design, situation, from)
 
   var ways = Map<CommandId, List<Input>>()
   to_modes = ways_to_modes(design, situation, from)

@@ -1,4 +1,5 @@
 // A small design for the rules' tests. Its slots are empty, so that each test can fill its own.
+import ./controls { Input }
 import ./design { Command, CommandId, Design, ModeId, the_map }
 
 pub const search = ModeId(1)
@@ -27,5 +28,23 @@ pub fn small_design() -> Design {
   design.put_command(open_preview, Command { name: "Open preview", effect: :opens(preview) })
   design.put_command(mute, Command { name: "Mute", is_urgent: true })
   design.put_command(finish, Command { name: "Finish", effect: :opens(the_map), is_locked: true })
+  design
+}
+
+// Generated designs use only these inputs, so that their slots collide and every run of presses can
+// be tried.
+pub const few_inputs: List<Input> = [:back, :turn_right, :hold_knob]
+
+type ModeNumber = Int where 0 <= it < 4
+type InputNumber = Int where 0 <= it < 3
+type CommandNumber = Int where 0 <= it < 8
+pub data Filling { mode: ModeNumber, input: InputNumber, command: CommandNumber }
+
+pub fn filled_with(fillings: [Filling]) -> Design {
+  var design = small_design()
+  for filling in fillings {
+    design.assign(ModeId(filling.mode), few_inputs[filling.input], CommandId(filling.command))
+  }
+
   design
 }

@@ -1,0 +1,102 @@
+// A design, with the shortest ways from each of its modes. Every count on the page is read from
+// here.
+import ./controls { Input }
+import ./design { CommandId, Design, ModeId, Situation }
+import ./routes { ends_in, ends_with, is_allowed, ways_to_commands, ways_to_modes }
+
+type Ways { to_modes: Map<ModeId, List<Input>>, to_commands: Map<CommandId, List<Input>> }
+
+pub type Survey {
+  pub readonly design: Design,
+  parked: Map<ModeId, Ways>,
+  driving: Map<ModeId, Ways>,
+}
+  // The ways are always those of this very design.
+  claim covers(@parked, @design, :parked) and covers(@driving, @design, :driving)
+
+spec fn covers(table: Map<ModeId, Ways>, design: Design, situation: Situation) -> Bool {
+  every from, _ in design.modes {
+    table.get(from) is some(ways) and are_shortest(ways, design, situation, from)
+  }
+}
+
+spec fn are_shortest(ways: Ways, design: Design, situation: Situation, from: ModeId) -> Bool {
+  routes.has_shortest_to_modes(ways.to_modes, design, situation, from)
+    and routes.has_shortest_to_commands(ways.to_commands, design, situation, from)
+}
+
+fn from_each_mode(design: Design, situation: Situation) -> Map<ModeId, Ways> {
+  claim covers(result, design, situation)
+
+  var table = Map<ModeId, Ways>()
+  for from, _ in design.modes {
+    table[from] = Ways {
+      to_modes: ways_to_modes(design, situation, from),
+      to_commands: ways_to_commands(design, situation, from),
+    }
+  }
+
+  table
+}
+
+pub fn Survey.new(design: Design) -> Survey {
+  claim identical(result.design, design)
+
+  Survey {
+    design,
+    parked: from_each_mode(design, :parked),
+    driving: from_each_mode(design, :driving),
+  }
+}
+
+fn Survey.ways(self, from: ModeId, situation: Situation) -> read Ways {
+  match situation {
+    :parked => @parked[from]
+    :driving => @driving[from]
+  }
+}
+
+// The shortest run of presses that runs a command, or none if no presses can.
+pub fn Survey.way_to_command(
+  self,
+  command: CommandId,
+  from: ModeId,
+  situation: Situation,
+) -> List<Input>? {
+  require @design.modes.has(from)
+  claim if result is some(way) {
+    ends_with(@design, situation, from, way) == command
+      and is_allowed(@design, situation, from, way)
+  }
+
+  claim every presses: List<Input> {
+    if ends_with(@design, situation, from, presses) == command {
+      result is some(way) and way.size <= presses.size
+    }
+  }
+
+  // A driver is never given a way to a locked command.
+  claim if situation == :driving
+      and @design.commands.get(command) is some(found)
+      and found.is_locked {
+    result is none
+  }
+
+  @ways(from, situation).to_commands.get(command)
+}
+
+// The shortest run of presses that opens a mode, or none if no presses can.
+pub fn Survey.way_to_mode(self, mode: ModeId, from: ModeId, situation: Situation) -> List<Input>? {
+  require @design.modes.has(from)
+  claim if result is some(way) {
+    ends_in(@design, situation, from, way) == mode and is_allowed(@design, situation, from, way)
+  }
+
+  claim every presses: List<Input> {
+    if ends_in(@design, situation, from, presses) == mode {
+      result is some(way) and way.size <= presses.size
+    }
+  }
+
+  @ways(from, situation).to_modes.get(mode)
+}
