@@ -36,6 +36,10 @@ pub data Mode {
   slots: Map<Input, Slot> = Map(),
 }
 
+pub fn Mode.offers(self, command: CommandId) -> Bool {
+  @slots.any((_, slot) => slot.command == command)
+}
+
 pub type PressLimit = Int where it >= 1, "must be at least 1"
 
 pub type Design {

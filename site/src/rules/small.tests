@@ -48,3 +48,20 @@ pub fn filled_with(fillings: [Filling]) -> Design {
 
   design
 }
+
+// A design with nothing wrong. Mute is on the map, which is one press from every other mode.
+pub fn sound_design() -> Design {
+  var design = small_design()
+  design.assign(the_map, :ok, open_search)
+  design.assign(the_map, :voice, mute)
+  design.assign(search, :ok, say_it)
+  design.assign(search, :star, type_it)
+  design.assign(results, :ok, open_preview)
+  design.assign(preview, :ok, finish)
+  for mode in [search, results, preview] {
+    design.assign(mode, :map, show_map)
+    design.assign(mode, :back, back)
+  }
+
+  design
+}

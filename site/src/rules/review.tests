@@ -1,0 +1,52 @@
+import ./design { Command }
+import ./small { back, finish, mute, open_preview, preview, results, say_it, search, sound_design }
+
+fn review_of(design: Design) -> List<Finding> { review(Survey(design)) }
+
+expect review_of(sound_design()) == []
+expect review_of(Design("Empty")) == []
+
+test "a mode whose only way out is locked is a trap while driving" {
+  var design = sound_design()
+  design.assign(preview, :map, none)
+  design.assign(preview, :back, none)
+  expect review_of(design) == [:driving_trap(preview)]
+}
+
+test "two modes that lead only to each other are both traps" {
+  var design = sound_design()
+  for input in [Input.map, :back] { design.assign(results, input, none) }
+  for input in [Input.map, :ok] { design.assign(preview, input, none) }
+  expect design.assigned(preview, :back) == back
+  expect review_of(design) == [:trap(results), :trap(preview), :unassigned]
+  expect unassigned(design) == [finish]
+}
+
+test "a mode that nothing opens is still flagged as a trap" {
+  var design = sound_design()
+  design.put_mode(ModeId(9), "Attic", the_map, :list)
+  expect review_of(design) == [:trap(ModeId(9)), :never_opened(ModeId(9))]
+}
+
+test "an urgent command may be at the limit, and no deeper" {
+  var design = sound_design()
+  design.assign(preview, :map, none)
+  expect review_of(design) == [:buried(mute)]
+  expect too_far_from(Survey(design), mute) == [preview]
+  design.urgent_limit = 3
+  expect review_of(design) == []
+}
+
+test "an urgent command that's locked is too far from everywhere" {
+  var design = sound_design()
+  design.put_command(mute, Command { name: "Mute", is_urgent: true, is_locked: true })
+  expect too_far_from(Survey(design), mute) == [the_map, search, results, preview]
+}
+
+test "a mode that opens only when parked hides its commands, but still needs the urgent ones" {
+  var design = sound_design()
+  design.put_command(say_it, Command { name: "Say it", effect: :opens(results), is_locked: true })
+  expect review_of(design) == [:behind_lock(open_preview)]
+  design.assign(preview, :map, none)
+  expect review_of(design) == [:buried(mute), :behind_lock(open_preview)]
+}
