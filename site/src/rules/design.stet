@@ -40,6 +40,10 @@ pub fn Mode.offers(self, command: CommandId) -> Bool {
   @slots.any((_, slot) => slot.command == command)
 }
 
+pub fn Mode.inputs_for(self, command: CommandId) -> List<Input> {
+  Input.all.filter(input => @slots.get(input)?.command == command)
+}
+
 pub type PressLimit = Int where it >= 1, "must be at least 1"
 
 pub type Design {
@@ -109,6 +113,11 @@ pub fn Design.assign(edit self, mode: ModeId, input: Input, command: CommandId?)
     some(id) => if @commands.has(id) { @modes[mode].slots[input] = Slot { command: id } }
     none => @modes[mode].slots.swap_remove(input)
   }
+}
+
+pub fn Design.set_deliberate(edit self, mode: ModeId, input: Input, is_deliberate: Bool) {
+  command = @assigned(mode, input) else return
+  @modes[mode].slots[input] = Slot { command, is_deliberate }
 }
 
 // Adds a mode, or changes one and keeps its slots.

@@ -1,6 +1,7 @@
 // What's wrong with a design.
 import ./controls { Input }
 import ./design { CommandId, Design, ModeId, Situation, the_map }
+import ./habits
 import ./routes { ends_in, ends_with }
 import ./survey { Survey }
 
@@ -8,6 +9,8 @@ pub type Finding =
   | trap(ModeId)            // No presses lead from this mode to the map.
   | driving_trap(ModeId)    // Some do when parked, but none while driving.
   | buried(CommandId)       // It's urgent, and too many presses away from some mode.
+  | odd(ModeId, Input)      // The input does something else in most modes.
+  | moved(ModeId, Input)    // The slot's command is usually on another input.
   | behind_lock(CommandId)  // It isn't locked, but every way to it from the map has a locked step.
   | never_opened(ModeId)
   | unassigned  // Some commands are on no slot.
@@ -63,6 +66,10 @@ fn lesser_findings(survey: Survey) -> List<Finding> {
     if command.is_urgent and not too_far_from(survey, id).is_empty() { found.push(:buried(id)) }
   }
 
+  for mode, _ in design.modes {
+    found.append(Input.all.filter_map(input => inconsistency(design, mode, input)))
+  }
+
   for id, _ in design.modes {
     if not can_open(survey, id) { found.push(:never_opened(id)) }
   }
@@ -74,6 +81,14 @@ fn lesser_findings(survey: Survey) -> List<Finding> {
 
   if not unassigned(design).is_empty() { found.push(:unassigned) }
   found
+}
+
+fn inconsistency(design: Design, mode: ModeId, input: Input) -> Finding? {
+  slot = try design.slot(mode, input)
+  if slot.is_deliberate { return none }
+  if habits.is_odd(design, mode, input) { return :odd(mode, input) }
+  if habits.is_moved(design, mode, input) { return :moved(mode, input) }
+  none
 }
 
 fn can_open(survey: Survey, mode: ModeId) -> Bool {

@@ -50,3 +50,31 @@ test "a mode that opens only when parked hides its commands, but still needs the
   design.assign(preview, :map, none)
   expect review_of(design) == [:buried(mute), :behind_lock(open_preview)]
 }
+
+test "an input is odd only against more than half of the modes" {
+  var design = sound_design()
+  design.assign(the_map, :back, mute)
+  expect review_of(design) == [:odd(the_map, :back)]
+  design.assign(search, :back, none)
+  expect review_of(design) == []
+}
+
+test "a command's usual input is its commonest, or on a tie the earlier mode's" {
+  var design = sound_design()
+  design.assign(search, :menu, mute)
+  expect review_of(design) == [:moved(search, :menu)]
+  design.assign(results, :menu, mute)
+  expect review_of(design) == [:moved(the_map, :voice)]
+  design.assign(the_map, :menu, mute)
+  expect review_of(design) == []
+}
+
+test "a deliberate slot isn't flagged, until it gets another command" {
+  var design = sound_design()
+  design.assign(the_map, :back, mute)
+  design.set_deliberate(the_map, :back, true)
+  design.assign(the_map, :back, mute)
+  expect review_of(design) == []
+  design.assign(the_map, :back, finish)
+  expect review_of(design).has(:odd(the_map, :back))
+}

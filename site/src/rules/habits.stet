@@ -1,0 +1,34 @@
+// A driver's thumb learns what a button does. This finds the slots that would surprise it.
+import ./controls { Input }
+import ./design { CommandId, Design, ModeId }
+
+// How many modes have this command on this input.
+pub fn times_on(design: Design, input: Input, command: CommandId) -> Int {
+  design.modes.count((mode, _) => design.assigned(mode, input) == command)
+}
+
+// The command that an input has in more than half of all the modes.
+pub fn usual_command(design: Design, input: Input) -> CommandId? {
+  candidates = design.modes.filter_map((mode, _) => design.assigned(mode, input))
+  candidates.first_where(command => times_on(design, input, command) * 2 > design.modes.size)
+}
+
+// The input that has a command in the most modes. A tie goes to the one in the earlier mode.
+pub fn usual_input(design: Design, command: CommandId) -> Input? {
+  var inputs = List<Input>()
+  for _, mode in design.modes { inputs.append(mode.inputs_for(command)) }
+  inputs.min_by(input => -inputs.count(other => other == input))
+}
+
+// The input nearly always does something else.
+pub fn is_odd(design: Design, mode: ModeId, input: Input) -> Bool {
+  command = design.assigned(mode, input) else return false
+  usual_command(design, input) is some(usual) and usual != command
+}
+
+// The slot's command isn't where the other modes have it. A second slot beside the usual one is
+// fine.
+pub fn is_moved(design: Design, mode: ModeId, input: Input) -> Bool {
+  command = design.assigned(mode, input) else return false
+  usual_input(design, command) is some(usual) and design.assigned(mode, usual) != command
+}
