@@ -79,6 +79,10 @@ pub fn Design.assigned(self, mode: ModeId, input: Input) -> CommandId? {
   @slot(mode, input)?.command
 }
 
+pub fn Design.command_on(self, mode: ModeId, input: Input) -> Command? {
+  @commands[try @assigned(mode, input)]
+}
+
 // The command that a press runs. The search and the test drive both ask here, so they can't
 // disagree.
 pub fn Design.runs(self, mode: ModeId, input: Input, situation: Situation) -> CommandId? {

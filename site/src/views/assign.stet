@@ -1,0 +1,46 @@
+// The tab in which slots are filled, a mode at a time.
+import widgets/tabs
+import ../rules/design { ModeId, Situation, the_map }
+import ../state/place
+import ../state/workspace
+import ./cockpit { Cockpit }
+import ./display { Display }
+import ./keys { Way }
+
+pub view Assign() {
+  <div class="mode-bar">
+    <tabs.Tabs
+      id="modes"
+      aria-label="Modes"
+      items={workspace.design.modes.keys()}
+      selected={place.mode}
+      on.select={place.show_mode(value)}
+    >
+      view label(mode) { {workspace.design.modes[mode].name} }
+    </tabs.Tabs>
+  </div>
+  <tabs.Panel id="modes" class="mode-panel">
+    <Cockpit mode={place.mode}><Display mode={workspace.design.modes[place.mode]}/></Cockpit>
+    if place.mode != the_map {
+      <div class="ways">
+        <Ways title="Way in from the map" from={the_map} to={place.mode}/>
+        <Ways title="Way back to the map" from={place.mode} to={the_map}/>
+      </div>
+    }
+  </tabs.Panel>
+}
+
+view Ways(title: Str, from: ModeId, to: ModeId) {
+  <section>
+    <h3>{title}</h3>
+    for situation in Situation.all {
+      <p>
+        <span class="muted">"{situation.label} "</span>
+        match workspace.survey.way_to_mode(to, from, situation) {
+          some(way) => <Way presses={way}/>
+          none => <strong class.danger={to == the_map}>"No way"</strong>
+        }
+      </p>
+    }
+  </section>
+}

@@ -1,0 +1,43 @@
+// Small pieces that stand for a control, a run of presses or a command's marks.
+import icons { Icon }
+import ../rules/controls { Control, Input }
+import ../rules/design { Command }
+
+pub view ControlIcon(control: Control) {
+  match control {
+    :map => <Icon name={icons.map}/>
+    :menu => <Icon name={icons.menu}/>
+    :voice => <Icon name={icons.audio_lines}/>
+    :star => <Icon name={icons.star}/>
+    :back => <Icon name={icons.corner_up_left}/>
+    :ok => <Icon name={icons.check}/>
+    :knob => <Icon name={icons.circle_dot}/>
+  }
+}
+
+pub view Way(presses: List<Input>) {
+  <span class="way">
+    for i, input in presses key i {
+      <kbd class.held={input.gesture == :hold}>{input.label}</kbd>
+      " "
+    }
+  </span>
+}
+
+pub view Marks(command: Command) {
+  if command.is_urgent {
+    <span class="mark urgent" role="img" aria-label="Urgent" data-tip="Urgent">
+      <Icon name={icons.zap}/>
+    </span>
+  }
+  if command.is_locked {
+    <span
+      class="mark locked"
+      role="img"
+      aria-label="Locked while driving"
+      data-tip="Locked while driving"
+    >
+      <Icon name={icons.lock}/>
+    </span>
+  }
+}
