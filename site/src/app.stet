@@ -1,13 +1,31 @@
+import widgets/shortcuts
 import widgets/tooltips
+import ./state/workspace
 import ./views/assign { Assign }
+import ./views/editors { Editors }
+import ./views/top_bar { TopBar }
+
+type Shortcut = undo | redo
+
+const keys: List<shortcuts.Command<Shortcut>> = [
+  shortcuts.Command { id: :undo, label: "Undo", keys: "mod+z" },
+  shortcuts.Command { id: :redo, label: "Redo", keys: "mod+shift+z" },
+]
+
+fn run(shortcut: Shortcut) {
+  match shortcut {
+    :undo => workspace.step_back()
+    :redo => workspace.step_forward()
+  }
+}
 
 view Page() {
-  <div class="app">
-    <header>
-      <img src="/wheel.svg" alt="" width="32" height="32"/>
-      <h1>"Steering Wheel Button Map"</h1>
-    </header>
+  var listener = shortcuts.Listener()
+
+  <div class="app" on.keydown={if @listener.press(event, keys) is some(shortcut) { run(shortcut) }}>
+    <TopBar/>
     <main><Assign/></main>
+    <Editors/>
     <tooltips.Tooltips/>
   </div>
 }

@@ -1,9 +1,18 @@
 // Where the designer is in the page.
+import ../rules/controls { Input }
 import ../rules/design { ModeId, the_map }
 import ./workspace
 
+// What a dialog is open for.
+pub type Editing = slot(ModeId, Input)
+
+pub var editing: Editing? = none
 var chosen_mode = the_map
 
 pub live mode = workspace.or_the_map(@chosen_mode)
 
 pub fn show_mode(id: ModeId) { @chosen_mode = id }
+
+pub fn open_editor(subject: Editing) { @editing = subject }
+
+pub fn close_editor() { @editing = none }

@@ -1,17 +1,44 @@
 // The design that's open, which is saved in the browser, and all that follows from it.
 import storage
+import extra/undo { History }
 import ../rules/design { Design, ModeId, the_map }
 import ../rules/example { example_design }
 import ../rules/review { review }
 import ../rules/survey { Survey }
 
-live store = storage.slot("design", example_design())
+var history = History<Design>.new()
+
+// Undoing after another tab's change would erase that tab's work, so the history starts over.
+live store = storage.slot("design", example_design(), on.outside_change: @history.clear())
 
 pub live survey = Survey(@store.value)
 pub live design = @survey.design
 pub live findings = review(@survey)
+pub live can_undo = @history.can_undo()
+pub live can_redo = @history.can_redo()
 
 // A mode that a view has chosen may since have been deleted or undone.
 pub fn or_the_map(mode: ModeId) -> ModeId {
   if @design.modes.has(mode) { mode } else { the_map }
+}
+
+// Makes a change as one step that can be undone, and saves it.
+pub fn change(make_change: pure fn(edit Design)) {
+  before = @store.change(saved => {
+    earlier = copy saved
+    make_change(edit saved)
+    earlier
+  })
+
+  if before != @store.value { @history.record(before) }
+}
+
+pub fn step_back() {
+  var restored = copy @store.value
+  if @history.undo(edit restored) { @store.set(restored) }
+}
+
+pub fn step_forward() {
+  var restored = copy @store.value
+  if @history.redo(edit restored) { @store.set(restored) }
 }

@@ -31,3 +31,4 @@
 .ways h3 { margin: 0 0 4px; font-size: 0.85rem; }
 .ways p { display: flex; align-items: center; min-height: 26px; margin: 0; font-size: 0.85rem; }
 .ways .muted { flex: none; width: 4rem; }
+.hint { margin: 0; font-size: 0.9rem; }

@@ -20,8 +20,14 @@ pub view Assign() {
     </tabs.Tabs>
   </div>
   <tabs.Panel id="modes" class="mode-panel">
-    <Cockpit mode={place.mode}><Display mode={workspace.design.modes[place.mode]}/></Cockpit>
-    if place.mode != the_map {
+    <Cockpit mode={place.mode} on.use={place.open_editor(:slot(place.mode, value))}>
+      <Display mode={workspace.design.modes[place.mode]}/>
+    </Cockpit>
+    if place.mode == the_map {
+      <p class="muted hint">
+        "Every drive starts here. Click a slot, or press, hold or turn a control on the wheel, to choose what it does."
+      </p>
+    } else {
       <div class="ways">
         <Ways title="Way in from the map" from={the_map} to={place.mode}/>
         <Ways title="Way back to the map" from={place.mode} to={the_map}/>

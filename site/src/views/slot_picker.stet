@@ -1,0 +1,66 @@
+// The dialog in which a slot is given its command.
+import unicode
+import widgets/combobox { Combobox }
+import widgets/dialog { Dialog }
+import ../rules/controls { Input }
+import ../rules/design { CommandId, ModeId }
+import ../rules/habits
+import ../rules/review
+import ../state/place
+import ../state/workspace
+import ./keys { Marks }
+import ./wording
+
+pub view SlotPicker(mode: ModeId, input: Input) {
+  var query = ""
+
+  live design = workspace.design
+  live current = @design.assigned(mode, input)
+  live unassigned = review.unassigned(@design)
+  live title = "{input.label} in {@design.modes[mode].name}"
+
+  // The likeliest come first. The present one leads, so that a stray Enter changes nothing.
+  live ranked = @design.commands.keys().sorted_by(id => {
+    (@current != id, not @unassigned.has(id), -habits.times_on(@design, input, id))
+  })
+
+  live matches = @ranked.filter(
+    id => unicode.lower(@design.commands[id].name).contains(unicode.lower(unicode.trim(@query)))
+  )
+
+  fn fill(command: CommandId?) {
+    (target, slot) = (mode, input)
+    workspace.change(it => it.assign(target, slot, command))
+    place.close_editor()
+  }
+
+  <Dialog class="picker" aria-label={@title} on.close={place.close_editor()}>
+    <h2>{@title}</h2>
+    <Combobox
+      aria-label="Command"
+      placeholder="Find a command"
+      autofocus
+      mode={:always_open}
+      text={@query}
+      options={@matches}
+      no_options="No command has that name. You can add one under Press counts."
+      on.input={@query = value}
+      on.pick={fill(value)}
+    >
+      view row(id) {
+        command = @design.commands.get(id) else return
+        <span class="option-name">{command.name}</span>
+        <Marks command={command}/>
+        if @current == id { <span class="badge primary">"Here now"</span> }
+        if @unassigned.has(id) { <span class="badge warning">"On no slot"</span> }
+        <small class="muted effect">{wording.effect(@design, command.effect)}</small>
+      }
+    </Combobox>
+    <footer>
+      <button type="button" disabled={@current is none} on.click={fill(none)}>
+        "Empty this slot"
+      </button>
+      <button type="button" on.click={place.close_editor()}>"Cancel"</button>
+    </footer>
+  </Dialog>
+}

@@ -1,0 +1,53 @@
+import test_tabs { css, open_tab }
+
+with test_tabs
+
+test "a command is found by typing, fills just that slot, and outlasts a reload" {
+  tab = open_tab("/")
+  tab.click("Hold Back: empty")
+  tab.type("Command", " CANCEL")
+  expect tab.texts(css(".option-name")) == ["Cancel route"]
+  tab.press("enter")
+  tab.reload()
+  expect tab.is_visible("Hold Back: Cancel route")
+  tab.click(css("[role=tab]", text: "Search"))
+  expect tab.is_visible("Hold Back: empty")
+}
+
+test "Escape, a name that matches nothing and a stray Enter all change nothing" {
+  tab = open_tab("/")
+  tab.click("OK: Open search")
+  tab.type("Command", "eject")
+  tab.press("enter")
+  tab.click("Cancel")
+  tab.click("OK: Open search")
+  tab.type("Command", "zoom")
+  tab.press("escape")
+  tab.click("OK: Open search")
+  tab.press("enter")
+  expect tab.is_visible("OK: Open search") and tab.is_disabled("Undo")
+}
+
+test "emptying a slot can be undone and redone" {
+  tab = open_tab("/")
+  tab.click("OK: Open search")
+  tab.click("Empty this slot")
+  expect tab.is_visible("OK: empty")
+  tab.press("ctrl+z")
+  expect tab.is_visible("OK: Open search") and tab.is_disabled("Undo")
+  tab.click("Redo")
+  expect tab.is_visible("OK: empty") and tab.is_disabled("Redo")
+}
+
+test "two tabs that edit at once keep both changes, and neither undoes the other's" {
+  first = open_tab("/")
+  second = open_tab("/")
+  first.click("OK: Open search")
+  second.click("Knob: Recenter")
+  first.click("Empty this slot")
+  second.click("Empty this slot")
+  expect first.is_visible("OK: empty") and first.is_visible("Knob: empty")
+  expect first.is_disabled("Undo")
+  second.click("Undo")
+  expect first.is_visible("OK: empty") and first.is_visible("Knob: Recenter")
+}
