@@ -1,2 +1,8 @@
 .app { max-width: 100rem; margin: 0 auto; padding: 0 20px 24px; }
-main { display: grid; gap: 12px; }
+.desk { display: grid; grid-template-columns: minmax(0, 1fr) 19.5rem; align-items: start; gap: 20px; }
+main { display: grid; grid-template-columns: minmax(0, 1fr); gap: 12px; }
+
+@media (width < 60rem) {
+  .app { padding-inline: 10px; }
+  .desk { grid-template-columns: minmax(0, 1fr); }
+}

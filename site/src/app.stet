@@ -3,6 +3,7 @@ import widgets/tooltips
 import ./state/workspace
 import ./views/assign { Assign }
 import ./views/editors { Editors }
+import ./views/review_panel { ReviewPanel }
 import ./views/top_bar { TopBar }
 
 type Shortcut = undo | redo
@@ -24,7 +25,10 @@ view Page() {
 
   <div class="app" on.keydown={if @listener.press(event, keys) is some(shortcut) { run(shortcut) }}>
     <TopBar/>
-    <main><Assign/></main>
+    <div class="desk">
+      <main><Assign/></main>
+      <ReviewPanel/>
+    </div>
     <Editors/>
     <tooltips.Tooltips/>
   </div>

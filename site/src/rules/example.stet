@@ -125,7 +125,7 @@ pub fn example_design() -> Design {
     slots = if screen is :keyboard | :settings {
       own_slots(screen)
     } else {
-      common_slots + own_slots(screen)
+      copy common_slots + own_slots(screen)
     }
 
     for (input, stock) in slots { design.assign(screen.id(), input, stock.id()) }

@@ -5,6 +5,7 @@ import ../rules/design { Design, ModeId, the_map }
 import ../rules/example { example_design }
 import ../rules/review { review }
 import ../rules/survey { Survey }
+import ../rules/controls { Input }
 
 var history = History<Design>.new()
 
@@ -20,6 +21,14 @@ pub live can_redo = @history.can_redo()
 // A mode that a view has chosen may since have been deleted or undone.
 pub fn or_the_map(mode: ModeId) -> ModeId {
   if @design.modes.has(mode) { mode } else { the_map }
+}
+
+pub fn is_trap(mode: ModeId) -> Bool {
+  @findings.has(:trap(mode)) or @findings.has(:driving_trap(mode))
+}
+
+pub fn is_inconsistent(mode: ModeId, input: Input) -> Bool {
+  @findings.has(:odd(mode, input)) or @findings.has(:moved(mode, input))
 }
 
 // Makes a change as one step that can be undone, and saves it.

@@ -25,6 +25,7 @@
   color: var(--background);
 }
 
+.trap-dot { width: 8px; height: 8px; border-radius: 50%; background: #e5484d; }
 .mode-panel { display: grid; gap: 12px; margin: 0; padding: 0; }
 
 .ways { display: flex; flex-wrap: wrap; gap: 12px 48px; }

@@ -16,7 +16,10 @@ pub view Assign() {
       selected={place.mode}
       on.select={place.show_mode(value)}
     >
-      view label(mode) { {workspace.design.modes[mode].name} }
+      view label(mode) {
+        <span class.trapped={workspace.is_trap(mode)}>{workspace.design.modes[mode].name}</span>
+        if workspace.is_trap(mode) { <span class="trap-dot" role="img" aria-label="Trap"></span> }
+      }
     </tabs.Tabs>
   </div>
   <tabs.Panel id="modes" class="mode-panel">

@@ -41,7 +41,12 @@ view SlotButton(mode: ModeId, input: Input, ...button) {
   live command = workspace.design.command_on(mode, input)
   live next = workspace.design.mode_after(mode, input, :parked)
 
-  <button class="plain slot" aria-label="{input.label}: {@command?.name else "empty"}" ...>
+  <button
+    class="plain slot"
+    class.flagged={workspace.is_inconsistent(mode, input)}
+    aria-label="{input.label}: {@command?.name else "empty"}"
+    ...
+  >
     <small>{input.gesture.label}</small>
     if @command is some(command) {
       <span class="name">{command.name}</span>

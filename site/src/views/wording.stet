@@ -1,4 +1,5 @@
 // The phrases that several views share.
+import ../rules/controls { Input }
 import ../rules/design { Design, Effect }
 
 pub fn effect(design: Design, what: Effect) -> Text {
@@ -8,3 +9,7 @@ pub fn effect(design: Design, what: Effect) -> Text {
     :opens(mode) => "Opens {design.modes[mode].name}"
   }
 }
+
+pub fn presses(count: Int) -> Text { count.with_noun("press", "presses") }
+
+pub fn way(inputs: [Input]) -> Text { inputs.map(input => input.label).join(" → ") }

@@ -1,0 +1,85 @@
+// Each finding in words, for the review panel and the printed sheet.
+import ../rules/controls { Input }
+import ../rules/design { CommandId, Design, ModeId, the_map }
+import ../rules/habits
+import ../rules/review { Finding }
+import ../rules/survey { Survey }
+import ./wording
+
+pub table Kind | label: Str     | tone: Literal {
+  trap         | "Trap"         | "danger"
+  buried       | "Buried"       | "danger"
+  inconsistent | "Inconsistent" | "warning"
+  out_of_reach | "Out of reach" | "muted"
+}
+
+pub fn kind(finding: Finding) -> Kind {
+  match finding {
+    :trap(_) | :driving_trap(_) => :trap
+    :buried(_) => :buried
+    :odd(_, _) | :moved(_, _) => :inconsistent
+    :behind_lock(_) | :never_opened(_) | :unassigned => :out_of_reach
+  }
+}
+
+pub fn title(design: Design, finding: Finding) -> Text {
+  match finding {
+    :trap(mode) => "{design.modes[mode].name} has no way back to the map"
+    :driving_trap(mode) => "{design.modes[mode].name} has no way back while driving"
+    :buried(command) => "{design.commands[command].name} is urgent, but too far away"
+    :odd(mode, input) => "{input.label} does something else in {design.modes[mode].name}"
+    :moved(mode, input) => "{name_on(design, mode, input)} moves in {design.modes[mode].name}"
+    :behind_lock(command) => "{design.commands[command].name} is behind a locked step"
+    :never_opened(mode) => "{design.modes[mode].name} can't be opened"
+    :unassigned =>
+      "{review.unassigned(design).size.with_noun("command is", "commands are")} on no slot"
+  }
+}
+
+pub fn detail(survey: Survey, finding: Finding) -> Text {
+  design = survey.design
+  match finding {
+    :trap(_) => "No presses lead from here to the map, whether the car is parked or moving."
+    :driving_trap(mode) => {
+      way = survey.way_to_mode(the_map, mode, :parked) else panic("it's no trap when parked")
+      "Parked, the way back is {wording.way(way)}. If the car pulls away first, every way back has a locked step."
+    }
+    :buried(command) => buried_detail(survey, command)
+    :odd(mode, input) => {
+      usual = habits.usual_command(design, input) else panic("an odd input has a usual command")
+      "{input.label} is {design.commands[usual].name} in {habits.times_on(design, input, usual)} of the {design.modes.size} modes, but here it's {name_on(design, mode, input)}."
+    }
+    :moved(mode, input) => {
+      command = design.modes[mode].slots[input].command
+      usual = habits.usual_input(design, command) else panic("the command is on a slot")
+      "It's on {usual.label} in {habits.times_on(design, usual, command).with_noun("other mode", "other modes")}, but here it's on {input.label}."
+    }
+    :behind_lock(_) => "It's allowed while driving, but a driver can't get to it from the map."
+    :never_opened(_) => "No presses lead here from the map, even when parked."
+    :unassigned => "{review.unassigned(design).map(id => design.commands[id].name).join(", ")}."
+  }
+}
+
+fn name_on(design: Design, mode: ModeId, input: Input) -> Text {
+  design.commands[design.modes[mode].slots[input].command].name
+}
+
+fn buried_detail(survey: Survey, command: CommandId) -> Text {
+  design = survey.design
+  if design.commands[command].is_locked {
+    return "It's also locked while driving, so a driver can never use it."
+  }
+
+  var modes_by_count = Map<Text, List<Text>>()
+  for mode in review.too_far_from(survey, command) {
+    count = match survey.way_to_command(command, mode, :driving) {
+      some(way) => "It takes {way.size}"
+      none => "There's no way"
+    }
+
+    modes_by_count.get_or_insert(count, []).push(design.modes[mode].name)
+  }
+
+  counts = modes_by_count.map((count, modes) => "{count} from {modes.join(", ")}.")
+  "The limit while driving is {wording.presses(design.urgent_limit)}. {counts.join(" ")}"
+}

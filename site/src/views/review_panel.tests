@@ -1,0 +1,63 @@
+import test_tabs { css, open_tab }
+
+with test_tabs
+
+test "the example's faults are listed, and each is explained" {
+  tab = open_tab("/")
+  expected = [
+    ("Keyboard has no way back while driving", "Parked, the way back is OK → Map."),
+    ("Settings has no way back to the map", "whether the car is parked or moving"),
+    (
+      "Cancel route is urgent, but too far away",
+      "is 2 presses. It takes 3 from Map, Results. It takes 4 from Search, Main menu, Traffic.",
+    ),
+    (
+      "Back does something else in Keyboard",
+      "Back is Go back in 7 of the 9 modes, but here it's Delete letter.",
+    ),
+    (
+      "Save as favorite moves in Route preview",
+      "It's on Star in 1 other mode, but here it's on Hold Star.",
+    ),
+    ("Night colors is behind a locked step", "a driver can't get to it"),
+  ]
+  expect tab.texts(css(".finding .title")) == expected.map(((title, _)) => copy title)
+  expect tab.is_visible("6 findings")
+  expect tab.texts(css(".trapped")) == ["Keyboard", "Settings"]
+  for (title, detail) in expected {
+    tab.click(css(".title", text: title))
+    expect tab.has_text(css(".detail"), detail)
+  }
+}
+
+test "a finding leads to its mode, where the odd slot is marked until it's called deliberate" {
+  tab = open_tab("/")
+  tab.click(css(".title", text: "Back does something else in Keyboard"))
+  tab.click("Go to Keyboard")
+  expect tab.texts(css(".flagged .name")) == ["Delete letter"]
+  tab.click("It's deliberate")
+  expect tab.count(css(".flagged")) == 0 and tab.is_visible("5 findings")
+  tab.click("Flag Back in Keyboard again")
+  expect tab.is_visible("6 findings")
+}
+
+test "emptying a command's only slot is flagged at once, with all that it cuts off" {
+  tab = open_tab("/")
+  tab.click("Main menu")
+  tab.click("Knob: Check traffic")
+  tab.click("Empty this slot")
+  expect tab.is_visible("Traffic can't be opened")
+  tab.click(css(".title", text: "1 command is on no slot"))
+  expect tab.texts(css(".detail")) == ["Check traffic."]
+}
+
+test "the limit decides which urgent commands are buried" {
+  tab = open_tab("/")
+  tab.click("Lower the limit")
+  expect tab.is_visible("Report hazard is urgent, but too far away")
+    and tab.is_disabled("Lower the limit")
+  for _ in 0..2 { tab.click("Raise the limit") }
+  expect tab.is_visible("3 presses") and tab.is_visible("6 findings")
+  tab.click("Raise the limit")
+  expect tab.is_visible("5 findings")
+}
