@@ -1,6 +1,7 @@
 // Each finding in words, for the review panel and the printed sheet.
 import ../rules/controls { Input }
 import ../rules/design { CommandId, Design, ModeId, the_map }
+import ../rules/fixes { Fix }
 import ../rules/habits
 import ../rules/review { Finding }
 import ../rules/survey { Survey }
@@ -57,6 +58,19 @@ pub fn detail(survey: Survey, finding: Finding) -> Text {
     :behind_lock(_) => "It's allowed while driving, but a driver can't get to it from the map."
     :never_opened(_) => "No presses lead here from the map, even when parked."
     :unassigned => "{review.unassigned(design).map(id => design.commands[id].name).join(", ")}."
+  }
+}
+
+pub fn advice(design: Design, fix: Fix) -> Text {
+  match fix {
+    :fill(command, input, modes) => {
+      names = modes.map(mode => design.modes[mode].name).join(", ")
+      "Put {design.commands[command].name} on {input.label} in {names}."
+    }
+    :displace(command, input, mode, spare) => match design.command_on(mode, input) {
+      some(other) => "Put {design.commands[command].name} on {input.label}, and move {other.name} to {spare.label}."
+      none => "Move {design.commands[command].name} to {input.label}."
+    }
   }
 }
 

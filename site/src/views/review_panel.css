@@ -25,6 +25,8 @@ p { margin: 0; }
 .summary small { font-size: 0.72rem; }
 .title { font-size: 0.875rem; font-weight: 600; }
 .detail, .exception { color: var(--muted-foreground); }
+.advice { display: flex; gap: 6px; margin-top: 8px; color: var(--primary-text); }
+.advice :global(svg) { flex: none; margin-top: 3px; }
 .exception { margin: 4px 2px 0; }
 
 .limit { display: flex; align-items: center; gap: 4px; margin: 8px 2px 0; font-size: 0.8rem; }

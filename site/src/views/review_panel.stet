@@ -1,6 +1,7 @@
 // The list of what's wrong, which stays beside every tab.
 import icons { Icon }
 import ../rules/design { ModeId, PressLimit }
+import ../rules/fixes
 import ../rules/review { Finding }
 import ../state/place
 import ../state/workspace
@@ -42,25 +43,40 @@ view Card(finding: Finding, is_open: Bool, on.open) {
       <small class="status {@kind.tone}">{@kind.label}</small>
       <strong class="title">{finding_text.title(workspace.design, finding)}</strong>
     </button>
-    if is_open {
-      <p class="detail">{finding_text.detail(workspace.survey, finding)}</p>
-      <div class="row">
-        if mode_to_show(finding) is some(mode) {
-          <button class="small" on.click={place.show_mode(mode)}>
-            "Go to {workspace.design.modes[mode].name}"
-          </button>
-        }
-        if finding is :odd(mode, input) | :moved(mode, input) {
-          <button
-            class="small"
-            on.click={workspace.change(it => it.set_deliberate(mode, input, true))}
-          >
-            "It's deliberate"
-          </button>
-        }
-      </div>
-    }
+    if is_open { <Details finding={finding}/> }
   </article>
+}
+
+// Only the open finding has this view, so only that one's fix is worked out.
+view Details(finding: Finding) {
+  live fix = fixes.suggest(workspace.survey, finding)
+
+  <p class="detail">{finding_text.detail(workspace.survey, finding)}</p>
+  if @fix is some(fix) {
+    <p class="advice"><Icon name={icons.lightbulb}/>{finding_text.advice(workspace.design, fix)}</p>
+  }
+  <div class="row">
+    if @fix is some(fix) {
+      // The next finding's button takes this one's place, and mustn't get the rest of a double
+      // click.
+      <button
+        class="small primary"
+        on.click={if event.click_count < 2 { workspace.change(it => fix.apply(edit it)) }}
+      >
+        "Apply fix"
+      </button>
+    }
+    if mode_to_show(finding) is some(mode) {
+      <button class="small" on.click={place.show_mode(mode)}>
+        "Go to {workspace.design.modes[mode].name}"
+      </button>
+    }
+    if finding is :odd(mode, input) | :moved(mode, input) {
+      <button class="small" on.click={workspace.change(it => it.set_deliberate(mode, input, true))}>
+        "It's deliberate"
+      </button>
+    }
+  </div>
 }
 
 fn mode_to_show(finding: Finding) -> ModeId? {

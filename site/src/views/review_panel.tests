@@ -61,3 +61,32 @@ test "the limit decides which urgent commands are buried" {
   tab.click("Raise the limit")
   expect tab.is_visible("5 findings")
 }
+
+test "each fix does what it says, and together they clear the review" {
+  tab = open_tab("/")
+  for advice in [
+    "Put Show map on Map in Keyboard.",
+    "Put Show map on Map in Settings.",
+    "Put Cancel route on Hold Back in Map.",
+    "Put Go back on Back, and move Delete letter to Hold Back.",
+    "Move Save as favorite to Star.",
+    "Put Night colors on Hold Menu in Main menu.",
+  ] {
+    expect tab.texts(css(".advice")) == [advice]
+    tab.click("Apply fix")
+  }
+
+  expect tab.texts(css(".finding .title")) == ["Night colors moves in Settings"]
+  tab.click("Apply fix")
+  expect tab.is_visible("Nothing to flag")
+  tab.click("Keyboard")
+  expect tab.is_visible("Map: Show map")
+    and tab.is_visible("Back: Go back")
+    and tab.is_visible("Hold Back: Delete letter")
+}
+
+test "a double click applies one fix" {
+  tab = open_tab("/")
+  tab.double_click("Apply fix")
+  expect tab.is_visible("5 findings")
+}

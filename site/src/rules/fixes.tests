@@ -1,0 +1,34 @@
+import ./design { Command }
+import ./small { Filling, filled_with, mute, preview, show_map, sound_design }
+
+test "a trap is offered the usual way out, on its usual input" {
+  var design = sound_design()
+  for input in [Input.map, :back] { design.assign(preview, input, none) }
+  expect suggest(Survey(design), :driving_trap(preview)) == :fill(show_map, :map, [preview])
+}
+
+test "nothing is suggested for a full mode, or for an urgent command that's locked" {
+  var design = sound_design()
+  for input in Input.all { design.assign(preview, input, mute) }
+  expect suggest(Survey(design), :trap(preview)) is none
+  design.put_command(mute, Command { name: "Mute", is_urgent: true, is_locked: true })
+  expect suggest(Survey(design), :buried(mute)) is none
+}
+
+test "a fix clears its finding, and no mode loses a command" (fillings: List<Filling>, pick: u8) {
+  set_time_limit(120s)
+  design = filled_with(fillings)
+  survey = Survey(design)
+  findings = review(survey)
+  if findings.is_empty() { return }
+  finding = findings[Int(pick) % findings.size]
+  fix = suggest(survey, finding) else return
+
+  var fixed = copy design
+  fix.apply(edit fixed)
+  expect not review(Survey(fixed)).has(finding)
+  expect fixed.commands == design.commands
+  for id, mode in design.modes {
+    expect mode.slots.all((_, slot) => fixed.modes[id].offers(slot.command))
+  }
+}
