@@ -48,7 +48,7 @@ pub fn detail(survey: Survey, finding: Finding) -> Text {
     :buried(command) => buried_detail(survey, command)
     :odd(mode, input) => {
       usual = habits.usual_command(design, input) else panic("an odd input has a usual command")
-      "{input.label} is {design.commands[usual].name} in {habits.times_on(design, input, usual)} of the {design.modes.size} modes, but here it's {name_on(design, mode, input)}."
+      "{input.label} is “{design.commands[usual].name}” in {habits.times_on(design, input, usual)} of the {design.modes.size} modes, but here it's “{name_on(design, mode, input)}”."
     }
     :moved(mode, input) => {
       command = design.modes[mode].slots[input].command
@@ -65,11 +65,11 @@ pub fn advice(design: Design, fix: Fix) -> Text {
   match fix {
     :fill(command, input, modes) => {
       names = modes.map(mode => design.modes[mode].name).join(", ")
-      "Put {design.commands[command].name} on {input.label} in {names}."
+      "Put “{design.commands[command].name}” on {input.label} in {names}."
     }
     :displace(command, input, mode, spare) => match design.command_on(mode, input) {
-      some(other) => "Put {design.commands[command].name} on {input.label}, and move {other.name} to {spare.label}."
-      none => "Move {design.commands[command].name} to {input.label}."
+      some(other) => "Put “{design.commands[command].name}” on {input.label}, and move “{other.name}” to {spare.label}."
+      none => "Move “{design.commands[command].name}” to {input.label}."
     }
   }
 }

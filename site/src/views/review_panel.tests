@@ -13,7 +13,7 @@ test "the example's faults are listed, and each is explained" {
     ),
     (
       "Back does something else in Keyboard",
-      "Back is Go back in 7 of the 9 modes, but here it's Delete letter.",
+      "Back is “Go back” in 7 of the 9 modes, but here it's “Delete letter”.",
     ),
     (
       "Save as favorite moves in Route preview",
@@ -65,12 +65,12 @@ test "the limit decides which urgent commands are buried" {
 test "each fix does what it says, and together they clear the review" {
   tab = open_tab("/")
   for advice in [
-    "Put Show map on Map in Keyboard.",
-    "Put Show map on Map in Settings.",
-    "Put Cancel route on Hold Back in Map.",
-    "Put Go back on Back, and move Delete letter to Hold Back.",
-    "Move Save as favorite to Star.",
-    "Put Night colors on Hold Menu in Main menu.",
+    "Put “Show map” on Map in Keyboard.",
+    "Put “Show map” on Map in Settings.",
+    "Put “Cancel route” on Hold Back in Map.",
+    "Put “Go back” on Back, and move “Delete letter” to Hold Back.",
+    "Move “Save as favorite” to Star.",
+    "Put “Night colors” on Hold Menu in Main menu.",
   ] {
     expect tab.texts(css(".advice")) == [advice]
     tab.click("Apply fix")
