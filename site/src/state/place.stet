@@ -3,15 +3,26 @@ import ../rules/controls { Input }
 import ../rules/design { ModeId, the_map }
 import ./workspace
 
+pub table Tab | label: Str {
+  assign      | "Assign"
+  counts      | "Press counts"
+}
+
 // What a dialog is open for.
 pub type Editing = slot(ModeId, Input)
 
+pub var tab = Tab.assign
 pub var editing: Editing? = none
 var chosen_mode = the_map
 
 pub live mode = workspace.or_the_map(@chosen_mode)
 
-pub fn show_mode(id: ModeId) { @chosen_mode = id }
+pub fn show_tab(chosen: Tab) { @tab = chosen }
+
+pub fn show_mode(id: ModeId) {
+  @chosen_mode = id
+  @tab = :assign
+}
 
 pub fn open_editor(subject: Editing) { @editing = subject }
 

@@ -1,0 +1,114 @@
+// The tab that lists every command with its press counts.
+import fields
+import extra/data_table { Column, column }
+import ../rules/counts { Count }
+import ../rules/design { CommandId, ModeId, Situation, the_map }
+import ../state/workspace
+import ./keys { Marks, Way }
+import ./mode_select { ModeSelect }
+import ./wording
+
+// The counts are ranks, which the table sorts by. The cells draw the counts themselves.
+data Line { id: Int, name: Text, parked: Int, driving: Int, worst: Int }
+pub Line is fields.Fields
+
+fn lines(from: ModeId) -> List<Line> {
+  workspace.design.commands.map((id, command) => Line {
+    id: Int(id),
+    name: command.name,
+    parked: counts.count(workspace.survey, id, from, :parked).rank(),
+    driving: counts.count(workspace.survey, id, from, :driving).rank(),
+    worst: counts.worst_count(workspace.survey, id).rank(),
+  })
+}
+
+const columns: List<Column> = [
+  column("name", "Command"),
+  column("parked", "Parked", searchable: false),
+  column("driving", "Driving", searchable: false),
+  column("worst", "Worst case", searchable: false),
+  column("way", "Shortest way", has_data: false),
+]
+
+pub view PressCounts() {
+  var chosen = the_map
+  live from = workspace.or_the_map(@chosen)
+  live table = data_table.table(lines(@from), line => "{line.id}", columns, is_paged: false)
+
+  <div class="row">
+    <data_table.Search table={@table}/>
+    <label class="from">"Count from" <ModeSelect mode={@from} on.choose={@chosen = value}/></label>
+  </div>
+  <div class="spreads">
+    for situation in Situation.all { <Spread from={@from} situation={situation}/> }
+  </div>
+  <data_table.Table
+    table={@table}
+    class="counts"
+    label="Press counts"
+    empty="There are no commands yet."
+  >
+    view cell(line, field) {
+      <Cell id={CommandId(line.id)} from={@from} field={field}/>
+    }
+  </data_table.Table>
+  <small class="muted">
+    "The worst case is while driving, from the farthest mode that can be opened and isn't a trap."
+  </small>
+}
+
+view Cell(id: CommandId, from: ModeId, field: Str) {
+  command = workspace.design.commands.get(id) else return
+
+  match field {
+    "name" => <span class="command">{command.name} <Marks command={command}/></span>
+    "parked" => <Figure count={counts.count(workspace.survey, id, from, :parked)}/>
+    "driving" => <Figure count={counts.count(workspace.survey, id, from, :driving)}/>
+    "worst" => {
+      if workspace.findings.has(:buried(id)) { <span class="badge danger buried">"Buried"</span> }
+      <Figure count={counts.worst_count(workspace.survey, id)}/>
+    }
+    else => if workspace.survey.way_to_command(id, from, :driving) is some(way) {
+      <Way presses={way}/>
+    } else if workspace.survey.way_to_command(id, from, :parked) is some(way) {
+      <Way presses={way}/>
+      <small class="muted">" parked only"</small>
+    }
+  }
+}
+
+fn shade(count: Count) -> Literal {
+  match count {
+    :presses(1) => "depth-1"
+    :presses(2) => "depth-2"
+    :presses(3) => "depth-3"
+    :presses(_) => "depth-more"
+    :locked => "depth-locked"
+    :no_way => "depth-none"
+  }
+}
+
+view Figure(count: Count) {
+  <span class="figure {shade(count)}">{wording.count(count)}</span>
+}
+
+// A bar that shows how many commands take each number of presses.
+view Spread(from: ModeId, situation: Situation) {
+  <span class="muted">{situation.label}</span>
+  <div class="spread spread-{situation.name}">
+    for count, commands in counts.spread(workspace.survey, from, situation) {
+      label = if count is :presses(presses) {
+        wording.presses(presses)
+      } else {
+        wording.count(count)
+      }
+      <span
+        class={shade(count)}
+        style.flex-grow={commands}
+        data-tip={commands.with_noun("command", "commands")}
+      >
+        "{label}: " <strong>"{commands}"</strong>
+      </span>
+    }
+  </div>
+}

@@ -1,0 +1,36 @@
+import test_tabs { BrowserTab, css, open_tab }
+
+with test_tabs
+
+// The parked, driving and worst counts of one command, and then its way.
+fn row(tab: BrowserTab, name: Str) -> List<Text> {
+  tab.type(css("input[type=search]"), name)
+  tab.press("enter")
+  tab.texts(css(".figure")) + tab.texts(css(".counts kbd"))
+}
+
+test "the counts and ways match those worked out by hand" {
+  tab = open_tab("/")
+  tab.click("Press counts")
+  expect row(tab, "Mute") == ["1", "1", "1", "Hold Voice"]
+  expect row(tab, "Cancel") == ["3", "3", "4", "Star", "Knob", "Hold Back"]
+  expect tab.count(css(".buried")) == 1
+  expect row(tab, "Type an") == ["2", "Locked", "Locked", "OK", "Hold OK"]
+  expect row(tab, "Night") == ["3", "No way", "No way", "Menu", "Hold Knob", "OK"]
+  tab.type("Count from", "Route preview")
+  expect row(tab, "Cancel") == ["2", "2", "4", "Knob", "Hold Back"]
+}
+
+test "the bars share out all forty commands, and follow a change" {
+  tab = open_tab("/")
+  tab.click("Press counts")
+  expect tab.texts(css(".spread-parked > span"))
+    == ["1 press: 13", "2 presses: 14", "3 presses: 13"]
+  expect tab.texts(css(".spread-driving > span"))
+    == ["1 press: 13", "2 presses: 12", "3 presses: 6", "Locked: 8", "No way: 1"]
+  tab.click(css(".title", text: "Cancel route is urgent, but too far away"))
+  tab.click("Apply fix")
+  expect tab.texts(css(".spread-parked > span"))
+    == ["1 press: 14", "2 presses: 14", "3 presses: 12"]
+  expect row(tab, "Cancel") == ["1", "1", "2", "Hold Back"]
+}
