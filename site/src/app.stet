@@ -5,28 +5,19 @@ import ./state/place { Tab }
 import ./state/workspace
 import ./views/assign { Assign }
 import ./views/editors { Editors }
+import ./views/hotkeys
 import ./views/press_counts { PressCounts }
 import ./views/review_panel { ReviewPanel }
+import ./views/test_drive { TestDrive }
 import ./views/top_bar { TopBar }
-
-type Shortcut = undo | redo
-
-const keys: List<shortcuts.Command<Shortcut>> = [
-  shortcuts.Command { id: :undo, label: "Undo", keys: "mod+z" },
-  shortcuts.Command { id: :redo, label: "Redo", keys: "mod+shift+z" },
-]
-
-fn run(shortcut: Shortcut) {
-  match shortcut {
-    :undo => workspace.step_back()
-    :redo => workspace.step_forward()
-  }
-}
 
 view Page() {
   var listener = shortcuts.Listener()
 
-  <div class="app" on.keydown={if @listener.press(event, keys) is some(shortcut) { run(shortcut) }}>
+  <div
+    class="app"
+    on.keydown={if @listener.press(event, hotkeys.active()) is some(hotkey) { hotkeys.run(hotkey) }}
+  >
     <TopBar/>
     <div class="desk">
       <Workbench/>
@@ -52,6 +43,7 @@ view Workbench() {
       match place.tab {
         :assign => <Assign/>
         :counts => <PressCounts/>
+        :drive => <TestDrive/>
       }
     </tabs.Panel>
   </main>

@@ -6,6 +6,7 @@ import ./workspace
 pub table Tab | label: Str {
   assign      | "Assign"
   counts      | "Press counts"
+  drive       | "Test drive"
 }
 
 // What a dialog is open for.

@@ -59,6 +59,7 @@ h3 {
 .slot.flagged { background: #ffc15e1f; box-shadow: inset 0 0 0 1px #ffc15e99; }
 .slot small { flex: none; width: 2.2rem; color: var(--cockpit-dim); font-size: 0.72rem; }
 .name { min-width: 0; overflow-wrap: anywhere; white-space: normal; }
+.moving .lockable .name { color: var(--cockpit-dim); text-decoration: line-through; }
 .vacant { color: #7d8e98; font-style: italic; }
 .opens { display: flex; margin-inline-start: auto; color: var(--cockpit-dim); font-size: 0.8em; }
 

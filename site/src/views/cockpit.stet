@@ -1,18 +1,26 @@
 // The wheel in one mode, with what each of its controls does there on either side.
 import icons { Icon }
 import ../rules/controls { Control, Input }
-import ../rules/design { ModeId }
+import ../rules/design { ModeId, Situation }
 import ../state/workspace
 import ./keys { ControlIcon, Marks }
 import ./wheel { Wheel }
 
 // `children` is what the display shows. `on.use` comes from the wheel and from the slots alike.
-pub view Cockpit(mode: ModeId, children: view(), on.use: Input) {
+pub view Cockpit(
+  mode: ModeId,
+  situation: Situation = :parked,
+  lit: Input? = none,
+  children: view(),
+  on.use: Input,
+) {
   var pointed_at: Input? = none
 
-  <div class="cockpit dark">
+  <div class="cockpit dark" class.moving={situation == :driving}>
     <div class="layout">
-      <div class="middle"><Wheel lit={@pointed_at} on.use={on.use(value)}>children()</Wheel></div>
+      <div class="middle">
+        <Wheel lit={lit else @pointed_at} on.use={on.use(value)}>children()</Wheel>
+      </div>
       for i, side in sides key i {
         <div class="spoke-{i}">
           for control in side {
@@ -43,6 +51,7 @@ view SlotButton(mode: ModeId, input: Input, ...button) {
 
   <button
     class="plain slot"
+    class.lockable={@command?.is_locked else false}
     class.flagged={workspace.is_inconsistent(mode, input)}
     aria-label="{input.label}: {@command?.name else "empty"}"
     ...

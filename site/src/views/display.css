@@ -21,6 +21,7 @@ header {
   white-space: nowrap;
 }
 
+.speed { color: var(--glow); }
 .mode-name { overflow: hidden; text-overflow: ellipsis; }
 
 .street, .river, .route { fill: none; stroke-linecap: round; stroke-linejoin: round; }

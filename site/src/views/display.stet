@@ -1,12 +1,18 @@
 // The instrument display that shows through the top of the wheel.
-import ../rules/design { Mode, Picture }
+import ../rules/design { Mode, Picture, Situation }
 
-pub view Display(mode: Mode) {
+pub view Display(mode: Mode, situation: Situation = :parked, children: view()) {
   <div class="display">
     <svg viewBox="0 0 270 140" aria-hidden="true" key={mode.name}>
       <Scene picture={mode.picture}/>
     </svg>
-    <header><strong class="mode-name">{mode.name}</strong></header>
+    <header>
+      <strong class="mode-name">{mode.name}</strong>
+      <span class="speed">
+        if situation == :parked { "P" } else { "62 km/h" }
+      </span>
+    </header>
+    children()
   </div>
 }
 
