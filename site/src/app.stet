@@ -1,5 +1,6 @@
 import widgets/shortcuts
 import widgets/tabs
+import widgets/toasts
 import widgets/tooltips
 import ./state/place { Tab }
 import ./state/workspace
@@ -24,6 +25,7 @@ view Page() {
       <ReviewPanel/>
     </div>
     <Editors/>
+    <toasts.ToastList/>
     <tooltips.Tooltips/>
   </div>
 }

@@ -136,3 +136,17 @@ pub fn Design.put_command(edit self, id: CommandId, command: Command) {
   if command.effect is :opens(target) and not @modes.has(target) { return }
   @commands[id] = command
 }
+
+// Deletes a command, and empties the slots that had it.
+pub fn Design.remove_command(edit self, id: CommandId) {
+  for _, edit mode in @modes { mode.slots.retain((_, slot) => slot.command != id) }
+  @commands.retain((other, _) => other != id)
+}
+
+pub fn Design.unused_command_id(self) -> CommandId {
+  claim not @commands.has(result)
+
+  var number = @commands.size
+  while @commands.has(CommandId(number)) { number += 1 }
+  CommandId(number)
+}

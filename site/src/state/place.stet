@@ -1,6 +1,6 @@
 // Where the designer is in the page.
 import ../rules/controls { Input }
-import ../rules/design { ModeId, the_map }
+import ../rules/design { CommandId, ModeId, the_map }
 import ./workspace
 
 pub table Tab | label: Str {
@@ -10,7 +10,7 @@ pub table Tab | label: Str {
 }
 
 // What a dialog is open for.
-pub type Editing = slot(ModeId, Input)
+pub type Editing = slot(ModeId, Input) | command(CommandId) | new_command
 
 pub var tab = Tab.assign
 pub var editing: Editing? = none

@@ -1,5 +1,6 @@
 import ../state/place
 import ../state/workspace
+import ./command_editor { CommandEditor }
 import ./slot_picker { SlotPicker }
 
 // Draws the open dialog, unless another tab has deleted what it's about.
@@ -9,6 +10,8 @@ pub view Editors() {
       mode={mode}
       input={input}
     />
+    some(:command(id)) if workspace.design.commands.has(id) => <CommandEditor key={id} id={id}/>
+    some(:new_command) => <CommandEditor id={none}/>
     else => {}
   }
 }

@@ -5,7 +5,8 @@
 
 .spreads { display: grid; grid-template-columns: auto 1fr; align-items: center; gap: 4px 12px; font-size: 0.8rem; }
 .spread { display: flex; flex-wrap: wrap; gap: 2px; }
-.spread > span { flex-basis: 0; padding: 3px 8px; border-radius: 5px; white-space: nowrap; }
+.spread > span { flex-basis: 0; padding-block: 3px; border-radius: 5px; text-indent: 8px; white-space: nowrap; }
+.spread strong { margin-inline-end: 8px; }
 
 .figure {
   display: inline-block;

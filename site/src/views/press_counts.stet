@@ -1,8 +1,11 @@
 // The tab that lists every command with its press counts.
 import fields
+import icons { Icon }
 import extra/data_table { Column, column }
 import ../rules/counts { Count }
 import ../rules/design { CommandId, ModeId, Situation, the_map }
+import ../state/drive
+import ../state/place
 import ../state/workspace
 import ./keys { Marks, Way }
 import ./mode_select { ModeSelect }
@@ -24,10 +27,11 @@ fn lines(from: ModeId) -> List<Line> {
 
 const columns: List<Column> = [
   column("name", "Command"),
-  column("parked", "Parked", searchable: false),
-  column("driving", "Driving", searchable: false),
-  column("worst", "Worst case", searchable: false),
-  column("way", "Shortest way", has_data: false),
+  column("parked", "Parked", width: 100, searchable: false),
+  column("driving", "Driving", width: 100, searchable: false),
+  column("worst", "Worst case", width: 160, searchable: false),
+  column("way", "Shortest way", width: 330, has_data: false),
+  data_table.actions_column("Try"),
 ]
 
 pub view PressCounts() {
@@ -38,6 +42,9 @@ pub view PressCounts() {
   <div class="row">
     <data_table.Search table={@table}/>
     <label class="from">"Count from" <ModeSelect mode={@from} on.choose={@chosen = value}/></label>
+    <button class="end" on.click={place.open_editor(:new_command)}>
+      <Icon name={icons.plus}/>"Add command"
+    </button>
   </div>
   <div class="spreads">
     for situation in Situation.all { <Spread from={@from} situation={situation}/> }
@@ -61,7 +68,24 @@ view Cell(id: CommandId, from: ModeId, field: Str) {
   command = workspace.design.commands.get(id) else return
 
   match field {
-    "name" => <span class="command">{command.name} <Marks command={command}/></span>
+    "name" => <span class="command">
+      <button
+        class="link"
+        aria-label="Edit {command.name}"
+        on.click={place.open_editor(:command(id))}
+      >
+        {command.name}
+      </button>
+      <Marks command={command}/>
+    </span>
+    "actions" => <button
+      class="ghost icon small"
+      aria-label="Show {command.name} on the wheel"
+      data-tip="Show on the wheel"
+      on.click={show_on_wheel(id, from)}
+    >
+      <Icon name={icons.play}/>
+    </button>
     "parked" => <Figure count={counts.count(workspace.survey, id, from, :parked)}/>
     "driving" => <Figure count={counts.count(workspace.survey, id, from, :driving)}/>
     "worst" => {
@@ -75,6 +99,15 @@ view Cell(id: CommandId, from: ModeId, field: Str) {
       <small class="muted">" parked only"</small>
     }
   }
+}
+
+fn show_on_wheel(command: CommandId, from: ModeId) {
+  is_parked_only = workspace.survey.way_to_command(command, from, :driving) is none
+  drive.set_situation(if is_parked_only { :parked } else { :driving })
+  drive.start_from(from)
+  drive.set_goal(command)
+  drive.demonstrate()
+  place.show_tab(:drive)
 }
 
 fn shade(count: Count) -> Literal {

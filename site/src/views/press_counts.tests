@@ -34,3 +34,13 @@ test "the bars share out all forty commands, and follow a change" {
     == ["1 press: 14", "2 presses: 14", "3 presses: 12"]
   expect row(tab, "Cancel") == ["1", "1", "2", "Hold Back"]
 }
+
+test "a row's way plays on the wheel, from the chosen mode and parked if need be" {
+  tab = open_tab("/")
+  tab.click("Press counts")
+  tab.type("Count from", "Main menu")
+  expect row(tab, "Night") == ["2", "No way", "No way", "Hold Knob", "OK"]
+  tab.click("Show Night colors on the wheel")
+  test_tabs.wait(5s)
+  expect tab.texts(css(".trail li")) == ["1. Hold Knob Open settings", "2. OK Night colors"]
+}

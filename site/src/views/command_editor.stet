@@ -1,0 +1,84 @@
+// The dialog in which a command is added, changed or deleted.
+import unicode
+import widgets/dialog { Dialog }
+import widgets/toasts
+import ../rules/design { Command, CommandId, Effect }
+import ../state/place
+import ../state/workspace
+import ./name_field { NameField, name_problem }
+import ./wording
+
+// `id` is none for a new command.
+pub view CommandEditor(id: CommandId?) {
+  var draft = if id is some(known) {
+    copy workspace.design.commands[known]
+  } else {
+    Command { name: "" }
+  }
+
+  var has_tried = false
+
+  live taken = workspace.design.commands
+    .filter((other, _) => id != other)
+    .map((_, command) => copy command.name)
+  live problem = name_problem(@draft.name, @taken)
+
+  fn save() {
+    @has_tried = true
+    if @problem is not none { return }
+    (target, command) = (id, Command { ..@draft, name: unicode.trim(@draft.name) })
+    workspace.change(it => it.put_command(target else it.unused_command_id(), command))
+    place.close_editor()
+  }
+
+  fn delete(target: CommandId) {
+    toasts.show("Deleted {workspace.design.commands[target].name}, and emptied its slots.")
+    place.close_editor()
+    workspace.change(it => it.remove_command(target))
+  }
+
+  <Dialog aria-label="Command" on.close={place.close_editor()}>
+    <h2>
+      if id is none { "New command" } else { "Edit command" }
+    </h2>
+    <form on.submit={save()}>
+      <NameField name={edit @draft.name} problem={if @has_tried { @problem } else { none }}/>
+      <EffectField effect={edit @draft.effect}/>
+      <label>
+        <input type="checkbox" role="switch" checked={edit @draft.is_locked}/>
+        "Lock it while driving"
+      </label>
+      <label>
+        <input type="checkbox" role="switch" checked={edit @draft.is_urgent}/>"It's urgent"
+      </label>
+      <footer>
+        if id is some(known) {
+          <button type="button" class="danger" on.click={delete(known)}>"Delete"</button>
+        }
+        <button type="button" on.click={place.close_editor()}>"Cancel"</button>
+        <button class="primary">"Save"</button>
+      </footer>
+    </form>
+  </Dialog>
+}
+
+view EffectField(edit effect: Effect) {
+  live choices: List<Effect> =
+    [Effect.stays, :goes_back] + workspace.design.modes.map((id, _) => Effect.opens(id))
+
+  // Another tab may delete the chosen mode while this form is open.
+  task drop_deleted_mode {
+    run while not @choices.has(@effect)
+
+    @effect = :stays
+  }
+
+  <label>
+    "On the screen, it"
+    <select value={Int(@choices.find(@effect) else 0)} on.change={@effect = @choices[value]}>
+      for i, choice in @choices key choice {
+        <option value="{i}">{wording.effect(workspace.design, choice)}</option>
+      }
+    </select>
+  </label>
+}

@@ -1,0 +1,62 @@
+import test_tabs { css, open_tab }
+
+with test_tabs
+
+test "a new command needs a name of its own, and is then offered first" {
+  tab = open_tab("/")
+  tab.click("Press counts")
+  tab.click("Add command")
+  tab.click("Save")
+  expect tab.is_visible("Give it a name.")
+  tab.type("Name", " zoom IN ")
+  tab.click("Save")
+  expect tab.is_visible("That name is taken.")
+  tab.type("Name", " Quick settings ")
+  tab.type("On the screen, it", "Opens Settings")
+  tab.click("Save")
+  expect tab.is_visible("1 command is on no slot")
+    and tab.is_visible("Night colors is behind a locked step")
+  tab.click("Assign")
+  tab.click("Hold Menu: empty")
+  tab.press("enter")
+  expect tab.is_visible("Hold Menu: Quick settings")
+    and not tab.is_visible("Night colors is behind a locked step")
+}
+
+test "locking a step sends the driving count the long way round" {
+  tab = open_tab("/")
+  tab.click("Press counts")
+  tab.click("Edit Open search")
+  tab.click("Lock it while driving")
+  tab.click("Save")
+  tab.type(css("input[type=search]"), "charger")
+  tab.press("enter")
+  expect tab.texts(css(".figure")) == ["2", "4", "4"]
+  expect tab.texts(css(".counts kbd")) == ["Menu", "Star", "Back", "Turn right"]
+}
+
+test "a form that's abandoned leaves nothing behind" {
+  tab = open_tab("/")
+  tab.click("Press counts")
+  tab.click("Edit Zoom in")
+  tab.type("Name", "Closer")
+  tab.click("It's urgent")
+  tab.press("escape")
+  tab.click("Edit Zoom in")
+  expect tab.value("Name") == "Zoom in" and not tab.is_checked("It's urgent")
+  tab.click("Save")
+  expect tab.is_disabled("Undo")
+}
+
+test "deleting a command empties its slots, and ends a drive's hunt for it" {
+  tab = open_tab("/")
+  tab.click("Press counts")
+  tab.click("Show Zoom in on the wheel")
+  tab.click("Press counts")
+  tab.click("Edit Zoom in")
+  tab.click("Delete")
+  tab.click("Test drive")
+  expect tab.is_visible("Turn right: empty") and tab.value("Goal") == ""
+  tab.click("Undo")
+  expect tab.is_visible("Turn right: Zoom in")
+}
