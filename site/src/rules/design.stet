@@ -143,6 +143,29 @@ pub fn Design.remove_command(edit self, id: CommandId) {
   @commands.retain((other, _) => other != id)
 }
 
+// Deletes any mode but the map. Commands that opened it stay put, and modes that went back to it go
+// back to the map.
+pub fn Design.remove_mode(edit self, id: ModeId) {
+  if id == the_map { return }
+  for _, edit command in @commands {
+    if command.effect == :opens(id) { command.effect = :stays }
+  }
+
+  for _, edit mode in @modes {
+    if mode.parent == id { mode.parent = the_map }
+  }
+
+  @modes.retain((other, _) => other != id)
+}
+
+pub fn Design.unused_mode_id(self) -> ModeId {
+  claim not @modes.has(result)
+
+  var number = @modes.size
+  while @modes.has(ModeId(number)) { number += 1 }
+  ModeId(number)
+}
+
 pub fn Design.unused_command_id(self) -> CommandId {
   claim not @commands.has(result)
 

@@ -13,6 +13,10 @@ pub fn usual_command(design: Design, input: Input) -> CommandId? {
   candidates.first_where(command => times_on(design, input, command) * 2 > design.modes.size)
 }
 
+pub fn usual_slots(design: Design) -> List<(Input, CommandId)> {
+  Input.all.filter_map(input => usual_command(design, input).map(command => (input, command)))
+}
+
 // The input that has a command in the most modes. A tie goes to the one in the earlier mode.
 pub fn usual_input(design: Design, command: CommandId) -> Input? {
   var inputs = List<Input>()

@@ -10,7 +10,7 @@ pub table Tab | label: Str {
 }
 
 // What a dialog is open for.
-pub type Editing = slot(ModeId, Input) | command(CommandId) | new_command
+pub type Editing = slot(ModeId, Input) | command(CommandId) | new_command | mode(ModeId) | new_mode
 
 pub var tab = Tab.assign
 pub var editing: Editing? = none

@@ -1,4 +1,5 @@
 // The tab in which slots are filled, a mode at a time.
+import icons { Icon }
 import widgets/tabs
 import ../rules/design { ModeId, Situation, the_map }
 import ../state/place
@@ -21,6 +22,22 @@ pub view Assign() {
         if workspace.is_trap(mode) { <span class="trap-dot" role="img" aria-label="Trap"></span> }
       }
     </tabs.Tabs>
+    <button
+      class="ghost icon"
+      aria-label="Edit this mode"
+      data-tip="Edit this mode"
+      on.click={place.open_editor(:mode(place.mode))}
+    >
+      <Icon name={icons.pencil}/>
+    </button>
+    <button
+      class="ghost icon"
+      aria-label="Add a mode"
+      data-tip="Add a mode"
+      on.click={place.open_editor(:new_mode)}
+    >
+      <Icon name={icons.plus}/>
+    </button>
   </div>
   <tabs.Panel id="modes" class="mode-panel">
     <Cockpit mode={place.mode} on.use={place.open_editor(:slot(place.mode, value))}>

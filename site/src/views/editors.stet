@@ -1,6 +1,7 @@
 import ../state/place
 import ../state/workspace
 import ./command_editor { CommandEditor }
+import ./mode_editor { ModeEditor }
 import ./slot_picker { SlotPicker }
 
 // Draws the open dialog, unless another tab has deleted what it's about.
@@ -12,6 +13,8 @@ pub view Editors() {
     />
     some(:command(id)) if workspace.design.commands.has(id) => <CommandEditor key={id} id={id}/>
     some(:new_command) => <CommandEditor id={none}/>
+    some(:mode(id)) if workspace.design.modes.has(id) => <ModeEditor key={id} id={id}/>
+    some(:new_mode) => <ModeEditor id={none}/>
     else => {}
   }
 }

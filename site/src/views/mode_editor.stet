@@ -1,0 +1,77 @@
+// The dialog in which a mode is added, changed or deleted.
+import unicode
+import widgets/dialog { Dialog }
+import widgets/toasts
+import ../rules/design { Mode, ModeId, Picture, the_map }
+import ../rules/habits
+import ../state/place
+import ../state/workspace
+import ./mode_select { ModeSelect }
+import ./name_field { NameField, name_problem }
+
+// `id` is none for a new mode.
+pub view ModeEditor(id: ModeId?) {
+  var draft = if id is some(known) { copy workspace.design.modes[known] } else { Mode { name: "" } }
+  var wants_usual_slots = id is none
+  var has_tried = false
+
+  live parent = workspace.or_the_map(@draft.parent)
+  live taken =
+    workspace.design.modes.filter((other, _) => id != other).map((_, mode) => copy mode.name)
+  live problem = name_problem(@draft.name, @taken)
+
+  fn save() {
+    @has_tried = true
+    if @problem is not none { return }
+    target = id else workspace.design.unused_mode_id()
+    mode = Mode { ..@draft, name: unicode.trim(@draft.name), parent: @parent }
+    should_fill = @wants_usual_slots
+    workspace.change(it => {
+      usual = if should_fill { habits.usual_slots(it) } else { [] }
+      it.put_mode(target, mode.name, mode.parent, mode.picture)
+      for (input, command) in usual { it.assign(target, input, command) }
+    })
+
+    place.show_mode(target)
+    place.close_editor()
+  }
+
+  fn delete(target: ModeId) {
+    toasts.show(
+      "Deleted {workspace.design.modes[target].name}. Commands that opened it now stay put."
+    )
+    place.close_editor()
+    workspace.change(it => it.remove_mode(target))
+  }
+
+  <Dialog aria-label="Mode" on.close={place.close_editor()}>
+    <h2>
+      if id is none { "New mode" } else { "Edit mode" }
+    </h2>
+    <form on.submit={save()}>
+      <NameField name={edit @draft.name} problem={if @has_tried { @problem } else { none }}/>
+      <label>
+        "Going back leads to" <ModeSelect mode={@parent} on.choose={@draft.parent = value}/>
+      </label>
+      <label>
+        "Picture on the display"
+        <select value={edit @draft.picture}>
+          for picture in Picture.all { <option value={picture.name}>{picture.name}</option> }
+        </select>
+      </label>
+      if id is none {
+        <label>
+          <input type="checkbox" checked={edit @wants_usual_slots}/>
+          "Fill in the slots that most modes share"
+        </label>
+      }
+      <footer>
+        if id is some(known) and known != the_map {
+          <button type="button" class="danger" on.click={delete(known)}>"Delete"</button>
+        }
+        <button type="button" on.click={place.close_editor()}>"Cancel"</button>
+        <button class="primary">"Save"</button>
+      </footer>
+    </form>
+  </Dialog>
+}

@@ -1,0 +1,54 @@
+import test_tabs { css, open_tab }
+
+with test_tabs
+
+test "a new mode has the shared slots, or else is a trap" {
+  tab = open_tab("/")
+  tab.click("Add a mode")
+  tab.type("Name", "Charging")
+  tab.click("Save")
+  expect tab.texts(css(".slot .name:not(.vacant)"))
+    == ["Show map", "Open menu", "Repeat instruction", "Mute guidance", "Go back"]
+  expect tab.is_visible("Charging can't be opened")
+  tab.click("Add a mode")
+  tab.type("Name", "charging")
+  tab.click("Save")
+  expect tab.is_visible("That name is taken.")
+  tab.type("Name", "Weather")
+  tab.click("Fill in the slots that most modes share")
+  tab.click("Save")
+  expect tab.texts(css(".trapped")) == ["Keyboard", "Settings", "Weather"]
+}
+
+test "going back follows a mode's new parent, and the map can't be deleted" {
+  tab = open_tab("/")
+  tab.click("Edit this mode")
+  expect not tab.is_visible("Delete")
+  tab.click("Cancel")
+  tab.click("Search")
+  tab.click("Edit this mode")
+  expect tab.is_visible("Delete")
+  tab.type("Going back leads to", "Traffic")
+  tab.click("Save")
+  tab.click("Test drive")
+  tab.click("OK button")
+  tab.click("Back button")
+  expect tab.texts(css(".mode-name")) == ["Traffic"]
+}
+
+test "a mode can be deleted while other tabs are driving in it and editing it" {
+  (first, driver, editor) = (open_tab("/"), open_tab("/"), open_tab("/"))
+  driver.click("Test drive")
+  driver.click("OK button")
+  driver.click("Parked")
+  editor.click("Search")
+  editor.click("OK: Say a destination")
+  first.click("Search")
+  first.click("Edit this mode")
+  first.click("Delete")
+  expect first.texts(css(".mode-name")) == ["Map"] and first.is_visible("Keyboard can't be opened")
+  expect driver.texts(css(".mode-name")) == ["Map"]
+  expect editor.count(css("dialog")) == 0
+  first.click("Undo")
+  expect first.is_visible("OK: Say a destination") and first.is_visible("6 findings")
+}
