@@ -4,6 +4,7 @@ import widgets/toasts
 import widgets/tooltips
 import ./state/place { Tab }
 import ./state/workspace
+import ./views/all_slots { AllSlots }
 import ./views/assign { Assign }
 import ./views/editors { Editors }
 import ./views/hotkeys
@@ -44,6 +45,7 @@ view Workbench() {
     <tabs.Panel id="views" class="panel">
       match place.tab {
         :assign => <Assign/>
+        :slots => <AllSlots/>
         :counts => <PressCounts/>
         :drive => <TestDrive/>
       }

@@ -5,6 +5,7 @@ import ./workspace
 
 pub table Tab | label: Str {
   assign      | "Assign"
+  slots       | "All slots"
   counts      | "Press counts"
   drive       | "Test drive"
 }
