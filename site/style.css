@@ -9,6 +9,8 @@
   --glow: #4fe0cf;
   --glow-amber: #ffc15e;
   --glow-red: #ff8a80;
+  --glow-violet: #c3b0ff;
+  --cockpit: radial-gradient(ellipse at 50% 38%, #263843, #0e161c 70%);
   --cockpit-text: #e8eff2;
   --cockpit-dim: #93a4ae;
 }

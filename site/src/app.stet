@@ -8,6 +8,7 @@ import ./views/all_slots { AllSlots }
 import ./views/assign { Assign }
 import ./views/editors { Editors }
 import ./views/hotkeys
+import ./views/mode_tree { ModeTree }
 import ./views/press_counts { PressCounts }
 import ./views/review_panel { ReviewPanel }
 import ./views/test_drive { TestDrive }
@@ -46,6 +47,7 @@ view Workbench() {
       match place.tab {
         :assign => <Assign/>
         :slots => <AllSlots/>
+        :tree => <ModeTree/>
         :counts => <PressCounts/>
         :drive => <TestDrive/>
       }

@@ -6,6 +6,7 @@ import ./workspace
 pub table Tab | label: Str {
   assign      | "Assign"
   slots       | "All slots"
+  tree        | "Mode tree"
   counts      | "Press counts"
   drive       | "Test drive"
 }

@@ -2,7 +2,7 @@
   container-type: inline-size;
   overflow: hidden;
   border-radius: 18px;
-  background: radial-gradient(ellipse at 50% 38%, #263843, #0e161c 70%);
+  background: var(--cockpit);
   color: var(--cockpit-text);
 }
 

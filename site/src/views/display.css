@@ -1,12 +1,4 @@
-.display {
-  position: relative;
-  height: 100%;
-  overflow: hidden;
-  border-radius: 2.4cqw;
-  background: #0b1a21;
-  box-shadow: 0 0 0 0.5cqw #04070a, 0 0 7cqw #4fe0cf2b;
-  font-size: max(2.6cqw, 10px);
-}
+.display { position: relative; height: 100%; background: #0b1a21; }
 
 svg { display: block; width: 100%; animation: appear 0.25s; }
 

@@ -23,7 +23,16 @@
   height: calc(var(--height) * var(--unit));
 }
 
-.window { --x: 165; --y: 95; --width: 270; --height: 140; }
+.window {
+  --x: 165;
+  --y: 95;
+  --width: 270;
+  --height: 140;
+  overflow: hidden;
+  border-radius: 2.4cqw;
+  box-shadow: 0 0 0 0.5cqw #04070a, 0 0 7cqw #4fe0cf2b;
+  font-size: max(2.6cqw, 10px);
+}
 
 .key {
   --width: 63;

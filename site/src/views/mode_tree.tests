@@ -1,0 +1,29 @@
+import test_tabs { css, open_tab }
+
+with test_tabs
+
+test "the tree has each mode under the one that opens it, and its dead ends depend on the car" {
+  tab = open_tab("/")
+  tab.click("Mode tree")
+  expect tab.texts(css(".mode-name, .edge")).join(", ")
+    == "Map, OK, Search, Hold OK, Keyboard, Star, Route preview, Knob, Route options, Menu, Main menu, Star, Results, Knob, Traffic, Hold Knob, Settings"
+  expect tab.texts(css("li li .mode-name"))
+    == ["Keyboard", "Route options", "Results", "Traffic", "Settings"]
+  expect tab.texts(css(".barred")) == ["Hold OK", "Hold Knob"]
+  expect tab.texts(css(".dead-end .mode-name")) == ["Keyboard", "Settings"]
+  tab.click("Parked")
+  expect tab.count(css(".barred")) == 0
+  expect tab.texts(css(".dead-end .mode-name")) == ["Settings"]
+  expect tab.texts(css(".way-back"))[..3] == ["Start", "1 press back", "2 presses back"]
+}
+
+test "a mode that nothing opens is drawn apart, and a click goes to its slots" {
+  tab = open_tab("/")
+  tab.click("Main menu")
+  tab.click("Knob: Check traffic")
+  tab.click("Empty this slot")
+  tab.click("Mode tree")
+  expect tab.texts(css(".strays .mode-name")) == ["Traffic"] and tab.count(css(".node")) == 9
+  tab.click(css(".strays .node"))
+  expect tab.is_visible("OK: Take detour")
+}
