@@ -21,7 +21,10 @@ pub fn replay(design: Design, situation: Situation, from: ModeId, presses: [Inpu
   claim (result.last()?.mode else from) == ends_in(design, situation, from, presses)
 
   var steps = List<Step>(), mode = from
-  for input in presses {
+  for at, input in presses {
+    invariant mode == ends_in(design, situation, from, presses[..at])
+    invariant mode == (steps.last()?.mode else from)
+
     next = design.mode_after(mode, input, situation)
     steps.push(Step { input, outcome: outcome(design, situation, mode, input), mode: next })
     mode = next
