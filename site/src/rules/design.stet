@@ -158,6 +158,12 @@ pub fn Design.remove_mode(edit self, id: ModeId) {
   @modes.retain((other, _) => other != id)
 }
 
+pub fn Design.without_slots(self) -> Design {
+  var modes = copy @modes
+  for _, edit mode in modes { mode.slots.clear() }
+  Design { ..self, modes }
+}
+
 pub fn Design.unused_mode_id(self) -> ModeId {
   claim not @modes.has(result)
 

@@ -15,6 +15,7 @@ live store = storage.slot("design", example_design(), on.outside_change: @histor
 pub live survey = Survey(@store.value)
 pub live design = @survey.design
 pub live findings = review(@survey)
+pub live is_unreadable = @store.is_unreadable
 pub live can_undo = @history.can_undo()
 pub live can_redo = @history.can_redo()
 

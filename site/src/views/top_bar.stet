@@ -1,10 +1,13 @@
 import icons { Icon }
+import unicode
 import ../state/workspace
+import ./file_actions { FileActions }
 
 pub view TopBar() {
   <header>
     <img src="/wheel.svg" alt="" width="32" height="32"/>
     <h1>"Steering Wheel Button Map"</h1>
+    <DesignName key={workspace.design.name}/>
     <div class="actions">
       <button
         class="ghost icon"
@@ -24,6 +27,24 @@ pub view TopBar() {
       >
         <Icon name={icons.redo_2}/>
       </button>
+      <FileActions/>
     </div>
   </header>
+  if workspace.is_unreadable {
+    <p class="alert warning" role="alert">
+      "The design saved in this browser couldn't be read, so this is the example."
+    </p>
+  }
+}
+
+view DesignName() {
+  var draft = copy workspace.design.name
+
+  fn rename() {
+    name = copy unicode.trim(@draft)
+    if not name.is_empty() { workspace.change(it => it.name = copy name) }
+    @draft = workspace.design.name
+  }
+
+  <input aria-label="Name of the design" maxlength="60" value={edit @draft} on.change={rename()}/>
 }

@@ -1,0 +1,58 @@
+// The buttons that start a new design, open one from a file, and download this one.
+import browser
+import icons { Icon }
+import json
+import uploads
+import widgets/dialog
+import widgets/menus { Menu, MenuItem }
+import widgets/toasts
+import ../rules/design { Design }
+import ../rules/example { example_design }
+import ../state/workspace
+
+pub view FileActions() {
+  <Menu class="ghost">
+    view label() { <Icon name={icons.file_plus}/> "New" }
+    <MenuItem on.click={start_with(workspace.design.without_slots())}>
+      "These modes and commands, with empty slots"
+    </MenuItem>
+    <MenuItem on.click={start_with(Design("Untitled wheel"))}>"A blank design"</MenuItem>
+    <MenuItem on.click={start_with(example_design())}>"The example"</MenuItem>
+  </Menu>
+  <uploads.FileButton
+    class="ghost"
+    accept=".json"
+    multiple={false}
+    on.files={for file in value { open(file) }}
+  >
+    <Icon name={icons.folder_open}/>
+    "Open"
+  </uploads.FileButton>
+  <button class="ghost" on.click={download()}><Icon name={icons.download}/>"Download"</button>
+}
+
+fn download() {
+  Files.download(File([json.encode(workspace.design)], "{workspace.design.name}.json"))
+}
+
+action open(file: File) {
+  queue if running
+
+  text = await Files.read_text(file)
+  if text is some(contents) and json.try_decode<Design>(contents) is some(opened) {
+    start_with(opened)
+  } else {
+    toasts.show("That file isn't a design from this page, so nothing was changed.", kind: :error)
+  }
+}
+
+action start_with(replacement: Design) {
+  skip if running
+
+  is_sure = await dialog.confirm(
+    "Replace “{workspace.design.name}”?",
+    detail: "Undo brings it back until you close or reload the page. To keep it for good, download it first.",
+    accept: "Replace",
+  )
+  if is_sure { workspace.change((edit it) => it = copy replacement) }
+}

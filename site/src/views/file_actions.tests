@@ -1,0 +1,64 @@
+import test_tabs { BrowserTab, css, open_tab }
+
+with test_tabs
+
+fn choose_file(tab: BrowserTab, bytes: [u8]) {
+  tab.add_file("wheel.json", "application/json", bytes)
+  tab.type(css("input[type=file]"), "wheel.json")
+}
+
+test "a downloaded design opens in another browser" {
+  tab = open_tab("/")
+  tab.click("Apply fix")
+  for name in [" Coupé ", "  "] {
+    tab.type("Name of the design", name)
+    tab.press("enter")
+  }
+
+  expect tab.value("Name of the design") == "Coupé"
+  tab.click("Download")
+  saved = tab.downloads()[0]
+  expect saved.name == "Coupé.json"
+
+  other = open_tab("/", browser: "colleague")
+  choose_file(other, saved.body)
+  other.click("Replace")
+  expect other.value("Name of the design") == "Coupé" and other.is_visible("5 findings")
+}
+
+test "a file that isn't a whole design is refused" {
+  tab = open_tab("/")
+  choose_file(tab, each("", "hello", `{"name":"No map","modes":[],"commands":[]}`).bytes)
+  expect tab.is_visible("That file isn't a design from this page, so nothing was changed.")
+  expect tab.is_disabled("Undo")
+}
+
+test "emptying the slots asks first, makes every other mode a trap, and can be undone" {
+  tab = open_tab("/")
+  for (answer, traps) in [("Cancel", 2), ("Replace", 8)] {
+    tab.click("New")
+    tab.click("These modes and commands, with empty slots")
+    tab.click(answer)
+    expect tab.count(css(".trapped")) == traps
+  }
+
+  expect tab.is_visible("40 commands are on no slot")
+  tab.click("Undo")
+  expect tab.is_visible("6 findings")
+}
+
+test "every tab can show a blank design" {
+  tab = open_tab("/")
+  tab.click("New")
+  tab.click("A blank design")
+  tab.click("Replace")
+  for name in ["All slots", "Mode tree", "Test drive", "Press counts"] { tab.click(name) }
+  expect tab.is_visible("There are no commands yet.")
+}
+
+test "the page says so if what was saved can't be read" {
+  tab = open_tab("/")
+  tab.store(:local, "design", "damaged")
+  tab.reload()
+  expect tab.has_text(css(".alert"), "couldn't be read") and tab.is_visible("6 findings")
+}
