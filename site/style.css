@@ -14,3 +14,9 @@
   --cockpit-text: #e8eff2;
   --cockpit-dim: #93a4ae;
 }
+
+@page { margin: 14mm; }
+
+@media print {
+  :root, body { color-scheme: light; background: white; }
+}

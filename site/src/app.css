@@ -6,3 +6,12 @@ main, .panel { display: grid; grid-template-columns: minmax(0, 1fr); gap: 12px; 
   .app { padding-inline: 10px; }
   .desk { grid-template-columns: minmax(0, 1fr); }
 }
+
+@media screen {
+  .on-paper { display: none; }
+}
+
+@media print {
+  .app { padding: 0; }
+  .app > :global(:not(.on-paper, dialog)) { display: none; }
+}

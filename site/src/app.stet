@@ -11,6 +11,7 @@ import ./views/editors { Editors }
 import ./views/hotkeys
 import ./views/mode_tree { ModeTree }
 import ./views/press_counts { PressCounts }
+import ./views/print_sheet { PrintPreview, PrintSheet }
 import ./views/review_panel { ReviewPanel }
 import ./views/test_drive { TestDrive }
 import ./views/top_bar { TopBar }
@@ -27,6 +28,8 @@ view Page() {
       <Workbench/>
       <ReviewPanel/>
     </div>
+    // The browser's own Print gives the mapping too, whichever tab is open.
+    <div class="on-paper light"><PrintSheet/></div>
     <Editors/>
     <dialog.ConfirmDialog/>
     <toasts.ToastList/>
@@ -52,6 +55,7 @@ view Workbench() {
         :tree => <ModeTree/>
         :counts => <PressCounts/>
         :drive => <TestDrive/>
+        :print => <PrintPreview/>
       }
     </tabs.Panel>
   </main>

@@ -9,6 +9,7 @@ pub table Tab | label: Str {
   tree        | "Mode tree"
   counts      | "Press counts"
   drive       | "Test drive"
+  print       | "Print"
 }
 
 // What a dialog is open for.
