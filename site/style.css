@@ -15,6 +15,8 @@
   --cockpit-dim: #93a4ae;
 }
 
+dialog form footer .danger { margin-inline-end: auto; }
+
 @page { margin: 14mm; }
 
 @media print {

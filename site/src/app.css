@@ -5,6 +5,7 @@ main, .panel { display: grid; grid-template-columns: minmax(0, 1fr); gap: 12px; 
 @media (width < 60rem) {
   .app { padding-inline: 10px; }
   .desk { grid-template-columns: minmax(0, 1fr); }
+  .views { flex-wrap: wrap; row-gap: 0; }
 }
 
 @media screen {

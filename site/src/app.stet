@@ -38,9 +38,10 @@ view Page() {
 }
 
 view Workbench() {
-  <main>
+  <main id="workbench">
     <tabs.Tabs
       id="views"
+      class="views"
       aria-label="Views"
       items={Tab.all}
       selected={place.tab}

@@ -1,7 +1,8 @@
 // The list of what's wrong, which stays beside every tab.
 import icons { Icon }
+import widgets/toasts
 import ../rules/design { ModeId, PressLimit }
-import ../rules/fixes
+import ../rules/fixes { Fix }
 import ../rules/review { Finding }
 import ../state/place
 import ../state/workspace
@@ -13,7 +14,7 @@ pub view ReviewPanel() {
   live open =
     workspace.findings.first_where(finding => @chosen == finding) else workspace.findings.first()
 
-  <aside aria-label="Review" tabindex="-1">
+  <aside id="review" aria-label="Review" tabindex="-1">
     <h2>
       "Review "
       <span class="muted" role="status">
@@ -55,19 +56,13 @@ view Details(finding: Finding) {
   if @fix is some(fix) {
     <p class="advice"><Icon name={icons.lightbulb}/>{finding_text.advice(workspace.design, fix)}</p>
   }
+
   <div class="row">
     if @fix is some(fix) {
-      // The next finding's button takes this one's place, and mustn't get the rest of a double
-      // click.
-      <button
-        class="small primary"
-        on.click={if event.click_count < 2 { workspace.change(it => fix.apply(edit it)) }}
-      >
-        "Apply fix"
-      </button>
+      <button class="small primary" on.click={apply(fix)}>"Apply fix"</button>
     }
     if mode_to_show(finding) is some(mode) {
-      <button class="small" on.click={place.show_mode(mode)}>
+      <button class="small" on.click={go_to(mode)}>
         "Go to {workspace.design.modes[mode].name}"
       </button>
     }
@@ -77,6 +72,18 @@ view Details(finding: Finding) {
       </button>
     }
   </div>
+}
+
+// The slots that change may be in a mode that isn't showing, so a toast says what was done.
+fn apply(fix: Fix) {
+  toasts.show("Done: {finding_text.advice(workspace.design, fix)}", kind: :success)
+  workspace.change(it => fix.apply(edit it))
+}
+
+// On a phone, the review is a long way below the wheel.
+fn go_to(mode: ModeId) {
+  place.show_mode(mode)
+  Window.scroll_into_view("workbench")
 }
 
 fn mode_to_show(finding: Finding) -> ModeId? {

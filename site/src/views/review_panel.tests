@@ -79,7 +79,7 @@ test "each fix does what it says, and together they clear the review" {
   expect tab.texts(css(".finding .title")) == ["Night colors moves in Settings"]
   tab.click("Apply fix")
   expect tab.is_visible("Nothing to flag")
-  tab.click("Keyboard")
+  tab.click(css("[role=tab]", text: "Keyboard"))
   expect tab.is_visible("Map: Show map")
     and tab.is_visible("Back: Go back")
     and tab.is_visible("Hold Back: Delete letter")

@@ -34,4 +34,9 @@ select { max-width: 14rem; }
 .trail span { color: var(--muted-foreground); }
 .trail .refused { border-color: var(--destructive); border-style: dashed; }
 
+/* The verdict has room to wrap, so that the wheel doesn't move under a finger. */
+@media (width < 40rem) {
+  .verdict { min-height: 3lh; }
+}
+
 @keyframes rise { from { translate: 0 100%; } }

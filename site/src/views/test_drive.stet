@@ -17,6 +17,7 @@ pub view TestDrive() {
   live last = drive.steps.last()?.outcome
 
   <Toolbar/>
+  <p class="verdict" role="status">{verdict()}</p>
   <Cockpit
     mode={drive.mode}
     situation={drive.situation}
@@ -31,7 +32,6 @@ pub view TestDrive() {
       }
     </Display>
   </Cockpit>
-  <p class="verdict" role="status">{verdict()}</p>
   <Trail/>
 }
 

@@ -8,6 +8,9 @@ pub view TopBar() {
     <img src="/wheel.svg" alt="" width="32" height="32"/>
     <h1>"Steering Wheel Button Map"</h1>
     <DesignName key={workspace.design.name}/>
+    <button class="small to-review" on.click={Window.scroll_to("review")}>
+      "Review ({workspace.findings.size})"
+    </button>
     <div class="actions">
       <button
         class="ghost icon"

@@ -32,3 +32,21 @@ test "sliding off a button is neither a press nor a hold" {
   tab.pointer_up()
   expect tab.count(css("dialog")) == 0
 }
+
+test "a double click opens a slot, and doesn't pick the command that appears under it" {
+  tab = open_tab("/")
+  tab.resize(1366, 800)
+  tab.double_click("Back button")
+  expect tab.texts(css("dialog h2")) == ["Back in Map"]
+}
+
+test "a finger's hold opens the long press's slot, and lifting it picks nothing" {
+  tab = test_tabs.open_blank_tab()
+  tab.add_touch_screen()
+  tab.resize(390, 800)
+  tab.visit("/")
+  tab.finger_down("Star button", 10, 10)
+  wait(600ms)
+  tab.finger_up()
+  expect tab.texts(css("dialog h2")) == ["Hold Star in Map"]
+}
