@@ -4,13 +4,13 @@ import ./design { CommandId, Design, ModeId }
 
 // How many modes have this command on this input.
 pub fn times_on(design: Design, input: Input, command: CommandId) -> Int {
-  design.modes.count((mode, _) => design.assigned(mode, input) == command)
+  design.modes.count((_, mode) => mode.slots.get(input)?.command == command)
 }
 
 // The command that an input has in more than half of all the modes.
 pub fn usual_command(design: Design, input: Input) -> CommandId? {
-  candidates = design.modes.filter_map((mode, _) => design.assigned(mode, input))
-  candidates.first_where(command => times_on(design, input, command) * 2 > design.modes.size)
+  command = try commonest(design.modes.filter_map((_, mode) => mode.slots.get(input)?.command))
+  if times_on(design, input, command) * 2 > design.modes.size { command } else { none }
 }
 
 pub fn usual_slots(design: Design) -> List<(Input, CommandId)> {
@@ -21,7 +21,14 @@ pub fn usual_slots(design: Design) -> List<(Input, CommandId)> {
 pub fn usual_input(design: Design, command: CommandId) -> Input? {
   var inputs = List<Input>()
   for _, mode in design.modes { inputs.append(mode.inputs_for(command)) }
-  inputs.min_by(input => -inputs.count(other => other == input))
+  commonest(inputs)
+}
+
+// A tie goes to the item that appears first.
+fn commonest<T: Key + Copy + Owned>(items: [T]) -> T? {
+  var tally = Map<T, Int>()
+  for item in items { tally.increment(item) }
+  tally.keys().min_by(item => -tally[item])
 }
 
 // The input nearly always does something else.
