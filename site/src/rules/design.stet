@@ -99,6 +99,13 @@ pub fn Design.runs(self, mode: ModeId, input: Input, situation: Situation) -> Co
 pub fn Design.mode_after(self, mode: ModeId, input: Input, situation: Situation) -> ModeId {
   claim if @modes.has(mode) { @modes.has(result) }
 
+  // A locked command never takes a driver anywhere.
+  claim if situation == :driving
+      and @command_on(mode, input) is some(command)
+      and command.is_locked {
+    result == mode
+  }
+
   id = @runs(mode, input, situation) else return mode
   match @commands[id].effect {
     :stays => mode
@@ -112,6 +119,16 @@ pub fn Design.mode_after(self, mode: ModeId, input: Input, situation: Situation)
 
 // Fills a slot, or empties it if `command` is none.
 pub fn Design.assign(edit self, mode: ModeId, input: Input, command: CommandId?) {
+  claim if @modes.has(mode) and (command is none or (command is some(id) and @commands.has(id))) {
+    @assigned(mode, input) == command
+  }
+
+  claim every other: ModeId {
+    every slot: Input {
+      (other == mode and slot == input) or @slot(other, slot) == (old self).slot(other, slot)
+    }
+  }
+
   if not @modes.has(mode) or @assigned(mode, input) == command { return }
   match command {
     some(id) => if @commands.has(id) { @modes[mode].slots[input] = Slot { command: id } }
