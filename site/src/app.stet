@@ -1,5 +1,4 @@
 import widgets/dialog
-import widgets/shortcuts
 import widgets/tabs
 import widgets/toasts
 import widgets/tooltips
@@ -17,11 +16,9 @@ import ./views/test_drive { TestDrive }
 import ./views/top_bar { TopBar }
 
 view Page() {
-  var listener = shortcuts.Listener()
-
   <div
     class="app"
-    on.keydown={if @listener.press(event, hotkeys.active()) is some(hotkey) { hotkeys.run(hotkey) }}
+    on.keydown={hotkeys.hear(event)}
   >
     <TopBar/>
     <div class="desk">

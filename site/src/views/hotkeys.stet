@@ -35,7 +35,7 @@ pub fn for_the_wheel() -> List<Command<Hotkey>> {
   })
 }
 
-pub fn active() -> List<Command<Hotkey>> {
+fn active() -> List<Command<Hotkey>> {
   var commands: List<Command<Hotkey>> = [
     Command { id: :undo, label: "Undo", keys: "mod+z" },
     Command { id: :redo, label: "Redo", keys: "mod+shift+z" },
@@ -44,10 +44,13 @@ pub fn active() -> List<Command<Hotkey>> {
   commands
 }
 
-pub fn run(hotkey: Hotkey) {
+var listener = shortcuts.Listener()
+
+pub fn hear(key: KeyEvent) {
+  hotkey = @listener.press(key, active()) else return
   match hotkey {
     :undo => workspace.step_back()
     :redo => workspace.step_forward()
-    :use(input) => drive.press(input)
+    :use(input) => if not key.repeat { drive.press(input) }
   }
 }

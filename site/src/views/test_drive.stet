@@ -40,6 +40,7 @@ view Toolbar() {
     <SituationSwitch situation={drive.situation} on.choose={drive.set_situation(value)}/>
     <select
       aria-label="Goal"
+      on.keydown={pass_to_wheel(event)}
       value={drive.goal.map(id => "{Int(id)}") else ""}
       on.change={drive.set_goal(value.to_int().map(id => CommandId(id)))}
     >
@@ -59,6 +60,11 @@ view Toolbar() {
       <shortcuts.Sheet commands={hotkeys.for_the_wheel()}/>
     </menus.Popover>
   </div>
+}
+
+// The list of goals keeps the focus after a pick, and would take the wheel's keys for a search.
+fn pass_to_wheel(key: KeyEvent) {
+  if key.in_text_field { hotkeys.hear(KeyEvent { ..key, in_text_field: false }) }
 }
 
 view Trail() {

@@ -85,3 +85,16 @@ test "the wheel's keys do nothing in the other tabs" {
   tab.press("h")
   expect showing(tab) == "Search"
 }
+
+test "the wheel's keys work straight after a goal is picked" {
+  tab = start_drive()
+  tab.type("Goal", "Navigate home")
+  tab.press_in("Goal", "s")
+  expect trail(tab) == ["1. Star Navigate home"] and said(tab).starts_with("Reached Navigate home")
+}
+
+test "two quick presses are two presses" {
+  tab = start_drive()
+  tab.double_click(each("OK button", "OK: Open search"))
+  expect trail(tab) == ["1. OK Open search", "2. OK Say a destination"]
+}
