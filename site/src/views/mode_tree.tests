@@ -27,3 +27,15 @@ test "a mode that nothing opens is drawn apart, and a click goes to its slots" {
   tab.click(css(".strays .node"))
   expect tab.is_visible("OK: Take detour")
 }
+
+test "a locked branch gives way to one that a driver can take" {
+  tab = open_tab("/")
+  for target in ["Press counts", "Edit Navigate home", "Lock it while driving", "Save"] {
+    tab.click(target)
+  }
+
+  tab.click("Mode tree")
+  expect tab.texts(css(".mode-name, .edge"))[5..7] == ["Hold OK", "Route preview"]
+  tab.click("Parked")
+  expect tab.texts(css(".mode-name, .edge"))[5..7] == ["Star", "Route preview"]
+}

@@ -44,3 +44,12 @@ test "a row's way plays on the wheel, from the chosen mode and parked if need be
   test_tabs.wait(5s)
   expect tab.texts(css(".trail li")) == ["1. Hold Knob Open settings", "2. OK Night colors"]
 }
+
+test "each column sorts by its own count, with no way as the farthest" {
+  tab = open_tab("/")
+  tab.click("Press counts")
+  for (heading, farthest) in [("Parked", "Cancel route"), ("Driving", "Night colors")] {
+    for _ in 0..2 { tab.click(css("th button", text: heading)) }
+    expect tab.texts(css(".command"))[0] == farthest
+  }
+}

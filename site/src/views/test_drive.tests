@@ -98,3 +98,16 @@ test "two quick presses are two presses" {
   tab.double_click(each("OK button", "OK: Open search"))
   expect trail(tab) == ["1. OK Open search", "2. OK Say a destination"]
 }
+
+test "Show me goes round a locked step while driving" {
+  tab = open_tab("/")
+  for target in ["Press counts", "Edit Navigate home", "Lock it while driving", "Save"] {
+    tab.click(target)
+  }
+
+  tab.click("Test drive")
+  tab.type("Goal", "Start guidance")
+  tab.click("Show me")
+  wait(10s)
+  expect trail(tab) == ["1. Hold OK Route overview", "2. OK Start guidance"]
+}
