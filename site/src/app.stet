@@ -16,10 +16,7 @@ import ./views/test_drive { TestDrive }
 import ./views/top_bar { TopBar }
 
 view Page() {
-  <div
-    class="app"
-    on.keydown={hotkeys.hear(event)}
-  >
+  <div class="app" on.keydown={hotkeys.hear(event)}>
     <TopBar/>
     <div class="desk">
       <Workbench/>

@@ -23,7 +23,6 @@ pub fn replay(design: Design, situation: Situation, from: ModeId, presses: [Inpu
   var steps = List<Step>(), mode = from
   for at, input in presses {
     invariant mode == ends_in(design, situation, from, presses[..at])
-    invariant mode == (steps.last()?.mode else from)
 
     next = design.mode_after(mode, input, situation)
     steps.push(Step { input, outcome: outcome(design, situation, mode, input), mode: next })

@@ -27,10 +27,7 @@ pub fn review(survey: Survey) -> List<Finding> {
       == (is_stuck(survey.design, :driving, mode) and not is_stuck(survey.design, :parked, mode))
   }
 
-  var findings = List<Finding>()
-  findings.append(traps(survey))
-  findings.append(lesser_findings(survey))
-  findings
+  traps(survey) + lesser_findings(survey)
 }
 
 spec fn is_stuck(design: Design, situation: Situation, mode: ModeId) -> Bool {
@@ -45,6 +42,12 @@ pub fn has_way_back(survey: Survey, mode: ModeId, situation: Situation) -> Bool 
 }
 
 fn traps(survey: Survey) -> List<Finding> {
+  claim every finding in result {
+    if finding is :driving_trap(mode) {
+      is_stuck(survey.design, :driving, mode) and not is_stuck(survey.design, :parked, mode)
+    }
+  }
+
   var found = List<Finding>()
   for mode, _ in survey.design.modes {
     if not has_way_back(survey, mode, :parked) {

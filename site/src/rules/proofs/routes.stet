@@ -67,8 +67,6 @@ proof fn one_more_press(
       and design.runs(mode, input, situation) is not none {
     is_allowed(design, situation, from, way + [input])
   }
-
-  prove (way + [input])[..way.size] == way
 }
 
 // Once every mode is settled, no run of presses can get ahead of the ways that are known.
