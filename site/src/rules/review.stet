@@ -43,6 +43,10 @@ pub fn has_way_back(survey: Survey, mode: ModeId, situation: Situation) -> Bool 
 
 fn traps(survey: Survey) -> List<Finding> {
   claim every finding in result {
+    if finding is :trap(mode) { is_stuck(survey.design, :parked, mode) }
+  }
+
+  claim every finding in result {
     if finding is :driving_trap(mode) {
       is_stuck(survey.design, :driving, mode) and not is_stuck(survey.design, :parked, mode)
     }
