@@ -41,7 +41,16 @@ pub fn has_way_back(survey: Survey, mode: ModeId, situation: Situation) -> Bool 
   survey.way_to_mode(the_map, mode, situation) is not none
 }
 
+// Its claims state each half of review's on its own, which keeps that proof quick.
 fn traps(survey: Survey) -> List<Finding> {
+  claim every mode, _ in survey.design.modes {
+    if is_stuck(survey.design, :parked, mode) {
+      result.has(:trap(mode))
+    } else if is_stuck(survey.design, :driving, mode) {
+      result.has(:driving_trap(mode))
+    }
+  }
+
   claim every finding in result {
     if finding is :trap(mode) { is_stuck(survey.design, :parked, mode) }
   }
