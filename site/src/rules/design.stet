@@ -76,6 +76,13 @@ pub fn Design.slot(self, mode: ModeId, input: Input) -> Slot? {
 }
 
 pub fn Design.assigned(self, mode: ModeId, input: Input) -> CommandId? {
+  // The other claims read slots through this, so it's tied to the fields themselves.
+  claim if @modes.has(mode) and @modes[mode].slots.has(input) {
+    result == @modes[mode].slots[input].command
+  } else {
+    result is none
+  }
+
   @slot(mode, input)?.command
 }
 
@@ -104,6 +111,13 @@ pub fn Design.mode_after(self, mode: ModeId, input: Input, situation: Situation)
       and @command_on(mode, input) is some(command)
       and command.is_locked {
     result == mode
+  }
+
+  // A command that runs leads where its effect says.
+  claim match @runs(mode, input, situation).map(id => @commands[id].effect) {
+    some(:opens(target)) => result == target
+    some(:goes_back) => result == @modes[mode].parent
+    some(:stays) | none => result == mode
   }
 
   id = @runs(mode, input, situation) else return mode

@@ -8,6 +8,13 @@ test "going back leads to the parent of the mode that it's run in" {
   expect design.mode_after(search, :back, :driving) == the_map
 }
 
+test "a command that stays put, and an empty slot, leave the screen as it was" {
+  var design = small_design()
+  design.assign(results, :voice, mute)
+  expect design.mode_after(results, each(Input.voice, :star), each(Situation.parked, :driving))
+    == results
+}
+
 test "a locked command runs only when parked" {
   var design = small_design()
   design.assign(search, :ok, type_it)
