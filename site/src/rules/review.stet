@@ -1,8 +1,8 @@
 // What's wrong with a design.
 import ./controls { Input }
 import ./design { CommandId, Design, ModeId, Situation, the_map }
+import ./faults { is_buried, is_driver_mode, is_openable, is_stuck, is_too_far, is_within }
 import ./habits
-import ./routes { ends_in, ends_with }
 import ./survey { Survey }
 
 pub type Finding =
@@ -27,11 +27,11 @@ pub fn review(survey: Survey) -> List<Finding> {
       == (is_stuck(survey.design, :driving, mode) and not is_stuck(survey.design, :parked, mode))
   }
 
-  traps(survey) + lesser_findings(survey)
-}
+  claim every command: CommandId {
+    result.has(:buried(command)) == is_buried(survey.design, command)
+  }
 
-spec fn is_stuck(design: Design, situation: Situation, mode: ModeId) -> Bool {
-  every presses: List<Input> { ends_in(design, situation, mode, presses) != the_map }
+  traps(survey) + buried_commands(survey) + lesser_findings(survey)
 }
 
 pub fn has_way_back(survey: Survey, mode: ModeId, situation: Situation) -> Bool {
@@ -41,28 +41,24 @@ pub fn has_way_back(survey: Survey, mode: ModeId, situation: Situation) -> Bool 
   survey.way_to_mode(the_map, mode, situation) is not none
 }
 
-// Its claims state each half of review's on its own, which keeps that proof quick.
 fn traps(survey: Survey) -> List<Finding> {
-  claim every mode, _ in survey.design.modes {
-    if is_stuck(survey.design, :parked, mode) {
-      result.has(:trap(mode))
-    } else if is_stuck(survey.design, :driving, mode) {
-      result.has(:driving_trap(mode))
-    }
-  }
-
-  claim every finding in result {
-    if finding is :trap(mode) { is_stuck(survey.design, :parked, mode) }
-  }
-
-  claim every finding in result {
-    if finding is :driving_trap(mode) {
-      is_stuck(survey.design, :driving, mode) and not is_stuck(survey.design, :parked, mode)
-    }
+  claim every finding: Finding {
+    result.has(finding)
+      == (finding is :trap(mode) | :driving_trap(mode)
+        and survey.design.modes.has(mode)
+        and trap_in(survey.design, mode) == finding)
   }
 
   var found = List<Finding>()
   for mode, _ in survey.design.modes {
+    invariant every finding: Finding {
+      found.has(finding)
+        == (finding is :trap(done) | :driving_trap(done)
+          and survey.design.modes.has(done)
+          and not _rest.has(done)
+          and trap_in(survey.design, done) == finding)
+    }
+
     if not has_way_back(survey, mode, :parked) {
       found.push(:trap(mode))
     } else if not has_way_back(survey, mode, :driving) {
@@ -73,15 +69,35 @@ fn traps(survey: Survey) -> List<Finding> {
   found
 }
 
-fn lesser_findings(survey: Survey) -> List<Finding> {
-  claim every finding in result { finding is not :trap(_) | :driving_trap(_) }
+spec fn trap_in(design: Design, mode: ModeId) -> Finding? {
+  if is_stuck(design, :parked, mode) { return :trap(mode) }
+  if is_stuck(design, :driving, mode) { return :driving_trap(mode) }
+  none
+}
 
-  design = survey.design
+fn buried_commands(survey: Survey) -> List<Finding> {
+  claim every finding: Finding {
+    result.has(finding) == (finding is :buried(command) and is_buried(survey.design, command))
+  }
+
   var found = List<Finding>()
-  for id, command in design.commands {
+  for id, command in survey.design.commands {
+    invariant every finding: Finding {
+      found.has(finding)
+        == (finding is :buried(done) and not _rest.has(done) and is_buried(survey.design, done))
+    }
+
     if command.is_urgent and not too_far_from(survey, id).is_empty() { found.push(:buried(id)) }
   }
 
+  found
+}
+
+fn lesser_findings(survey: Survey) -> List<Finding> {
+  claim every finding in result { finding is not :trap(_) | :driving_trap(_) | :buried(_) }
+
+  design = survey.design
+  var found = List<Finding>()
   for mode, _ in design.modes {
     found.append(Input.all.filter_map(input => inconsistency(design, mode, input)))
   }
@@ -108,6 +124,8 @@ fn inconsistency(design: Design, mode: ModeId, input: Input) -> Finding? {
 }
 
 fn can_open(survey: Survey, mode: ModeId) -> Bool {
+  claim result == is_openable(survey.design, mode)
+
   survey.way_to_mode(mode, the_map, :parked) is not none
 }
 
@@ -115,21 +133,24 @@ fn can_open(survey: Survey, mode: ModeId) -> Bool {
 // the car can pull away while it's showing. A trap doesn't, since it has a finding of its own, and
 // would make every urgent command look buried.
 pub fn driver_modes(survey: Survey) -> List<ModeId> {
+  claim every mode: ModeId { result.has(mode) == is_driver_mode(survey.design, mode) }
+  claim result.has(the_map)
+
+  proof faults.a_driver_can_be_on_the_map(survey.design)
   survey.design.modes.keys()
     .filter(mode => can_open(survey, mode) and has_way_back(survey, mode, :driving))
 }
 
 // The driver's modes from which a command can't be run within the design's limit.
 pub fn too_far_from(survey: Survey, command: CommandId) -> List<ModeId> {
+  claim every mode: ModeId { result.has(mode) == is_too_far(survey.design, command, mode) }
+
   driver_modes(survey).filter(mode => not is_within_limit(survey, command, mode))
 }
 
 fn is_within_limit(survey: Survey, command: CommandId, mode: ModeId) -> Bool {
   require survey.design.modes.has(mode)
-  claim result == any presses: List<Input> {
-    presses.size <= survey.design.urgent_limit
-      and ends_with(survey.design, :driving, mode, presses) == command
-  }
+  claim result == is_within(survey.design, command, mode, survey.design.urgent_limit)
 
   survey.way_to_command(command, mode, :driving) is some(way)
     and way.size <= survey.design.urgent_limit

@@ -1,5 +1,7 @@
 import ./design { Command }
-import ./small { back, finish, mute, open_preview, preview, results, say_it, search, sound_design }
+import ./small {
+  back, finish, mute, open_preview, preview, results, say_it, search, sound_design, type_it,
+}
 
 fn review_of(design: Design) -> List<Finding> { review(Survey(design)) }
 
@@ -35,6 +37,18 @@ test "an urgent command may be at the limit, and no deeper" {
   expect too_far_from(Survey(design), mute) == [preview]
   design.urgent_limit = 3
   expect review_of(design) == []
+}
+
+test "a mode that can't be opened buries nothing, until something opens it" {
+  var design = sound_design()
+  attic = ModeId(9)
+  design.put_mode(attic, "Attic", preview, :list)
+  design.assign(attic, :back, back)
+  expect Survey(design).way_to_command(mute, attic, :driving)?.size == 3
+  expect review_of(design) == [:never_opened(attic)]
+  design.put_command(type_it, Command { name: "Climb up", effect: :opens(attic), is_locked: true })
+  expect review_of(design) == [:buried(mute)]
+  expect too_far_from(Survey(design), mute) == [attic]
 }
 
 test "an urgent command that's locked is too far from everywhere" {
