@@ -1,7 +1,7 @@
 // What each fault means, in terms of the design alone. The review's claims are measured against
 // these, so none of them may call the search or the review.
 import ./controls { Input }
-import ./design { CommandId, Design, ModeId, Situation, the_map }
+import ./design { CommandId, Design, Mode, ModeId, Situation, the_map }
 import ./routes { ends_in, ends_with }
 
 // No run of presses, however long, leads from the mode to the map.
@@ -43,4 +43,49 @@ pub proof fn a_driver_can_be_on_the_map(design: Design) {
 
   prove ends_in(design, :parked, the_map, []) == the_map
   prove ends_in(design, :driving, the_map, []) == the_map
+}
+
+pub spec fn has_on(mode: Mode, input: Input, command: CommandId) -> Bool {
+  mode.slots.get(input) is some(slot) and slot.command == command
+}
+
+pub spec fn modes_with(design: Design, input: Input, command: CommandId) -> Int {
+  design.modes.values().count(mode => has_on(mode, input, command))
+}
+
+// The input has this command in more than half of the modes.
+pub spec fn is_habit(design: Design, input: Input, command: CommandId) -> Bool {
+  modes_with(design, input, command) * 2 > design.modes.size
+}
+
+// No input has the command in more modes than this one does.
+pub spec fn is_commonest(design: Design, input: Input, command: CommandId) -> Bool {
+  every other: Input {
+    modes_with(design, other, command) <= modes_with(design, input, command)
+  }
+}
+
+// The inputs that have the command, read mode by mode.
+pub spec fn placings(modes: [Mode], command: CommandId) -> [Input] {
+  modes.flat_map(mode => Input.all.filter(input => has_on(mode, input, command)))
+}
+
+// The input where the command is commonest. A tie goes to the earlier mode.
+pub spec fn home_of(design: Design, command: CommandId) -> Input? {
+  opaque
+  placings(design.modes.values(), command)
+    .first_where(input => is_commonest(design, input, command))
+}
+
+pub spec fn breaks_habit(design: Design, mode: ModeId, input: Input) -> Bool {
+  opaque
+  design.assigned(mode, input) is some(command)
+    and any other: CommandId { other != command and is_habit(design, input, other) }
+}
+
+pub spec fn is_away_from_home(design: Design, mode: ModeId, input: Input) -> Bool {
+  opaque
+  design.assigned(mode, input) is some(command)
+    and home_of(design, command) is some(home)
+    and design.assigned(mode, home) != command
 }

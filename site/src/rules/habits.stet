@@ -1,15 +1,32 @@
 // A driver's thumb learns what a button does. This finds the slots that would surprise it.
 import ./controls { Input }
-import ./design { CommandId, Design, ModeId }
+import ./design { CommandId, Design, Mode, ModeId }
+import ./faults {
+  breaks_habit, has_on, home_of, is_away_from_home, is_commonest, is_habit, modes_with, placings,
+}
+
+part proofs/habits
 
 // How many modes have this command on this input.
 pub fn times_on(design: Design, input: Input, command: CommandId) -> Int {
+  claim result == modes_with(design, input, command)
+
   design.modes.count((_, mode) => mode.slots.get(input)?.command == command)
 }
 
 // The command that an input has in more than half of all the modes.
 pub fn usual_command(design: Design, input: Input) -> CommandId? {
-  command = try commonest(design.modes.filter_map((_, mode) => mode.slots.get(input)?.command))
+  claim every command: CommandId { (result == command) == is_habit(design, input, command) }
+
+  commands = design.modes.filter_map((_, mode) => mode.slots.get(input)?.command)
+  prove every each: CommandId { times_in(commands, each) == modes_with(design, input, each) }
+  command = try commonest(commands)
+  prove every other: CommandId {
+    if is_habit(design, input, other) { other == command }
+  } by {
+    one_habit_at_most(design, input, command, other)
+  }
+
   if times_on(design, input, command) * 2 > design.modes.size { command } else { none }
 }
 
@@ -19,20 +36,32 @@ pub fn usual_slots(design: Design) -> List<(Input, CommandId)> {
 
 // The input that has a command in the most modes. A tie goes to the one in the earlier mode.
 pub fn usual_input(design: Design, command: CommandId) -> Input? {
+  claim result == home_of(design, command)
+
   var inputs = List<Input>()
   for _, mode in design.modes { inputs.append(mode.inputs_for(command)) }
+  proof the_top_placing_is_home(design, command, inputs)
   commonest(inputs)
 }
 
 // A tie goes to the item that appears first.
 fn commonest<T: Key + Copy + Owned>(items: [T]) -> T? {
+  claim result == items.first_where(item => is_top(items, item))
+
   var tally = Map<T, Int>()
-  for item in items { tally.increment(item) }
-  tally.keys().min_by(item => -tally[item])
+  for at, item in items {
+    invariant every each in items { (tally.get(each) else 0) == times_in(items[..at], each) }
+
+    tally.increment(item)
+  }
+
+  items.min_by(item => -tally[item])
 }
 
 // The input nearly always does something else.
 pub fn is_odd(design: Design, mode: ModeId, input: Input) -> Bool {
+  claim result == breaks_habit(design, mode, input)
+
   command = design.assigned(mode, input) else return false
   usual_command(design, input) is some(usual) and usual != command
 }
@@ -40,6 +69,8 @@ pub fn is_odd(design: Design, mode: ModeId, input: Input) -> Bool {
 // The slot's command isn't where the other modes have it. A second slot beside the usual one is
 // fine.
 pub fn is_moved(design: Design, mode: ModeId, input: Input) -> Bool {
+  claim result == is_away_from_home(design, mode, input)
+
   command = design.assigned(mode, input) else return false
   usual_input(design, command) is some(usual) and design.assigned(mode, usual) != command
 }

@@ -1,0 +1,63 @@
+part of habits
+
+spec fn times_in<T: Key>(items: [T], item: T) -> Int { items.count(other => other == item) }
+
+spec fn is_top<T: Key>(items: [T], item: T) -> Bool {
+  every other in items { times_in(items, other) <= times_in(items, item) }
+}
+
+// A slot has one command, so two commands can't each have an input in more than half of the modes.
+proof fn one_habit_at_most(design: Design, input: Input, one: CommandId, other: CommandId) {
+  claim if is_habit(design, input, one) and is_habit(design, input, other) { one == other }
+
+  counts_overlap(
+    design.modes.values(),
+    mode => has_on(mode, input, one),
+    mode => has_on(mode, input, other),
+  )
+}
+
+proof fn a_mode_counts_once(mode: Mode, command: CommandId, input: Input, inputs: [Input]) {
+  claim times_in(inputs.filter(each => has_on(mode, each, command)), input)
+    == if has_on(mode, input, command) { times_in(inputs, input) } else { 0 }
+
+  if inputs.size > 0 {
+    a_mode_counts_once(mode, command, input, inputs[..inputs.size - 1])
+  }
+}
+
+proof fn each_input_is_listed_once(input: Input, end: Int) {
+  require 0 <= end <= Input.all.size
+  claim times_in(Input.all[..end], input) == if Int(input) < end { 1 } else { 0 }
+
+  if end > 0 { each_input_is_listed_once(input, end - 1) }
+}
+
+proof fn placings_count_modes(modes: [Mode], command: CommandId, input: Input) {
+  claim times_in(placings(modes, command), input)
+    == modes.count(mode => has_on(mode, input, command))
+
+  if modes.last() is some(last) {
+    placings_count_modes(modes[..modes.size - 1], command, input)
+    a_mode_counts_once(last, command, input, Input.all)
+    each_input_is_listed_once(input, Input.all.size)
+    prove placings(modes, command)
+      == placings(modes[..modes.size - 1], command)
+        + Input.all.filter(each => has_on(last, each, command))
+  }
+}
+
+proof fn the_top_placing_is_home(design: Design, command: CommandId, inputs: [Input]) {
+  require inputs == placings(design.modes.values(), command)
+  claim inputs.first_where(input => is_top(inputs, input)) == home_of(design, command)
+
+  prove every input: Input {
+    times_in(inputs, input) == modes_with(design, input, command)
+  } by {
+    placings_count_modes(design.modes.values(), command, input)
+  }
+
+  prove every input: Input {
+    is_top(inputs, input) == is_commonest(design, input, command)
+  }
+}
