@@ -20,6 +20,13 @@ pub spec fn is_driver_mode(design: Design, mode: ModeId) -> Bool {
   design.modes.has(mode) and is_openable(design, mode) and not is_stuck(design, :driving, mode)
 }
 
+pub proof fn a_driver_can_be_on_the_map(design: Design) {
+  claim is_driver_mode(design, the_map)
+
+  prove ends_in(design, :parked, the_map, []) == the_map
+  prove ends_in(design, :driving, the_map, []) == the_map
+}
+
 // A driver in this mode can run the command in `most` presses or fewer.
 pub spec fn is_within(design: Design, command: CommandId, mode: ModeId, most: Int) -> Bool {
   opaque
@@ -38,11 +45,28 @@ pub spec fn is_buried(design: Design, command: CommandId) -> Bool {
     and any mode: ModeId { is_too_far(design, command, mode) }
 }
 
-pub proof fn a_driver_can_be_on_the_map(design: Design) {
-  claim is_driver_mode(design, the_map)
+pub spec fn can_run(
+  design: Design,
+  situation: Situation,
+  from: ModeId,
+  command: CommandId,
+) -> Bool {
+  opaque
+  any presses: List<Input> { ends_with(design, situation, from, presses) == command }
+}
 
-  prove ends_in(design, :parked, the_map, []) == the_map
-  prove ends_in(design, :driving, the_map, []) == the_map
+// It isn't locked itself, but from the map it can be run only when parked.
+pub spec fn is_cut_off(design: Design, command: CommandId) -> Bool {
+  design.commands.has(command)
+    and not design.commands[command].is_locked
+    and can_run(design, :parked, the_map, command)
+    and not can_run(design, :driving, the_map, command)
+}
+
+pub spec fn is_on_no_slot(design: Design, command: CommandId) -> Bool {
+  design.commands.has(command) and every _, mode in design.modes {
+    every _, slot in mode.slots { slot.command != command }
+  }
 }
 
 pub spec fn has_on(mode: Mode, input: Input, command: CommandId) -> Bool {
@@ -88,4 +112,8 @@ pub spec fn is_away_from_home(design: Design, mode: ModeId, input: Input) -> Boo
   design.assigned(mode, input) is some(command)
     and home_of(design, command) is some(home)
     and design.assigned(mode, home) != command
+}
+
+pub spec fn is_excused(design: Design, mode: ModeId, input: Input) -> Bool {
+  design.slot(mode, input) is some(slot) and slot.is_deliberate
 }

@@ -1,7 +1,10 @@
 // What's wrong with a design.
 import ./controls { Input }
 import ./design { CommandId, Design, ModeId, Situation, the_map }
-import ./faults { is_buried, is_driver_mode, is_openable, is_stuck, is_too_far, is_within }
+import ./faults {
+  breaks_habit, is_away_from_home, is_buried, is_cut_off, is_driver_mode, is_excused, is_on_no_slot,
+  is_openable, is_stuck, is_too_far, is_within,
+}
 import ./habits
 import ./survey { Survey }
 
@@ -15,8 +18,28 @@ pub type Finding =
   | never_opened(ModeId)
   | unassigned  // Some commands are on no slot.
 
+// When each finding is due.
+pub spec fn is_due(design: Design, finding: Finding) -> Bool {
+  match finding {
+    :trap(mode) => design.modes.has(mode) and is_stuck(design, :parked, mode)
+    :driving_trap(mode) => design.modes.has(mode)
+      and is_stuck(design, :driving, mode)
+      and not is_stuck(design, :parked, mode)
+    :buried(command) => is_buried(design, command)
+    :odd(mode, input) => breaks_habit(design, mode, input) and not is_excused(design, mode, input)
+    :moved(mode, input) => is_away_from_home(design, mode, input)
+      and not breaks_habit(design, mode, input)
+      and not is_excused(design, mode, input)
+    :behind_lock(command) => is_cut_off(design, command) and not design.commands[command].is_urgent
+    :never_opened(mode) => design.modes.has(mode) and not is_openable(design, mode)
+    :unassigned => any command: CommandId { is_on_no_slot(design, command) }
+  }
+}
+
 // Returns the findings, with the most serious kinds first.
 pub fn review(survey: Survey) -> List<Finding> {
+  claim every finding: Finding { result.has(finding) == is_due(survey.design, finding) }
+
   // A mode is flagged exactly when no run of presses, however long, leads from it to the map.
   claim every mode, _ in survey.design.modes {
     result.has(:trap(mode)) == is_stuck(survey.design, :parked, mode)
@@ -31,7 +54,11 @@ pub fn review(survey: Survey) -> List<Finding> {
     result.has(:buried(command)) == is_buried(survey.design, command)
   }
 
-  traps(survey) + buried_commands(survey) + lesser_findings(survey)
+  traps(survey)
+    + buried_commands(survey)
+    + inconsistencies(survey.design)
+    + unopened_modes(survey)
+    + commands_out_of_reach(survey)
 }
 
 pub fn has_way_back(survey: Survey, mode: ModeId, situation: Situation) -> Bool {
@@ -44,9 +71,7 @@ pub fn has_way_back(survey: Survey, mode: ModeId, situation: Situation) -> Bool 
 fn traps(survey: Survey) -> List<Finding> {
   claim every finding: Finding {
     result.has(finding)
-      == (finding is :trap(mode) | :driving_trap(mode)
-        and survey.design.modes.has(mode)
-        and trap_in(survey.design, mode) == finding)
+      == (finding is :trap(_) | :driving_trap(_) and is_due(survey.design, finding))
   }
 
   var found = List<Finding>()
@@ -54,9 +79,8 @@ fn traps(survey: Survey) -> List<Finding> {
     invariant every finding: Finding {
       found.has(finding)
         == (finding is :trap(done) | :driving_trap(done)
-          and survey.design.modes.has(done)
           and not _rest.has(done)
-          and trap_in(survey.design, done) == finding)
+          and is_due(survey.design, finding))
     }
 
     if not has_way_back(survey, mode, :parked) {
@@ -67,12 +91,6 @@ fn traps(survey: Survey) -> List<Finding> {
   }
 
   found
-}
-
-spec fn trap_in(design: Design, mode: ModeId) -> Finding? {
-  if is_stuck(design, :parked, mode) { return :trap(mode) }
-  if is_stuck(design, :driving, mode) { return :driving_trap(mode) }
-  none
 }
 
 fn buried_commands(survey: Survey) -> List<Finding> {
@@ -93,34 +111,90 @@ fn buried_commands(survey: Survey) -> List<Finding> {
   found
 }
 
-fn lesser_findings(survey: Survey) -> List<Finding> {
-  claim every finding in result { finding is not :trap(_) | :driving_trap(_) | :buried(_) }
+fn inconsistencies(design: Design) -> List<Finding> {
+  claim every finding: Finding {
+    result.has(finding) == (finding is :odd(_, _) | :moved(_, _) and is_due(design, finding))
+  }
 
-  design = survey.design
   var found = List<Finding>()
   for mode, _ in design.modes {
-    found.append(Input.all.filter_map(input => inconsistency(design, mode, input)))
+    invariant every finding: Finding {
+      found.has(finding)
+        == (finding is :odd(done, _) | :moved(done, _)
+          and not _rest.has(done)
+          and is_due(design, finding))
+    }
+
+    found.append(inconsistencies_in(design, mode))
   }
 
-  for id, _ in design.modes {
-    if not can_open(survey, id) { found.push(:never_opened(id)) }
-  }
-
-  for id, command in design.commands {
-    // An urgent command that's behind a lock has been reported as buried.
-    if not command.is_urgent and is_behind_lock(survey, id) { found.push(:behind_lock(id)) }
-  }
-
-  if not unassigned(design).is_empty() { found.push(:unassigned) }
   found
 }
 
+fn inconsistencies_in(design: Design, mode: ModeId) -> List<Finding> {
+  claim every finding: Finding {
+    result.has(finding)
+      == (finding is :odd(at, _) | :moved(at, _) and at == mode and is_due(design, finding))
+  }
+
+  Input.all.filter_map(input => inconsistency(design, mode, input))
+}
+
 fn inconsistency(design: Design, mode: ModeId, input: Input) -> Finding? {
+  claim every finding: Finding {
+    (result == finding)
+      == ((finding == :odd(mode, input) or finding == :moved(mode, input))
+        and is_due(design, finding))
+  }
+
   slot = try design.slot(mode, input)
   if slot.is_deliberate { return none }
   if habits.is_odd(design, mode, input) { return :odd(mode, input) }
   if habits.is_moved(design, mode, input) { return :moved(mode, input) }
   none
+}
+
+fn unopened_modes(survey: Survey) -> List<Finding> {
+  claim every finding: Finding {
+    result.has(finding) == (finding is :never_opened(_) and is_due(survey.design, finding))
+  }
+
+  var found = List<Finding>()
+  for id, _ in survey.design.modes {
+    invariant every finding: Finding {
+      found.has(finding)
+        == (finding is :never_opened(done)
+          and not _rest.has(done)
+          and is_due(survey.design, finding))
+    }
+
+    if not can_open(survey, id) { found.push(:never_opened(id)) }
+  }
+
+  found
+}
+
+fn commands_out_of_reach(survey: Survey) -> List<Finding> {
+  claim every finding: Finding {
+    result.has(finding)
+      == (finding is :behind_lock(_) | :unassigned and is_due(survey.design, finding))
+  }
+
+  var found = List<Finding>()
+  for id, command in survey.design.commands {
+    invariant every finding: Finding {
+      found.has(finding)
+        == (finding is :behind_lock(done)
+          and not _rest.has(done)
+          and is_due(survey.design, finding))
+    }
+
+    // An urgent command that's behind a lock has been reported as buried.
+    if not command.is_urgent and is_behind_lock(survey, id) { found.push(:behind_lock(id)) }
+  }
+
+  if not unassigned(survey.design).is_empty() { found.push(:unassigned) }
+  found
 }
 
 fn can_open(survey: Survey, mode: ModeId) -> Bool {
@@ -157,11 +231,15 @@ fn is_within_limit(survey: Survey, command: CommandId, mode: ModeId) -> Bool {
 }
 
 fn is_behind_lock(survey: Survey, command: CommandId) -> Bool {
+  claim result == is_cut_off(survey.design, command)
+
   not survey.design.commands[command].is_locked
     and survey.way_to_command(command, the_map, :parked) is not none
     and survey.way_to_command(command, the_map, :driving) is none
 }
 
 pub fn unassigned(design: Design) -> List<CommandId> {
+  claim every command: CommandId { result.has(command) == is_on_no_slot(design, command) }
+
   design.commands.keys().filter(id => not design.modes.any((_, mode) => mode.offers(id)))
 }
