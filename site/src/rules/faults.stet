@@ -117,3 +117,34 @@ pub spec fn is_away_from_home(design: Design, mode: ModeId, input: Input) -> Boo
 pub spec fn is_excused(design: Design, mode: ModeId, input: Input) -> Bool {
   design.slot(mode, input) is some(slot) and slot.is_deliberate
 }
+
+// Whatever is showing when the car pulls away, the driver can get to the map, and can run each
+// urgent command within the limit.
+pub spec fn is_safe_to_drive(design: Design) -> Bool {
+  every mode, _ in design.modes {
+    not is_stuck(design, :driving, mode) and every id, command in design.commands {
+      if command.is_urgent { is_within(design, id, mode, design.urgent_limit) }
+    }
+  }
+}
+
+// Two modes that have a command share an input for it, unless one of the slots is deliberate.
+pub spec fn keeps_commands_in_place(design: Design) -> Bool {
+  every command: CommandId {
+    every one: ModeId {
+      every other: ModeId {
+        if has_unexcused(design, one, command) and has_unexcused(design, other, command) {
+          any input: Input {
+            design.assigned(one, input) == command and design.assigned(other, input) == command
+          }
+        }
+      }
+    }
+  }
+}
+
+pub spec fn has_unexcused(design: Design, mode: ModeId, command: CommandId) -> Bool {
+  any input: Input {
+    design.assigned(mode, input) == command and not is_excused(design, mode, input)
+  }
+}

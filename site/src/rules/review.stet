@@ -8,6 +8,8 @@ import ./faults {
 import ./habits
 import ./survey { Survey }
 
+part proofs/review
+
 pub type Finding =
   | trap(ModeId)            // No presses lead from this mode to the map.
   | driving_trap(ModeId)    // Some do when parked, but none while driving.
@@ -54,11 +56,27 @@ pub fn review(survey: Survey) -> List<Finding> {
     result.has(:buried(command)) == is_buried(survey.design, command)
   }
 
-  traps(survey)
+  // "Nothing to flag" is never a false comfort, whichever modes the rules above leave out.
+  claim if result.is_empty() { faults.is_safe_to_drive(survey.design) }
+
+  // Nor is it said while a command changes input from one mode to another, unless that's
+  // deliberate.
+  claim if result.is_empty() { faults.keeps_commands_in_place(survey.design) }
+
+  found = traps(survey)
     + buried_commands(survey)
     + inconsistencies(survey.design)
     + unopened_modes(survey)
     + commands_out_of_reach(survey)
+  prove every finding: Finding { found.has(finding) == is_due(survey.design, finding) }
+  prove if found.is_empty() {
+    faults.is_safe_to_drive(survey.design) and faults.keeps_commands_in_place(survey.design)
+  } by {
+    a_clear_design_is_safe(survey.design)
+    a_clear_design_is_steady(survey.design)
+  }
+
+  found
 }
 
 pub fn has_way_back(survey: Survey, mode: ModeId, situation: Situation) -> Bool {

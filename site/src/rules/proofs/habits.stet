@@ -61,3 +61,15 @@ proof fn the_top_placing_is_home(design: Design, command: CommandId, inputs: [In
     is_top(inputs, input) == is_commonest(design, input, command)
   }
 }
+
+pub proof fn a_placed_command_has_a_home(design: Design, mode: ModeId, input: Input) {
+  claim if design.assigned(mode, input) is some(command) { home_of(design, command) is not none }
+
+  command = design.assigned(mode, input) else return
+  top = Input.all.max_by(each => modes_with(design, each, command)) else return
+  prove is_commonest(design, top, command)
+  prove has_on(design.modes[mode], input, command)
+  prove modes_with(design, input, command) > 0
+  placings_count_modes(design.modes.values(), command, top)
+  prove placings(design.modes.values(), command).has(top)
+}

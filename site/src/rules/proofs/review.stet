@@ -1,0 +1,35 @@
+part of review
+
+spec fn is_clear(design: Design) -> Bool {
+  every finding: Finding { not is_due(design, finding) }
+}
+
+proof fn a_clear_design_is_safe(design: Design) {
+  require is_clear(design)
+  claim faults.is_safe_to_drive(design)
+
+  prove every mode, _ in design.modes { is_driver_mode(design, mode) } by {
+    prove not is_due(design, :trap(mode)) and not is_due(design, :driving_trap(mode))
+    prove not is_due(design, :never_opened(mode))
+  }
+
+  prove every command, _ in design.commands { not is_buried(design, command) } by {
+    prove not is_due(design, :buried(command))
+  }
+}
+
+proof fn a_clear_design_is_steady(design: Design) {
+  require is_clear(design)
+  claim faults.keeps_commands_in_place(design)
+
+  prove every mode: ModeId {
+    every input: Input {
+      if design.assigned(mode, input) is some(command) and not is_excused(design, mode, input) {
+        faults.home_of(design, command) is some(home) and design.assigned(mode, home) == command
+      }
+    }
+  } by {
+    prove not is_due(design, :odd(mode, input)) and not is_due(design, :moved(mode, input))
+    habits.a_placed_command_has_a_home(design, mode, input)
+  }
+}
