@@ -1,5 +1,6 @@
 // The press counts as the table and the printed sheet give them.
 import ./design { CommandId, ModeId, Situation }
+import ./faults { can_run }
 import ./review { driver_modes }
 import ./routes { ends_with, is_allowed }
 import ./survey { Survey }
@@ -32,6 +33,36 @@ pub fn count(survey: Survey, command: CommandId, from: ModeId, situation: Situat
     none if situation == :driving and survey.design.commands[command].is_locked => :locked
     none => :no_way
   }
+}
+
+// The way that's shown beside a command's counts, and when it can be taken.
+pub data Directions { presses: List<Input>, situation: Situation }
+
+pub fn directions(survey: Survey, command: CommandId, from: ModeId) -> Directions? {
+  require survey.design.modes.has(from)
+
+  // They run the command, and have no locked step unless they're marked as for a parked car.
+  claim if result is some(way) {
+    ends_with(survey.design, way.situation, from, way.presses) == command
+      and is_allowed(survey.design, way.situation, from, way.presses)
+  }
+
+  // They're for a driver whenever a driver has a way, even if a parked one is shorter.
+  claim (result is some(way) and way.situation == :driving)
+    == can_run(survey.design, :driving, from, command)
+  claim if can_run(survey.design, :parked, from, command) { result is not none }
+
+  claim every presses: List<Input> {
+    if result is some(way) and ends_with(survey.design, way.situation, from, presses) == command {
+      way.presses.size <= presses.size
+    }
+  }
+
+  if survey.way_to_command(command, from, :driving) is some(presses) {
+    return Directions { presses, situation: :driving }
+  }
+
+  Directions { presses: try survey.way_to_command(command, from, :parked), situation: :parked }
 }
 
 // Puts counts in order, from the nearest to those that can't be reached.

@@ -92,18 +92,15 @@ view Cell(id: CommandId, from: ModeId, field: Str) {
       if workspace.findings.has(:buried(id)) { <span class="badge danger buried">"Buried"</span> }
       <Figure count={counts.worst_count(workspace.survey, id)}/>
     }
-    else => if workspace.survey.way_to_command(id, from, :driving) is some(way) {
-      <Way presses={way}/>
-    } else if workspace.survey.way_to_command(id, from, :parked) is some(way) {
-      <Way presses={way}/>
-      <small class="muted">" parked only"</small>
+    else => if counts.directions(workspace.survey, id, from) is some(way) {
+      <Way presses={way.presses}/>
+      if way.situation == :parked { <small class="muted">" parked only"</small> }
     }
   }
 }
 
 fn show_on_wheel(command: CommandId, from: ModeId) {
-  is_parked_only = workspace.survey.way_to_command(command, from, :driving) is none
-  drive.set_situation(if is_parked_only { :parked } else { :driving })
+  drive.set_situation(counts.directions(workspace.survey, command, from)?.situation else :parked)
   drive.start_from(from)
   drive.set_goal(command)
   drive.demonstrate()

@@ -45,6 +45,21 @@ test "a row's way plays on the wheel, from the chosen mode and parked if need be
   expect tab.texts(css(".trail li")) == ["1. Hold Knob Open settings", "2. OK Night colors"]
 }
 
+test "a row's way goes round a locked shortcut, or else is marked as parked only" {
+  tab = open_tab("/")
+  for target in ["Press counts", "Edit Open search", "Lock it while driving", "Save"] {
+    tab.click(target)
+  }
+
+  expect row(tab, "Night")[3..] == ["Menu", "Hold Knob", "OK"] and tab.is_visible("parked only")
+  expect row(tab, "charger")[3..] == ["Menu", "Star", "Back", "Turn right"]
+  expect not tab.is_visible("parked only")
+  tab.click("Show Find a charger on the wheel")
+  test_tabs.wait(10s)
+  expect tab.texts(css(".trail strong")) == ["1. Menu", "2. Star", "3. Back", "4. Turn right"]
+  expect tab.texts(css("[aria-pressed=true]")) == ["Driving"]
+}
+
 test "each column sorts by its own count, with no way as the farthest" {
   tab = open_tab("/")
   tab.click("Press counts")

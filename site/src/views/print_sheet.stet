@@ -104,15 +104,16 @@ const columns: List<Column> = [
 
 fn line_for(id: CommandId) -> Line {
   survey = workspace.survey
-  driving_way = survey.way_to_command(id, the_map, :driving).map(way => wording.way(way))
-  parked_way =
-    survey.way_to_command(id, the_map, :parked).map(way => "{wording.way(way)} (parked only)")
   Line {
     id: Int(id),
     name: survey.design.commands[id].name,
     parked: wording.count(counts.count(survey, id, the_map, :parked)),
     driving: wording.count(counts.count(survey, id, the_map, :driving)),
-    way: driving_way else parked_way else "",
+    way: match counts.directions(survey, id, the_map) {
+      some(way) if way.situation == :parked => "{wording.way(way.presses)} (parked only)"
+      some(way) => wording.way(way.presses)
+      none => ""
+    },
   }
 }
 

@@ -24,6 +24,18 @@ test "the sheet has every slot, all forty counts and the findings" {
   expect tab.count(css(".paper .noted")) == 6
 }
 
+test "the sheet sends a driver round a locked shortcut" {
+  tab = open_tab("/")
+  for target in ["Press counts", "Edit Open search", "Lock it while driving", "Save", "Print"] {
+    tab.click(target)
+  }
+
+  cells = tab.texts(css(".paper td"))
+  expect cells[44..48] == ["Open search", "1", "Locked", "OK (parked only)"]
+  expect cells[72..76] == ["Find a charger", "2", "4", "Menu → Star → Back → Turn right"]
+  expect cells[152..156] == ["Night colors", "3", "No way", "Menu → Hold Knob → OK (parked only)"]
+}
+
 test "printing from any tab gives the present mapping, and nothing else" {
   tab = open_tab("/")
   tab.click("Apply fix")
