@@ -1,12 +1,37 @@
 // The press counts as the table and the printed sheet give them.
-import ./design { CommandId, ModeId, Situation }
-import ./faults { can_run }
+import ./design { CommandId, Design, ModeId, Situation, the_map }
+import ./faults { can_run, is_buried, is_driver_mode, is_within }
 import ./review { driver_modes }
 import ./routes { ends_with, is_allowed }
 import ./survey { Survey }
 import ./controls { Input }
 
+part proofs/counts
+
 pub type Count = presses(Size) | locked | no_way
+
+// `found` is the true count, which the worst case and the bars are measured against.
+spec fn is_count(
+  design: Design,
+  command: CommandId,
+  from: ModeId,
+  situation: Situation,
+  found: Count,
+) -> Bool {
+  opaque
+  is_locked = situation == :driving and design.commands.get(command)?.is_locked == true
+  match found {
+    :presses(fewest) => not is_locked
+      and (any way: List<Input> {
+        way.size == fewest and ends_with(design, situation, from, way) == command
+      })
+      and every way: List<Input> {
+        if ends_with(design, situation, from, way) == command { fewest <= way.size }
+      }
+    :locked => is_locked and not can_run(design, situation, from, command)
+    :no_way => not is_locked and not can_run(design, situation, from, command)
+  }
+}
 
 pub fn count(survey: Survey, command: CommandId, from: ModeId, situation: Situation) -> Count {
   require survey.design.modes.has(from) and survey.design.commands.has(command)
@@ -27,6 +52,7 @@ pub fn count(survey: Survey, command: CommandId, from: ModeId, situation: Situat
   }
 
   claim (result == :locked) == (situation == :driving and survey.design.commands[command].is_locked)
+  claim is_count(survey.design, command, from, situation, result)
 
   match survey.way_to_command(command, from, situation) {
     some(way) => :presses(way.size)
@@ -76,14 +102,94 @@ pub fn Count.rank(self) -> Int {
 
 // The count while driving, from whichever of the driver's modes is farthest.
 pub fn worst_count(survey: Survey, command: CommandId) -> Count {
-  counts = driver_modes(survey).map(mode => count(survey, command, mode, :driving))
-  counts.max_by(each => each.rank()) else panic("the map is always one of the driver's modes")
+  require survey.design.commands.has(command)
+
+  // That many presses are enough from each of those modes, and from one of them no fewer will do.
+  claim match result {
+    :presses(most) => is_farthest(survey.design, command, most)
+    :locked => survey.design.commands[command].is_locked
+    :no_way => not survey.design.commands[command].is_locked and any mode: ModeId {
+      is_driver_mode(survey.design, mode) and not can_run(survey.design, :driving, mode, command)
+    }
+  }
+
+  // An urgent command's figure never disagrees with the "Buried" badge beside it.
+  claim if survey.design.commands[command].is_urgent {
+    is_buried(survey.design, command)
+      == not (result is :presses(most) and most <= survey.design.urgent_limit)
+  }
+
+  var worst = count(survey, command, the_map, :driving)
+  spec var farthest = the_map
+  modes = driver_modes(survey)
+  for at, mode in modes {
+    invariant is_driver_mode(survey.design, farthest)
+      and is_count(survey.design, command, farthest, :driving, worst)
+    invariant if worst is :presses(most) {
+      every done in modes[..at] { is_within(survey.design, command, done, most) }
+    }
+
+    found = count(survey, command, mode, :driving)
+    if found.rank() > worst.rank() {
+      worst = found
+      spec farthest = mode
+    }
+  }
+
+  prove every mode: ModeId {
+    if worst is :presses(most) and most <= survey.design.urgent_limit {
+      not faults.is_too_far(survey.design, command, mode)
+    }
+  } by {
+    if worst is :presses(most) {
+      faults.a_higher_limit_is_met_too(
+        survey.design, command, mode, most, survey.design.urgent_limit,
+      )
+    }
+  }
+
+  worst
+}
+
+spec fn is_farthest(design: Design, command: CommandId, most: Int) -> Bool {
+  is_enough = every mode: ModeId {
+    if is_driver_mode(design, mode) { is_within(design, command, mode, most) }
+  }
+
+  is_enough and any mode: ModeId {
+    is_driver_mode(design, mode) and not is_within(design, command, mode, most - 1)
+  }
 }
 
 // How many commands have each count, with the nearest first.
 pub fn spread(survey: Survey, from: ModeId, situation: Situation) -> Map<Count, Int> {
+  require survey.design.modes.has(from)
+  claim every each: Count {
+    (result.get(each) else 0) == survey.design.commands.keys()
+      .count(id => is_count(survey.design, id, from, situation, each))
+  }
+
+  // No command is left out of a bar, or counted twice.
+  claim result.values().sum() == survey.design.commands.size
+
   counts = survey.design.commands.map((id, _) => count(survey, id, from, situation))
+  spec ids = survey.design.commands.keys()
+  prove every each: Count {
+    counts.count(other => other == each)
+      == ids.count(id => is_count(survey.design, id, from, situation, each))
+  } by {
+    true_counts_tally(survey.design, from, situation, ids, counts, each)
+  }
+
   var tally = Map<Count, Int>()
-  for found in counts.sorted_by(each => each.rank()) { tally.increment(found) }
+  sorted = counts.sorted_by(each => each.rank())
+  for at, found in sorted {
+    invariant every each: Count {
+      (tally.get(each) else 0) == sorted[..at].count(other => other == each)
+    }
+
+    tally.increment(found)
+  }
+
   tally
 }

@@ -35,6 +35,18 @@ pub spec fn is_within(design: Design, command: CommandId, mode: ModeId, most: In
   }
 }
 
+pub proof fn a_higher_limit_is_met_too(
+  design: Design,
+  command: CommandId,
+  mode: ModeId,
+  low: Int,
+  high: Int,
+) {
+  claim if low <= high and is_within(design, command, mode, low) {
+    is_within(design, command, mode, high)
+  }
+}
+
 pub spec fn is_too_far(design: Design, command: CommandId, mode: ModeId) -> Bool {
   is_driver_mode(design, mode) and not is_within(design, command, mode, design.urgent_limit)
 }

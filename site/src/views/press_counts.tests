@@ -35,6 +35,14 @@ test "the bars share out all forty commands, and follow a change" {
   expect row(tab, "Cancel") == ["1", "1", "2", "Hold Back"]
 }
 
+test "the bars count from the chosen mode" {
+  tab = open_tab("/")
+  tab.click("Press counts")
+  tab.type("Count from", "Settings")
+  expect tab.texts(css(".spread-parked > span")) == ["1 press: 2", "No way: 38"]
+  expect tab.texts(css(".spread-driving > span")) == ["1 press: 1", "Locked: 8", "No way: 31"]
+}
+
 test "a row's way plays on the wheel, from the chosen mode and parked if need be" {
   tab = open_tab("/")
   tab.click("Press counts")
@@ -67,4 +75,18 @@ test "each column sorts by its own count, with no way as the farthest" {
     for _ in 0..2 { tab.click(css("th button", text: heading)) }
     expect tab.texts(css(".command"))[0] == farthest
   }
+}
+
+test "the worst case sorts by its own count, and the others by the chosen mode's" {
+  tab = open_tab("/")
+  tab.click("Press counts")
+  tab.click(css("th button", text: "Worst case"))
+  expect tab.texts(css(".command"))[..5]
+    == ["Show map", "Go back", "Open menu", "Mute guidance", "Repeat instruction"]
+  tab.type("Count from", "Settings")
+  expect tab.texts(css(".command"))[0] == "Show map"
+  tab.click(css("th button", text: "Parked"))
+  expect tab.texts(css(".command"))[..2] == ["Night colors", "Update maps"]
+  tab.click(css("th button", text: "Driving"))
+  expect tab.texts(css(".command"))[..2] == ["Night colors", "Type an address"]
 }

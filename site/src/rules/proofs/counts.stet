@@ -1,0 +1,33 @@
+part of counts
+
+proof fn one_count_is_true(
+  design: Design,
+  command: CommandId,
+  from: ModeId,
+  situation: Situation,
+  one: Count,
+  other: Count,
+) {
+  require is_count(design, command, from, situation, one)
+  claim is_count(design, command, from, situation, other) == (one == other)
+}
+
+proof fn true_counts_tally(
+  design: Design,
+  from: ModeId,
+  situation: Situation,
+  ids: [CommandId],
+  counts: [Count],
+  wanted: Count,
+) {
+  require ids.size == counts.size
+  require every at, id in ids { is_count(design, id, from, situation, counts[at]) }
+  claim counts.count(other => other == wanted)
+    == ids.count(id => is_count(design, id, from, situation, wanted))
+
+  if ids.size > 0 {
+    last = ids.size - 1
+    true_counts_tally(design, from, situation, ids[..last], counts[..last], wanted)
+    one_count_is_true(design, ids[last], from, situation, counts[last], wanted)
+  }
+}
