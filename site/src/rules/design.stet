@@ -128,6 +128,18 @@ pub fn Design.mode_after(self, mode: ModeId, input: Input, situation: Situation)
   }
 }
 
+// The two designs differ in their slots at most.
+pub spec fn has_same_frame(one: Design, other: Design) -> Bool {
+  one.name == other.name
+    and one.urgent_limit == other.urgent_limit
+    and identical(one.commands, other.commands)
+    and every id: ModeId {
+      one.modes.get(id)?.name == other.modes.get(id)?.name
+        and one.modes.get(id)?.parent == other.modes.get(id)?.parent
+        and one.modes.get(id)?.picture == other.modes.get(id)?.picture
+    }
+}
+
 // Each edit below does nothing if it names a mode or a command that isn't there, as it may when
 // another tab has just removed one.
 
@@ -143,6 +155,8 @@ pub fn Design.assign(edit self, mode: ModeId, input: Input, command: CommandId?)
     }
   }
 
+  claim has_same_frame(self, old self)
+
   if not @modes.has(mode) or @assigned(mode, input) == command { return }
   match command {
     some(id) => if @commands.has(id) { @modes[mode].slots[input] = Slot { command: id } }
@@ -151,12 +165,39 @@ pub fn Design.assign(edit self, mode: ModeId, input: Input, command: CommandId?)
 }
 
 pub fn Design.set_deliberate(edit self, mode: ModeId, input: Input, is_deliberate: Bool) {
+  claim has_same_frame(self, old self)
+  claim every other: ModeId {
+    every each: Input {
+      if other == mode and each == input and (old self).slot(mode, input) is some(slot) {
+        @slot(other, each) == Slot { ..slot, is_deliberate }
+      } else {
+        @slot(other, each) == (old self).slot(other, each)
+      }
+    }
+  }
+
   command = @assigned(mode, input) else return
   @modes[mode].slots[input] = Slot { command, is_deliberate }
 }
 
 // Adds a mode, or changes one and keeps its slots.
 pub fn Design.put_mode(edit self, id: ModeId, name: Str, parent: ModeId, picture: Picture) {
+  claim if old @modes.has(parent) {
+    @modes.get(id) is some(mode)
+      and mode.name == name
+      and mode.parent == parent
+      and mode.picture == picture
+  } else {
+    identical(self, old self)
+  }
+
+  claim every other: ModeId {
+    other == id or identical(@modes.get(other), (old @modes).get(other))
+  }
+
+  claim every input: Input { @slot(id, input) == (old self).slot(id, input) }
+  claim identical(@commands, old @commands)
+
   if not @modes.has(parent) { return }
   slots = if @modes.get(id) is some(mode) { copy mode.slots } else { Map<Input, Slot>() }
   @modes[id] = Mode { name, parent, picture, slots }
@@ -164,12 +205,35 @@ pub fn Design.put_mode(edit self, id: ModeId, name: Str, parent: ModeId, picture
 
 // Adds a command, or changes one.
 pub fn Design.put_command(edit self, id: CommandId, command: Command) {
+  claim if command.effect is :opens(target) and not @modes.has(target) {
+    identical(self, old self)
+  } else {
+    @commands.get(id) == command
+  }
+
+  claim every other: CommandId {
+    other == id or @commands.get(other) == (old @commands).get(other)
+  }
+
+  claim identical(@modes, old @modes)
+
   if command.effect is :opens(target) and not @modes.has(target) { return }
   @commands[id] = command
 }
 
 // Deletes a command, and empties the slots that had it.
 pub fn Design.remove_command(edit self, id: CommandId) {
+  claim every other: CommandId {
+    @commands.get(other) == if other == id { none } else { (old @commands).get(other) }
+  }
+
+  claim every mode: ModeId {
+    every input: Input {
+      @slot(mode, input)
+        == if (old self).assigned(mode, input) == id { none } else { (old self).slot(mode, input) }
+    }
+  }
+
   for _, edit mode in @modes { mode.slots.retain((_, slot) => slot.command != id) }
   @commands.retain((other, _) => other != id)
 }
@@ -177,6 +241,29 @@ pub fn Design.remove_command(edit self, id: CommandId) {
 // Deletes any mode but the map. Commands that opened it stay put, and modes that went back to it go
 // back to the map.
 pub fn Design.remove_mode(edit self, id: ModeId) {
+  claim if id == the_map { identical(self, old self) }
+  claim if id != the_map {
+    every other: ModeId {
+      @modes.has(other) == (other != id and (old @modes).has(other))
+    }
+  }
+
+  claim if id != the_map {
+    every other, mode in @modes {
+      (old @modes).get(other) is some(was) and identical(mode, Mode {
+        ..was,
+        parent: if was.parent == id { the_map } else { was.parent },
+      })
+    }
+  }
+
+  claim if id != the_map {
+    every other, was in old @commands {
+      @commands.get(other)
+        == Command { ..was, effect: if was.effect == :opens(id) { :stays } else { was.effect } }
+    }
+  }
+
   if id == the_map { return }
   for _, edit command in @commands {
     if command.effect == :opens(id) { command.effect = :stays }

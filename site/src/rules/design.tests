@@ -49,3 +49,25 @@ test "a design reads back from JSON, unless a slot names a missing command" {
   expect json.try_decode<Design>(text) == design
   expect json.try_decode<Design>(text.replace(`"command":6`, `"command":60`)) is none
 }
+
+test "a file is refused if it leads to a missing mode, or has no usable limit" {
+  text = json.encode(small_design())
+  (good, bad) = each(
+    (`"parent":2`, `"parent":20`),
+    (`"opens":3`, `"opens":30`),
+    (`"urgent_limit":2`, `"urgent_limit":0`),
+  )
+  expect text.contains(good)
+  expect json.try_decode<Design>(text.replace(good, bad)) is none
+}
+
+test "a mode or a command that's added after a deletion replaces no other" {
+  var design = small_design()
+  design.remove_mode(search)
+  design.remove_command(back)
+  expect design.modes[results].parent == the_map
+  design.put_mode(design.unused_mode_id(), "Attic", the_map, :list)
+  design.put_command(design.unused_command_id(), Command { name: "Climb up" })
+  expect design.modes.map((_, mode) => copy mode.name) == ["Map", "Results", "Preview", "Attic"]
+  expect design.commands.size == 8
+}
