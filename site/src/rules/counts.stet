@@ -103,6 +103,8 @@ pub fn Count.rank(self) -> Int {
 // The count while driving, from whichever of the driver's modes is farthest.
 pub fn worst_count(survey: Survey, command: CommandId) -> Count {
   require survey.design.commands.has(command)
+  claim terminates
+  claim never panics
 
   // That many presses are enough from each of those modes, and from one of them no fewer will do.
   claim match result {
@@ -164,6 +166,8 @@ spec fn is_farthest(design: Design, command: CommandId, most: Int) -> Bool {
 // How many commands have each count, with the nearest first.
 pub fn spread(survey: Survey, from: ModeId, situation: Situation) -> Map<Count, Int> {
   require survey.design.modes.has(from)
+  claim terminates
+  claim never panics
   claim every each: Count {
     (result.get(each) else 0) == survey.design.commands.keys()
       .count(id => is_count(survey.design, id, from, situation, each))

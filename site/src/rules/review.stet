@@ -40,6 +40,8 @@ pub spec fn is_due(design: Design, finding: Finding) -> Bool {
 
 // Returns the findings, with the most serious kinds first.
 pub fn review(survey: Survey) -> List<Finding> {
+  claim terminates
+  claim never panics
   claim every finding: Finding { result.has(finding) == is_due(survey.design, finding) }
 
   // A mode is flagged exactly when no run of presses, however long, leads from it to the map.

@@ -94,10 +94,14 @@ pub fn ways_to_modes(
   from: ModeId,
 ) -> Map<ModeId, List<Input>> {
   claim has_shortest_to_modes(result, design, situation, from)
+  claim terminates
+  claim never panics
 
   var ways = Map<ModeId, List<Input>>(), waiting: List<ModeId> = [from]
   ways[from] = []
   while not waiting.is_empty() {
+    decreases (modes_left(design, ways), total_presses(ways), waiting.size)
+    invariant every other in waiting { ways.has(other) }
     invariant ways.get(from) is some(first) and first.is_empty()
     invariant every other, known in ways { leads_to(design, situation, from, known, other) }
     invariant every other, known in ways {
@@ -106,7 +110,11 @@ pub fn ways_to_modes(
 
     mode = waiting.remove(0)
     way = copy ways[mode]
+    spec (ways_before, waiting_before) = (ways, waiting.size)
     for at, input in Input.all {
+      invariant every other in waiting { ways.has(other) }
+      invariant is_better(design, ways, ways_before)
+        or (identical(ways, ways_before) and waiting.size == waiting_before)
       invariant ways.get(from) is some(first) and first.is_empty()
       invariant ways.get(mode) == way
       invariant every other, known in ways { leads_to(design, situation, from, known, other) }
@@ -122,7 +130,12 @@ pub fn ways_to_modes(
 
       proof one_more_press(design, situation, from, way, input)
       next = design.mode_after(mode, input, situation)
-      if keep_shorter(edit ways, next, way + [input]) { waiting.push(next) }
+      spec before = ways
+      if keep_shorter(edit ways, next, way + [input]) {
+        proof a_new_mode_leaves_fewer(design.modes.keys(), before, ways, next)
+        prove is_better(design, ways, before)
+        waiting.push(next)
+      }
     }
   }
 

@@ -42,6 +42,11 @@ fn from_each_mode(design: Design, situation: Situation) -> Map<ModeId, Ways> {
 pub fn Survey.new(design: Design) -> Survey {
   claim identical(result.design, design)
 
+  // A design is saved before it's surveyed, so one that hung or broke this would do so on every
+  // visit.
+  claim terminates
+  claim never panics
+
   Survey {
     design,
     parked: from_each_mode(design, :parked),

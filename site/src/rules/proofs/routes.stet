@@ -85,3 +85,41 @@ proof fn settled_ways_are_shortest(
     settled_ways_are_shortest(design, situation, from, ways, presses[..presses.size - 1])
   }
 }
+
+spec fn modes_left(design: Design, ways: Map<ModeId, List<Input>>) -> Int {
+  design.modes.keys().count(mode => not ways.has(mode))
+}
+
+spec fn total_presses(ways: Map<ModeId, List<Input>>) -> Int { ways.values().sum(way => way.size) }
+
+// A mode has been found, or a way has got shorter. That can't go on forever, so the search ends.
+spec fn is_better(
+  design: Design,
+  ways: Map<ModeId, List<Input>>,
+  before: Map<ModeId, List<Input>>,
+) -> Bool {
+  modes_left(design, ways) < modes_left(design, before)
+    or (modes_left(design, ways) == modes_left(design, before)
+      and total_presses(ways) < total_presses(before))
+}
+
+proof fn a_new_mode_leaves_fewer(
+  modes: [ModeId],
+  before: Map<ModeId, List<Input>>,
+  ways: Map<ModeId, List<Input>>,
+  found: ModeId,
+) {
+  require every mode: ModeId { ways.has(mode) == (before.has(mode) or mode == found) }
+
+  spec (left, left_before) =
+    (modes.count(mode => not ways.has(mode)), modes.count(mode => not before.has(mode)))
+  claim if modes.has(found) and not before.has(found) {
+    left < left_before
+  } else {
+    left == left_before
+  }
+
+  if modes.size > 0 {
+    a_new_mode_leaves_fewer(modes[..modes.size - 1], before, ways, found)
+  }
+}
