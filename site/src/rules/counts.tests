@@ -1,3 +1,4 @@
+import ./model
 import ./small { back, finish, mute, open_preview, preview, say_it, search, sound_design }
 
 test "the worst case leaves out a mode that can't be opened, and a trap" {
@@ -26,4 +27,22 @@ test "a bar runs from the nearest commands to those with no way" {
   expect bar.keys() == [:presses(1), :presses(2), :locked, :no_way]
   expect bar.values() == [2, 2, 2, 1]
   expect spread(Survey(Design("Empty")), the_map, :driving).is_empty()
+}
+
+fn figure(found: Count) -> Int? {
+  if found is :presses(presses) { presses } else { none }
+}
+
+test "the counts and the worst cases are the plain model's" (seed: u32) {
+  design = model.tangled_design(seed)
+  survey = Survey(design)
+  for command, _ in design.commands {
+    expect figure(worst_count(survey, command)) == model.worst(design, command)
+    for from, _ in design.modes {
+      for situation in Situation.all {
+        expect figure(count(survey, command, from, situation))
+          == model.fewest(design, situation, from, :command(command))
+      }
+    }
+  }
 }

@@ -1,4 +1,5 @@
-import ./design { Command }
+import ./design { Command, Situation }
+import ./model
 import ./small { Filling, filled_with, mute, preview, show_map, sound_design }
 
 test "a trap is offered the usual way out, on its usual input" {
@@ -30,5 +31,33 @@ test "a fix clears its finding, and no mode loses a command" (fillings: List<Fil
   expect fixed.commands == design.commands
   for id, mode in design.modes {
     expect mode.slots.all((_, slot) => fixed.modes[id].offers(slot.command))
+  }
+}
+
+test "in a tangled design, a fix clears its finding and makes no way longer" (seed: u32, pick: u8) {
+  set_time_limit(120s)
+  design = model.tangled_design(seed)
+  findings = model.findings(design)
+  if findings.is_empty() { return }
+  finding = findings[Int(pick) % findings.size]
+  fix = suggest(Survey(design), finding) else return
+
+  var fixed = copy design
+  fix.apply(edit fixed)
+  expect not model.findings(fixed).has(finding)
+
+  // A trap isn't mended by turning it into the other kind.
+  if finding is :trap(mode) | :driving_trap(mode) {
+    expect model.fewest(fixed, :driving, mode, :mode(the_map)) is not none
+  }
+
+  for from, _ in design.modes {
+    for command, _ in design.commands {
+      for situation in Situation.all {
+        before = model.fewest(design, situation, from, :command(command)) else continue
+        expect model.fewest(fixed, situation, from, :command(command)) is some(after)
+          and after <= before
+      }
+    }
   }
 }

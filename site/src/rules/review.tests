@@ -1,4 +1,5 @@
 import ./design { Command }
+import ./model
 import ./small {
   back, finish, mute, open_preview, preview, results, say_it, search, sound_design, type_it,
 }
@@ -91,4 +92,9 @@ test "a deliberate slot isn't flagged, until it gets another command" {
   expect review_of(design) == []
   design.assign(the_map, :back, finish)
   expect review_of(design).has(:odd(the_map, :back))
+}
+
+test "the findings are the plain model's, each once, with the most serious first" (seed: u32) {
+  design = model.tangled_design(seed)
+  expect review_of(design) == model.findings(design)
 }

@@ -1,0 +1,166 @@
+// Tangled designs, and a slow, plain model of README.md's rules to judge them by. The model reads
+// only a design's fields, so that it shares no mistake with the code or with its claims.
+import random
+import ./controls { Input }
+import ./design { Command, CommandId, Design, Effect, ModeId, Situation, the_map }
+import ./review { Finding }
+
+const inputs: List<Input> = [:back, :ok, :turn_right, :hold_knob]
+
+// The ids have gaps and are out of order, as they may be after deletions.
+const modes: List<ModeId> = [the_map, ModeId(7), ModeId(2), ModeId(9), ModeId(4)]
+
+pub fn tangled_design(seed: u32) -> Design {
+  var dice = random.new(seed), design = Design("Tangle {seed}")
+  design.urgent_limit = 1 + dice.below(3)
+  for id in modes { design.put_mode(id, "", the_map, :list) }
+  for id in modes {
+    design.put_mode(id, "Mode {Int(id)}", modes[dice.below(modes.size)], :list)
+  }
+
+  commands = List.filled_by(10, i => CommandId(30 - 2 * i))
+  for id in commands {
+    effect: Effect = match dice.below(6) {
+      0 => :stays
+      1 => :goes_back
+      else => :opens(modes[dice.below(modes.size)])
+    }
+
+    (is_locked, is_urgent) = (dice.below(4) == 0, dice.below(3) == 0)
+    design.put_command(id, Command { name: "Command {Int(id)}", effect, is_locked, is_urgent })
+  }
+
+  for mode in modes {
+    for input in inputs {
+      if dice.below(5) == 0 { continue }
+      design.assign(mode, input, commands[dice.below(commands.size)])
+      if dice.below(3) == 0 { design.assign(mode, input, design.assigned(the_map, input)) }
+      design.set_deliberate(mode, input, dice.below(8) == 0)
+    }
+  }
+
+  design
+}
+
+// What a press runs and where it leads, or none if its slot is empty or it's refused.
+pub fn press(
+  design: Design,
+  situation: Situation,
+  mode: ModeId,
+  input: Input,
+) -> (CommandId, ModeId)? {
+  slot = try design.modes[mode].slots.get(input)
+  command = design.commands[slot.command]
+  if situation == :driving and command.is_locked { return none }
+  next = match command.effect {
+    :stays => mode
+    :goes_back => design.modes[mode].parent
+    :opens(target) => target
+  }
+
+  (slot.command, next)
+}
+
+pub type Goal = mode(ModeId) | command(CommandId)
+
+// Tries every run of one press, then of two, and so on. No shortest way visits a mode twice.
+pub fn fewest(design: Design, situation: Situation, from: ModeId, goal: Goal) -> Int? {
+  if goal == :mode(from) { return 0 }
+  var showing = Set.of([from])
+  for presses in 1..=design.modes.size {
+    var next = Set<ModeId>()
+    for mode in showing {
+      for input in Input.all {
+        (command, after) = press(design, situation, mode, input) else continue
+        if goal == :command(command) or goal == :mode(after) { return presses }
+        next.add(after)
+      }
+    }
+
+    showing = next
+  }
+
+  none
+}
+
+pub fn counted_modes(design: Design) -> List<ModeId> {
+  design.modes.keys().filter(mode => {
+    fewest(design, :parked, the_map, :mode(mode)) is not none
+      and fewest(design, :driving, mode, :mode(the_map)) is not none
+  })
+}
+
+pub fn worst(design: Design, command: CommandId) -> Int? {
+  var most = 0
+  for mode in counted_modes(design) {
+    most = max(most, try fewest(design, :driving, mode, :command(command)))
+  }
+
+  most
+}
+
+fn has(design: Design, mode: ModeId, input: Input, command: CommandId) -> Bool {
+  design.modes[mode].slots.get(input)?.command == command
+}
+
+fn votes(design: Design, input: Input, command: CommandId) -> Int {
+  design.modes.count((mode, _) => has(design, mode, input, command))
+}
+
+fn home(design: Design, command: CommandId) -> Input? {
+  var best: Input? = none, most = 0
+  for mode, _ in design.modes {
+    for input in Input.all {
+      if has(design, mode, input, command) and votes(design, input, command) > most {
+        (best, most) = (input, votes(design, input, command))
+      }
+    }
+  }
+
+  best
+}
+
+pub fn findings(design: Design) -> List<Finding> {
+  var found = List<Finding>()
+  for mode, _ in design.modes {
+    if fewest(design, :parked, mode, :mode(the_map)) is none {
+      found.push(:trap(mode))
+    } else if fewest(design, :driving, mode, :mode(the_map)) is none {
+      found.push(:driving_trap(mode))
+    }
+  }
+
+  for id, command in design.commands {
+    is_near = worst(design, id) is some(most) and most <= design.urgent_limit
+    if command.is_urgent and not is_near { found.push(:buried(id)) }
+  }
+
+  for id, mode in design.modes {
+    for input in Input.all {
+      slot = mode.slots.get(input) else continue
+      if slot.is_deliberate { continue }
+      rivals = design.commands.keys().filter(other => other != slot.command)
+      if rivals.any(other => votes(design, input, other) > design.modes.size / 2) {
+        found.push(:odd(id, input))
+      } else if home(design, slot.command) is some(usual)
+          and not has(design, id, usual, slot.command) {
+        found.push(:moved(id, input))
+      }
+    }
+  }
+
+  for mode, _ in design.modes {
+    if fewest(design, :parked, the_map, :mode(mode)) is none { found.push(:never_opened(mode)) }
+  }
+
+  for id, command in design.commands {
+    is_parked_only = fewest(design, :parked, the_map, :command(id)) is not none
+      and fewest(design, :driving, the_map, :command(id)) is none
+    if is_parked_only and not command.is_locked and not command.is_urgent {
+      found.push(:behind_lock(id))
+    }
+  }
+
+  if design.commands.any((id, _) => home(design, id) is none) { found.push(:unassigned) }
+  found
+}
