@@ -1,0 +1,178 @@
+// Reads back every count, way and flag that the page draws, and compares it with the plain model's.
+// In the example, the parked and driving ways mostly agree, which would hide a view's mix-up.
+import json
+import test_tabs { BrowserTab, css, open_tab }
+import ./rules/controls { Input }
+import ./rules/design { CommandId, Design, ModeId, Situation, the_map }
+import ./rules/model { Goal, fewest, tangled_design }
+
+// The first test says what these were picked for.
+const seeds: List<u32> = [112, 178, 225]
+
+fn has_detour(design: Design, from: ModeId, goal: Goal) -> Bool {
+  fewest(design, :driving, from, goal) is some(presses)
+    and fewest(design, :parked, from, goal) != presses
+}
+
+test "between them, the designs have each case that a view could get wrong" {
+  designs = seeds.map(tangled_design)
+  expect designs.any(it => it.commands.any((id, _) => has_detour(it, the_map, :command(id))))
+  expect designs.any(it => it.modes.any((id, _) => has_detour(it, the_map, :mode(id))))
+  expect designs.any(it => it.modes.any((id, _) => has_detour(it, id, :mode(the_map))))
+  found = designs.flat_map(model.findings)
+  expect found.any(it => it is :trap(_)) and found.any(it => it is :driving_trap(_))
+  expect found.any(it => it is :odd(_, _)) and found.any(it => it is :moved(_, _))
+  expect found.any(it => it is :buried(_)) and found.any(it => it is :behind_lock(_))
+  expect found.any(it => it is :never_opened(_)) and found.has(:unassigned)
+}
+
+fn open_on(design: Design, view_name: Str) -> BrowserTab {
+  tab = open_tab("/")
+  tab.store(:local, "design", json.encode(design))
+  tab.click(view_name)
+  tab
+}
+
+fn sample() -> Design { tangled_design(seeds[each(0..seeds.size)]) }
+
+fn in_words(presses: Int) -> Text {
+  if presses == 1 { "1 press" } else { "{presses} presses" }
+}
+
+fn figure(design: Design, situation: Situation, command: CommandId, presses: Int?) -> Text {
+  if situation == :driving and design.commands[command].is_locked { return "Locked" }
+  presses.map(number => "{number}") else "No way"
+}
+
+fn figures(design: Design, from: ModeId, command: CommandId) -> List<Text> {
+  Situation.all.map(it => figure(design, it, command, fewest(design, it, from, :command(command))))
+}
+
+// Follows a way as it's written, such as "OK → Hold Knob", and expects that no press is refused.
+fn expect_shortest(design: Design, situation: Situation, from: ModeId, goal: Goal, way: Str) {
+  var rest = "{way.replace(" → ", " ")} ", mode = from, presses = 0, has_arrived = false
+  while not rest.is_empty() {
+    input =
+      Input.all.first_where(it => rest.starts_with("{it.label} ")) else panic("not a way: {way}")
+    (command, next) = model.press(design, situation, mode, input) else panic("{way} is refused")
+    rest = Text(rest.strip_prefix("{input.label} ") else "")
+    (mode, presses) = (next, presses + 1)
+    has_arrived = goal == :command(command) or goal == :mode(next)
+  }
+
+  expect has_arrived and fewest(design, situation, from, goal) == presses
+}
+
+fn expect_directions(design: Design, from: ModeId, command: CommandId, way: Str, mark: Str) {
+  goal = Goal.command(command)
+  if fewest(design, :driving, from, goal) is not none {
+    expect_shortest(design, :driving, from, goal, way)
+  } else if fewest(design, :parked, from, goal) is not none {
+    expect_shortest(
+      design,
+      :parked,
+      from,
+      goal,
+      way.strip_suffix(mark) else panic("{way} isn't marked"),
+    )
+  } else {
+    expect way == ""
+  }
+}
+
+test "the printed sheet's counts, ways and ways back are true" with test_tabs {
+  design = sample()
+  tab = open_on(design, "Print")
+  cells = tab.texts(css(".paper td"))
+  expect cells.size == 4 * design.commands.size
+  for row, id in design.commands.keys() {
+    expect cells[4 * row..4 * row + 3]
+      == [copy design.commands[id].name] + figures(design, the_map, id)
+    expect_directions(design, the_map, id, cells[4 * row + 3], " (parked only)")
+  }
+
+  expect tab.texts(css(".paper .exit"))[1..] == design.modes.keys()[1..].map(mode => {
+    back =
+      Situation.all.map(it => fewest(design, it, mode, :mode(the_map)).map(in_words) else "NO WAY")
+    "Back to the map: {back[0]} parked, {back[1]} driving"
+  })
+}
+
+fn bar(design: Design, situation: Situation, from: ModeId) -> List<Text> {
+  column = design.commands.map((id, _) => copy figures(design, from, id)[Int(situation)])
+  depths = List.filled_by(design.modes.size, i => "{i + 1}") + ["Locked", "No way"]
+  depths.filter(depth => column.has(depth)).map(depth => {
+    "{depth.to_int().map(in_words) else depth}: {column.count(it => it == depth)}"
+  })
+}
+
+test "the table and the bars are true from every mode" with test_tabs {
+  design = sample()
+  tab = open_on(design, "Press counts")
+  for from, mode in design.modes {
+    tab.type("Count from", mode.name)
+    expect tab.texts(css(".figure")) == design.commands.keys().flat_map(id => {
+      figures(design, from, id) + [figure(design, :driving, id, model.worst(design, id))]
+    })
+
+    cells = tab.texts(css(".counts td"))
+    for row, id in design.commands.keys() {
+      expect cells[6 * row + 3].contains("Buried") == model.findings(design).has(:buried(id))
+      expect_directions(design, from, id, cells[6 * row + 4], " parked only")
+    }
+
+    for situation in Situation.all {
+      expect tab.texts(css(".spread-{situation.name} > span")) == bar(design, situation, from)
+    }
+  }
+}
+
+test "each mode's ways in and out are true, and just the traps are marked" with test_tabs {
+  design = sample()
+  tab = open_on(design, "Assign")
+  traps = design.modes.filter((id, _) => fewest(design, :driving, id, :mode(the_map)) is none)
+  expect tab.texts(css(".trapped")) == traps.map((_, mode) => copy mode.name)
+  expect tab.count(css(".trap-dot")) == traps.size
+  for id, mode in design.modes {
+    if id == the_map { continue }
+    tab.click(css("[role=tab]", text: mode.name))
+    lines = tab.texts(css(".ways p"))
+    for i, (from, to) in [(the_map, id), (id, the_map)] {
+      for situation in Situation.all {
+        way = lines[2 * i + Int(situation)].strip_prefix("{situation.label} ")
+          else panic("it has no label")
+        if fewest(design, situation, from, :mode(to)) is none {
+          expect way == "No way"
+        } else {
+          expect_shortest(design, situation, from, :mode(to), way)
+        }
+      }
+    }
+  }
+}
+
+test "the tree has each mode once, at its depth, with its way back" with test_tabs {
+  design = sample()
+  tab = open_on(design, "Mode tree")
+  for situation in Situation.all {
+    tab.click(situation.label)
+    (names, ways_back) = (tab.texts(css(".mode-name")), tab.texts(css(".way-back")))
+    expect names.size == design.modes.size
+    for id, mode in design.modes {
+      expect ways_back[names.find(mode.name) else panic("{mode.name} isn't drawn")]
+        == match fewest(design, situation, id, :mode(the_map)) {
+          none => "No way back"
+          some(0) => "Start"
+          some(presses) => "{in_words(presses)} back"
+        }
+
+      level = match fewest(design, situation, the_map, :mode(id))
+          else fewest(design, :parked, the_map, :mode(id)) {
+        some(depth) => ".stage > .subtree{" > ul > li > .subtree".repeat(depth)}"
+        none => ".strays"
+      }
+
+      expect tab.texts(css("{level} > .node .mode-name")).has(mode.name)
+    }
+  }
+}
