@@ -2,9 +2,10 @@
 // In the example, the parked and driving ways mostly agree, which would hide a view's mix-up.
 import json
 import test_tabs { BrowserTab, css, open_tab }
-import ./rules/controls { Input }
+import ./rules/controls { Control, Input }
 import ./rules/design { CommandId, Design, ModeId, Situation, the_map }
 import ./rules/model { Goal, fewest, tangled_design }
+import ./rules/review { Finding }
 
 // The first test says what these were picked for.
 const seeds: List<u32> = [112, 178, 225]
@@ -174,5 +175,87 @@ test "the tree has each mode once, at its depth, with its way back" with test_ta
 
       expect tab.texts(css("{level} > .node .mode-name")).has(mode.name)
     }
+  }
+}
+
+fn title(design: Design, finding: Finding) -> Text {
+  match finding {
+    :trap(mode) => "{design.modes[mode].name} has no way back to the map"
+    :driving_trap(mode) => "{design.modes[mode].name} has no way back while driving"
+    :buried(command) => "{design.commands[command].name} is urgent, but too far away"
+    :odd(mode, input) => "{input.label} does something else in {design.modes[mode].name}"
+    :moved(id, input) => {
+      mode = design.modes[id]
+      "{design.commands[mode.slots[input].command].name} moves in {mode.name}"
+    }
+    :behind_lock(command) => "{design.commands[command].name} is behind a locked step"
+    :never_opened(mode) => "{design.modes[mode].name} can't be opened"
+    :unassigned => {
+      left = design.commands.count((id, _) => model.home(design, id) is none)
+      if left == 1 { "1 command is on no slot" } else { "{left} commands are on no slot" }
+    }
+  }
+}
+
+test "the panel and the sheet name every finding" with test_tabs {
+  design = sample()
+  tab = open_on(design, "Print")
+  titles = model.findings(design).map(finding => title(design, finding))
+  expect tab.texts(css(".finding .title")) == titles
+  expect tab.texts(css(".paper .noted strong")) == titles.map(text => "{text}.")
+  expect tab.count(css(".all-clear")) == 0
+}
+
+test "the sheet has each slot's command, its marks and where it leads" with test_tabs {
+  design = sample()
+  tab = open_on(design, "Print")
+  for control in Control.all {
+    var lines = List<Text>(), locks = 0, urgent = 0
+    for id, _ in design.modes {
+      for input in control.inputs() {
+        (ran, next) = model.press(design, :parked, id, input) else {
+          lines.push("{input.gesture.label} –")
+          continue
+        }
+
+        command = design.commands[ran]
+        target = if next == id { "" } else { " → {design.modes[next].name}" }
+        lines.push("{input.gesture.label} {command.name}{target}")
+        locks += Int(command.is_locked)
+        urgent += Int(command.is_urgent)
+      }
+    }
+
+    box = ".paper .box-{control.name}"
+    expect tab.texts(css("{box} p")) == lines
+    expect tab.count(css("{box} .locked")) == locks and tab.count(css("{box} .urgent")) == urgent
+  }
+}
+
+test "a test drive's goal has its true count, and Show me takes no more presses" with test_tabs {
+  set_time_limit(120s)
+  design = sample()
+  situation = each(Situation.parked, :driving)
+  tab = open_on(design, "Test drive")
+  tab.click(situation.label)
+  for id, command in design.commands {
+    tab.click("Start over")
+    tab.type("Goal", command.name)
+    presses = fewest(design, situation, the_map, :command(id)) else {
+      expect tab.is_disabled("Show me") and tab.has_text(css(".verdict"), "There's no way")
+      continue
+    }
+
+    expect tab.has_text(css(".verdict"), "is {in_words(presses)} from Mode 0.")
+    tab.click("Show me")
+    test_tabs.wait(10s)
+    expect tab.count(css(".trail li")) == presses and tab.count(css(".refused")) == 0
+    expect tab.has_text(css(".verdict"), "There's no shorter way.")
+
+    showing = tab.texts(css(".mode-name"))
+    is_stuck = design.modes.any(
+      (at, mode) => showing.has(mode.name) and fewest(design, situation, at, :mode(the_map)) is none
+    )
+    expect tab.has_text(css(".verdict"), "You're trapped") == is_stuck
   }
 }

@@ -107,7 +107,7 @@ fn votes(design: Design, input: Input, command: CommandId) -> Int {
   design.modes.count((mode, _) => has(design, mode, input, command))
 }
 
-fn home(design: Design, command: CommandId) -> Input? {
+pub fn home(design: Design, command: CommandId) -> Input? {
   var best: Input? = none, most = 0
   for mode, _ in design.modes {
     for input in Input.all {

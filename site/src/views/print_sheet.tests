@@ -1,4 +1,6 @@
+import json
 import test_tabs { css, open_tab }
+import ../rules/design { Command, Design }
 
 with test_tabs
 
@@ -43,4 +45,18 @@ test "printing from any tab gives the present mapping, and nothing else" {
   tab.set_printing(true)
   expect tab.is_visible("Presses from the map") and not tab.is_visible("Undo")
   expect tab.texts(css(".exit"))[2] == "Back to the map: 1 press parked, 1 press driving"
+}
+
+test "a long list of commands is printed whole" {
+  var design = Design("Long")
+  for number in 0..250 {
+    design.put_command(CommandId(number), Command { name: "Command {number}" })
+  }
+
+  design.assign(the_map, :ok, CommandId(249))
+  tab = open_tab("/")
+  tab.store(:local, "design", json.encode(design))
+  tab.set_printing(true)
+  cells = tab.texts(css(".on-paper td"))
+  expect cells.size == 250 * 4 and cells[996..] == ["Command 249", "1", "1", "OK"]
 }

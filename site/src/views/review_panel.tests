@@ -90,3 +90,18 @@ test "a double click applies one fix" {
   tab.double_click("Apply fix")
   expect tab.is_visible("5 findings")
 }
+
+test "a buried command's counts are a driver's, and take no locked shortcut" {
+  tab = open_tab("/")
+  for target in ["Press counts", "Edit Open search", "Lock it while driving", "Save"] {
+    tab.click(target)
+  }
+
+  tab.type(css("input[type=search]"), "charger")
+  tab.press("enter")
+  for target in ["Edit Find a charger", "It's urgent", "Save"] { tab.click(target) }
+  tab.click(css(".title", text: "Find a charger is urgent, but too far away"))
+  expect tab.texts(css(".detail")) == [
+    "The limit while driving is 2 presses. It takes 4 from Map, Route options, Traffic. It takes 3 from Route preview, Main menu.",
+  ]
+}

@@ -111,3 +111,12 @@ test "Show me goes round a locked step while driving" {
   wait(10s)
   expect trail(tab) == ["1. Hold OK Route overview", "2. OK Start guidance"]
 }
+
+test "a goal is counted from the mode that's showing when it's picked" {
+  tab = start_drive()
+  tab.click("Star button")
+  tab.type("Goal", "Cancel route")
+  expect said(tab) == "Cancel route is 2 presses from Route preview. Can you find it?"
+  for key in ["k", "shift+y"] { tab.press_in("Start over", key) }
+  expect said(tab) == "Reached Cancel route in 2 presses. There's no shorter way."
+}
