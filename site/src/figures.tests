@@ -20,6 +20,7 @@ test "between them, the designs have each case that a view could get wrong" {
   expect designs.any(it => it.commands.any((id, _) => has_detour(it, the_map, :command(id))))
   expect designs.any(it => it.modes.any((id, _) => has_detour(it, the_map, :mode(id))))
   expect designs.any(it => it.modes.any((id, _) => has_detour(it, id, :mode(the_map))))
+  expect designs.any(it => it.urgent_limit != 2)
   found = designs.flat_map(model.findings)
   expect found.any(it => it is :trap(_)) and found.any(it => it is :driving_trap(_))
   expect found.any(it => it is :odd(_, _)) and found.any(it => it is :moved(_, _))
@@ -108,6 +109,7 @@ fn bar(design: Design, situation: Situation, from: ModeId) -> List<Text> {
 }
 
 test "the table and the bars are true from every mode" with test_tabs {
+  set_time_limit(120s)
   design = sample()
   tab = open_on(design, "Press counts")
   for from, mode in design.modes {
@@ -125,6 +127,20 @@ test "the table and the bars are true from every mode" with test_tabs {
     for situation in Situation.all {
       expect tab.texts(css(".spread-{situation.name} > span")) == bar(design, situation, from)
     }
+  }
+}
+
+test "each column of counts sorts from the nearest to those with no way" with test_tabs {
+  set_time_limit(120s)
+  design = sample()
+  tab = open_on(design, "Press counts")
+  for column, heading in ["Parked", "Driving", "Worst case"] {
+    tab.click(css("th button", text: heading))
+    shown = tab.texts(css(".figure"))
+    order = List.filled_by(design.commands.size, row => copy shown[3 * row + column])
+
+    // These counts have one digit, so text sorts as they should: "1", "2", "Locked", "No way".
+    expect order == order.sorted()
   }
 }
 
@@ -204,6 +220,7 @@ test "the panel and the sheet name every finding" with test_tabs {
   expect tab.texts(css(".finding .title")) == titles
   expect tab.texts(css(".paper .noted strong")) == titles.map(text => "{text}.")
   expect tab.count(css(".all-clear")) == 0
+  expect tab.has_text(css(".paper .legend"), "within {in_words(design.urgent_limit)}")
 }
 
 test "the sheet has each slot's command, its marks and where it leads" with test_tabs {

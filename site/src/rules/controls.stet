@@ -50,3 +50,14 @@ test "a button is pressed or held, and the knob also turns" {
     }
   }
 }
+
+test "an input's name says which control and gesture it is" {
+  for input in Input.all {
+    expect input.label == match input.gesture {
+      :press => input.control.label
+      :hold => "Hold {input.control.label}"
+      :left => "Turn left"
+      :right => "Turn right"
+    }
+  }
+}

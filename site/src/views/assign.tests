@@ -18,3 +18,10 @@ test "a mode shows its ways in and out, parked and driving" {
   expect tab.texts(css(".ways p"))
     == ["Parked OK Hold OK", "Driving No way", "Parked OK Map", "Driving No way"]
 }
+
+test "a locked slot is marked, and still says where it leads" {
+  tab = open_tab("/")
+  tab.click(role(:tab, "Main menu"))
+  expect tab.texts(css(".lockable .name")) == ["Open settings"]
+  expect tab.attribute(css(".lockable .opens"), "data-tip") == "Leads to Settings"
+}

@@ -60,3 +60,13 @@ test "deleting a command empties its slots, and ends a drive's hunt for it" {
   tab.click("Undo")
   expect tab.is_visible("Turn right: Zoom in")
 }
+
+test "a command stays put if another tab deletes its mode while the form is open" {
+  (editor, other) = (open_tab("/"), open_tab("/"))
+  for target in ["Press counts", "Edit Open menu"] { editor.click(target) }
+  editor.type("Name", "Beep")
+  for target in ["Main menu", "Edit this mode", "Delete"] { other.click(target) }
+  editor.click("Save")
+  other.click("Menu: Beep")
+  expect other.texts(css(".effect"))[0] == "Stays put"
+}

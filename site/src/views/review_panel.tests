@@ -105,3 +105,25 @@ test "a buried command's counts are a driver's, and take no locked shortcut" {
     "The limit while driving is 2 presses. It takes 4 from Map, Route options, Traffic. It takes 3 from Route preview, Main menu.",
   ]
 }
+
+test "an urgent command that's locked is flagged as one that a driver can never use" {
+  tab = open_tab("/")
+  for target in ["Press counts", "Edit Mute guidance", "Lock it while driving", "Save"] {
+    tab.click(target)
+  }
+
+  tab.click(css(".title", text: "Mute guidance is urgent, but too far away"))
+  expect tab.texts(css(".detail"))
+    == ["It's also locked while driving, so a driver can never use it."]
+}
+
+test "a single finding takes the all-clear off the panel and the sheet" {
+  tab = open_tab("/")
+  for target in ["New", "A blank design", "Replace", "Print"] { tab.click(target) }
+  expect tab.is_visible("Nothing to flag") and tab.is_visible("Nothing is flagged.")
+  for target in ["Press counts", "Add command"] { tab.click(target) }
+  tab.type("Name", "Beep")
+  for target in ["Save", "Print"] { tab.click(target) }
+  expect tab.is_visible("1 finding")
+  expect not tab.is_visible("Nothing to flag") and not tab.is_visible("Nothing is flagged.")
+}

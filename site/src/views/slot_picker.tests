@@ -39,6 +39,16 @@ test "emptying a slot can be undone and redone" {
   expect tab.is_visible("OK: empty") and tab.is_disabled("Redo")
 }
 
+test "the keys redo a change, and a reload keeps it but forgets how to undo it" {
+  tab = open_tab("/")
+  tab.click("OK: Open search")
+  tab.click("Empty this slot")
+  for keys in ["ctrl+z", "ctrl+shift+z"] { tab.press(keys) }
+  expect tab.is_visible("OK: empty") and not tab.is_disabled("Undo")
+  tab.reload()
+  expect tab.is_visible("OK: empty") and tab.is_disabled("Undo")
+}
+
 test "two tabs that edit at once keep both changes, and neither undoes the other's" {
   first = open_tab("/")
   second = open_tab("/")

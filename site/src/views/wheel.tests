@@ -50,3 +50,22 @@ test "a finger's hold opens the long press's slot, and lifting it picks nothing"
   tab.finger_up()
   expect tab.texts(css("dialog h2")) == ["Hold Star in Map"]
 }
+
+test "every control on the wheel gives its own input" {
+  tab = open_tab("/")
+  tab.click("Test drive")
+  var used: List<Text> = ["Turn left", "Turn right"]
+  for turn in used { tab.click(turn) }
+  for name in ["Map", "Menu", "Voice", "Star", "Back", "OK", "Knob"] {
+    tab.point_at("{name} button", 15, 15)
+    for time in [100ms, 600ms] {
+      tab.pointer_down()
+      wait(time)
+      tab.pointer_up()
+    }
+
+    used.append([name, "Hold {name}"])
+  }
+
+  expect tab.texts(css(".trail strong")) == List.filled_by(16, i => "{i + 1}. {used[i]}")
+}
