@@ -142,12 +142,6 @@ pub fn worst_count(survey: Survey, command: CommandId) -> Count {
     if worst is :presses(most) and most <= survey.design.urgent_limit {
       not faults.is_too_far(survey.design, command, mode)
     }
-  } by {
-    if worst is :presses(most) {
-      faults.a_higher_limit_is_met_too(
-        survey.design, command, mode, most, survey.design.urgent_limit,
-      )
-    }
   }
 
   worst

@@ -20,30 +20,13 @@ pub spec fn is_driver_mode(design: Design, mode: ModeId) -> Bool {
   design.modes.has(mode) and is_openable(design, mode) and not is_stuck(design, :driving, mode)
 }
 
-pub proof fn a_driver_can_be_on_the_map(design: Design) {
-  claim is_driver_mode(design, the_map)
-
-  prove ends_in(design, :parked, the_map, []) == the_map
-  prove ends_in(design, :driving, the_map, []) == the_map
-}
+pub proof fn a_driver_can_be_on_the_map(design: Design) { claim is_driver_mode(design, the_map) }
 
 // A driver in this mode can run the command in `most` presses or fewer.
 pub spec fn is_within(design: Design, command: CommandId, mode: ModeId, most: Int) -> Bool {
   opaque
   any presses: List<Input> {
     presses.size <= most and ends_with(design, :driving, mode, presses) == command
-  }
-}
-
-pub proof fn a_higher_limit_is_met_too(
-  design: Design,
-  command: CommandId,
-  mode: ModeId,
-  low: Int,
-  high: Int,
-) {
-  claim if low <= high and is_within(design, command, mode, low) {
-    is_within(design, command, mode, high)
   }
 }
 

@@ -1,17 +1,5 @@
 part of counts
 
-proof fn one_count_is_true(
-  design: Design,
-  command: CommandId,
-  from: ModeId,
-  situation: Situation,
-  one: Count,
-  other: Count,
-) {
-  require is_count(design, command, from, situation, one)
-  claim is_count(design, command, from, situation, other) == (one == other)
-}
-
 proof fn true_counts_tally(
   design: Design,
   from: ModeId,
@@ -28,6 +16,5 @@ proof fn true_counts_tally(
   if ids.size > 0 {
     last = ids.size - 1
     true_counts_tally(design, from, situation, ids[..last], counts[..last], wanted)
-    one_count_is_true(design, ids[last], from, situation, counts[last], wanted)
   }
 }

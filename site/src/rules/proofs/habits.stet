@@ -9,21 +9,6 @@ spec fn is_top<T: Key>(items: [T], item: T) -> Bool {
 // A slot has one command, so two commands can't each have an input in more than half of the modes.
 proof fn one_habit_at_most(design: Design, input: Input, one: CommandId, other: CommandId) {
   claim if is_habit(design, input, one) and is_habit(design, input, other) { one == other }
-
-  counts_overlap(
-    design.modes.values(),
-    mode => has_on(mode, input, one),
-    mode => has_on(mode, input, other),
-  )
-}
-
-proof fn a_mode_counts_once(mode: Mode, command: CommandId, input: Input, inputs: [Input]) {
-  claim times_in(inputs.filter(each => has_on(mode, each, command)), input)
-    == if has_on(mode, input, command) { times_in(inputs, input) } else { 0 }
-
-  if inputs.size > 0 {
-    a_mode_counts_once(mode, command, input, inputs[..inputs.size - 1])
-  }
 }
 
 proof fn each_input_is_listed_once(input: Input, end: Int) {
@@ -39,11 +24,7 @@ proof fn placings_count_modes(modes: [Mode], command: CommandId, input: Input) {
 
   if modes.last() is some(last) {
     placings_count_modes(modes[..modes.size - 1], command, input)
-    a_mode_counts_once(last, command, input, Input.all)
     each_input_is_listed_once(input, Input.all.size)
-    prove placings(modes, command)
-      == placings(modes[..modes.size - 1], command)
-        + Input.all.filter(each => has_on(last, each, command))
   }
 }
 
@@ -68,8 +49,6 @@ pub proof fn a_placed_command_has_a_home(design: Design, mode: ModeId, input: In
   command = design.assigned(mode, input) else return
   top = Input.all.max_by(each => modes_with(design, each, command)) else return
   prove is_commonest(design, top, command)
-  prove has_on(design.modes[mode], input, command)
   prove modes_with(design, input, command) > 0
   placings_count_modes(design.modes.values(), command, top)
-  prove placings(design.modes.values(), command).has(top)
 }
