@@ -79,10 +79,15 @@ test "each column sorts by its own count, with no way as the farthest" {
 
 test "the worst case sorts by its own count, and the others by the chosen mode's" {
   tab = open_tab("/")
+  tab.resize(1366, 2400)  // Only the rows in view are drawn.
   tab.click("Press counts")
   tab.click(css("th button", text: "Worst case"))
   expect tab.texts(css(".command"))[..5]
     == ["Show map", "Go back", "Open menu", "Mute guidance", "Repeat instruction"]
+
+  // Both are two presses from the map, but only Favorites is within two of every mode.
+  pair: List<Text> = ["Favorites", "Say a destination"]
+  expect tab.texts(css(".command")).filter(name => pair.has(name)) == pair
   tab.type("Count from", "Settings")
   expect tab.texts(css(".command"))[0] == "Show map"
   tab.click(css("th button", text: "Parked"))
