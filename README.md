@@ -29,27 +29,42 @@ These were decided here, and the owner may want them otherwise.
 - A mode is checked for a way back while driving even if it opens only when parked, since the car can pull away while it's showing.
 - An urgent command is **buried** if, while driving, it can't be run within the limit (two presses at first) from some mode. Traps and modes that can't be opened are left out of that, since they have findings of their own.
 - A slot is **inconsistent** if its input has another command in more than half of the modes, or if its mode lacks that command on the input where it's commonest. A tie goes to the earlier mode. Only these findings can be dismissed as deliberate.
+- A mode is **out of reach** if no presses open it from the map, even when parked. A command is, if it's on no slot, or if it isn't locked but can be run from the map only when parked. An urgent one of that last kind is called buried instead.
 - Deleting a command empties its slots. Deleting a mode makes the commands that opened it stay put, and the modes that went back to it go back to the map. The map can't be deleted.
 - Undo is forgotten on a reload, or when another tab changes the design.
 
 ## The rules, and what's proved
 
-These are proved for every design, and for runs of presses of any length. The code is in site/src/rules.
+These are proved for every design, and for runs of presses of any length. The code is in site/src/rules, where faults.stet says what each fault means without using the search.
 
-1. **Press counts are the true shortest paths.** A command's way does run it, no fewer presses can, and a command has no count only if no presses can run it. The same goes for the ways to modes. (routes.stet, survey.stet, counts.stet)
-2. **A locked command is never a step in a driving path,** not even the last. (`is_allowed` in routes.stet)
+1. **Press counts are the true shortest paths.** A command's way does run it, no fewer presses can, and a command has no count only if no presses can run it. The same goes for the ways to modes. The worst case is the driving count from the farthest mode that can be opened and isn't a trap, and a bar counts each command once, under its true count. (routes.stet, survey.stet, counts.stet)
+2. **A locked command is never a step in a driving path,** not even the last. The way that's chosen for the table and the printed sheet is a driver's whenever a driver has one, and is otherwise marked as parked. (`is_allowed` in routes.stet, `directions` in counts.stet)
 3. **Every mode with no way back to the map is flagged,** whether that's always or only while driving, and no other mode is called a trap. (review.stet)
+4. **Exactly the buried commands, the inconsistent slots and the things out of reach are flagged,** as they're defined above. An urgent command is buried exactly when its worst case isn't within the limit. (`is_due` in review.stet, habits.stet, counts.stet)
+5. **An empty review can be trusted.** From every mode, a driver can then reach the map, and run each urgent command within the limit. Two modes that have a command share an input for it, deliberate slots aside. (review.stet)
 
-It's also proved that a design always has its map and never refers to a missing mode or command, that filling a slot changes no other, and that a test drive ends in the mode that the search expects.
+These are proved too:
 
-The proofs are about calls that return. That the search always ends, and never panics, is only tested.
+- A press runs the command on its slot, unless that's locked and the car is moving. It then stays put, opens the command's mode or goes back to the parent, as the command says. A press that runs nothing goes nowhere. (design.stet)
+- A design always has its map, and never refers to a missing mode or command. Filling a slot changes no other, saving a mode or a command changes no other, and deleting one does what's said above. (design.stet)
+- Each step of a test drive runs the command, and shows the mode, that the search expects. (replay.stet)
+- Each branch of the tree is a press that opens its mode, and is marked as locked exactly when it would be refused. (tree.stet)
+- The search, the review, the worst case and the bars always end, and never panic. The other proofs are about calls that return.
+
+**The proofs stop at the rules' answers.** None says that a view asks about the right mode, parked or driving, or that it draws the answer that it got.
+
+## What's checked at run time
+
+- A suggested fix is tried on a copy of the design, and is offered only if it clears its finding. It may raise another.
+- A file or a saved design is refused if it has no map, refers to a missing mode or command, or has a limit below one.
 
 ## What's only tested
 
-- Which mode a command leads to (`Design.mode_after`), which the proofs take as the meaning of a press. On small generated designs, the counts are compared with a separate search that tries every press.
-- The other findings: buried commands, inconsistent buttons and things out of reach.
-- The suggested fixes. Each is also tried on a copy of the design, and is offered only if it clears its finding. It may raise another.
-- The worst-case column, the bars and the tree, and all that the page draws, saves and prints. Page tests read those back, and compare them with answers worked out by hand.
+- All that the page draws, saves and prints. site/src/figures.tests opens three tangled designs, which have locked shortcuts and every kind of finding between them. It compares the counts, ways, bars, tree and findings on the page and the sheet with a slow, plain model's (rules/model.tests). The other page tests use answers worked out by hand, and only they read a finding's explanation.
+- That the claims mean what this file says. On generated designs, the counts and the findings are compared with that model, which shares no code with the rules or their claims.
+- The order of the findings, and that none is listed twice. The order of a bar's parts, and of a sorted column.
+- That the tree has every mode once, at its true depth.
+- Which fix is suggested, and that it takes no command out of a mode and makes no way longer.
 
 With 40 modes and 200 commands, a change took about 0.4 s when it was measured.
 

@@ -96,12 +96,14 @@ pub spec fn home_of(design: Design, command: CommandId) -> Input? {
     .first_where(input => is_commonest(design, input, command))
 }
 
+// The slot's input has another command in more than half of the modes.
 pub spec fn breaks_habit(design: Design, mode: ModeId, input: Input) -> Bool {
   opaque
   design.assigned(mode, input) is some(command)
     and any other: CommandId { other != command and is_habit(design, input, other) }
 }
 
+// The slot's mode lacks its command on the input where that's commonest.
 pub spec fn is_away_from_home(design: Design, mode: ModeId, input: Input) -> Bool {
   opaque
   design.assigned(mode, input) is some(command)
