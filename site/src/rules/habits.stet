@@ -19,14 +19,13 @@ pub fn usual_command(design: Design, input: Input) -> CommandId? {
   claim every command: CommandId { (result == command) == is_habit(design, input, command) }
 
   commands = design.modes.filter_map((_, mode) => mode.slots.get(input)?.command)
-  prove every each: CommandId { times_in(commands, each) == modes_with(design, input, each) }
-  command = try commonest(commands)
-  prove every other: CommandId {
-    if is_habit(design, input, other) { other == command }
-  } by {
-    one_habit_at_most(design, input, command, other)
+  prove every each: CommandId { times_in(commands, each) == modes_with(design, input, each) } by {
+    slots_count_modes(design.modes.values(), input, each)
   }
 
+  // Only the commonest command can have more than half, and only one can.
+  proof a_habit_is_the_top_command(design, input, commands)
+  command = try commonest(commands)
   if times_on(design, input, command) * 2 > design.modes.size { command } else { none }
 }
 

@@ -11,6 +11,31 @@ proof fn one_habit_at_most(design: Design, input: Input, one: CommandId, other: 
   claim if is_habit(design, input, one) and is_habit(design, input, other) { one == other }
 }
 
+proof fn slots_count_modes(modes: [Mode], input: Input, command: CommandId) {
+  claim times_in(modes.filter_map(mode => mode.slots.get(input)?.command), command)
+    == modes.count(mode => has_on(mode, input, command))
+
+  if modes.size > 0 { slots_count_modes(modes[..modes.size - 1], input, command) }
+}
+
+proof fn a_habit_is_the_top_command(design: Design, input: Input, commands: [CommandId]) {
+  require every each: CommandId { times_in(commands, each) == modes_with(design, input, each) }
+
+  spec top = commands.first_where(each => is_top(commands, each))
+  claim every command: CommandId {
+    if is_habit(design, input, command) { top == command }
+  } by {
+    prove commands.has(command)
+    prove every other: CommandId {
+      other == command or times_in(commands, other) < times_in(commands, command)
+    } by {
+      one_habit_at_most(design, input, command, other)
+    }
+
+    prove is_top(commands, command)
+  }
+}
+
 proof fn each_input_is_listed_once(input: Input, end: Int) {
   require 0 <= end <= Input.all.size
   claim times_in(Input.all[..end], input) == if Int(input) < end { 1 } else { 0 }
