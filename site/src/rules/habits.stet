@@ -18,15 +18,23 @@ pub fn times_on(design: Design, input: Input, command: CommandId) -> Int {
 pub fn usual_command(design: Design, input: Input) -> CommandId? {
   claim every command: CommandId { (result == command) == is_habit(design, input, command) }
 
-  commands = design.modes.filter_map((_, mode) => mode.slots.get(input)?.command)
-  prove every each: CommandId { times_in(commands, each) == modes_with(design, input, each) } by {
-    slots_count_modes(design.modes.values(), input, each)
-  }
+  commands = commands_on(design, input)
 
   // Only the commonest command can have more than half, and only one can.
   proof a_habit_is_the_top_command(design, input, commands)
   command = try commonest(commands)
   if times_on(design, input, command) * 2 > design.modes.size { command } else { none }
+}
+
+fn commands_on(design: Design, input: Input) -> List<CommandId> {
+  claim every each: CommandId { times_in(result, each) == modes_with(design, input, each) }
+
+  var commands = List<CommandId>()
+  for _, mode in design.modes {
+    if mode.slots.get(input) is some(slot) { commands.push(slot.command) }
+  }
+
+  commands
 }
 
 pub fn usual_slots(design: Design) -> List<(Input, CommandId)> {

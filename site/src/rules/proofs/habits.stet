@@ -11,13 +11,6 @@ proof fn one_habit_at_most(design: Design, input: Input, one: CommandId, other: 
   claim if is_habit(design, input, one) and is_habit(design, input, other) { one == other }
 }
 
-proof fn slots_count_modes(modes: [Mode], input: Input, command: CommandId) {
-  claim times_in(modes.filter_map(mode => mode.slots.get(input)?.command), command)
-    == modes.count(mode => has_on(mode, input, command))
-
-  if modes.size > 0 { slots_count_modes(modes[..modes.size - 1], input, command) }
-}
-
 proof fn a_habit_is_the_top_command(design: Design, input: Input, commands: [CommandId]) {
   require every each: CommandId { times_in(commands, each) == modes_with(design, input, each) }
 
