@@ -70,3 +70,16 @@ test "a command stays put if another tab deletes its mode while the form is open
   other.click("Menu: Beep")
   expect other.texts(css(".effect"))[0] == "Stays put"
 }
+
+test "renaming a command keeps a lock that another tab set while the form was open" {
+  set_time_limit(120s)
+  (editor, other) = (open_tab("/"), open_tab("/"))
+  for target in ["Press counts", "Edit Open search"] { editor.click(target) }
+  editor.type("Name", "Find a place")
+  for target in ["Press counts", "Edit Open search", "Lock it while driving", "Save"] {
+    other.click(target)
+  }
+
+  for target in ["Save", "Print"] { editor.click(target) }
+  expect editor.texts(css(".paper td"))[44..47] == ["Find a place", "1", "Locked"]
+}

@@ -62,3 +62,14 @@ test "the page says so if what was saved can't be read" {
   tab.reload()
   expect tab.has_text(css(".alert"), "couldn't be read") and tab.is_visible("6 findings")
 }
+
+test "emptying the slots keeps a mode that another tab added while the question was open" {
+  (asker, other) = (open_tab("/"), open_tab("/"))
+  for target in ["New", "These modes and commands, with empty slots"] { asker.click(target) }
+  other.click("Add a mode")
+  other.type("Name", "Charging")
+  other.click("Save")
+  asker.click("Replace")
+  expect asker.count(css(".slot .vacant")) == 16
+  expect asker.texts(css(".trapped")).has("Charging")
+}

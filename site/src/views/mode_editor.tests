@@ -52,3 +52,18 @@ test "a mode can be deleted while other tabs are driving in it and editing it" {
   first.click("Undo")
   expect first.is_visible("OK: Say a destination") and first.is_visible("6 findings")
 }
+
+test "renaming a mode keeps a parent that another tab set while the form was open" {
+  (editor, other) = (open_tab("/"), open_tab("/"))
+  for tab in [editor, other] {
+    for target in ["Search", "Edit this mode"] { tab.click(target) }
+  }
+
+  editor.type("Name", "Find")
+  other.type("Going back leads to", "Traffic")
+  for tab in [other, editor] { tab.click("Save") }
+  for target in ["Test drive", "OK button"] { other.click(target) }
+  expect other.texts(css(".mode-name")) == ["Find"]
+  other.click("Back button")
+  expect other.texts(css(".mode-name")) == ["Traffic"]
+}
