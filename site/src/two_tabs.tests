@@ -1,0 +1,106 @@
+// Whatever is saved in one tab, another tab's work stays. Each job here is begun, then another tab
+// does every other job, and then the first is finished.
+import json
+import test_tabs { BrowserTab, css, open_tab }
+import ./rules/design { Command, Design, the_map }
+import ./rules/small { mute, open_preview, preview, results, say_it, search, sound_design }
+
+// `last` is the button that finishes the job.
+table Job        | tab: Str       | last: Str {
+  rename_command | "Press counts" | "Save"
+  redirect       | "Press counts" | "Save"
+  lock           | "Press counts" | "Save"
+  make_urgent    | "Press counts" | "Save"
+  add_command    | "Press counts" | "Save"
+  delete_command | "Press counts" | "Delete"
+  rename_mode    | "Assign"       | "Save"
+  change_parent  | "Assign"       | "Save"
+  change_picture | "Assign"       | "Save"
+  add_mode       | "Assign"       | "Save"
+  delete_mode    | "Assign"       | "Delete"
+  empty_slot     | "Assign"       | "Empty this slot"
+  empty_all      | "Assign"       | "Replace"
+  raise_limit    | "Assign"       | "Raise the limit"
+}
+
+fn Job.begin(self, tab: BrowserTab) {
+  tab.click(@tab)
+  clicks: List<Text> = match self {
+    :rename_command | :redirect => ["Edit Say it"]
+    :lock => ["Edit Say it", "Lock it while driving"]
+    :make_urgent => ["Edit Say it", "It's urgent"]
+    :add_command => ["Add command"]
+    :delete_command => ["Edit Open preview"]
+    :rename_mode | :change_parent | :change_picture => [mode_tab("Results"), "Edit this mode"]
+    :add_mode => ["Add a mode", "Fill in the slots that most modes share"]
+    :delete_mode => [mode_tab("Preview"), "Edit this mode"]
+    :empty_slot => [mode_tab("Search"), "Back: Go back"]
+    :empty_all => ["New", "These modes and commands, with empty slots"]
+    :raise_limit => []
+  }
+
+  for target in clicks { tab.click(target) }
+  match self {
+    :rename_command | :add_command | :rename_mode | :add_mode => tab.type("Name", @name)
+    :redirect => tab.type("On the screen, it", "Goes back")
+    :change_parent => tab.type("Going back leads to", "Map")
+    :change_picture => tab.type("Picture on the display", "tiles")
+    else => {}
+  }
+}
+
+fn mode_tab(name: Str) -> Text { css("[role=tab]", text: name) }
+
+// What the job is meant to change, and nothing more.
+fn Job.apply(self, edit design: Design) {
+  (command, mode) = (copy design.commands[say_it], copy design.modes[results])
+  match self {
+    :rename_command => design.put_command(say_it, Command { ..command, name: @name })
+    :redirect => design.put_command(say_it, Command { ..command, effect: :goes_back })
+    :lock => design.put_command(say_it, Command { ..command, is_locked: true })
+    :make_urgent => design.put_command(say_it, Command { ..command, is_urgent: true })
+    :add_command => design.put_command(design.unused_command_id(), Command { name: @name })
+    :delete_command => design.remove_command(open_preview)
+    :rename_mode => design.put_mode(results, @name, mode.parent, mode.picture)
+    :change_parent => design.put_mode(results, mode.name, the_map, mode.picture)
+    :change_picture => design.put_mode(results, mode.name, mode.parent, :tiles)
+    :add_mode => design.put_mode(design.unused_mode_id(), @name, the_map, :list)
+    :delete_mode => design.remove_mode(preview)
+    :empty_slot => design.assign(search, :back, none)
+    :empty_all => design = design.without_slots()
+    :raise_limit => design.urgent_limit += 1
+  }
+}
+
+// The other tab also adds things of its own, so that both tabs want the next unused id.
+fn after_all_but(job: Job) -> Design {
+  var design = sound_design()
+  design.put_mode(design.unused_mode_id(), "Weather", the_map, :list)
+  design.put_command(design.unused_command_id(), Command { name: "Honk" })
+  design.assign(search, :hold_star, mute)
+  design.urgent_limit = 5
+  for other in Job.all {
+    if other != job and other != :empty_all { other.apply(edit design) }
+  }
+
+  design
+}
+
+fn saved(tab: BrowserTab) -> Design? { json.try_decode<Design>(try tab.stored(:local, "design")) }
+
+test "a job keeps all that another tab saved after it was begun" with test_tabs {
+  set_time_limit(240s)
+  tab = open_tab("/")
+  var harmful = List<Job>()
+  for job in Job.all {
+    tab.store(:local, "design", json.encode(sound_design()))
+    job.begin(tab)
+    var wanted = after_all_but(job)
+    tab.store(:local, "design", json.encode(wanted))
+    tab.press_in(job.last, "enter")
+    job.apply(edit wanted)
+    if saved(tab) != wanted { harmful.push(job) }
+  }
+
+  expect harmful == []
+}
