@@ -3,20 +3,30 @@ import unicode
 import widgets/dialog { Dialog }
 import widgets/toasts
 import ../rules/design { Command, CommandId, Effect }
+import ../rules/drafts
 import ../state/place
 import ../state/workspace
-import ./name_field { NameField, name_problem }
+import ./name_field { NameField, RenameNotice, name_problem }
 import ./wording
 
 // `id` is none for a new command.
 pub view CommandEditor(id: CommandId?) {
-  var draft = if id is some(known) {
+  live stored = if id is some(known) {
     copy workspace.design.commands[known]
   } else {
     Command { name: "" }
   }
 
+  var draft = copy @stored
   var has_tried = false
+  var last_seen = copy @stored
+
+  task follow_other_tabs {
+    restart on @stored
+
+    @draft = drafts.updated_command(@draft, @last_seen, @stored)
+    @last_seen = @stored
+  }
 
   live taken = workspace.design.commands
     .filter((other, _) => id != other)
@@ -42,6 +52,7 @@ pub view CommandEditor(id: CommandId?) {
       if id is none { "New command" } else { "Edit command" }
     </h2>
     <form on.submit={save()}>
+      <RenameNotice name={@stored.name}/>
       <NameField name={edit @draft.name} problem={if @has_tried { @problem } else { none }}/>
       <EffectField effect={edit @draft.effect}/>
       <label>

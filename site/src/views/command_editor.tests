@@ -1,4 +1,6 @@
+import json
 import test_tabs { css, open_tab }
+import ../rules/design { Design }
 
 with test_tabs
 
@@ -82,4 +84,20 @@ test "renaming a command keeps a lock that another tab set while the form was op
 
   for target in ["Save", "Print"] { editor.click(target) }
   expect editor.texts(css(".paper td"))[44..47] == ["Find a place", "1", "Locked"]
+}
+
+test "an open form shows another tab's changes, and says when it's now about something else" {
+  set_time_limit(120s)
+  tab = open_tab("/")
+  for target in ["Press counts", "Edit Show map"] { tab.click(target) }
+  tab.type("Name", "Home")
+  expect tab.count(css("dialog .alert")) == 0 and not tab.is_checked("Lock it while driving")
+
+  var other = Design("Another car")
+  other.put_command(CommandId(0), Command { name: "Open the trunk", is_locked: true })
+  tab.store(:local, "design", json.encode(other))
+  expect tab.value("Name") == "Home" and tab.is_checked("Lock it while driving")
+  expect tab.texts(css("dialog .alert")) == [
+    "Another tab has changed “Show map” to “Open the trunk”, which is what this form now edits.",
+  ]
 }

@@ -13,11 +13,11 @@ import ../state/workspace
 pub view FileActions() {
   <Menu class="ghost">
     view label() { <Icon name={icons.file_plus}/> "New" }
-    <MenuItem on.click={start_with(workspace.design.without_slots())}>
+    <MenuItem on.click={start_with(:empty_slots)}>
       "These modes and commands, with empty slots"
     </MenuItem>
-    <MenuItem on.click={start_with(Design("Untitled wheel"))}>"A blank design"</MenuItem>
-    <MenuItem on.click={start_with(example_design())}>"The example"</MenuItem>
+    <MenuItem on.click={start_with(:design(Design("Untitled wheel")))}>"A blank design"</MenuItem>
+    <MenuItem on.click={start_with(:design(example_design()))}>"The example"</MenuItem>
   </Menu>
   <uploads.FileButton
     class="ghost"
@@ -40,13 +40,16 @@ action open(file: File) {
 
   text = await Files.read_text(file)
   if text is some(contents) and json.try_decode<Design>(contents) is some(opened) {
-    start_with(opened)
+    start_with(:design(opened))
   } else {
     toasts.show("That file isn't a design from this page, so nothing was changed.", kind: :error)
   }
 }
 
-action start_with(replacement: Design) {
+// The slots are emptied only after the question, since another tab may save while it's open.
+type Start = design(Design) | empty_slots
+
+action start_with(start: Start) {
   skip if running
 
   is_sure = await dialog.confirm(
@@ -54,5 +57,11 @@ action start_with(replacement: Design) {
     detail: "Undo brings it back until you close or reload the page. To keep it for good, download it first.",
     accept: "Replace",
   )
-  if is_sure { workspace.change((edit it) => it = copy replacement) }
+  if not is_sure { return }
+  workspace.change((edit it) => {
+    it = match start {
+      :design(replacement) => copy replacement
+      :empty_slots => it.without_slots()
+    }
+  })
 }

@@ -3,17 +3,32 @@ import unicode
 import widgets/dialog { Dialog }
 import widgets/toasts
 import ../rules/design { Mode, ModeId, Picture, the_map }
+import ../rules/drafts
 import ../rules/habits
 import ../state/place
 import ../state/workspace
 import ./mode_select { ModeSelect }
-import ./name_field { NameField, name_problem }
+import ./name_field { NameField, RenameNotice, name_problem }
 
 // `id` is none for a new mode.
 pub view ModeEditor(id: ModeId?) {
-  var draft = if id is some(known) { copy workspace.design.modes[known] } else { Mode { name: "" } }
+  live stored = if id is some(known) {
+    copy workspace.design.modes[known]
+  } else {
+    Mode { name: "" }
+  }
+
+  var draft = copy @stored
   var wants_usual_slots = id is none
   var has_tried = false
+  var last_seen = copy @stored
+
+  task follow_other_tabs {
+    restart on @stored
+
+    @draft = drafts.updated_mode(@draft, @last_seen, @stored)
+    @last_seen = @stored
+  }
 
   live parent = workspace.or_the_map(@draft.parent)
   live taken =
@@ -49,6 +64,7 @@ pub view ModeEditor(id: ModeId?) {
       if id is none { "New mode" } else { "Edit mode" }
     </h2>
     <form on.submit={save()}>
+      <RenameNotice name={@stored.name}/>
       <NameField name={edit @draft.name} problem={if @has_tried { @problem } else { none }}/>
       <label>
         "Going back leads to" <ModeSelect mode={@parent} on.choose={@draft.parent = value}/>

@@ -17,3 +17,15 @@ pub view NameField(edit name: Text, problem: Text?) {
   </label>
   if problem is some(text) { <small class="danger" role="alert">{text}</small> }
 }
+
+// `name` is the saved name of what a form is about. If another tab opens a different design, the
+// same id may stand for something else altogether.
+pub view RenameNotice(name: Text) {
+  var first_name = copy name
+
+  if name != @first_name {
+    <p class="alert warning" role="alert">
+      "Another tab has changed “{@first_name}” to “{name}”, which is what this form now edits."
+    </p>
+  }
+}
