@@ -104,3 +104,31 @@ test "a job keeps all that another tab saved after it was begun" with test_tabs 
 
   expect harmful == []
 }
+
+// A tab that's frozen, or kept for the Back button, isn't told of the saves that it sleeps through.
+fn miss_a_new_mode(tab: BrowserTab) {
+  var design = saved(tab) else panic("nothing is saved yet")
+  design.put_mode(design.unused_mode_id(), "Weather", the_map, :list)
+  tab.store(:local, "design", json.encode(design), is_heard: false)
+}
+
+fn has_mode(tab: BrowserTab, name: Str) -> Bool {
+  saved(tab) is some(design) and design.modes.any((_, mode) => mode.name == name)
+}
+
+test "Undo in a tab that missed a save doesn't erase it" with test_tabs {
+  tab = open_tab("/")
+  tab.click("Apply fix")
+  miss_a_new_mode(tab)
+  tab.click("Undo")
+  expect has_mode(tab, "Weather")
+}
+
+test "a new mode in a tab that missed a save doesn't replace the other tab's" with test_tabs {
+  tab = open_tab("/")
+  for target in ["Apply fix", "Add a mode"] { tab.click(target) }
+  tab.type("Name", "Charging")
+  miss_a_new_mode(tab)
+  tab.click("Save")
+  expect has_mode(tab, "Weather")
+}
