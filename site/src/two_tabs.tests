@@ -105,6 +105,49 @@ test "a job keeps all that another tab saved after it was begun" with test_tabs 
   expect harmful == []
 }
 
+test "a tab that missed a save either keeps it all, or does nothing and says so" with test_tabs {
+  set_time_limit(240s)
+  tab = open_tab("/")
+  var harmful = List<Job>()
+  for job in Job.all {
+    tab.store(:local, "design", json.encode(sound_design()))
+    job.begin(tab)
+    theirs = after_all_but(job)
+    tab.store(:local, "design", json.encode(theirs), is_heard: false)
+    tab.press_in(job.last, "enter")
+
+    // What was typed is still there, so trying again is one press. A question is asked again.
+    if saved(tab) == theirs and tab.is_visible(missed_notice) {
+      if job == :empty_all { job.begin(tab) }
+      tab.press_in(job.last, "enter")
+    }
+
+    var wanted = copy theirs
+    job.apply(edit wanted)
+    if saved(tab) != wanted { harmful.push(job) }
+    tab.reload()
+  }
+
+  expect harmful == []
+}
+
+test "nor does it undo, redo or apply a fix that was meant for the old design" with test_tabs {
+  tab = open_tab("/")
+  var harmful = List<Text>()
+  for button in ["Undo", "Redo", "Apply fix"] {
+    tab.store(:local, "design", none)
+    for target in ["Raise the limit", "Lower the limit", "Undo"] { tab.click(target) }
+    tab.store(:local, "design", json.encode(sound_design()), is_heard: false)
+    tab.click(button)
+    if saved(tab) != sound_design() or not tab.is_visible(missed_notice) { harmful.push(button) }
+    tab.reload()
+  }
+
+  expect harmful == []
+}
+
+const missed_notice = "Another tab had changed the design, so that wasn't done. This is the newest."
+
 // A tab that's frozen, or kept for the Back button, isn't told of the saves that it sleeps through.
 fn miss_a_new_mode(tab: BrowserTab) {
   var design = saved(tab) else panic("nothing is saved yet")
