@@ -1,6 +1,7 @@
 // The design that's open, which is saved in the browser, and all that follows from it.
 import storage
 import extra/undo { History }
+import widgets/toasts
 import ../rules/design { Design, ModeId, the_map }
 import ../rules/example { example_design }
 import ../rules/review { review }
@@ -32,23 +33,42 @@ pub fn is_inconsistent(mode: ModeId, input: Input) -> Bool {
   @findings.has(:odd(mode, input)) or @findings.has(:moved(mode, input))
 }
 
-// Makes a change as one step that can be undone, and saves it.
-pub fn change(make_change: pure fn(edit Design)) {
-  before = @store.change(saved => {
-    earlier = copy saved
-    make_change(edit saved)
-    earlier
-  })
-
-  if before != @store.value { @history.record(before) }
+// Makes a change as one step that can be undone. Returns false if `save` refused it.
+pub fn change(make_change: pure fn(edit Design)) -> ignorable Bool {
+  before = copy @store.value
+  var after = copy before
+  make_change(edit after)
+  if not save(after) { return false }
+  if after != before { @history.record(before) }
+  true
 }
 
 pub fn step_back() {
   var restored = copy @store.value
-  if @history.undo(edit restored) { @store.set(restored) }
+  if @history.undo(edit restored) { save(restored) }
 }
 
 pub fn step_forward() {
   var restored = copy @store.value
-  if @history.redo(edit restored) { @store.set(restored) }
+  if @history.redo(edit restored) { save(restored) }
+}
+
+// Every write goes through here. A tab that was frozen may have missed another's save, and what it
+// worked out from the old design would erase that. So it takes the newest design instead.
+fn save(next: Design) -> ignorable Bool {
+  shown = copy @store.value
+  was_newest = @store.change(saved => {
+    if saved != shown { return false }
+    saved = copy next
+    true
+  })
+
+  if not was_newest {
+    toasts.show(
+      "Another tab had changed the design, so that wasn't done. This is the newest.",
+      kind: :warning,
+    )
+  }
+
+  was_newest
 }

@@ -37,14 +37,15 @@ pub view CommandEditor(id: CommandId?) {
     @has_tried = true
     if @problem is not none { return }
     (target, command) = (id, Command { ..@draft, name: unicode.trim(@draft.name) })
-    workspace.change(it => it.put_command(target else it.unused_command_id(), command))
-    place.close_editor()
+    is_saved = workspace.change(it => it.put_command(target else it.unused_command_id(), command))
+    if is_saved { place.close_editor() }
   }
 
   fn delete(target: CommandId) {
-    toasts.show("Deleted {workspace.design.commands[target].name}, and emptied its slots.")
+    name = copy @stored.name
+    if not workspace.change(it => it.remove_command(target)) { return }
+    toasts.show("Deleted {name}, and emptied its slots.")
     place.close_editor()
-    workspace.change(it => it.remove_command(target))
   }
 
   <Dialog aria-label="Command" on.close={place.close_editor()}>

@@ -73,3 +73,22 @@ test "emptying the slots keeps a mode that another tab added while the question 
   expect asker.count(css(".slot .vacant")) == 16
   expect asker.texts(css(".trapped")).has("Charging")
 }
+
+test "when the browser's storage is full, the page says so, and work goes on" {
+  tab = open_tab("/")
+  tab.click("Apply fix")
+  tab.set_storage_full(true)
+  for target in ["Apply fix", "Apply fix", "Undo"] { tab.click(target) }
+  expect tab.is_visible("4 findings") and tab.has_text(css("[role=alert]"), "couldn't be saved")
+  tab.set_storage_full(false)
+  tab.click("Redo")
+  tab.reload()
+  expect tab.is_visible("3 findings")
+}
+
+test "the example can be changed when what was saved can't be read, and that text is kept" {
+  tab = open_tab("/")
+  tab.store(:local, "design", "damaged")
+  tab.click("Apply fix")
+  expect tab.is_visible("5 findings") and tab.stored(:local, "design.unread") == "damaged"
+}

@@ -41,22 +41,22 @@ pub view ModeEditor(id: ModeId?) {
     target = id else workspace.design.unused_mode_id()
     mode = Mode { ..@draft, name: unicode.trim(@draft.name), parent: @parent }
     should_fill = @wants_usual_slots
-    workspace.change(it => {
+    is_saved = workspace.change(it => {
       usual = if should_fill { habits.usual_slots(it) } else { [] }
       it.put_mode(target, mode.name, mode.parent, mode.picture)
       for (input, command) in usual { it.assign(target, input, command) }
     })
 
+    if not is_saved { return }
     place.show_mode(target)
     place.close_editor()
   }
 
   fn delete(target: ModeId) {
-    toasts.show(
-      "Deleted {workspace.design.modes[target].name}. Commands that opened it now stay put."
-    )
+    name = copy @stored.name
+    if not workspace.change(it => it.remove_mode(target)) { return }
+    toasts.show("Deleted {name}. Commands that opened it now stay put.")
     place.close_editor()
-    workspace.change(it => it.remove_mode(target))
   }
 
   <Dialog aria-label="Mode" on.close={place.close_editor()}>

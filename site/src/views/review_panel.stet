@@ -76,8 +76,8 @@ view Details(finding: Finding) {
 
 // The slots that change may be in a mode that isn't showing, so a toast says what was done.
 fn apply(fix: Fix) {
-  toasts.show("Done: {finding_text.advice(workspace.design, fix)}", kind: :success)
-  workspace.change(it => fix.apply(edit it))
+  advice = finding_text.advice(workspace.design, fix)
+  if workspace.change(it => fix.apply(edit it)) { toasts.show("Done: {advice}", kind: :success) }
 }
 
 // On a phone, the review is a long way below the wheel.

@@ -30,8 +30,7 @@ pub view SlotPicker(mode: ModeId, input: Input) {
 
   fn fill(command: CommandId?) {
     (target, slot) = (mode, input)
-    workspace.change(it => it.assign(target, slot, command))
-    place.close_editor()
+    if workspace.change(it => it.assign(target, slot, command)) { place.close_editor() }
   }
 
   <Dialog class="picker" aria-label={@title} on.close={place.close_editor()}>
