@@ -1,4 +1,6 @@
+import json
 import test_tabs { css, open_tab }
+import ../rules/design { Design }
 
 with test_tabs
 
@@ -8,4 +10,20 @@ test "a slot's dialog that another tab closed stays closed when that tab undoes 
   expect editor.count(css("dialog")) == 1
   for target in ["Search", "Edit this mode", "Delete", "Undo"] { other.click(target) }
   expect editor.count(css("dialog")) == 0
+}
+
+test "any dialog whose subject goes is closed for good, and says why" {
+  set_time_limit(120s)
+  tab = open_tab("/")
+  (place_name, opener) = each(
+    ("Search", "OK: Say a destination"),
+    ("Search", "Edit this mode"),
+    ("Press counts", "Edit Zoom in"),
+  )
+  for target in [place_name, opener] { tab.click(target) }
+  expect tab.count(css("dialog")) == 1
+  tab.store(:local, "design", json.encode(Design("Blank")))
+  tab.store(:local, "design", none)
+  expect tab.count(css("dialog")) == 0
+  expect tab.is_visible("Another tab has deleted what you were editing.")
 }
