@@ -1,3 +1,4 @@
+import widgets/toasts
 import ../state/place
 import ../state/workspace
 import ./command_editor { CommandEditor }
@@ -6,15 +7,27 @@ import ./slot_picker { SlotPicker }
 
 // Draws the open dialog, unless another tab has deleted what it's about.
 pub view Editors() {
+  live is_subject_gone = match place.editing {
+    some(:slot(mode, _)) | some(:mode(mode)) => not workspace.design.modes.has(mode)
+    some(:command(id)) => not workspace.design.commands.has(id)
+    some(:new_command) | some(:new_mode) | none => false
+  }
+
+  // Hiding it isn't enough, since the id may come back, and for something else.
+  task close_for_good {
+    run while @is_subject_gone
+
+    toasts.show("Another tab has deleted what you were editing.", kind: :warning)
+    place.close_editor()
+  }
+
+  if @is_subject_gone { return }
   match place.editing {
-    some(:slot(mode, input)) if workspace.design.modes.has(mode) => <SlotPicker
-      mode={mode}
-      input={input}
-    />
-    some(:command(id)) if workspace.design.commands.has(id) => <CommandEditor key={id} id={id}/>
+    some(:slot(mode, input)) => <SlotPicker mode={mode} input={input}/>
+    some(:command(id)) => <CommandEditor key={id} id={id}/>
     some(:new_command) => <CommandEditor id={none}/>
-    some(:mode(id)) if workspace.design.modes.has(id) => <ModeEditor key={id} id={id}/>
+    some(:mode(id)) => <ModeEditor key={id} id={id}/>
     some(:new_mode) => <ModeEditor id={none}/>
-    else => {}
+    none => {}
   }
 }
