@@ -127,3 +127,17 @@ test "a single finding takes the all-clear off the panel and the sheet" {
   expect tab.is_visible("1 finding")
   expect not tab.is_visible("Nothing to flag") and not tab.is_visible("Nothing is flagged.")
 }
+
+test "no fix is offered that would move a slot that was called deliberate" {
+  tab = open_tab("/")
+  tab.click(css(".title", text: "Back does something else in Keyboard"))
+  for target in ["Go to Keyboard", "It's deliberate", "Hold Back: empty"] { tab.click(target) }
+  tab.type("Command", "Go back")
+  tab.press("enter")
+  tab.click(css(".title", text: "Go back moves in Keyboard"))
+  expect tab.texts(css(".advice")) == []
+
+  tab.click("Flag Back in Keyboard again")
+  expect tab.texts(css(".advice"))
+    == ["Put “Go back” on Back, and move “Delete letter” to Hold Back."]
+}
