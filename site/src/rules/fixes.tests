@@ -61,3 +61,19 @@ test "in a tangled design, a fix clears its finding and makes no way longer" (se
     }
   }
 }
+
+test "no finding's fix changes a deliberate slot" (seed: u32) {
+  set_time_limit(120s)
+  design = model.tangled_design(seed)
+  survey = Survey(design)
+  for finding in review(survey) {
+    fix = suggest(survey, finding) else continue
+    var fixed = copy design
+    fix.apply(edit fixed)
+    for id, mode in design.modes {
+      for input, slot in mode.slots {
+        if slot.is_deliberate { expect fixed.slot(id, input) == slot }
+      }
+    }
+  }
+}
