@@ -5,7 +5,7 @@ import ./habits
 import ./review { Finding, has_way_back, review, too_far_from }
 import ./survey { Survey }
 
-// No fix takes a command out of a mode, or unlocks one.
+// No fix that's suggested takes a command out of a mode, unlocks one, or changes a deliberate slot.
 pub type Fix =
   // Puts a command on an input that's free in all these modes.
   | fill(command: CommandId, input: Input, modes: List<ModeId>)
@@ -31,11 +31,18 @@ pub fn suggest(survey: Survey, finding: Finding) -> Fix? {
   for fix in candidates(survey, finding) {
     var fixed = copy survey.design
     fix.apply(edit fixed)
+    if not keeps_deliberate_slots(survey.design, fixed) { continue }
     left = review(Survey(fixed))
     if not left.has(finding) and left.size < fewest { (best, fewest) = (copy fix, left.size) }
   }
 
   best
+}
+
+fn keeps_deliberate_slots(design: Design, fixed: Design) -> Bool {
+  design.modes.all((id, mode) => {
+    mode.slots.all((input, slot) => not slot.is_deliberate or fixed.slot(id, input) == slot)
+  })
 }
 
 fn candidates(survey: Survey, finding: Finding) -> List<Fix> {
