@@ -1,4 +1,4 @@
-import test_tabs { open_tab }
+import test_tabs { css, open_tab }
 
 with test_tabs
 
@@ -18,4 +18,23 @@ test "the name's field keeps the focus after Enter, and follows Undo" {
   expect tab.is_focused(field)
   tab.click("Undo")
   expect tab.value(field) == "Touring wheel, draft 3" and tab.is_disabled("Undo")
+}
+
+type Leaving = reload | close | hide | print | tab_key
+
+test "however the field is left, its name is saved and printed" {
+  tab = open_tab("/")
+  tab.type(field, " Coupé ")
+  match each(Leaving.reload, :close, :hide, :print, :tab_key) {
+    :reload => tab.reload()
+    :close => tab.close()
+    :hide => tab.hide()
+    :print => {
+      tab.set_printing(true)
+      expect tab.texts(css(".printout h1")) == ["Coupé"]
+    }
+    :tab_key => tab.press("tab")
+  }
+
+  expect open_tab("/").value(field) == "Coupé"
 }
