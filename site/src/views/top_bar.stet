@@ -7,7 +7,7 @@ pub view TopBar() {
   <header>
     <img src="/wheel.svg" alt="" width="32" height="32"/>
     <h1>"Steering Wheel Button Map"</h1>
-    <DesignName key={workspace.design.name}/>
+    <DesignName/>
     <button class="small to-review" on.click={Window.scroll_to("review")}>
       "Review ({workspace.findings.size})"
     </button>
@@ -47,6 +47,20 @@ view DesignName() {
     name = copy unicode.trim(@draft)
     if not name.is_empty() { workspace.change(it => it.name = copy name) }
     @draft = workspace.design.name
+  }
+
+  task follow_the_design {
+    restart on workspace.design.name
+
+    @draft = workspace.design.name
+  }
+
+  // A field that still has the focus isn't told that it's done when the page is left or printed.
+  task save_before_leaving {
+    run while @draft != workspace.design.name
+
+    await Window.wait_for(["pagehide", "visibilitychange", "beforeprint"])
+    rename()
   }
 
   <input aria-label="Name of the design" maxlength="60" value={edit @draft} on.change={rename()}/>

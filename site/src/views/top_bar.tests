@@ -32,9 +32,18 @@ test "however the field is left, its name is saved and printed" {
     :print => {
       tab.set_printing(true)
       expect tab.texts(css(".printout h1")) == ["Coupé"]
+      tab.set_printing(false)
     }
     :tab_key => tab.press("tab")
   }
 
   expect open_tab("/").value(field) == "Coupé"
+}
+
+test "leaving the page saves nothing if no name was typed" {
+  tab = open_tab("/")
+  tab.hide()
+  tab.show()
+  tab.reload()
+  expect tab.stored(:local, "design") is none
 }
