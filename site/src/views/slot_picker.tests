@@ -61,3 +61,15 @@ test "two tabs that edit at once keep both changes, and neither undoes the other
   second.click("Undo")
   expect first.is_visible("OK: empty") and first.is_visible("Knob: Recenter")
 }
+
+test "holding Enter on an empty slot opens it, and picks nothing" {
+  tab = open_tab("/")
+  tab.focus("Hold Back: empty")
+  tab.key_down("enter")
+  tab.key_repeat("enter")
+  tab.key_up("enter")
+  expect tab.texts(css("dialog h2")) == ["Hold Back in Map"]
+  tab.type("Command", "cancel")
+  tab.press("enter")
+  expect tab.is_visible("Hold Back: Cancel route")
+}
