@@ -27,3 +27,24 @@ test "any dialog whose subject goes is closed for good, and says why" {
   expect tab.count(css("dialog")) == 0
   expect tab.is_visible("Another tab has deleted what you were editing.")
 }
+
+test "holding Enter on anything that opens a dialog changes nothing" {
+  set_time_limit(120s)
+  tab = open_tab("/")
+  (first, opener) = each(
+    ("Assign", "Hold Back: empty"),
+    ("Assign", "OK: Open search"),
+    ("Search", "Knob button"),
+    ("All slots", "Hold Back in Map: empty"),
+    ("Assign", "Add a mode"),
+    ("Assign", "Edit this mode"),
+    ("Press counts", "Edit Zoom in"),
+    ("New", "A blank design"),
+  )
+  tab.click(first)
+  tab.focus(opener)
+  tab.key_down("enter")
+  for _ in 0..4 { tab.key_repeat("enter") }
+  tab.key_up("enter")
+  expect tab.is_disabled("Undo")
+}
