@@ -33,6 +33,15 @@ pub view SlotPicker(mode: ModeId, input: Input) {
     if workspace.change(it => it.assign(target, slot, command)) { place.close_editor() }
   }
 
+  // The Enter that opened the dialog may still be down, and its repeats aren't a choice. The list
+  // picks before the field hears the key, so this waits for the chance to be stopped.
+  action pick(command: CommandId) {
+    restart if running
+
+    await next_draw()
+    fill(command)
+  }
+
   <Dialog class="picker" aria-label={@title} on.close={place.close_editor()}>
     <h2>{@title}</h2>
     <Combobox
@@ -44,7 +53,8 @@ pub view SlotPicker(mode: ModeId, input: Input) {
       options={@matches}
       no_options="No command has that name. You can add one under Press counts."
       on.input={@query = value}
-      on.pick={fill(value)}
+      on.pick={pick(value)}
+      on.keydown.enter={if event.repeat { pick.stop() }}
     >
       view row(id) {
         command = @design.commands.get(id) else return
