@@ -60,3 +60,15 @@ test "a long list of commands is printed whole" {
   cells = tab.texts(css(".on-paper td"))
   expect cells.size == 250 * 4 and cells[996..] == ["Command 249", "1", "1", "OK"]
 }
+
+test "printing while any dialog is open gives the mapping, and not the dialog" {
+  tab = open_tab("/")
+  (first, opener) =
+    each(("Assign", "OK: Open search"), ("Assign", "Edit this mode"), ("New", "A blank design"))
+  for target in [first, opener] { tab.click(target) }
+  tab.set_printing(true)
+  expect not tab.is_visible(css("dialog"))
+  expect tab.is_visible("Presses from the map")
+  tab.set_printing(false)
+  expect tab.is_visible(css("dialog"))
+}
