@@ -14,5 +14,5 @@ main, .panel { display: grid; grid-template-columns: minmax(0, 1fr); gap: 12px; 
 
 @media print {
   .app { padding: 0; }
-  .app > :global(:not(.on-paper, dialog)) { display: none; }
+  .app > :global(:not(.on-paper)) { display: none; }
 }
