@@ -1,4 +1,6 @@
+import json
 import test_tabs { css, open_tab }
+import ../rules/design { Design }
 
 with test_tabs
 
@@ -140,4 +142,15 @@ test "no fix is offered that would move a slot that was called deliberate" {
   tab.click("Flag Back in Keyboard again")
   expect tab.texts(css(".advice"))
     == ["Put “Go back” on Back, and move “Delete letter” to Hold Back."]
+}
+
+test "a file's limit may be the largest number, which can't be raised" {
+  var design = Design("No limit")
+  design.urgent_limit = Int.max_value()
+  tab = open_tab("/")
+  tab.store(:local, "design", json.encode(design))
+  tab.click("Raise the limit")
+  expect tab.is_disabled("Undo")
+  tab.click("Lower the limit")
+  expect tab.has_text(css(".limit"), wording.presses(Int.max_value() - 1))
 }
