@@ -119,7 +119,7 @@ view UrgentLimit() {
   live limit = workspace.design.urgent_limit
 
   fn step(by: Int) {
-    next = PressLimit.of(@limit + by) else return
+    next = PressLimit.of(@limit.checked_add(by) else return) else return
     workspace.change(it => it.urgent_limit = next)
   }
 
