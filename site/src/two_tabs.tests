@@ -67,7 +67,7 @@ fn Job.apply(self, edit design: Design) {
     :add_mode => design.put_mode(design.unused_mode_id(), @name, the_map, :list)
     :delete_mode => design.remove_mode(preview)
     :empty_slot => design.assign(search, :back, none)
-    :empty_all => design = design.without_slots()
+    :empty_all => design.empty_slots()
     :raise_limit => design.urgent_limit += 1
   }
 }

@@ -130,14 +130,22 @@ pub fn Design.mode_after(self, mode: ModeId, input: Input, situation: Situation)
 
 // The two designs differ in their slots at most.
 pub spec fn has_same_frame(one: Design, other: Design) -> Bool {
-  one.name == other.name
-    and one.urgent_limit == other.urgent_limit
+  has_same_settings(one, other)
     and identical(one.commands, other.commands)
-    and every id: ModeId {
-      one.modes.get(id)?.name == other.modes.get(id)?.name
-        and one.modes.get(id)?.parent == other.modes.get(id)?.parent
-        and one.modes.get(id)?.picture == other.modes.get(id)?.picture
-    }
+    and has_same_modes(one, other)
+}
+
+pub spec fn has_same_settings(one: Design, other: Design) -> Bool {
+  one.name == other.name and one.urgent_limit == other.urgent_limit
+}
+
+// Their slots may differ.
+pub spec fn has_same_modes(one: Design, other: Design) -> Bool {
+  every id: ModeId {
+    one.modes.get(id)?.name == other.modes.get(id)?.name
+      and one.modes.get(id)?.parent == other.modes.get(id)?.parent
+      and one.modes.get(id)?.picture == other.modes.get(id)?.picture
+  }
 }
 
 // Each edit below does nothing if it names a mode or a command that isn't there, as it may when
@@ -196,7 +204,7 @@ pub fn Design.put_mode(edit self, id: ModeId, name: Str, parent: ModeId, picture
   }
 
   claim every input: Input { @slot(id, input) == (old self).slot(id, input) }
-  claim identical(@commands, old @commands)
+  claim identical(@commands, old @commands) and has_same_settings(self, old self)
 
   if not @modes.has(parent) { return }
   slots = if @modes.get(id) is some(mode) { copy mode.slots } else { Map<Input, Slot>() }
@@ -215,7 +223,7 @@ pub fn Design.put_command(edit self, id: CommandId, command: Command) {
     other == id or @commands.get(other) == (old @commands).get(other)
   }
 
-  claim identical(@modes, old @modes)
+  claim identical(@modes, old @modes) and has_same_settings(self, old self)
 
   if command.effect is :opens(target) and not @modes.has(target) { return }
   @commands[id] = command
@@ -233,6 +241,8 @@ pub fn Design.remove_command(edit self, id: CommandId) {
         == if (old self).assigned(mode, input) == id { none } else { (old self).slot(mode, input) }
     }
   }
+
+  claim has_same_modes(self, old self) and has_same_settings(self, old self)
 
   for _, edit mode in @modes { mode.slots.retain((_, slot) => slot.command != id) }
   @commands.retain((other, _) => other != id)
@@ -264,6 +274,9 @@ pub fn Design.remove_mode(edit self, id: ModeId) {
     }
   }
 
+  claim every other, _ in @commands { (old @commands).has(other) }
+  claim has_same_settings(self, old self)
+
   if id == the_map { return }
   for _, edit command in @commands {
     if command.effect == :opens(id) { command.effect = :stays }
@@ -276,10 +289,11 @@ pub fn Design.remove_mode(edit self, id: ModeId) {
   @modes.retain((other, _) => other != id)
 }
 
-pub fn Design.without_slots(self) -> Design {
-  var modes = copy @modes
-  for _, edit mode in modes { mode.slots.clear() }
-  Design { ..self, modes }
+pub fn Design.empty_slots(edit self) {
+  claim has_same_frame(self, old self)
+  claim every _, mode in @modes { mode.slots.is_empty() }
+
+  for _, edit mode in @modes { mode.slots.clear() }
 }
 
 pub fn Design.unused_mode_id(self) -> ModeId {

@@ -58,10 +58,8 @@ action start_with(start: Start) {
     accept: "Replace",
   )
   if not is_sure { return }
-  workspace.change((edit it) => {
-    it = match start {
-      :design(replacement) => copy replacement
-      :empty_slots => it.without_slots()
-    }
-  })
+  match start {
+    :design(replacement) => workspace.change((edit it) => it = copy replacement)
+    :empty_slots => workspace.change(it => it.empty_slots())
+  }
 }
