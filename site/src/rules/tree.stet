@@ -2,6 +2,7 @@
 // map.
 import ./controls { Input }
 import ./design { Design, ModeId, Situation, the_map }
+import ./faults { is_openable }
 import ./replay { replay }
 import ./routes { ends_in, is_allowed }
 import ./survey { Survey }
@@ -10,6 +11,13 @@ pub data Branch { from: ModeId, input: Input, key to: ModeId, is_locked: Bool }
 
 pub fn branches(survey: Survey, situation: Situation) -> List<Branch> {
   claim every branch in result { is_real(survey.design, situation, branch) }
+
+  // No mode that can be opened is left without a branch.
+  claim every mode, _ in survey.design.modes {
+    if mode != the_map and is_openable(survey.design, mode) {
+      any branch in result { branch.to == mode }
+    }
+  }
 
   survey.design.modes.filter_map((mode, _) => branch_to(survey, mode, situation))
 }
@@ -24,6 +32,7 @@ spec fn is_real(design: Design, situation: Situation, branch: Branch) -> Bool {
 // A mode that opens only when parked keeps its parked branch, so that a trap there still shows.
 fn branch_to(survey: Survey, to: ModeId, situation: Situation) -> Branch? {
   claim if result is some(branch) { is_real(survey.design, situation, branch) }
+  claim if to != the_map and is_openable(survey.design, to) { result?.to == to }
 
   way = try (survey.way_to_mode(to, the_map, situation)
     else survey.way_to_mode(to, the_map, :parked))
