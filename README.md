@@ -9,6 +9,16 @@ A page for fitting a car's navigation commands onto six buttons and a knob. It w
 
 It's written in Stet, whose pages are experimental. It has only been tried in Chromium.
 
+## Questions for the owner
+
+Each of these is a harm that the rules allow today.
+
+1. **Should any command count as a way back?** Today any that ends on the map does, so a mode whose only exit is "Cancel route" isn't a trap, and a fix may offer such an exit. The alternative is a mark on the commands that are harmless to leave by.
+2. **Should empty slots count against a button's habit?** Today they do. If Back is "Go back" in four of nine modes, "Cancel route" in one and empty in four, it isn't flagged. The alternative is to count only the modes where the input is filled, which would flag more.
+3. **Is "out of reach" right as it's defined below?** A command that's only in a mode that can't be opened has no finding of its own, unless it's urgent. Only the mode is flagged. The alternative is to list such commands too.
+4. **Should saves outlast a killed browser?** Today a crash can take the last minute. Stet's `:unsent` storage would keep it, but the designs that people have saved would have to be moved there.
+5. **Should a saved design that can't be read be offered as a download?** Today the page warns, opens the example, and at the next change keeps the old text under the storage key "design.unread", which only the browser's developer tools show.
+
 ## Using it
 
 - **Assign:** choose a mode, and click a slot, or press, hold or turn a control on the wheel, to give it a command. Modes are added and edited here.
@@ -32,6 +42,8 @@ These were decided here, and the owner may want them otherwise.
 - A mode is **out of reach** if no presses open it from the map, even when parked. A command is, if it's on no slot, or if it isn't locked but can be run from the map only when parked. An urgent one of that last kind is called buried instead.
 - Deleting a command empties its slots. Deleting a mode makes the commands that opened it stay put, and the modes that went back to it go back to the map. The map can't be deleted.
 - Undo is forgotten on a reload, or when another tab changes the design.
+- An open form takes another tab's changes, except in the fields that were edited in it. It closes if what it's about is deleted. A tab that missed another's save, as a frozen one may, refuses its next change, says so, and shows the newest design.
+- In the driving tree, a mode that opens only when parked hangs from the mode before it on its parked way, so it may be drawn deeper than its parked count.
 
 ## The rules, and what's proved
 
@@ -46,16 +58,18 @@ These are proved for every design, and for runs of presses of any length. The co
 These are proved too:
 
 - A press runs the command on its slot, unless that's locked and the car is moving. It then stays put, opens the command's mode or goes back to the parent, as the command says. A press that runs nothing goes nowhere. (design.stet)
-- A design always has its map, and never refers to a missing mode or command. Filling a slot changes no other, saving a mode or a command changes no other, and deleting one does what's said above. (design.stet)
+- A design always has its map, and never refers to a missing mode or command. Filling a slot changes no other, saving a mode or a command changes no other, and deleting one does what's said above and no more. Emptying all the slots keeps the modes and commands. None of these changes the design's name or its limit. (design.stet)
+- When a command's form takes in another tab's change, it takes the lock too, unless the lock was edited in the form. That forms do take changes in is only tested. (drafts.stet)
 - Each step of a test drive runs the command, and shows the mode, that the search expects. (replay.stet)
-- Each branch of the tree is a press that opens its mode, and is marked as locked exactly when it would be refused. (tree.stet)
+- Each branch of the tree is a press that opens its mode, and is marked as locked exactly when it would be refused. Every mode that can be opened has a branch, apart from the map. (tree.stet)
 - The search, the review, the worst case and the bars always end, and never panic. The other proofs are about calls that return.
 
 **The proofs stop at the rules' answers.** None says that a view asks about the right mode, parked or driving, or that it draws the answer that it got.
 
 ## What's checked at run time
 
-- A suggested fix is tried on a copy of the design, and is offered only if it clears its finding. It may raise another.
+- A suggested fix is tried on a copy of the design, and is offered only if it clears its finding and changes no deliberate slot. It may raise another finding.
+- A change, an undo or a redo is saved only if the saved design is the one that the tab is showing. A browser has no lock on its storage, so two saves within a few milliseconds can still lose one.
 - A file or a saved design is refused if it has no map, refers to a missing mode or command, or has a limit below one.
 
 ## What's only tested
@@ -63,10 +77,11 @@ These are proved too:
 - All that the page draws, saves and prints. site/src/figures.tests opens three tangled designs, which have locked shortcuts and every kind of finding between them. It compares the counts, ways, bars, tree and findings on the page and the sheet with a slow, plain model's (rules/model.tests). The other page tests use answers worked out by hand, and only they read a finding's explanation.
 - That the claims mean what this file says. On generated designs, the counts and the findings are compared with that model, which shares no code with the rules or their claims.
 - The order of the findings, and that none is listed twice. The order of a bar's parts, and of a sorted column.
-- That the tree has every mode once, at its true depth.
+- That the tree has no mode twice, and has each at its true depth, apart from the parked-only ones above.
+- That no edit undoes another tab's. site/src/two_tabs.tests tries each kind of edit against all the others.
 - Which fix is suggested, and that it takes no command out of a mode and makes no way longer.
 
-With 40 modes and 200 commands, a change took about 0.4 s when it was measured.
+With 40 modes and 200 commands, a change took about 0.4 s when it was measured. A file may be of any size, but the mode tree can't draw a chain of 400 modes. It drew one of 150.
 
 ## The code
 
