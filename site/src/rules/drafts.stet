@@ -1,5 +1,5 @@
-// While a form is open, another tab may change what it's about from `was` to `now`. The form's draft
-// takes those changes, except in the fields that were edited in it.
+// While a form is open, another tab may change what it's about from `was` to `now`. The form's
+// draft takes those changes, except in the fields that were edited in it.
 import ./design { Command, Mode }
 
 pub fn updated_command(draft: Command, was: Command, now: Command) -> Command {
