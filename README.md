@@ -1,6 +1,6 @@
 # Steering Wheel Button Map
 
-A page for fitting a car's navigation commands onto six buttons and a knob. It works out the shortest way to every command, and flags traps, inconsistent buttons and urgent commands that are buried too deep. It opens on an example of nine modes and forty commands, with six faults left in it to find.
+A page for fitting a car's navigation commands onto six buttons and a knob. It works out the shortest way to every command, and flags traps, costly exits, inconsistent buttons and urgent commands that are buried too deep. It opens on an example of nine modes and forty commands, with six faults left in it to find.
 
     stet run --watch    # serves it at http://127.0.0.1:8080, and needs Node 22.15 or later
     stet test           # some of the tests need Chromium
@@ -9,37 +9,31 @@ A page for fitting a car's navigation commands onto six buttons and a knob. It w
 
 It's written in Stet, whose pages are experimental. It has only been tried in Chromium.
 
-## Questions for the owner
-
-Each of these is a harm that the rules allow today.
-
-1. **Should any command count as a way back?** Today any that ends on the map does, so a mode whose only exit is "Cancel route" isn't a trap, and a fix may offer such an exit. The alternative is a mark on the commands that are harmless to leave by.
-2. **Should empty slots count against a button's habit?** Today they do. If Back is "Go back" in four of nine modes, "Cancel route" in one and empty in four, it isn't flagged. The alternative is to count only the modes where the input is filled, which would flag more.
-3. **Is "out of reach" right as it's defined below?** A command that's only in a mode that can't be opened has no finding of its own, unless it's urgent. Only the mode is flagged. The alternative is to list such commands too.
-4. **Should saves outlast a killed browser?** Today a crash can take the last minute. Stet's `:unsent` storage would keep it, but the designs that people have saved would have to be moved there.
-5. **Should a saved design that can't be read be offered as a download?** Today the page warns, opens the example, and at the next change keeps the old text under the storage key "design.unread", which only the browser's developer tools show.
-
 ## Using it
 
 - **Assign:** choose a mode, and click a slot, or press, hold or turn a control on the wheel, to give it a command. Modes are added and edited here.
 - **All slots** has every mode side by side, and **Mode tree** draws how deep each lies and which are dead ends.
-- **Press counts** has each command's shortest way from any mode. Click a command to rename it, lock it, mark it urgent or change where it leads.
+- **Press counts** has each command's shortest way from any mode. Click a command to rename it, lock it, mark it as urgent or as changing the trip, or change where it leads.
 - **Test drive** makes the wheel work, by pointer, touch or keys. Pick a goal and race the shortest way, or have it shown.
 - **Print** gives the mapping, the counts and the findings.
 - **Review** is always there. It explains each finding, and offers a fix when it can find one.
 
-The design is saved in the browser as you go, and can be downloaded and opened as a file.
+The design is saved in the browser as you go, and can be downloaded and opened as a file. A browser that crashes or is killed can lose the last minute of saves. If the saved design can't be read, the page warns and opens the example, and the warning has a button that downloads the saved text, unchanged. The next change takes the warning away, and keeps that text under the storage key "design.unread".
 
 ## Where the brief is silent
 
-These were decided here, and the owner may want them otherwise.
+The owner has agreed to these.
 
 - A short press, a long press and one click of the knob each count as one press. The knob can also be pressed and held, so a mode has sixteen slots.
 - A command stays put, opens a mode, or goes back. Going back leads to the mode's fixed parent. There's no history of screens, and no cursor in a list.
 - A mode is checked for a way back while driving even if it opens only when parked, since the car can pull away while it's showing.
+- A command can be marked as one that **changes the trip**, as "Cancel route" does. Older files and saves have nothing marked. Marks change no press count, worst case or tree, and no finding but the next.
+- A mode is a **costly exit** if it has a way back to the map while driving, but every such way runs a marked command at some step. It isn't a trap. These findings come right after the traps, in the modes' order, and each gives a shortest driving way back and the marked commands on it.
+- A fix for a trap or a costly exit is offered only if it leaves that mode with a driving way back that runs no marked command.
 - An urgent command is **buried** if, while driving, it can't be run within the limit (two presses at first) from some mode. Traps and modes that can't be opened are left out of that, since they have findings of their own.
-- A slot is **inconsistent** if its input has another command in more than half of the modes, or if its mode lacks that command on the input where it's commonest. A tie goes to the earlier mode. Only these findings can be dismissed as deliberate.
-- A mode is **out of reach** if no presses open it from the map, even when parked. A command is, if it's on no slot, or if it isn't locked but can be run from the map only when parked. An urgent one of that last kind is called buried instead.
+- A slot is **inconsistent** if its input has another command in more than half of the modes where that input is filled, or if its mode lacks that command on the input where it's commonest. A tie goes to the earlier mode. Only these findings can be dismissed as deliberate.
+- "Fill in the slots that most modes share", and the green in All slots, go by more than half of all the modes.
+- A mode is **out of reach** if no presses open it from the map, even when parked. A command is, if it's on no slot, or if it isn't locked but can be run from the map only when parked. An urgent one of that last kind is called buried instead. A command that's only in a mode that can't be opened has no finding of its own, unless it's urgent.
 - Deleting a command empties its slots. Deleting a mode makes the commands that opened it stay put, and the modes that went back to it go back to the map. The map can't be deleted.
 - Undo is forgotten on a reload, or when another tab changes the design.
 - An open form takes another tab's changes, except in the fields that were edited in it. It closes if what it's about is deleted. A tab that missed another's save, as a frozen one may, refuses its next change, says so, and shows the newest design.
