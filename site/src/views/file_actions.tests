@@ -92,3 +92,16 @@ test "the example can be changed when what was saved can't be read, and that tex
   tab.click("Apply fix")
   expect tab.is_visible("5 findings") and tab.stored(:local, "design.unread") == "damaged"
 }
+
+test "a file is refused if a name in it is taken or blank, and the notice says which and why" {
+  tab = open_tab("/")
+  tab.click("Download")
+  (name, renamed, notice) = each(
+    (`"Results"`, `" search "`, "In that file, a mode's name is taken: “search”."),
+    (`"Cancel route"`, `""`, "In that file, a command has no name."),
+  )
+  choose_file(tab, tab.downloads()[0].text().replace(name, renamed).bytes)
+  expect tab.count(css("dialog")) == 0
+  expect tab.is_visible("{notice} Nothing was changed.")
+  expect tab.is_disabled("Undo") and tab.stored(:local, "design") is none
+}
