@@ -1,4 +1,5 @@
 import test_tabs { BrowserTab, css, open_tab }
+import ../rules/design { Command, the_map }
 
 with test_tabs
 
@@ -104,4 +105,64 @@ test "a file is refused if a name in it is taken or blank, and the notice says w
   expect tab.count(css("dialog")) == 0
   expect tab.is_visible("{notice} Nothing was changed.")
   expect tab.is_disabled("Undo") and tab.stored(:local, "design") is none
+}
+
+// It has a mode named "Café" and a command named "Süd", and neither is the last of its kind.
+fn named_design() -> Design {
+  var design = Design("Names")
+  for name in ["Café", "Radio"] {
+    design.put_mode(design.unused_mode_id(), name, the_map, :list)
+  }
+
+  for name in ["Süd", "Beep"] {
+    design.put_command(design.unused_command_id(), Command { name })
+  }
+
+  design
+}
+
+fn with_one_more(kind: Str, name: Str) -> Design {
+  var design = named_design()
+  if kind == "mode" {
+    design.put_mode(design.unused_mode_id(), name, the_map, :list)
+  } else {
+    design.put_command(design.unused_command_id(), Command { name })
+  }
+
+  design
+}
+
+const awkward_names: List<Text> = [
+  "", " ", "\u{a0}\u{feff}", "map", "Café", " CAFÉ ", "Cafe\u{301}", "Cafe", "SÜD\u{a0}", "Sud",
+  "beep", "Be ep",
+]
+
+test "Open refuses just the names that the forms do, and for the same reason" {
+  set_time_limit(120s)
+  (kind, place_name, opener) =
+    each(("mode", "Assign", "Add a mode"), ("command", "Press counts", "Add command"))
+  tab = open_tab("/")
+  for name in awkward_names {
+    tab.store(:local, "design", json.encode(named_design()))
+    tab.reload()
+    for target in [place_name, opener] { tab.click(target) }
+    tab.type("Name", name)
+    tab.click("Save")
+    (is_blank, is_taken) =
+      (tab.is_visible("Give it a name."), tab.is_visible("That name is taken."))
+
+    tab.reload()
+    choose_file(tab, json.encode(with_one_more(kind, name)).bytes)
+    expect tab.is_visible("Replace") == not (is_blank or is_taken)
+    expect tab.screen().contains("a {kind} has no name") == is_blank
+    expect tab.screen().contains("a {kind}'s name is taken") == is_taken
+  }
+}
+
+test "a design that's already saved in the browser loads, whatever its names" {
+  design = with_one_more(each("mode", "command"), each("", "Radio", "Beep"))
+  tab = open_tab("/")
+  tab.store(:local, "design", json.encode(design))
+  tab.reload()
+  expect tab.value("Name of the design") == "Names" and tab.count(css(".alert")) == 0
 }
