@@ -65,6 +65,7 @@ These are proved too:
 - A suggested fix is tried on a copy of the design, and is offered only if it clears its finding and changes no deliberate slot. It may raise another finding.
 - A change, an undo or a redo is saved only if the saved design is the one that the tab is showing. A browser has no lock on its storage, so two saves within a few milliseconds can still lose one.
 - A file or a saved design is refused if it has no map, refers to a missing mode or command, or has a limit below one.
+- A file is also refused if a mode or a command has a name that the forms would call blank or taken. Case, and spaces at either end, don't make names differ. A design that's already saved in the browser loads whatever its names.
 
 ## What's only tested
 

@@ -2,12 +2,14 @@
 import browser
 import icons { Icon }
 import json
+import unicode
 import uploads
 import widgets/dialog
 import widgets/menus { Menu, MenuItem }
 import widgets/toasts
 import ../rules/design { Design }
 import ../rules/example { example_design }
+import ../rules/names
 import ../state/workspace
 
 pub view FileActions() {
@@ -40,9 +42,25 @@ action open(file: File) {
 
   text = await Files.read_text(file)
   if text is some(contents) and json.try_decode<Design>(contents) is some(opened) {
-    start_with(:design(opened))
+    match bad_name(opened) {
+      some(reason) => toasts.show("In that file, {reason}. Nothing was changed.", kind: :error)
+      none => start_with(:design(opened))
+    }
   } else {
     toasts.show("That file isn't a design from this page, so nothing was changed.", kind: :error)
+  }
+}
+
+fn bad_name(design: Design) -> Text? {
+  bad_name_among("mode", design.modes.map((_, mode) => copy mode.name))
+    else bad_name_among("command", design.commands.map((_, command) => copy command.name))
+}
+
+fn bad_name_among(kind: Str, all: [Text]) -> Text? {
+  (name, problem) = try names.first_refused(all)
+  match problem {
+    :blank => "a {kind} has no name"
+    :taken => "a {kind}'s name is taken: “{unicode.trim(name)}”"
   }
 }
 

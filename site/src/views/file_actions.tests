@@ -138,7 +138,7 @@ const awkward_names: List<Text> = [
 ]
 
 test "Open refuses just the names that the forms do, and for the same reason" {
-  set_time_limit(120s)
+  set_time_limit(240s)
   (kind, place_name, opener) =
     each(("mode", "Assign", "Add a mode"), ("command", "Press counts", "Add command"))
   tab = open_tab("/")

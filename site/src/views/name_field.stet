@@ -1,14 +1,12 @@
 import unicode
+import ../rules/names
 
 // Says what's wrong with a name, given the names that the others of its kind have.
 pub fn name_problem(name: Str, taken: [Text]) -> Text? {
-  trimmed = unicode.trim(name)
-  if trimmed.is_empty() { return "Give it a name." }
-  if taken.any(other => unicode.name_key(other) == unicode.name_key(trimmed)) {
-    return "That name is taken."
+  match try names.problem(name, Set.of(taken.map(other => unicode.name_key(other)))) {
+    :blank => "Give it a name."
+    :taken => "That name is taken."
   }
-
-  none
 }
 
 pub view NameField(edit name: Text, problem: Text?) {
