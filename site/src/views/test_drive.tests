@@ -120,3 +120,21 @@ test "a goal is counted from the mode that's showing when it's picked" {
   for key in ["k", "shift+y"] { tab.press_in("Start over", key) }
   expect said(tab) == "Reached Cancel route in 2 presses. There's no shorter way."
 }
+
+test "a new command doesn't take a deleted one's place as the goal" {
+  set_time_limit(120s)
+  tab = open_tab("/")
+  for target in ["Press counts", "Add command"] { tab.click(target) }
+  tab.type("Name", "Honk")
+  for target in ["Save", "Test drive"] { tab.click(target) }
+  tab.type("Goal", "Honk")
+  expect said(tab) == "There's no way to Honk from Map while driving."
+
+  tab.click("Press counts")
+  tab.type(css("input[type=search]"), "Honk")
+  tab.press("enter")
+  for target in ["Edit Honk", "Delete", "Add command"] { tab.click(target) }
+  tab.type("Name", each("Wipe", "Honk"))
+  for target in ["Save", "Test drive"] { tab.click(target) }
+  expect tab.value("Goal") == "" and said(tab).ends_with("Pick a goal to race the shortest way.")
+}
