@@ -1,0 +1,100 @@
+// Wherever the page remembers a mode or a command, the choice stays with that very one. It never
+// passes to another that gets its id, however that comes about.
+import json
+import test_tabs { BrowserTab, css, open_tab }
+import ./rules/design { Command, CommandId, Design, ModeId, the_map }
+import ./rules/small { sound_design }
+
+const mode = ModeId(4)
+const opener = CommandId(8)
+
+// The newest mode and the newest command both have this name, and the one opens the other.
+fn design_with(name: Str) -> Design {
+  var design = sound_design()
+  design.put_mode(mode, name, the_map, :list)
+  design.put_command(opener, Command { name, effect: :opens(mode) })
+  design.assign(the_map, :star, opener)
+  design
+}
+
+type Chooser = goal | start | assign_tab | count_from
+
+fn Chooser.choose(self, tab: BrowserTab, name: Str) {
+  match self {
+    :goal => {
+      tab.click("Test drive")
+      tab.type("Goal", name)
+    }
+    :start => for target in ["Test drive", "Star button", "Parked"] { tab.click(target) }
+    :assign_tab => tab.click(css("[role=tab]", text: name))
+    :count_from => {
+      tab.click("Press counts")
+      tab.type("Count from", name)
+    }
+  }
+}
+
+// It has the mode or the command with that id, and not the map or no goal.
+fn Chooser.has_choice(self, tab: BrowserTab) -> Bool {
+  match self {
+    :goal => tab.value("Goal") != ""
+    :start | :assign_tab => tab.texts(css(".mode-name")) != ["Map"]
+    :count_from => tab.value("Count from") != "0"
+  }
+}
+
+table Story         | keeps_choice: Bool {
+  renamed           | true
+  deleted_and_back  | true
+  replaced_and_back | true
+  deleted_then_new  | false
+  replaced          | false
+}
+
+// Each design that's saved in turn, after design_with("Radio").
+fn Story.saves(self) -> List<Design> {
+  var renamed_mode = design_with("Radio")
+  renamed_mode.put_mode(mode, "Music", the_map, :list)
+  match self {
+    :renamed => [renamed_mode, design_with("Music")]
+    :deleted_and_back => [sound_design(), design_with("Radio")]
+    :replaced_and_back => [design_with("Phone"), design_with("Radio")]
+    :deleted_then_new => [sound_design(), design_with("Phone")]
+    :replaced => [design_with("Phone")]
+  }
+}
+
+fn save(tab: BrowserTab, design: Design) { tab.store(:local, "design", json.encode(design)) }
+
+test "a choice stays with what was chosen, and never passes to another" with test_tabs {
+  set_time_limit(240s)
+  tab = open_tab("/")
+  var wrong = List<(Chooser, Story)>()
+  for chooser in Chooser.all {
+    for story in Story.all {
+      save(tab, design_with("Radio"))
+      tab.reload()
+      chooser.choose(tab, "Radio")
+      expect chooser.has_choice(tab)
+      for design in story.saves() { save(tab, design) }
+      if chooser.has_choice(tab) != story.keeps_choice { wrong.push((chooser, story)) }
+    }
+  }
+
+  expect wrong == []
+}
+
+test "nor does a choice in an open form pass to a new mode" with test_tabs {
+  set_time_limit(120s)
+  (place_name, opener_name, field, choice) = each(
+    ("Assign", "Add a mode", "Going back leads to", "Radio"),
+    ("Press counts", "Add command", "On the screen, it", "Opens Radio"),
+  )
+  tab = open_tab("/")
+  save(tab, design_with("Radio"))
+  for target in [place_name, opener_name] { tab.click(target) }
+  tab.type(field, choice)
+  expect tab.value(field) != "0"
+  for design in Story.deleted_then_new.saves() { save(tab, design) }
+  expect tab.value(field) == "0"
+}
