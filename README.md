@@ -35,6 +35,7 @@ The owner has agreed to these.
 - "Fill in the slots that most modes share", and the green in All slots, go by more than half of all the modes.
 - A mode is **out of reach** if no presses open it from the map, even when parked. A command is, if it's on no slot, or if it isn't locked but can be run from the map only when parked. An urgent one of that last kind is called buried instead. A command that's only in a mode that can't be opened has no finding of its own, unless it's urgent.
 - Deleting a command empties its slots. Deleting a mode makes the commands that opened it stay put, and the modes that went back to it go back to the map. The map can't be deleted.
+- A new mode or command never takes a deleted one's place as the test drive's goal or start, as the mode that's showing, or as the one that counts are from. Nor does one of another name in a design that's opened. There's then no goal, or the map stands in. An Undo straight afterwards brings the choice back.
 - Undo is forgotten on a reload, or when another tab changes the design.
 - An open form takes another tab's changes, except in the fields that were edited in it. It closes if what it's about is deleted. A tab that missed another's save, as a frozen one may, refuses its next change, says so, and shows the newest design.
 - In the driving tree, a mode that opens only when parked hangs from the mode before it on its parked way, so it may be drawn deeper than its parked count.

@@ -1,25 +1,20 @@
 // The test drive. Only its presses are kept, so a change to the design replays them.
 import ../rules/controls { Input }
-import ../rules/design { CommandId, ModeId, Situation, the_map }
+import ../rules/design { CommandId, ModeId, Situation }
 import ../rules/replay { replay }
+import ./choice { Subject, choice }
 import ./workspace
 
 pub var situation = Situation.driving
-var chosen_start = the_map
-var chosen_goal: CommandId? = none
+live chosen_start = choice()
+live chosen_goal = choice()
 var presses: List<Input> = []
 
 // The input that a demonstration is about to use.
 var cue: Input? = none
 
-pub live start = workspace.or_the_map(@chosen_start)
-
-pub live goal = if @chosen_goal is some(id) and workspace.design.commands.has(id) {
-  @chosen_goal
-} else {
-  none
-}
-
+pub live start = @chosen_start.mode
+pub live goal = @chosen_goal.command
 pub live steps = replay(workspace.design, @situation, @start, @presses)
 pub live mode = @steps.last()?.mode else @start
 pub live lit = if demonstrate.running { @cue } else { none }
@@ -31,7 +26,7 @@ pub fn press(input: Input) {
 
 pub fn start_from(mode: ModeId) {
   demonstrate.stop()
-  @chosen_start = mode
+  @chosen_start.choose(:mode(mode))
   @presses = []
 }
 
@@ -45,7 +40,7 @@ pub fn set_situation(chosen: Situation) {
 
 pub fn set_goal(command: CommandId?) {
   start_from(@mode)
-  @chosen_goal = command
+  @chosen_goal.choose(command.map(id => Subject.command(id)))
 }
 
 // Plays the shortest way to the goal. It looks that up at each press, since the design may change.

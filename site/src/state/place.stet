@@ -1,7 +1,7 @@
 // Where the designer is in the page.
 import ../rules/controls { Input }
-import ../rules/design { CommandId, ModeId, the_map }
-import ./workspace
+import ../rules/design { CommandId, ModeId }
+import ./choice { choice }
 
 pub table Tab | label: Str {
   assign      | "Assign"
@@ -17,14 +17,14 @@ pub type Editing = slot(ModeId, Input) | command(CommandId) | new_command | mode
 
 pub var tab = Tab.assign
 pub var editing: Editing? = none
-var chosen_mode = the_map
+live chosen_mode = choice()
 
-pub live mode = workspace.or_the_map(@chosen_mode)
+pub live mode = @chosen_mode.mode
 
 pub fn show_tab(chosen: Tab) { @tab = chosen }
 
 pub fn show_mode(id: ModeId) {
-  @chosen_mode = id
+  @chosen_mode.choose(:mode(id))
   @tab = :assign
 }
 

@@ -2,13 +2,16 @@
 import storage
 import extra/undo { History }
 import widgets/toasts
-import ../rules/design { Design, ModeId, the_map }
+import ../rules/design { Design, ModeId }
 import ../rules/example { example_design }
 import ../rules/review { review }
 import ../rules/survey { Survey }
 import ../rules/controls { Input }
 
 var history = History<Design>.new()
+
+// How many edits this tab has made, not counting Undo and Redo.
+pub var edit_count = 0
 
 // Undoing after another tab's change would erase that tab's work, so the history starts over.
 live store = storage.slot("design", example_design(), on.outside_change: @history.clear())
@@ -19,11 +22,6 @@ pub live findings = review(@survey)
 pub live is_unreadable = @store.is_unreadable
 pub live can_undo = @history.can_undo()
 pub live can_redo = @history.can_redo()
-
-// A mode that a view has chosen may since have been deleted or undone.
-pub fn or_the_map(mode: ModeId) -> ModeId {
-  if @design.modes.has(mode) { mode } else { the_map }
-}
 
 pub fn is_trap(mode: ModeId) -> Bool {
   @findings.has(:trap(mode)) or @findings.has(:driving_trap(mode))
@@ -39,7 +37,11 @@ pub fn change(make_change: pure fn(edit Design)) -> ignorable Bool {
   var after = copy before
   make_change(edit after)
   if not save(after) { return false }
-  if after != before { @history.record(before) }
+  if after != before {
+    @history.record(before)
+    @edit_count += 1
+  }
+
   true
 }
 

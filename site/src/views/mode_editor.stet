@@ -30,7 +30,13 @@ pub view ModeEditor(id: ModeId?) {
     @last_seen = @stored
   }
 
-  live parent = workspace.or_the_map(@draft.parent)
+  // Another tab may delete the chosen mode while this form is open, and a new one may get its id.
+  task drop_deleted_parent {
+    run while not workspace.design.modes.has(@draft.parent)
+
+    @draft.parent = the_map
+  }
+
   live taken =
     workspace.design.modes.filter((other, _) => id != other).map((_, mode) => copy mode.name)
   live problem = name_problem(@draft.name, @taken)
@@ -39,7 +45,7 @@ pub view ModeEditor(id: ModeId?) {
     @has_tried = true
     if @problem is not none { return }
     target = id else workspace.design.unused_mode_id()
-    mode = Mode { ..@draft, name: unicode.trim(@draft.name), parent: @parent }
+    mode = Mode { ..@draft, name: unicode.trim(@draft.name) }
     should_fill = @wants_usual_slots
     is_saved = workspace.change(it => {
       usual = if should_fill { habits.usual_slots(it) } else { [] }
@@ -67,7 +73,7 @@ pub view ModeEditor(id: ModeId?) {
       <RenameNotice name={@stored.name}/>
       <NameField name={edit @draft.name} problem={if @has_tried { @problem } else { none }}/>
       <label>
-        "Going back leads to" <ModeSelect mode={@parent} on.choose={@draft.parent = value}/>
+        "Going back leads to" <ModeSelect mode={@draft.parent} on.choose={@draft.parent = value}/>
       </label>
       <label>
         "Picture on the display"

@@ -3,7 +3,8 @@ import fields
 import icons { Icon }
 import extra/data_table { Column, column }
 import ../rules/counts { Count }
-import ../rules/design { CommandId, ModeId, Situation, the_map }
+import ../rules/design { CommandId, ModeId, Situation }
+import ../state/choice { choice }
 import ../state/drive
 import ../state/place
 import ../state/workspace
@@ -35,13 +36,15 @@ const columns: List<Column> = [
 ]
 
 pub view PressCounts() {
-  var chosen = the_map
-  live from = workspace.or_the_map(@chosen)
+  live chosen = choice()
+  live from = @chosen.mode
   live table = data_table.table(lines(@from), line => "{line.id}", columns, is_paged: false)
 
   <div class="row">
     <data_table.Search table={@table}/>
-    <label class="from">"Count from" <ModeSelect mode={@from} on.choose={@chosen = value}/></label>
+    <label class="from">
+      "Count from" <ModeSelect mode={@from} on.choose={@chosen.choose(:mode(value))}/>
+    </label>
     <button class="end" on.click={place.open_editor(:new_command)}>
       <Icon name={icons.plus}/>"Add command"
     </button>

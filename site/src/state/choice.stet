@@ -1,0 +1,60 @@
+// A mode or a command that the designer has picked. Its id isn't enough to know it by, since a new
+// one may get a deleted one's id, and another design uses the same ids for other things.
+import ../rules/design { CommandId, Design, ModeId, the_map }
+import ./workspace
+
+pub type Subject = mode(ModeId) | command(CommandId)
+
+// While what was picked isn't in the design, the choice is the map, or no command.
+pub helper choice() {
+  var chosen: Subject? = none
+  var name: Text? = none
+  var last_seen = copy workspace.design
+  var edits_seen = workspace.edit_count
+
+  live current = if name_in(workspace.design, @chosen) == @name { @chosen } else { none }
+  pub live mode = if @current is some(:mode(id)) { id } else { the_map }
+  pub live command: CommandId? = if @current is some(:command(id)) { id } else { none }
+
+  pub fn choose(subject: Subject?) {
+    @name = name_in(workspace.design, subject)
+    @chosen = if @name is none { none } else { subject }
+    @last_seen = workspace.design
+    @edits_seen = workspace.edit_count
+  }
+
+  task follow_the_design {
+    restart on workspace.design
+
+    if name_in(@last_seen, @chosen) != @name {
+      // It had gone. Undo may bring it back, but an edit can only add another of the same name.
+      if workspace.edit_count != @edits_seen { choose(none) }
+    } else if is_edit_of(@chosen, @last_seen, workspace.design) {
+      choose(@chosen)
+    }
+
+    @last_seen = workspace.design
+    @edits_seen = workspace.edit_count
+  }
+}
+
+fn name_in(design: Design, subject: Subject?) -> Text? {
+  match try subject {
+    :mode(id) => design.modes.get(id)?.name
+    :command(id) => design.commands.get(id)?.name
+  }
+}
+
+// The designs differ only as the subject's form could make them, so a new name is a renaming.
+fn is_edit_of(subject: Subject?, was: Design, now: Design) -> Bool {
+  var edited = copy was
+  match subject else return false {
+    :mode(id) => {
+      mode = now.modes.get(id) else return false
+      edited.put_mode(id, mode.name, mode.parent, mode.picture)
+    }
+    :command(id) => edited.put_command(id, now.commands.get(id) else return false)
+  }
+
+  edited == now
+}
