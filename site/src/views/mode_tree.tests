@@ -1,4 +1,6 @@
-import test_tabs { css, open_tab }
+import json
+import test_tabs { BrowserTab, css, open_tab }
+import ../rules/design { Command, CommandId, Design }
 
 with test_tabs
 
@@ -38,4 +40,38 @@ test "a locked branch gives way to one that a driver can take" {
   expect tab.texts(css(".mode-name, .edge"))[5..7] == ["Hold OK", "Route preview"]
   tab.click("Parked")
   expect tab.texts(css(".mode-name, .edge"))[5..7] == ["Star", "Route preview"]
+}
+
+fn open_from(edit design: Design, from: ModeId, to: ModeId, is_locked: Bool = false) {
+  id = design.unused_command_id()
+  design.put_command(id, Command { name: "Open {Int(id)}", effect: :opens(to), is_locked })
+  design.assign(from, if is_locked { :star } else { :ok }, id)
+}
+
+// Each mode opens the next, so the last is `depth` presses from the map.
+fn chain(depth: Int) -> Design {
+  var design = Design("Chain")
+  for number in 1..=depth {
+    design.put_mode(ModeId(number), "Mode {number}", the_map, :list)
+    open_from(edit design, ModeId(number - 1), ModeId(number))
+  }
+
+  design
+}
+
+// Asking about the layout moves the test to Chromium, whose stack is the one that matters.
+fn open_tree(design: Design) -> BrowserTab {
+  tab = open_tab("/")
+  expect not tab.overflows_horizontally(css("html"))
+  tab.store(:local, "design", json.encode(design))
+  tab.click("Mode tree")
+  tab
+}
+
+const too_deep = "This tree is too deep to draw. The limit is 150 levels below the map."
+
+test "a chain of 400 modes is called too deep to draw" {
+  set_time_limit(240s)
+  tab = open_tree(chain(399))
+  expect tab.is_visible(too_deep) and tab.count(css(".node")) == 0
 }
