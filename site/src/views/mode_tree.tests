@@ -75,3 +75,24 @@ test "a chain of 400 modes is called too deep to draw" {
   tab = open_tree(chain(399))
   expect tab.is_visible(too_deep) and tab.count(css(".node")) == 0
 }
+
+// The tree is the only view that calls itself. It's the depth that's drawn that counts, and not the
+// number of modes or any press count.
+test "a tree is drawn whole up to the limit, and not at all beyond it" {
+  set_time_limit(240s)
+  parked_only = each(50, 51)
+
+  // A driver takes 100 presses to the end of the chain, and a parked car takes one.
+  var design = chain(100)
+  open_from(edit design, the_map, ModeId(100), is_locked: true)
+  for number in 101..=100 + parked_only {
+    design.put_mode(ModeId(number), "Mode {number}", the_map, :list)
+    open_from(edit design, ModeId(number - 1), ModeId(number), is_locked: true)
+  }
+
+  tab = open_tree(design)
+  expect tab.is_visible(too_deep) == (parked_only == 51)
+  expect tab.count(css(".node")) == if parked_only == 51 { 0 } else { design.modes.size }
+  tab.click("Parked")
+  expect not tab.is_visible(too_deep) and tab.count(css(".node")) == design.modes.size
+}
