@@ -22,6 +22,17 @@ pub fn branches(survey: Survey, situation: Situation) -> List<Branch> {
   survey.design.modes.filter_map((mode, _) => branch_to(survey, mode, situation))
 }
 
+// Whether any mode hangs more than this many levels below the map.
+pub fn is_deeper_than(tree: [Branch], levels: Int) -> Bool {
+  var modes: List<ModeId> = [the_map]
+  for _ in 0..=levels {
+    modes = tree.filter(branch => modes.has(branch.from)).map(branch => branch.to)
+    if modes.is_empty() { return false }
+  }
+
+  true
+}
+
 // The press does open that mode, and the branch is marked exactly when the press would be refused.
 spec fn is_real(design: Design, situation: Situation, branch: Branch) -> Bool {
   design.mode_after(branch.from, branch.input, :parked) == branch.to

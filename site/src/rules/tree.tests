@@ -11,6 +11,10 @@ test "the tree has each mode that can be opened once, and a driver's at its true
   design = tangled_design(seed)
   for situation in Situation.all {
     tree = branches(Survey(design), situation)
+    for levels in 0..design.modes.size {
+      expect is_deeper_than(tree, levels) == tree.any(it => depth(tree, it.to) > levels)
+    }
+
     for mode, _ in design.modes {
       parked = fewest(design, :parked, the_map, :mode(mode))
       expect tree.count(it => it.to == mode) == Int(mode != the_map and parked is not none)

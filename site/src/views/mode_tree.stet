@@ -8,6 +8,9 @@ import ./display { Display }
 import ./situation_switch { SituationSwitch }
 import ./wording
 
+// Each level is a view inside the last, and Chromium's stack overflows between 200 and 250 of them.
+const most_levels = 150
+
 pub view ModeTree() {
   var situation = Situation.driving
   live branches = tree.branches(workspace.survey, @situation)
@@ -19,7 +22,11 @@ pub view ModeTree() {
     <span class="muted">"The shortest way into each mode, and how far it is back to the map."</span>
   </div>
   <div class="stage dark">
-    <Subtree mode={the_map} branches={@branches} situation={@situation}/>
+    if tree.is_deeper_than(@branches, most_levels) {
+      <p>"This tree is too deep to draw. The limit is {most_levels} levels below the map."</p>
+    } else {
+      <Subtree mode={the_map} branches={@branches} situation={@situation}/>
+    }
     if not @strays.is_empty() {
       <div class="strays row">
         <span class="muted">"Never opened"</span>
