@@ -17,6 +17,14 @@
 
 dialog form footer .danger { margin-inline-end: auto; }
 
+/* The limit's buttons are at the right, at any height, so notices keep to the left of them. */
+.toasts { --toasts-inset: auto auto 1rem 1rem; }
+.toasts, #notices { max-width: min(30rem, 100% - 7rem); }
+
+@media (width < 40rem) {
+  #notices { margin-inline: 0 auto; }
+}
+
 @page { margin: 14mm; }
 
 @media print {

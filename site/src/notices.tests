@@ -27,7 +27,7 @@ test "at any width, every kind of notice keeps to the side of the limit's button
   tab.click("Apply fix")
   wait(1s)
   var covered = List<(Int, Text)>()
-  for width in [320, 390, 600, 959, 960, 1280, 1600, 2560] {
+  for width in [320, 390, 600, 640, 959, 960, 1280, 1600, 2560] {
     tab.resize(width, 600)
     edge = tab.bounding_box("Lower the limit").x
     for kind in [".toast", "#notices"] {
