@@ -1,4 +1,5 @@
 // The design that's open, which is saved in the browser, and all that follows from it.
+import json
 import storage
 import extra/undo { History }
 import widgets/toasts
@@ -8,13 +9,15 @@ import ../rules/review { review }
 import ../rules/survey { Survey }
 import ../rules/controls { Input }
 
+const storage_key = "design"
+
 var history = History<Design>.new()
 
 // How many edits this tab has made, not counting Undo and Redo.
 pub var edit_count = 0
 
 // Undoing after another tab's change would erase that tab's work, so the history starts over.
-live store = storage.slot("design", example_design(), on.outside_change: @history.clear())
+live store = storage.slot(storage_key, example_design(), on.outside_change: @history.clear())
 
 pub live survey = Survey(@store.value)
 pub live design = @survey.design
@@ -22,6 +25,16 @@ pub live findings = review(@survey)
 pub live is_unreadable = @store.is_unreadable
 pub live can_undo = @history.can_undo()
 pub live can_redo = @history.can_redo()
+
+// The saved text that couldn't be read. If another tab has saved since, and this one missed that,
+// the slot has moved it aside.
+pub fn unreadable_text() -> Text? {
+  if Storage.get(:local, storage_key) is some(text) and json.try_decode<Design>(text) is none {
+    return text
+  }
+
+  Storage.get(:local, "{storage_key}.unread")
+}
 
 pub fn is_trap(mode: ModeId) -> Bool {
   @findings.has(:trap(mode)) or @findings.has(:driving_trap(mode))

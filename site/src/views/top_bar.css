@@ -3,6 +3,7 @@ h1 { margin: 0; font-size: 1.1rem; }
 .actions { display: flex; flex-wrap: wrap; gap: 2px; margin-inline-start: auto; }
 input { flex: 1 1 12rem; max-width: 22rem; color: var(--muted-foreground); }
 input:not(:hover, :focus) { border-color: transparent; background: none; box-shadow: none; }
+.alert { flex-wrap: wrap; align-items: center; }
 
 /* From this width, the review is beside the tabs. */
 @media (width >= 60rem) {

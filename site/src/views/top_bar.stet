@@ -1,5 +1,7 @@
+import browser
 import icons { Icon }
 import unicode
+import widgets/toasts
 import ../state/workspace
 import ./file_actions { FileActions }
 
@@ -36,7 +38,15 @@ pub view TopBar() {
   if workspace.is_unreadable {
     <p class="alert warning" role="alert">
       "The design saved in this browser couldn't be read, so this is the example."
+      <button class="small" on.click={download_unreadable()}>"Download the saved text"</button>
     </p>
+  }
+}
+
+fn download_unreadable() {
+  match workspace.unreadable_text() {
+    some(text) => Files.download(File([text], "Unreadable design.txt"))
+    none => toasts.show("That text is no longer in this browser.", kind: :error)
   }
 }
 

@@ -1,4 +1,6 @@
+import json
 import test_tabs { css, open_tab }
+import ../rules/design { Design }
 
 with test_tabs
 
@@ -46,4 +48,33 @@ test "leaving the page saves nothing if no name was typed" {
   tab.show()
   tab.reload()
   expect tab.stored(:local, "design") is none
+}
+
+const rescue = "Download the saved text"
+
+test "the warning about an unreadable design downloads the saved text, unchanged" {
+  text = each("damaged", "", "\u{feff} \{\"name\": \"Coupé\",\r\n\n")
+  tab = open_tab("/")
+  expect not tab.is_visible(rescue)
+  tab.store(:local, "design.unread", "from an earlier mishap")
+  tab.store(:local, "design", text)
+  tab.reload()
+  tab.click(rescue)
+  expect tab.downloads().map(file => copy file.body) == [concat([text])]
+  expect tab.stored(:local, "design") == text and tab.is_visible("6 findings")
+}
+
+test "it's still that text if a save failed, or if this tab missed another's" {
+  tab = open_tab("/")
+  tab.store(:local, "design", "damaged")
+  tab.set_storage_full(true)
+  tab.click("Apply fix")
+  tab.click(rescue)
+
+  tab.set_storage_full(false)
+  tab.reload()
+  tab.store(:local, "design.unread", "damaged", is_heard: false)
+  tab.store(:local, "design", json.encode(Design("Theirs")), is_heard: false)
+  tab.click(rescue)
+  expect tab.downloads().map(file => file.text()) == ["damaged", "damaged"]
 }
