@@ -72,9 +72,13 @@ pub spec fn modes_with(design: Design, input: Input, command: CommandId) -> Int 
   design.modes.values().count(mode => has_on(mode, input, command))
 }
 
-// The input has this command in more than half of the modes.
+pub spec fn modes_filling(design: Design, input: Input) -> Int {
+  design.modes.values().count(mode => mode.slots.has(input))
+}
+
+// The input has this command in more than half of the modes where it's filled.
 pub spec fn is_habit(design: Design, input: Input, command: CommandId) -> Bool {
-  modes_with(design, input, command) * 2 > design.modes.size
+  modes_with(design, input, command) * 2 > modes_filling(design, input)
 }
 
 // No input has the command in more modes than this one does.
@@ -96,7 +100,7 @@ pub spec fn home_of(design: Design, command: CommandId) -> Input? {
     .first_where(input => is_commonest(design, input, command))
 }
 
-// The slot's input has another command in more than half of the modes.
+// The slot's input has another command in more than half of the modes where it's filled.
 pub spec fn breaks_habit(design: Design, mode: ModeId, input: Input) -> Bool {
   opaque
   design.assigned(mode, input) is some(command)

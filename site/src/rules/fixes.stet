@@ -86,10 +86,7 @@ fn best_exit(survey: Survey, mode: ModeId) -> CommandId? {
 fn fills(design: Design, command: CommandId, modes: List<ModeId>) -> List<Fix> {
   var free = free_inputs(design, modes)
   free.sort_by(input => {
-    (
-      -habits.times_on(design, input, command),
-      design.modes.count((_, mode) => mode.slots.has(input)),
-    )
+    (-habits.times_on(design, input, command), habits.times_filled(design, input))
   })
 
   free.truncate(inputs_to_try)

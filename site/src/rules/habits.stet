@@ -2,7 +2,7 @@
 import ./controls { Input }
 import ./design { CommandId, Design, Mode, ModeId }
 import ./faults {
-  breaks_habit, has_on, home_of, is_away_from_home, is_commonest, is_habit, modes_with, placings,
+  breaks_habit, has_on, home_of, is_away_from_home, is_commonest, is_habit, modes_filling, modes_with, placings,
 }
 
 part proofs/habits
@@ -14,7 +14,13 @@ pub fn times_on(design: Design, input: Input, command: CommandId) -> Int {
   design.modes.count((_, mode) => mode.slots.get(input)?.command == command)
 }
 
-// The command that an input has in more than half of all the modes.
+pub fn times_filled(design: Design, input: Input) -> Int {
+  claim result == modes_filling(design, input)
+
+  design.modes.count((_, mode) => mode.slots.has(input))
+}
+
+// The command that an input has in more than half of the modes where it's filled.
 pub fn usual_command(design: Design, input: Input) -> CommandId? {
   claim every command: CommandId { (result == command) == is_habit(design, input, command) }
 
@@ -23,7 +29,7 @@ pub fn usual_command(design: Design, input: Input) -> CommandId? {
   // Only the commonest command can have more than half, and only one can.
   proof a_habit_is_the_top_command(design, input, commands)
   command = try commonest(commands)
-  if times_on(design, input, command) * 2 > design.modes.size { command } else { none }
+  if times_on(design, input, command) * 2 > times_filled(design, input) { command } else { none }
 }
 
 fn commands_on(design: Design, input: Input) -> List<CommandId> {
@@ -37,8 +43,18 @@ fn commands_on(design: Design, input: Input) -> List<CommandId> {
   commands
 }
 
-pub fn usual_slots(design: Design) -> List<(Input, CommandId)> {
-  Input.all.filter_map(input => usual_command(design, input).map(command => (input, command)))
+// The command that an input has in more than half of all the modes.
+pub fn shared_command(design: Design, input: Input) -> CommandId? {
+  claim every command: CommandId {
+    (result == command) == (modes_with(design, input, command) * 2 > design.modes.size)
+  }
+
+  command = try usual_command(design, input)
+  if times_on(design, input, command) * 2 > design.modes.size { command } else { none }
+}
+
+pub fn shared_slots(design: Design) -> List<(Input, CommandId)> {
+  Input.all.filter_map(input => shared_command(design, input).map(command => (input, command)))
 }
 
 // The input that has a command in the most modes. A tie goes to the one in the earlier mode.

@@ -140,7 +140,8 @@ pub fn findings(design: Design) -> List<Finding> {
       slot = mode.slots.get(input) else continue
       if slot.is_deliberate { continue }
       rivals = design.commands.keys().filter(other => other != slot.command)
-      if rivals.any(other => votes(design, input, other) > design.modes.size / 2) {
+      filled = design.commands.keys().sum(any_command => votes(design, input, any_command))
+      if rivals.any(other => votes(design, input, other) > filled / 2) {
         found.push(:odd(id, input))
       } else if home(design, slot.command) is some(usual)
           and not has(design, id, usual, slot.command) {

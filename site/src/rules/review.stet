@@ -14,7 +14,7 @@ pub type Finding =
   | trap(ModeId)            // No presses lead from this mode to the map.
   | driving_trap(ModeId)    // Some do when parked, but none while driving.
   | buried(CommandId)       // It's urgent, and too many presses away from some mode.
-  | odd(ModeId, Input)      // The input does something else in most modes.
+  | odd(ModeId, Input)      // The input does something else in most modes where it's filled.
   | moved(ModeId, Input)    // The slot's command is usually on another input.
   | behind_lock(CommandId)  // It isn't locked, but every way to it from the map has a locked step.
   | never_opened(ModeId)

@@ -66,12 +66,23 @@ test "a mode that opens only when parked hides its commands, but still needs the
   expect review_of(design) == [:buried(mute), :behind_lock(open_preview)]
 }
 
-test "an input is odd only against more than half of the modes" {
+test "an input is odd only against more than half of the modes where it's filled" {
   var design = sound_design()
   design.assign(the_map, :back, mute)
   expect review_of(design) == [:odd(the_map, :back)]
   design.assign(search, :back, none)
+  expect review_of(design) == [:odd(the_map, :back)]
+  design.assign(results, :back, none)
   expect review_of(design) == []
+}
+
+test "adding empty modes never changes which slots are inconsistent" (seed: u32) {
+  var design = model.tangled_design(seed)
+  before = inconsistencies(design)
+  for _ in 0..6 {
+    design.put_mode(design.unused_mode_id(), "Empty", the_map, :list)
+    expect inconsistencies(design) == before
+  }
 }
 
 test "a command's usual input is its commonest, or on a tie the earlier mode's" {

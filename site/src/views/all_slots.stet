@@ -42,7 +42,7 @@ view Cell(mode: ModeId, input: Input) {
   <button
     class="plain cell on-{input.name}"
     class.usual={
-      @assigned is not none and @assigned == habits.usual_command(workspace.design, input)
+      @assigned is not none and @assigned == habits.shared_command(workspace.design, input)
     }
     class.flagged={workspace.is_inconsistent(mode, input)}
     aria-label="{input.label} in {screen.name}: {@command?.name else "empty"}"

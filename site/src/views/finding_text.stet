@@ -48,7 +48,13 @@ pub fn detail(survey: Survey, finding: Finding) -> Text {
     :buried(command) => buried_detail(survey, command)
     :odd(mode, input) => {
       usual = habits.usual_command(design, input) else panic("an odd input has a usual command")
-      "{input.label} is “{design.commands[usual].name}” in {habits.times_on(design, input, usual)} of the {design.modes.size} modes, but here it's “{name_on(design, mode, input)}”."
+      among = if habits.shared_command(design, input) == usual {
+        "{design.modes.size} modes"
+      } else {
+        "{habits.times_filled(design, input)} modes where it's filled"
+      }
+
+      "{input.label} is “{design.commands[usual].name}” in {habits.times_on(design, input, usual)} of the {among}, but here it's “{name_on(design, mode, input)}”."
     }
     :moved(mode, input) => {
       command = design.modes[mode].slots[input].command

@@ -48,9 +48,9 @@ pub view ModeEditor(id: ModeId?) {
     mode = Mode { ..@draft, name: unicode.trim(@draft.name) }
     should_fill = @wants_usual_slots
     is_saved = workspace.change(it => {
-      usual = if should_fill { habits.usual_slots(it) } else { [] }
+      shared = if should_fill { habits.shared_slots(it) } else { [] }
       it.put_mode(target, mode.name, mode.parent, mode.picture)
-      for (input, command) in usual { it.assign(target, input, command) }
+      for (input, command) in shared { it.assign(target, input, command) }
     })
 
     if not is_saved { return }

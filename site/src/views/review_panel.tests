@@ -1,5 +1,5 @@
 import json
-import test_tabs { css, open_tab }
+import test_tabs { BrowserTab, css, open_tab }
 import ../rules/design { Design }
 
 with test_tabs
@@ -70,8 +70,9 @@ test "each fix does what it says, and together they clear the review" {
     "Put “Show map” on Map in Keyboard.",
     "Put “Show map” on Map in Settings.",
     "Put “Cancel route” on Hold Back in Map.",
-    "Put “Go back” on Back, and move “Delete letter” to Hold Back.",
+    "Put “Go back” on Back, and move “Delete letter” to Hold Map.",
     "Move “Save as favorite” to Star.",
+    "Put “Report hazard” on Hold Star, and move “Avoid highways” to Hold Map.",
     "Put “Night colors” on Hold Menu in Main menu.",
   ] {
     expect tab.texts(css(".advice")) == [advice]
@@ -84,7 +85,7 @@ test "each fix does what it says, and together they clear the review" {
   tab.click(css("[role=tab]", text: "Keyboard"))
   expect tab.is_visible("Map: Show map")
     and tab.is_visible("Back: Go back")
-    and tab.is_visible("Hold Back: Delete letter")
+    and tab.is_visible("Hold Map: Delete letter")
 }
 
 test "a double click applies one fix" {
@@ -153,4 +154,28 @@ test "a file's limit may be the largest number, which can't be raised" {
   expect tab.is_disabled("Undo")
   tab.click("Lower the limit")
   expect tab.has_text(css(".limit"), wording.presses(Int.max_value() - 1))
+}
+
+fn empty_slots(tab: BrowserTab, mode: Str, slots: [Text]) {
+  tab.click(css("[role=tab]", text: mode))
+  for slot in slots {
+    for target in [copy slot, "Empty this slot"] { tab.click(target) }
+  }
+}
+
+test "empty slots don't count against a habit, but a new mode gets only what most modes share" {
+  set_time_limit(120s)
+  tab = open_tab("/")
+  for mode in ["Map", "Search", "Results"] { empty_slots(tab, mode, ["Back: Go back"]) }
+  tab.click(css(".title", text: "Back does something else in Keyboard"))
+  expect tab.texts(css(".detail"))
+    == ["Back is “Go back” in 4 of the 5 modes where it's filled, but here it's “Delete letter”."]
+
+  tab.click("Add a mode")
+  tab.type("Name", "Charging")
+  tab.click("Save")
+  expect tab.texts(css(".slot .name:not(.vacant)"))
+    == ["Show map", "Open menu", "Repeat instruction", "Mute guidance"]
+  tab.click("All slots")
+  expect tab.count(css(".usual")) == 4 * 8
 }
