@@ -227,7 +227,7 @@ test "the sheet has each slot's command, its marks and where it leads" with test
   design = sample()
   tab = open_on(design, "Print")
   for control in Control.all {
-    var lines = List<Text>(), locks = 0, urgent = 0
+    var lines = List<Text>(), locks = 0, urgent = 0, trips = 0
     for id, _ in design.modes {
       for input in control.inputs() {
         (ran, next) = model.press(design, :parked, id, input) else {
@@ -240,12 +240,14 @@ test "the sheet has each slot's command, its marks and where it leads" with test
         lines.push("{input.gesture.label} {command.name}{target}")
         locks += Int(command.is_locked)
         urgent += Int(command.is_urgent)
+        trips += Int(command.changes_trip)
       }
     }
 
     box = ".paper .box-{control.name}"
     expect tab.texts(css("{box} p")) == lines
     expect tab.count(css("{box} .locked")) == locks and tab.count(css("{box} .urgent")) == urgent
+    expect tab.count(css("{box} .trip")) == trips
   }
 }
 

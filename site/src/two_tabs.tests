@@ -11,6 +11,7 @@ table Job        | tab: Str       | last: Str {
   redirect       | "Press counts" | "Save"
   lock           | "Press counts" | "Save"
   make_urgent    | "Press counts" | "Save"
+  mark_trip      | "Press counts" | "Save"
   add_command    | "Press counts" | "Save"
   delete_command | "Press counts" | "Delete"
   rename_mode    | "Assign"       | "Save"
@@ -29,6 +30,7 @@ fn Job.begin(self, tab: BrowserTab) {
     :rename_command | :redirect => ["Edit Say it"]
     :lock => ["Edit Say it", "Lock it while driving"]
     :make_urgent => ["Edit Say it", "It's urgent"]
+    :mark_trip => ["Edit Say it", "It changes the trip"]
     :add_command => ["Add command"]
     :delete_command => ["Edit Open preview"]
     :rename_mode | :change_parent | :change_picture => [mode_tab("Results"), "Edit this mode"]
@@ -59,6 +61,7 @@ fn Job.apply(self, edit design: Design) {
     :redirect => design.put_command(say_it, Command { ..command, effect: :goes_back })
     :lock => design.put_command(say_it, Command { ..command, is_locked: true })
     :make_urgent => design.put_command(say_it, Command { ..command, is_urgent: true })
+    :mark_trip => design.put_command(say_it, Command { ..command, changes_trip: true })
     :add_command => design.put_command(design.unused_command_id(), Command { name: @name })
     :delete_command => design.remove_command(open_preview)
     :rename_mode => design.put_mode(results, @name, mode.parent, mode.picture)

@@ -21,6 +21,7 @@ pub data Command {
   effect: Effect = :stays,
   is_locked: Bool = false,  // It's refused while the car is moving.
   is_urgent: Bool = false,
+  changes_trip: Bool = false,  // A driver shouldn't have to run it to get back to the map.
 }
 
 // A deliberate slot is one that the designer has said may differ from the other modes.

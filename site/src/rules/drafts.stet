@@ -15,6 +15,7 @@ pub fn updated_command(draft: Command, was: Command, now: Command) -> Command {
     effect: updated(draft.effect, was.effect, now.effect),
     is_locked: updated(draft.is_locked, was.is_locked, now.is_locked),
     is_urgent: updated(draft.is_urgent, was.is_urgent, now.is_urgent),
+    changes_trip: updated(draft.changes_trip, was.changes_trip, now.changes_trip),
   }
 }
 

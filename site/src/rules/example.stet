@@ -61,6 +61,8 @@ table Stock     | label: Str           | lead: Lead     | tag: Tag {
   update        | "Update maps"        | :stay          | :locked
 }
 
+const trip_changes: List<Stock> = [:cancel, :go_home, :start, :add_stop, :detour, :tolls, :highways]
+
 // What every screen has, except for the two that were meant only for a parked car.
 const common_slots: List<(Input, Stock)> = [
   (:map, :show_map), (:menu, :open_menu), (:back, :go_back), (:voice, :repeat),
@@ -111,7 +113,13 @@ fn Stock.command(self) -> Command {
     :to(screen) => :opens(screen.id())
   }
 
-  Command { name: @label, effect, is_locked: @tag == :locked, is_urgent: @tag == :urgent }
+  Command {
+    name: @label,
+    effect,
+    is_locked: @tag == :locked,
+    is_urgent: @tag == :urgent,
+    changes_trip: trip_changes.has(self),
+  }
 }
 
 pub fn example_design() -> Design {

@@ -13,3 +13,8 @@ test "the example has forty commands, and just the faults that were left in it" 
     :behind_lock(Stock.night.id()),
   ]
 }
+
+expect example_design().commands.values().filter(it => it.changes_trip).map(it => copy it.name) == [
+  "Cancel route", "Navigate home", "Start guidance", "Add as a stop", "Avoid tolls",
+  "Avoid highways", "Take detour",
+]

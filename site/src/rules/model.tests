@@ -39,6 +39,10 @@ pub fn tangled_design(seed: u32) -> Design {
     }
   }
 
+  for id in commands {
+    design.put_command(id, Command { ..design.commands[id], changes_trip: dice.below(3) == 0 })
+  }
+
   design
 }
 

@@ -63,6 +63,10 @@ pub view CommandEditor(id: CommandId?) {
       <label>
         <input type="checkbox" role="switch" checked={edit @draft.is_urgent}/>"It's urgent"
       </label>
+      <label>
+        <input type="checkbox" role="switch" checked={edit @draft.changes_trip}/>
+        "It changes the trip"
+      </label>
       <footer>
         if id is some(known) {
           <button type="button" class="danger" on.click={delete(known)}>"Delete"</button>

@@ -101,3 +101,22 @@ test "an open form shows another tab's changes, and says when it's now about som
     "Another tab has changed “Show map” to “Open the trunk”, which is what this form now edits.",
   ]
 }
+
+test "a command that changes the trip is marked wherever the other marks are, and stays so" {
+  set_time_limit(120s)
+  tab = open_tab("/")
+  for target in ["Press counts", "Edit Zoom in"] { tab.click(target) }
+  expect not tab.is_checked("It changes the trip")
+  for target in ["It changes the trip", "Save"] { tab.click(target) }
+  expect tab.count(css(`[aria-label="Edit Zoom in"] + .trip`)) == 1
+
+  tab.reload()
+  expect tab.texts(css(".slot:has(.trip) .name")) == ["Navigate home", "Zoom in"]
+  tab.click("Turn right: Zoom in")
+  expect tab.count(css("dialog .trip")) == 8
+  for target in ["Cancel", "All slots"] { tab.click(target) }
+  expect tab.count(css(".matrix .trip")) == 9
+  tab.set_printing(true)
+  expect tab.count(css(".on-paper .trip")) == 9
+  expect tab.has_text(css(".on-paper .legend"), "Changes the trip")
+}

@@ -166,3 +166,23 @@ test "a design that's already saved in the browser loads, whatever its names" {
   tab.reload()
   expect tab.value("Name of the design") == "Names" and tab.count(css(".alert")) == 0
 }
+
+test "a file or a save from before the trip's mark opens with nothing marked" {
+  old_text = json.encode(example_design())
+    .replace(`,"changes_trip":true`, "")
+    .replace(`,"changes_trip":false`, "")
+  expect not old_text.contains("trip")
+  tab = open_tab("/")
+  expect tab.count(css(".slot .trip")) == 1
+  if each(true, false) {
+    choose_file(tab, old_text.bytes)
+    tab.click("Replace")
+  } else {
+    tab.store(:local, "design", old_text)
+    tab.reload()
+  }
+
+  expect tab.count(css(".slot .trip")) == 0 and tab.is_visible("6 findings")
+  tab.click("Download")
+  expect not tab.downloads()[0].text().contains(`"changes_trip":true`)
+}

@@ -16,3 +16,4 @@ kbd.held { background: var(--muted); }
 .mark { display: inline-flex; flex: none; font-size: 0.8em; }
 .urgent { color: light-dark(#b45f06, var(--glow-amber)); }
 .locked { color: light-dark(#6d4bc4, var(--glow-violet)); }
+.trip { color: light-dark(#b3261e, var(--glow-red)); }

@@ -40,4 +40,9 @@ pub view Marks(command: Command) {
       <Icon name={icons.lock}/>
     </span>
   }
+  if command.changes_trip {
+    <span class="mark trip" role="img" aria-label="Changes the trip" data-tip="Changes the trip">
+      <Icon name={icons.route}/>
+    </span>
+  }
 }

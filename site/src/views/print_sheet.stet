@@ -33,6 +33,7 @@ pub view PrintSheet() {
         <Icon name={icons.zap}/>" Urgent: should be within {wording.presses(design.urgent_limit)}"
       </span>
       <span><Icon name={icons.lock}/>" Locked while driving"</span>
+      <span><Icon name={icons.route}/>" Changes the trip"</span>
     </p>
     for id, mode in design.modes {
       <section class="mode">
