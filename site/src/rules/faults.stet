@@ -2,12 +2,34 @@
 // these, so none of them may call the search or the review.
 import ./controls { Input }
 import ./design { CommandId, Design, Mode, ModeId, Situation, the_map }
-import ./routes { ends_in, ends_with }
+import ./routes { ends_in, ends_with, is_allowed }
 
 // No run of presses, however long, leads from the mode to the map.
 pub spec fn is_stuck(design: Design, situation: Situation, mode: ModeId) -> Bool {
   opaque
   every presses: List<Input> { ends_in(design, situation, mode, presses) != the_map }
+}
+
+// One of a driver's presses, at whatever step, runs a command that changes the trip.
+pub spec fn changes_trip(design: Design, from: ModeId, presses: [Input]) -> Bool {
+  if presses.is_empty() { return false }
+  changes_trip(design, from, presses[..presses.size - 1])
+    or (ends_with(design, :driving, from, presses) is some(id)
+      and design.commands.get(id)?.changes_trip == true)
+}
+
+// A driver has a way to the map on which no command is locked, and none changes the trip.
+pub spec fn can_leave_freely(design: Design, mode: ModeId) -> Bool {
+  opaque
+  any presses: List<Input> {
+    ends_in(design, :driving, mode, presses) == the_map
+      and is_allowed(design, :driving, mode, presses)
+      and not changes_trip(design, mode, presses)
+  }
+}
+
+pub spec fn is_costly_exit(design: Design, mode: ModeId) -> Bool {
+  design.modes.has(mode) and not is_stuck(design, :driving, mode) and not can_leave_freely(design, mode)
 }
 
 pub spec fn is_openable(design: Design, mode: ModeId) -> Bool {
@@ -119,11 +141,11 @@ pub spec fn is_excused(design: Design, mode: ModeId, input: Input) -> Bool {
   design.slot(mode, input) is some(slot) and slot.is_deliberate
 }
 
-// Whatever is showing when the car pulls away, the driver can get to the map, and can run each
-// urgent command within the limit.
+// Whatever is showing when the car pulls away, the driver can get to the map without changing the
+// trip, and can run each urgent command within the limit.
 pub spec fn is_safe_to_drive(design: Design) -> Bool {
   every mode, _ in design.modes {
-    not is_stuck(design, :driving, mode) and every id, command in design.commands {
+    not is_stuck(design, :driving, mode) and can_leave_freely(design, mode) and every id, command in design.commands {
       if command.is_urgent { is_within(design, id, mode, design.urgent_limit) }
     }
   }

@@ -65,7 +65,7 @@ fn candidates(survey: Survey, finding: Finding) -> List<Fix> {
       opener = design.commands.keys().first_where(id => design.commands[id].effect == :opens(mode))
       fills(design, opener else return [], [design.modes[mode].parent])
     }
-    :unassigned => []
+    :costly_exit(_) | :unassigned => []
   }
 }
 

@@ -87,6 +87,22 @@ pub fn fewest(design: Design, situation: Situation, from: ModeId, goal: Goal) ->
   none
 }
 
+// The modes from which a driver can get to the map with no marked command, found from the map
+// outward.
+pub fn free_modes(design: Design) -> Set<ModeId> {
+  var free = Set.of([the_map])
+  for _ in 0..design.modes.size {
+    for mode, _ in design.modes {
+      for input in Input.all {
+        (command, next) = press(design, :driving, mode, input) else continue
+        if free.has(next) and not design.commands[command].changes_trip { free.add(mode) }
+      }
+    }
+  }
+
+  free
+}
+
 pub fn counted_modes(design: Design) -> List<ModeId> {
   design.modes.keys().filter(mode => {
     fewest(design, :parked, the_map, :mode(mode)) is not none
@@ -131,6 +147,13 @@ pub fn findings(design: Design) -> List<Finding> {
       found.push(:trap(mode))
     } else if fewest(design, :driving, mode, :mode(the_map)) is none {
       found.push(:driving_trap(mode))
+    }
+  }
+
+  free = free_modes(design)
+  for mode, _ in design.modes {
+    if fewest(design, :driving, mode, :mode(the_map)) is not none and not free.has(mode) {
+      found.push(:costly_exit(mode))
     }
   }
 

@@ -1,9 +1,10 @@
 // What's wrong with a design.
 import ./controls { Input }
 import ./design { CommandId, Design, ModeId, Situation, the_map }
+import ./exits
 import ./faults {
-  breaks_habit, is_away_from_home, is_buried, is_cut_off, is_driver_mode, is_excused, is_on_no_slot,
-  is_openable, is_stuck, is_too_far, is_within,
+  breaks_habit, is_away_from_home, is_buried, is_costly_exit, is_cut_off, is_driver_mode,
+  is_excused, is_on_no_slot, is_openable, is_stuck, is_too_far, is_within,
 }
 import ./habits
 import ./survey { Survey }
@@ -13,6 +14,7 @@ part proofs/review
 pub type Finding =
   | trap(ModeId)            // No presses lead from this mode to the map.
   | driving_trap(ModeId)    // Some do when parked, but none while driving.
+  | costly_exit(ModeId)     // Some do while driving, but only by changing the trip.
   | buried(CommandId)       // It's urgent, and too many presses away from some mode.
   | odd(ModeId, Input)      // The input does something else in most modes where it's filled.
   | moved(ModeId, Input)    // The slot's command is usually on another input.
@@ -27,6 +29,7 @@ pub spec fn is_due(design: Design, finding: Finding) -> Bool {
     :driving_trap(mode) => design.modes.has(mode)
       and is_stuck(design, :driving, mode)
       and not is_stuck(design, :parked, mode)
+    :costly_exit(mode) => is_costly_exit(design, mode)
     :buried(command) => is_buried(design, command)
     :odd(mode, input) => breaks_habit(design, mode, input) and not is_excused(design, mode, input)
     :moved(mode, input) => is_away_from_home(design, mode, input)
@@ -54,6 +57,10 @@ pub fn review(survey: Survey) -> List<Finding> {
       == (is_stuck(survey.design, :driving, mode) and not is_stuck(survey.design, :parked, mode))
   }
 
+  claim every mode: ModeId {
+    result.has(:costly_exit(mode)) == is_costly_exit(survey.design, mode)
+  }
+
   claim every command: CommandId {
     result.has(:buried(command)) == is_buried(survey.design, command)
   }
@@ -66,6 +73,7 @@ pub fn review(survey: Survey) -> List<Finding> {
   claim if result.is_empty() { faults.keeps_commands_in_place(survey.design) }
 
   found = traps(survey)
+    + costly_exits(survey)
     + buried_commands(survey)
     + inconsistencies(survey.design)
     + unopened_modes(survey)
@@ -111,6 +119,16 @@ fn traps(survey: Survey) -> List<Finding> {
   }
 
   found
+}
+
+fn costly_exits(survey: Survey) -> List<Finding> {
+  claim every finding: Finding {
+    result.has(finding) == (finding is :costly_exit(mode) and is_costly_exit(survey.design, mode))
+  }
+
+  survey.design.modes.keys()
+    .filter(mode => has_way_back(survey, mode, :driving) and not exits.has_free_exit(survey, mode))
+    .map(mode => Finding.costly_exit(mode))
 }
 
 fn buried_commands(survey: Survey) -> List<Finding> {

@@ -1,7 +1,8 @@
 import ./design { Command }
 import ./model
 import ./small {
-  back, finish, mute, open_preview, preview, results, say_it, search, sound_design, type_it,
+  back, finish, mute, open_preview, preview, results, say_it, search, show_map, sound_design,
+  type_it,
 }
 
 fn review_of(design: Design) -> List<Finding> { review(Survey(design)) }
@@ -29,6 +30,32 @@ test "a mode that nothing opens is still flagged as a trap" {
   var design = sound_design()
   design.put_mode(ModeId(9), "Attic", the_map, :list)
   expect review_of(design) == [:trap(ModeId(9)), :never_opened(ModeId(9))]
+}
+
+fn mark(edit design: Design, id: CommandId) {
+  design.put_command(id, Command { ..design.commands[id], changes_trip: true })
+}
+
+test "an exit is costly only if every driving way changes the trip, at whatever step" {
+  var design = sound_design()
+  mark(edit design, show_map)
+  expect review_of(design) == []
+
+  // Going back now ends in Search. Preview's Finish is unmarked, but it's locked.
+  design.assign(search, :back, none)
+  expect review_of(design) == [:costly_exit(search), :costly_exit(results), :costly_exit(preview)]
+  design.put_command(finish, Command { ..design.commands[finish], is_locked: false })
+  expect review_of(design) == []
+}
+
+test "marks change no other finding" (seed: u32) {
+  design = model.tangled_design(seed)
+  var unmarked = copy design
+  for id, command in design.commands {
+    unmarked.put_command(id, Command { ..command, changes_trip: false })
+  }
+
+  expect review_of(design).filter(it => it is not :costly_exit(_)) == review_of(unmarked)
 }
 
 test "an urgent command may be at the limit, and no deeper" {

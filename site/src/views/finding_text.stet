@@ -1,6 +1,7 @@
 // Each finding in words, for the review panel and the printed sheet.
 import ../rules/controls { Input }
 import ../rules/design { CommandId, Design, ModeId, the_map }
+import ../rules/exits
 import ../rules/fixes { Fix }
 import ../rules/habits
 import ../rules/review { Finding }
@@ -9,6 +10,7 @@ import ./wording
 
 pub table Kind | label: Str     | tone: Literal {
   trap         | "Trap"         | "danger"
+  costly_exit | "Costly exit" | "danger"
   buried       | "Buried"       | "danger"
   inconsistent | "Inconsistent" | "warning"
   out_of_reach | "Out of reach" | "muted"
@@ -17,6 +19,7 @@ pub table Kind | label: Str     | tone: Literal {
 pub fn kind(finding: Finding) -> Kind {
   match finding {
     :trap(_) | :driving_trap(_) => :trap
+    :costly_exit(_) => :costly_exit
     :buried(_) => :buried
     :odd(_, _) | :moved(_, _) => :inconsistent
     :behind_lock(_) | :never_opened(_) | :unassigned => :out_of_reach
@@ -27,6 +30,7 @@ pub fn title(design: Design, finding: Finding) -> Text {
   match finding {
     :trap(mode) => "{design.modes[mode].name} has no way back to the map"
     :driving_trap(mode) => "{design.modes[mode].name} has no way back while driving"
+    :costly_exit(mode) => "{design.modes[mode].name} has no way back without changing the trip"
     :buried(command) => "{design.commands[command].name} is urgent, but too far away"
     :odd(mode, input) => "{input.label} does something else in {design.modes[mode].name}"
     :moved(mode, input) => "{name_on(design, mode, input)} moves in {design.modes[mode].name}"
@@ -44,6 +48,11 @@ pub fn detail(survey: Survey, finding: Finding) -> Text {
     :driving_trap(mode) => {
       way = survey.way_to_mode(the_map, mode, :parked) else panic("it's no trap when parked")
       "Parked, the way back is {wording.way(way)}. If the car pulls away first, every way back has a locked step."
+    }
+    :costly_exit(mode) => {
+      way = survey.way_to_mode(the_map, mode, :driving) else panic("it's no trap while driving")
+      marked = exits.trip_changes(design, mode, way).map(id => "“{design.commands[id].name}”")
+      "While driving, every way back changes the trip. The shortest is {wording.way(way)}, which runs {marked.join(" and ")}."
     }
     :buried(command) => buried_detail(survey, command)
     :odd(mode, input) => {

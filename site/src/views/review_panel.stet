@@ -88,8 +88,12 @@ fn go_to(mode: ModeId) {
 
 fn mode_to_show(finding: Finding) -> ModeId? {
   match finding {
-    :trap(mode) | :driving_trap(mode) | :never_opened(mode) | :odd(mode, _) | :moved(mode, _) =>
-      mode
+    :trap(mode)
+      | :driving_trap(mode)
+      | :costly_exit(mode)
+      | :never_opened(mode)
+      | :odd(mode, _)
+      | :moved(mode, _) => mode
     :buried(command) | :behind_lock(command) =>
       workspace.design.modes.keys().first_where(id => workspace.design.modes[id].offers(command))
     :unassigned => none

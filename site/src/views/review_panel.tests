@@ -1,6 +1,9 @@
 import json
 import test_tabs { BrowserTab, css, open_tab }
-import ../rules/design { Design }
+import ../rules/design { Command, Design, the_map }
+import ../rules/small {
+  back, finish, open_preview, preview, results, search, show_map, small_design,
+}
 
 with test_tabs
 
@@ -178,4 +181,78 @@ test "empty slots don't count against a habit, but a new mode gets only what mos
     == ["Show map", "Open menu", "Repeat instruction", "Mute guidance"]
   tab.click("All slots")
   expect tab.count(css(".usual")) == 4 * 8
+}
+
+fn put_cancel_on_hold_back(tab: BrowserTab, mode: Str) {
+  for target in [css("[role=tab]", text: mode), "Hold Back: empty"] { tab.click(target) }
+  tab.type("Command", "Cancel route")
+  tab.press("enter")
+}
+
+fn titles(tab: BrowserTab) -> List<Text> { tab.texts(css(".finding .title")) }
+
+test "a mode whose only way back is Cancel route is a costly exit, until that's unmarked" {
+  set_time_limit(120s)
+  tab = open_tab("/")
+  put_cancel_on_hold_back(tab, "Settings")
+  title = "Settings has no way back without changing the trip"
+  expect titles(tab).size == 6 and titles(tab)[1] == title
+  expect tab.texts(css(".finding .status"))[..3] == ["Trap", "Costly exit", "Buried"]
+  expect tab.texts(css(".trapped")) == ["Keyboard"]
+
+  tab.click(css(".title", text: title))
+  detail = "While driving, every way back changes the trip. The shortest is Hold Back, which runs “Cancel route”."
+  expect tab.texts(css(".detail")) == [detail]
+  expect tab.is_visible("Go to Settings") and not tab.is_visible("It's deliberate")
+  tab.click("Print")
+  expect tab.texts(css(".paper .exit"))[8] == "Back to the map: 1 press parked, 1 press driving"
+  expect tab.texts(css(".paper .noted"))[1] == "{title}. {detail}"
+
+  for target in ["Press counts", "Edit Cancel route", "It changes the trip", "Save"] {
+    tab.click(target)
+  }
+
+  expect titles(tab).size == 5 and not titles(tab).has(title)
+}
+
+test "a locked way back doesn't excuse a costly one, which is listed after the traps" {
+  tab = open_tab("/")
+  put_cancel_on_hold_back(tab, "Keyboard")
+  expect titles(tab)[..2]
+    == ["Settings has no way back to the map", "Keyboard has no way back without changing the trip"]
+}
+
+test "a longer way back will do, if it leaves the trip alone" {
+  tab = open_tab("/")
+  before = titles(tab)
+  empty_slots(tab, "Route options", ["Map: Show map", "Back: Go back"])
+  expect titles(tab) == before
+  empty_slots(tab, "Route options", ["Menu: Open menu"])
+  expect titles(tab).size == 7
+  expect titles(tab)[2] == "Route options has no way back without changing the trip"
+}
+
+test "a costly exit's explanation names each marked command on a driver's way, and no other" {
+  var design = small_design()
+  design.put_command(back, Command { name: "Drop a stop", effect: :goes_back, changes_trip: true })
+  design.put_command(show_map, Command {
+    name: "Quit",
+    effect: :opens(the_map),
+    changes_trip: true,
+  })
+
+  attic = ModeId(9)
+  design.put_mode(attic, "Attic", the_map, :list)
+  design.assign(attic, :ok, open_preview)
+  design.assign(attic, :star, finish)
+  for mode in [preview, results] { design.assign(mode, :back, back) }
+  design.assign(search, :map, show_map)
+
+  tab = open_tab("/")
+  tab.store(:local, "design", json.encode(design))
+  tab.click(css(".title", text: "Attic has no way back without changing the trip"))
+  expect tab.has_text(
+    css(".detail"),
+    "The shortest is OK → Back → Back → Map, which runs “Drop a stop” and “Quit”.",
+  )
 }

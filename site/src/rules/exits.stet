@@ -1,0 +1,44 @@
+// Whether a driver can get back to the map without changing the trip.
+import ./controls { Input }
+import ./design { Command, CommandId, Design, ModeId, the_map }
+import ./faults { can_leave_freely, changes_trip }
+import ./routes { ends_in, ways_to_modes }
+import ./survey { Survey }
+
+// The commands that change the trip, among those that a driver's presses run. Each is listed once.
+pub fn trip_changes(design: Design, from: ModeId, presses: [Input]) -> List<CommandId> {
+  claim result.is_empty() == not changes_trip(design, from, presses)
+
+  var found = List<CommandId>(), mode = from
+  for input in presses {
+    if design.runs(mode, input, :driving) is some(id)
+        and design.commands[id].changes_trip
+        and not found.has(id) {
+      found.push(id)
+    }
+
+    mode = design.mode_after(mode, input, :driving)
+  }
+
+  found
+}
+
+pub fn has_free_exit(survey: Survey, mode: ModeId) -> Bool {
+  require survey.design.modes.has(mode)
+  claim result == can_leave_freely(survey.design, mode)
+
+  // The shortest way is nearly always free, which saves another search.
+  shortest = survey.way_to_mode(the_map, mode, :driving) else return false
+  if trip_changes(survey.design, mode, shortest).is_empty() { return true }
+  ways_to_modes(with_trip_locked(survey.design), :driving, mode).has(the_map)
+}
+
+// In this copy, the search takes no step that changes the trip.
+fn with_trip_locked(design: Design) -> Design {
+  var locked = copy design
+  for id, command in design.commands {
+    if command.changes_trip { locked.put_command(id, Command { ..command, is_locked: true }) }
+  }
+
+  locked
+}
