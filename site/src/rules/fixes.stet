@@ -1,8 +1,9 @@
 // Suggests a change for a finding, by trying a few likely ones and reviewing each result.
 import ./controls { Input }
 import ./design { CommandId, Design, ModeId, the_map }
+import ./exits { has_free_exit }
 import ./habits
-import ./review { Finding, has_way_back, review, too_far_from }
+import ./review { Finding, review, too_far_from }
 import ./survey { Survey }
 
 // No fix that's suggested takes a command out of a mode, unlocks one, or changes a deliberate slot.
@@ -32,7 +33,15 @@ pub fn suggest(survey: Survey, finding: Finding) -> Fix? {
     var fixed = copy survey.design
     fix.apply(edit fixed)
     if not keeps_deliberate_slots(survey.design, fixed) { continue }
-    left = review(Survey(fixed))
+    after = Survey(fixed)
+
+    // One kind of bad exit isn't mended by turning it into another.
+    if finding is :trap(mode) | :driving_trap(mode) | :costly_exit(mode)
+        and not has_free_exit(after, mode) {
+      continue
+    }
+
+    left = review(after)
     if not left.has(finding) and left.size < fewest { (best, fewest) = (copy fix, left.size) }
   }
 
@@ -48,7 +57,7 @@ fn keeps_deliberate_slots(design: Design, fixed: Design) -> Bool {
 fn candidates(survey: Survey, finding: Finding) -> List<Fix> {
   design = survey.design
   match finding {
-    :trap(mode) | :driving_trap(mode) =>
+    :trap(mode) | :driving_trap(mode) | :costly_exit(mode) =>
       fills(design, best_exit(survey, mode) else return [], [mode])
     :buried(command) =>
       fills(design, command, [the_map]) + fills(design, command, too_far_from(survey, command))
@@ -65,17 +74,17 @@ fn candidates(survey: Survey, finding: Finding) -> List<Fix> {
       opener = design.commands.keys().first_where(id => design.commands[id].effect == :opens(mode))
       fills(design, opener else return [], [design.modes[mode].parent])
     }
-    :costly_exit(_) | :unassigned => []
+    :unassigned => []
   }
 }
 
-// The way out that the most modes have. That favors a plain "Show map" over a "Cancel route" that
-// happens to end there.
+// Of the ways out that leave the trip alone, the one that the most modes have.
 fn best_exit(survey: Survey, mode: ModeId) -> CommandId? {
   design = survey.design
-  can_go_back = has_way_back(survey, design.modes[mode].parent, :driving)
+  can_go_back = has_free_exit(survey, design.modes[mode].parent)
   exits = design.commands.filter((_, command) => {
     not command.is_locked
+      and not command.changes_trip
       and (command.effect == :opens(the_map) or (command.effect == :goes_back and can_go_back))
   })
 

@@ -1,11 +1,35 @@
 import ./design { Command, Situation }
 import ./model
-import ./small { Filling, filled_with, mute, preview, show_map, sound_design }
+import ./small { Filling, back, filled_with, mute, preview, search, show_map, sound_design }
 
 test "a trap is offered the usual way out, on its usual input" {
   var design = sound_design()
   for input in [Input.map, :back] { design.assign(preview, input, none) }
   expect suggest(Survey(design), :driving_trap(preview)) == :fill(show_map, :map, [preview])
+}
+
+test "a trap isn't offered a way out that changes the trip" {
+  var design = Design("Two modes")
+  (settings, open, cancel) = (ModeId(1), CommandId(0), CommandId(1))
+  design.put_mode(settings, "Settings", the_map, :list)
+  design.put_command(open, Command { name: "Open settings", effect: :opens(settings) })
+  design.put_command(cancel, Command { name: "Cancel route", effect: :opens(the_map) })
+  design.assign(the_map, :ok, open)
+  design.assign(the_map, :star, cancel)
+  expect suggest(Survey(design), :trap(settings)) == :fill(cancel, :star, [settings])
+
+  design.put_command(cancel, Command { ..design.commands[cancel], changes_trip: true })
+  expect review(Survey(design)) == [:trap(settings)]
+  expect suggest(Survey(design), :trap(settings)) is none
+}
+
+test "a commoner exit that's marked gives way to going back, if the parent's own exit is free" {
+  var design = sound_design()
+  design.put_command(show_map, Command { ..design.commands[show_map], changes_trip: true })
+  design.assign(preview, :back, none)
+  expect suggest(Survey(design), :costly_exit(preview)) == :fill(back, :back, [preview])
+  design.assign(search, :back, none)
+  expect suggest(Survey(design), :costly_exit(preview)) is none
 }
 
 test "nothing is suggested for a full mode, or for an urgent command that's locked" {
@@ -46,9 +70,10 @@ test "in a tangled design, a fix clears its finding and makes no way longer" (se
   fix.apply(edit fixed)
   expect not model.findings(fixed).has(finding)
 
-  // A trap isn't mended by turning it into the other kind.
-  if finding is :trap(mode) | :driving_trap(mode) {
+  // A trap isn't mended by turning it into the other kind, or into a costly exit.
+  if finding is :trap(mode) | :driving_trap(mode) | :costly_exit(mode) {
     expect model.fewest(fixed, :driving, mode, :mode(the_map)) is not none
+    expect model.free_modes(fixed).has(mode)
   }
 
   for from, _ in design.modes {

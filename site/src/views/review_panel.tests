@@ -203,6 +203,7 @@ test "a mode whose only way back is Cancel route is a costly exit, until that's 
   tab.click(css(".title", text: title))
   detail = "While driving, every way back changes the trip. The shortest is Hold Back, which runs “Cancel route”."
   expect tab.texts(css(".detail")) == [detail]
+  expect tab.texts(css(".advice")) == ["Put “Show map” on Map in Settings."]
   expect tab.is_visible("Go to Settings") and not tab.is_visible("It's deliberate")
   tab.click("Print")
   expect tab.texts(css(".paper .exit"))[8] == "Back to the map: 1 press parked, 1 press driving"
