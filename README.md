@@ -35,7 +35,7 @@ The owner has agreed to these.
 - "Fill in the slots that most modes share", and the green in All slots, go by more than half of all the modes.
 - A mode is **out of reach** if no presses open it from the map, even when parked. A command is, if it's on no slot, or if it isn't locked but can be run from the map only when parked. An urgent one of that last kind is called buried instead. A command that's only in a mode that can't be opened has no finding of its own, unless it's urgent.
 - Deleting a command empties its slots. Deleting a mode makes the commands that opened it stay put, and the modes that went back to it go back to the map. The map can't be deleted.
-- A new mode or command never takes a deleted one's place as the test drive's goal or start, as the mode that's showing, or as the one that counts are from. Nor does one of another name in a design that's opened. There's then no goal, or the map stands in. An Undo straight afterwards brings the choice back.
+- A new mode or command never takes a deleted one's place as the test drive's goal or start, as the mode that's showing, or as the one that counts are from. Nor does one of another name in a design that's opened. There's then no goal, or the map stands in. An Undo straight afterwards brings the choice back. If only that one mode or command differs, as it may in a file or after saves that a tab missed, it's taken to have been renamed.
 - Undo is forgotten on a reload, or when another tab changes the design.
 - An open form takes another tab's changes, except in the fields that were edited in it. It closes if what it's about is deleted. A tab that missed another's save, as a frozen one may, refuses its next change, says so, and shows the newest design.
 - In the driving tree, a mode that opens only when parked hangs from the mode before it on its parked way, so it may be drawn deeper than its parked count.
@@ -47,8 +47,9 @@ These are proved for every design, and for runs of presses of any length. The co
 1. **Press counts are the true shortest paths.** A command's way does run it, no fewer presses can, and a command has no count only if no presses can run it. The same goes for the ways to modes. The worst case is the driving count from the farthest mode that can be opened and isn't a trap, and a bar counts each command once, under its true count. (routes.stet, survey.stet, counts.stet)
 2. **A locked command is never a step in a driving path,** not even the last. The way that's chosen for the table and the printed sheet is a driver's whenever a driver has one, and is otherwise marked as parked. (`is_allowed` in routes.stet, `directions` in counts.stet)
 3. **Every mode with no way back to the map is flagged,** whether that's always or only while driving, and no other mode is called a trap. (review.stet)
-4. **Exactly the buried commands, the inconsistent slots and the things out of reach are flagged,** as they're defined above. An urgent command is buried exactly when its worst case isn't within the limit. (`is_due` in review.stet, habits.stet, counts.stet)
-5. **An empty review can be trusted.** From every mode, a driver can then reach the map, and run each urgent command within the limit. Two modes that have a command share an input for it, deliberate slots aside. (review.stet)
+4. **Every mode that a driver can leave for the map only by changing the trip is flagged as a costly exit,** and no other mode is. (review.stet, exits.stet)
+5. **Exactly the buried commands, the inconsistent slots and the things out of reach are flagged,** as they're defined above. An urgent command is buried exactly when its worst case isn't within the limit. Adding an empty mode never changes which slots are inconsistent. (`is_due` in review.stet, habits.stet, counts.stet)
+6. **An empty review can be trusted.** From every mode, a driver can then reach the map with no locked or marked command, and run each urgent command within the limit. Two modes that have a command share an input for it, deliberate slots aside. (review.stet)
 
 These are proved too:
 
@@ -63,7 +64,7 @@ These are proved too:
 
 ## What's checked at run time
 
-- A suggested fix is tried on a copy of the design, and is offered only if it clears its finding and changes no deliberate slot. It may raise another finding.
+- A suggested fix is tried on a copy of the design, and is offered only if it clears its finding and changes no deliberate slot. One for a trap or a costly exit also has to leave a driving way back that runs no marked command. A fix may raise another finding.
 - A change, an undo or a redo is saved only if the saved design is the one that the tab is showing. A browser has no lock on its storage, so two saves within a few milliseconds can still lose one.
 - A file or a saved design is refused if it has no map, refers to a missing mode or command, or has a limit below one.
 - A file is also refused if a mode or a command has a name that the forms would call blank or taken. Case, and spaces at either end, don't make names differ. A design that's already saved in the browser loads whatever its names.
@@ -72,6 +73,8 @@ These are proved too:
 
 - All that the page draws, saves and prints. site/src/figures.tests opens three tangled designs, which have locked shortcuts and every kind of finding between them. It compares the counts, ways, bars, tree and findings on the page and the sheet with a slow, plain model's (rules/model.tests). The other page tests use answers worked out by hand, and only they read a finding's explanation.
 - That the claims mean what this file says. On generated designs, the counts and the findings are compared with that model, which shares no code with the rules or their claims.
+- That marks change no other finding, and which commands a costly exit's explanation names.
+- That Open and the forms agree about names, that a choice never passes to another mode or command (choices.tests), and that notices leave the limit's buttons clear (notices.tests).
 - The order of the findings, and that none is listed twice. The order of a bar's parts, and of a sorted column.
 - That the tree has no mode twice, and has each at its true depth, apart from the parked-only ones above.
 - That no edit undoes another tab's. site/src/two_tabs.tests tries each kind of edit against all the others.

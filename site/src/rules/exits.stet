@@ -2,15 +2,20 @@
 import ./controls { Input }
 import ./design { Command, CommandId, Design, ModeId, the_map }
 import ./faults { can_leave_freely, changes_trip }
-import ./routes { ends_in, ways_to_modes }
+import ./routes { ends_in, is_allowed, ways_to_modes }
 import ./survey { Survey }
+
+part proofs/exits
 
 // The commands that change the trip, among those that a driver's presses run. Each is listed once.
 pub fn trip_changes(design: Design, from: ModeId, presses: [Input]) -> List<CommandId> {
   claim result.is_empty() == not changes_trip(design, from, presses)
 
   var found = List<CommandId>(), mode = from
-  for input in presses {
+  for at, input in presses {
+    invariant mode == ends_in(design, :driving, from, presses[..at])
+    invariant found.is_empty() == not changes_trip(design, from, presses[..at])
+
     if design.runs(mode, input, :driving) is some(id)
         and design.commands[id].changes_trip
         and not found.has(id) {
@@ -30,14 +35,27 @@ pub fn has_free_exit(survey: Survey, mode: ModeId) -> Bool {
   // The shortest way is nearly always free, which saves another search.
   shortest = survey.way_to_mode(the_map, mode, :driving) else return false
   if trip_changes(survey.design, mode, shortest).is_empty() { return true }
-  ways_to_modes(with_trip_locked(survey.design), :driving, mode).has(the_map)
+  locked = with_trip_locked(survey.design)
+  ways = ways_to_modes(locked, :driving, mode)
+  proof the_locked_search_decides(survey.design, locked, mode, ways)
+  ways.has(the_map)
 }
 
 // In this copy, the search takes no step that changes the trip.
 fn with_trip_locked(design: Design) -> Design {
+  claim is_trip_locked(result, design)
+
   var locked = copy design
   for id, command in design.commands {
-    if command.changes_trip { locked.put_command(id, Command { ..command, is_locked: true }) }
+    invariant identical(locked.modes, design.modes)
+    invariant every other: CommandId {
+      locked.commands.get(other) == design.commands.get(other)
+        .map(was => if _rest.has(other) { was } else { with_lock(was) })
+    }
+
+    if command.changes_trip {
+      locked.put_command(id, Command { ..command, is_locked: true })
+    }
   }
 
   locked

@@ -29,7 +29,9 @@ pub spec fn can_leave_freely(design: Design, mode: ModeId) -> Bool {
 }
 
 pub spec fn is_costly_exit(design: Design, mode: ModeId) -> Bool {
-  design.modes.has(mode) and not is_stuck(design, :driving, mode) and not can_leave_freely(design, mode)
+  design.modes.has(mode)
+    and not is_stuck(design, :driving, mode)
+    and not can_leave_freely(design, mode)
 }
 
 pub spec fn is_openable(design: Design, mode: ModeId) -> Bool {
@@ -145,9 +147,11 @@ pub spec fn is_excused(design: Design, mode: ModeId, input: Input) -> Bool {
 // trip, and can run each urgent command within the limit.
 pub spec fn is_safe_to_drive(design: Design) -> Bool {
   every mode, _ in design.modes {
-    not is_stuck(design, :driving, mode) and can_leave_freely(design, mode) and every id, command in design.commands {
-      if command.is_urgent { is_within(design, id, mode, design.urgent_limit) }
-    }
+    not is_stuck(design, :driving, mode)
+      and can_leave_freely(design, mode)
+      and every id, command in design.commands {
+        if command.is_urgent { is_within(design, id, mode, design.urgent_limit) }
+      }
   }
 }
 

@@ -2,7 +2,8 @@
 import ./controls { Input }
 import ./design { CommandId, Design, Mode, ModeId }
 import ./faults {
-  breaks_habit, has_on, home_of, is_away_from_home, is_commonest, is_habit, modes_filling, modes_with, placings,
+  breaks_habit, has_on, home_of, is_away_from_home, is_commonest, is_habit, modes_filling,
+  modes_with, placings,
 }
 
 part proofs/habits

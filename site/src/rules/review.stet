@@ -1,6 +1,6 @@
 // What's wrong with a design.
 import ./controls { Input }
-import ./design { CommandId, Design, ModeId, Situation, the_map }
+import ./design { CommandId, Design, ModeId, Picture, Situation, the_map }
 import ./exits
 import ./faults {
   breaks_habit, is_away_from_home, is_buried, is_costly_exit, is_cut_off, is_driver_mode,
@@ -126,9 +126,21 @@ fn costly_exits(survey: Survey) -> List<Finding> {
     result.has(finding) == (finding is :costly_exit(mode) and is_costly_exit(survey.design, mode))
   }
 
-  survey.design.modes.keys()
-    .filter(mode => has_way_back(survey, mode, :driving) and not exits.has_free_exit(survey, mode))
-    .map(mode => Finding.costly_exit(mode))
+  var found = List<Finding>()
+  for mode, _ in survey.design.modes {
+    invariant every finding: Finding {
+      found.has(finding)
+        == (finding is :costly_exit(done)
+          and not _rest.has(done)
+          and is_costly_exit(survey.design, done))
+    }
+
+    if has_way_back(survey, mode, :driving) and not exits.has_free_exit(survey, mode) {
+      found.push(:costly_exit(mode))
+    }
+  }
+
+  found
 }
 
 fn buried_commands(survey: Survey) -> List<Finding> {
@@ -167,6 +179,31 @@ fn inconsistencies(design: Design) -> List<Finding> {
   }
 
   found
+}
+
+// Adding an empty mode never changes which slots are inconsistent.
+pub proof fn an_empty_mode_changes_no_inconsistency(
+  design: Design,
+  id: ModeId,
+  name: Str,
+  parent: ModeId,
+  picture: Picture,
+) {
+  require not design.modes.has(id)
+
+  spec larger = with_mode(design, id, name, parent, picture)
+  claim every finding: Finding {
+    if finding is :odd(_, _) | :moved(_, _) { is_due(larger, finding) == is_due(design, finding) }
+  }
+
+  if design.modes.has(parent) { habits.an_empty_mode_changes_no_habit(design, larger, id) }
+}
+
+// Only the claim above uses this. A spec function couldn't assume that the edit returns.
+fn with_mode(design: Design, id: ModeId, name: Str, parent: ModeId, picture: Picture) -> Design {
+  var larger = copy design
+  larger.put_mode(id, name, parent, picture)
+  larger
 }
 
 fn inconsistencies_in(design: Design, mode: ModeId) -> List<Finding> {

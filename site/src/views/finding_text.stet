@@ -10,7 +10,7 @@ import ./wording
 
 pub table Kind | label: Str     | tone: Literal {
   trap         | "Trap"         | "danger"
-  costly_exit | "Costly exit" | "danger"
+  costly_exit  | "Costly exit"  | "danger"
   buried       | "Buried"       | "danger"
   inconsistent | "Inconsistent" | "warning"
   out_of_reach | "Out of reach" | "muted"

@@ -6,9 +6,30 @@ spec fn is_top<T: Key>(items: [T], item: T) -> Bool {
   every other in items { times_in(items, other) <= times_in(items, item) }
 }
 
-// A slot has one command, so two commands can't each have an input in more than half of the modes.
+proof fn two_commands_share_the_filled(
+  modes: [Mode],
+  input: Input,
+  one: CommandId,
+  other: CommandId,
+) {
+  require one != other
+  claim modes.count(mode => has_on(mode, input, one))
+      + modes.count(mode => has_on(mode, input, other))
+    <= modes.count(mode => mode.slots.has(input))
+
+  if modes.size > 0 {
+    two_commands_share_the_filled(modes[..modes.size - 1], input, one, other)
+  }
+}
+
+// A slot has one command, so two commands can't each have more than half of an input's filled
+// slots.
 proof fn one_habit_at_most(design: Design, input: Input, one: CommandId, other: CommandId) {
   claim if is_habit(design, input, one) and is_habit(design, input, other) { one == other }
+
+  if one != other {
+    two_commands_share_the_filled(design.modes.values(), input, one, other)
+  }
 }
 
 proof fn a_habit_is_the_top_command(design: Design, input: Input, commands: [CommandId]) {
@@ -69,4 +90,30 @@ pub proof fn a_placed_command_has_a_home(design: Design, mode: ModeId, input: In
   prove is_commonest(design, top, command)
   prove modes_with(design, input, command) > 0
   placings_count_modes(design.modes.values(), command, top)
+}
+
+pub proof fn an_empty_mode_changes_no_habit(design: Design, larger: Design, id: ModeId) {
+  require larger.modes.has(id) and larger.modes[id].slots.is_empty()
+  require identical(larger.modes.values(), design.modes.values() + [larger.modes[id]])
+  require every mode: ModeId {
+    every input: Input { larger.slot(mode, input) == design.slot(mode, input) }
+  }
+
+  claim every mode: ModeId {
+    every input: Input {
+      breaks_habit(larger, mode, input) == breaks_habit(design, mode, input)
+        and is_away_from_home(larger, mode, input) == is_away_from_home(design, mode, input)
+    }
+  }
+
+  prove every input: Input { modes_filling(larger, input) == modes_filling(design, input) }
+  prove every input: Input {
+    every command: CommandId {
+      modes_with(larger, input, command) == modes_with(design, input, command)
+    }
+  }
+
+  prove every command: CommandId { home_of(larger, command) == home_of(design, command) } by {
+    prove placings(larger.modes.values(), command) == placings(design.modes.values(), command)
+  }
 }
