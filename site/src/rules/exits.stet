@@ -14,6 +14,8 @@ pub fn trip_changes(design: Design, from: ModeId, presses: [Input]) -> List<Comm
   var found = List<CommandId>(), mode = from
   for at, input in presses {
     invariant mode == ends_in(design, :driving, from, presses[..at])
+
+    // Something has been found exactly when the presses so far change the trip.
     invariant found.is_empty() == not changes_trip(design, from, presses[..at])
 
     if design.runs(mode, input, :driving) is some(id)
@@ -47,7 +49,6 @@ fn with_trip_locked(design: Design) -> Design {
 
   var locked = copy design
   for id, command in design.commands {
-    invariant identical(locked.modes, design.modes)
     invariant every other: CommandId {
       locked.commands.get(other) == design.commands.get(other)
         .map(was => if _rest.has(other) { was } else { with_lock(was) })

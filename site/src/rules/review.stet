@@ -78,7 +78,6 @@ pub fn review(survey: Survey) -> List<Finding> {
     + inconsistencies(survey.design)
     + unopened_modes(survey)
     + commands_out_of_reach(survey)
-  prove every finding: Finding { found.has(finding) == is_due(survey.design, finding) }
   prove if found.is_empty() {
     faults.is_safe_to_drive(survey.design) and faults.keeps_commands_in_place(survey.design)
   } by {

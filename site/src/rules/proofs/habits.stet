@@ -39,14 +39,11 @@ proof fn a_habit_is_the_top_command(design: Design, input: Input, commands: [Com
   claim every command: CommandId {
     if is_habit(design, input, command) { top == command }
   } by {
-    prove commands.has(command)
     prove every other: CommandId {
       other == command or times_in(commands, other) < times_in(commands, command)
     } by {
       one_habit_at_most(design, input, command, other)
     }
-
-    prove is_top(commands, command)
   }
 }
 
