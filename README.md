@@ -18,11 +18,13 @@ It's written in Stet, whose pages are experimental. It has only been tried in Ch
 - **Print** gives the mapping, the counts and the findings.
 - **Review** is always there. It explains each finding, and offers a fix when it can find one.
 
+The test drive's goal and start, the mode that's showing and the one that counts are from each stay with what was chosen, even if it's renamed. If it's deleted, or the design is replaced by one that lacks it, there's no goal or the map stands in, and nothing that's added takes its place. An Undo straight afterwards brings the choice back. A file or another tab's save is judged by how it looks, so one that differs only in the chosen thing counts as a renaming, and one that has it again under the same name counts as an Undo.
+
 The design is saved in the browser as you go, and can be downloaded and opened as a file. A browser that crashes or is killed can lose the last minute of saves. If the saved design can't be read, the page warns and opens the example, and the warning has a button that downloads the saved text, unchanged. The next change takes the warning away, and keeps that text under the storage key "design.unread".
 
 ## Where the brief is silent
 
-The owner has agreed to these.
+These were decided here, or by the owner in answer to a question.
 
 - A short press, a long press and one click of the knob each count as one press. The knob can also be pressed and held, so a mode has sixteen slots.
 - A command stays put, opens a mode, or goes back. Going back leads to the mode's fixed parent. There's no history of screens, and no cursor in a list.
@@ -35,7 +37,6 @@ The owner has agreed to these.
 - "Fill in the slots that most modes share", and the green in All slots, go by more than half of all the modes.
 - A mode is **out of reach** if no presses open it from the map, even when parked. A command is, if it's on no slot, or if it isn't locked but can be run from the map only when parked. An urgent one of that last kind is called buried instead. A command that's only in a mode that can't be opened has no finding of its own, unless it's urgent.
 - Deleting a command empties its slots. Deleting a mode makes the commands that opened it stay put, and the modes that went back to it go back to the map. The map can't be deleted.
-- A new mode or command never takes a deleted one's place as the test drive's goal or start, as the mode that's showing, or as the one that counts are from. Nor does one of another name in a design that's opened. There's then no goal, or the map stands in. An Undo straight afterwards brings the choice back. If only that one mode or command differs, as it may in a file or after saves that a tab missed, it's taken to have been renamed.
 - Undo is forgotten on a reload, or when another tab changes the design.
 - An open form takes another tab's changes, except in the fields that were edited in it. It closes if what it's about is deleted. A tab that missed another's save, as a frozen one may, refuses its next change, says so, and shows the newest design.
 - In the driving tree, a mode that opens only when parked hangs from the mode before it on its parked way, so it may be drawn deeper than its parked count.
