@@ -41,6 +41,16 @@ These were decided here, or by the owner in answer to a question.
 - An open form takes another tab's changes, except in the fields that were edited in it. It closes if what it's about is deleted. A tab that missed another's save, as a frozen one may, refuses its next change, says so, and shows the newest design.
 - In the driving tree, a mode that opens only when parked hangs from the mode before it on its parked way, so it may be drawn deeper than its parked count.
 
+## Tasks and times
+
+- A **task** has a name, a starting mode, a switch "Parked only", and 1 to 20 steps. Each step is a command, and may repeat. The name can't be blank or another task's, and may be of any length.
+- There are five **times**, each in tenths of a second from 0.1 to 60.0. At first a short press takes 1.0, the knob's included, a hold 1.8, and a click of the knob, which is a turn either way, 0.5. Each press that changes the mode, even the last, adds 1.2 for reading the screen. The driving limit is 12.0.
+- A **way** through a task runs its steps in order from its starting mode, with any other presses before or between them. A press does one step at most. It may run a command that changes the trip only if that's the step that's due. A driving way runs no locked command. The way that's shown is the quickest, and of equally quick ones it has the fewest presses. Both ways are shown even if the task is parked only.
+- A task gets the first of these findings that applies, and only the first if it's parked only: it **can't be done**, it **can't be done while driving**, or it **takes too long while driving**, which means more than the limit. The first two give the earliest step that no way gets through, and the third gives the time, the limit and the way. They follow the buried commands, in the tasks' order, have no fix, and can't be called deliberate.
+- Tasks and times change no press count, no other finding, and no fix that's suggested.
+- Deleting a command leaves a **gap** at each step that had it, and no new command takes its place. The task can't be done until the gap is filled or removed, but it can be saved, downloaded and opened meanwhile. A task whose starting mode is deleted starts from the map. Emptying all the slots keeps tasks and times. Older files and saves have no tasks, and the first times.
+- When a task is the test drive's goal, picking it, "Start over", and switching between parked and driving all go to its starting mode. Every press costs its time, even an empty or refused one. Changing the trip out of turn fails the attempt. Once it's done or has failed, the wheel still works, but the result stands.
+
 ## The rules, and what's proved
 
 These are proved for every design, and for runs of presses of any length. The code is in site/src/rules, where faults.stet says what each fault means without using the search.
