@@ -1,9 +1,12 @@
-// A design: its screen modes, its commands, and which input runs which command in each mode.
+// A design: its screen modes, its commands, which input runs which command in each mode, and the
+// tasks that it's timed on.
 import json { Json }
 import ./controls { Input }
+import ./times { Times }
 
 pub type ModeId = distinct Int
 pub type CommandId = distinct Int
+pub type TaskId = distinct Int
 
 // The mode that a drive starts in, and that every other mode should lead back to.
 pub const the_map = ModeId(0)
@@ -45,6 +48,13 @@ pub fn Mode.inputs_for(self, command: CommandId) -> List<Input> {
   Input.all.filter(input => @slots.get(input)?.command == command)
 }
 
+pub const most_steps = 20
+
+// A step that's none is a gap, where a command was deleted.
+pub type Steps = List<CommandId?> where 1 <= it.size <= most_steps
+
+pub data Task { name: Text, start: ModeId = the_map, is_parked_only: Bool = false, steps: Steps }
+
 pub type PressLimit = Int where it >= 1, "must be at least 1"
 
 pub type Design {
@@ -52,6 +62,8 @@ pub type Design {
   pub urgent_limit: PressLimit = 2,  // The most presses that an urgent command may take.
   pub readonly modes: Map<ModeId, Mode>,
   pub readonly commands: Map<CommandId, Command>,
+  pub readonly tasks: Map<TaskId, Task> = Map(),
+  pub times: Times = Times {},
 }
   // There's always a map, and nothing refers to a mode or a command that isn't there.
   claim @modes.has(the_map)
@@ -61,6 +73,12 @@ pub type Design {
   }
   claim every _, command in @commands {
     if command.effect is :opens(target) { @modes.has(target) }
+  }
+  claim every _, task in @tasks { @modes.has(task.start) }
+  claim every _, task in @tasks {
+    every step in task.steps {
+      if step is some(id) { @commands.has(id) }
+    }
   }
 
 pub Design is Json
@@ -133,11 +151,12 @@ pub fn Design.mode_after(self, mode: ModeId, input: Input, situation: Situation)
 pub spec fn has_same_frame(one: Design, other: Design) -> Bool {
   has_same_settings(one, other)
     and identical(one.commands, other.commands)
+    and identical(one.tasks, other.tasks)
     and has_same_modes(one, other)
 }
 
 pub spec fn has_same_settings(one: Design, other: Design) -> Bool {
-  one.name == other.name and one.urgent_limit == other.urgent_limit
+  one.name == other.name and one.urgent_limit == other.urgent_limit and one.times == other.times
 }
 
 // Their slots may differ.
@@ -206,6 +225,7 @@ pub fn Design.put_mode(edit self, id: ModeId, name: Str, parent: ModeId, picture
 
   claim every input: Input { @slot(id, input) == (old self).slot(id, input) }
   claim identical(@commands, old @commands) and has_same_settings(self, old self)
+  claim identical(@tasks, old @tasks)
 
   if not @modes.has(parent) { return }
   slots = if @modes.get(id) is some(mode) { copy mode.slots } else { Map<Input, Slot>() }
@@ -225,12 +245,42 @@ pub fn Design.put_command(edit self, id: CommandId, command: Command) {
   }
 
   claim identical(@modes, old @modes) and has_same_settings(self, old self)
+  claim identical(@tasks, old @tasks)
 
   if command.effect is :opens(target) and not @modes.has(target) { return }
   @commands[id] = command
 }
 
-// Deletes a command, and empties the slots that had it.
+// The task's starting mode and commands are all in the design.
+pub fn Design.has_parts_of(self, task: Task) -> Bool {
+  @modes.has(task.start) and task.steps.all(step => step.map(id => @commands.has(id)) else true)
+}
+
+// Adds a task, or changes one.
+pub fn Design.put_task(edit self, id: TaskId, task: Task) {
+  claim if (old self).has_parts_of(task) {
+    @tasks.get(id) == task
+  } else {
+    identical(self, old self)
+  }
+
+  claim every other: TaskId { other == id or @tasks.get(other) == (old @tasks).get(other) }
+  claim identical(self, Design { ..old self, tasks: @tasks })
+
+  if @has_parts_of(task) { @tasks[id] = task }
+}
+
+pub fn Design.remove_task(edit self, id: TaskId) {
+  claim every other: TaskId {
+    @tasks.get(other) == if other == id { none } else { (old @tasks).get(other) }
+  }
+
+  claim identical(self, Design { ..old self, tasks: @tasks })
+
+  @tasks.retain((other, _) => other != id)
+}
+
+// Deletes a command, empties the slots that had it, and leaves a gap at each step that had it.
 pub fn Design.remove_command(edit self, id: CommandId) {
   claim every other: CommandId {
     @commands.get(other) == if other == id { none } else { (old @commands).get(other) }
@@ -243,14 +293,25 @@ pub fn Design.remove_command(edit self, id: CommandId) {
     }
   }
 
+  claim every other: TaskId { @tasks.has(other) == (old @tasks).has(other) }
+  claim every other, was in old @tasks {
+    @tasks.get(other) is some(task)
+      and task == Task { ..was, steps: task.steps }
+      and task.steps == was.steps.map(step => if step == id { none } else { step })
+  }
+
   claim has_same_modes(self, old self) and has_same_settings(self, old self)
+
+  for _, edit task in @tasks {
+    task.steps = task.steps.map(step => if step == id { none } else { step })
+  }
 
   for _, edit mode in @modes { mode.slots.retain((_, slot) => slot.command != id) }
   @commands.retain((other, _) => other != id)
 }
 
-// Deletes any mode but the map. Commands that opened it stay put, and modes that went back to it go
-// back to the map.
+// Deletes any mode but the map. Commands that opened it stay put, modes that went back to it go
+// back to the map, and tasks that started from it start from the map.
 pub fn Design.remove_mode(edit self, id: ModeId) {
   claim if id == the_map { identical(self, old self) }
   claim if id != the_map {
@@ -275,6 +336,11 @@ pub fn Design.remove_mode(edit self, id: ModeId) {
     }
   }
 
+  claim every other: TaskId {
+    @tasks.get(other) == (old @tasks).get(other)
+      .map(was => Task { ..was, start: if was.start == id { the_map } else { was.start } })
+  }
+
   claim every other, _ in @commands { (old @commands).has(other) }
   claim has_same_settings(self, old self)
 
@@ -285,6 +351,10 @@ pub fn Design.remove_mode(edit self, id: ModeId) {
 
   for _, edit mode in @modes {
     if mode.parent == id { mode.parent = the_map }
+  }
+
+  for _, edit task in @tasks {
+    if task.start == id { task.start = the_map }
   }
 
   @modes.retain((other, _) => other != id)
@@ -311,4 +381,12 @@ pub fn Design.unused_command_id(self) -> CommandId {
   var number = @commands.size
   while @commands.has(CommandId(number)) { number += 1 }
   CommandId(number)
+}
+
+pub fn Design.unused_task_id(self) -> TaskId {
+  claim not @tasks.has(result)
+
+  var number = @tasks.size
+  while @tasks.has(TaskId(number)) { number += 1 }
+  TaskId(number)
 }

@@ -1,4 +1,4 @@
-import ./small { back, mute, results, search, small_design, type_it }
+import ./small { back, finish, mute, results, search, small_design, type_it }
 
 test "going back leads to the parent of the mode that it's run in" {
   var design = small_design()
@@ -70,4 +70,76 @@ test "a mode or a command that's added after a deletion replaces no other" {
   design.put_command(design.unused_command_id(), Command { name: "Climb up" })
   expect design.modes.map((_, mode) => copy mode.name) == ["Map", "Results", "Preview", "Attic"]
   expect design.commands.size == 8
+}
+
+const errand = TaskId(0)
+
+fn design_with_errand() -> Design {
+  var design = small_design()
+  design.put_task(errand, Task { name: "Errand", start: search, steps: [finish, mute, finish] })
+  design.times.hold = 2.5
+  design
+}
+
+test "deleting a command leaves gaps, which the command that gets its id doesn't fill" {
+  var design = design_with_errand()
+  design.remove_command(finish)
+  expect design.unused_command_id() == finish
+  design.put_command(finish, Command { name: "Wipe" })
+  expect design.tasks[errand].steps == [none, mute, none]
+  expect json.try_decode<Design>(json.encode(design)) == design
+}
+
+test "a task whose starting mode is deleted starts from the map" {
+  var design = design_with_errand()
+  design.remove_mode(results)
+  expect design.tasks[errand].start == search
+  design.remove_mode(search)
+  expect design.tasks[errand].start == the_map
+}
+
+test "emptying the slots keeps tasks and times" {
+  var design = design_with_errand()
+  design.assign(search, :voice, mute)
+  design.empty_slots()
+  expect design == design_with_errand()
+}
+
+test "a task that names something missing isn't saved" {
+  var design = design_with_errand()
+  design.put_task(errand, Task { name: "Lost", start: ModeId(99), steps: [mute] })
+  design.put_task(TaskId(1), Task { name: "Lost", steps: [mute, CommandId(99)] })
+  expect design == design_with_errand()
+}
+
+test "tasks keep their order, and one that's added after a deletion replaces no other" {
+  var design = design_with_errand()
+  for name in ["B", "C"] {
+    design.put_task(design.unused_task_id(), Task { name, steps: [mute] })
+  }
+
+  design.remove_task(errand)
+  design.put_task(design.unused_task_id(), Task { name: "D", steps: [mute] })
+  design.put_task(TaskId(1), Task { name: "E", steps: [back] })
+  expect design.tasks.map((_, task) => copy task.name) == ["E", "C", "D"]
+}
+
+test "a file's tasks and times have to be within their bounds, and refer to nothing missing" {
+  text = json.encode(design_with_errand())
+  (good, other, is_read) = each(
+    (`"start":1`, `"start":10`, false),
+    (`[7,6,7]`, `[7,60,7]`, false),
+    (`[7,6,7]`, `[]`, false),
+    (`[7,6,7]`, `[null]`, true),
+    (`[7,6,7]`, "[{"6,".repeat(19)}6]", true),
+    (`[7,6,7]`, "[{"6,".repeat(20)}6]", false),
+    (`"press":1.0`, `"press":0`, false),
+    (`"hold":2.5`, `"hold":0.1`, true),
+    (`"click":0.5`, `"click":-0.5`, false),
+    (`"reading":1.2`, `"reading":9.25`, false),
+    (`"limit":12.0`, `"limit":60`, true),
+    (`"limit":12.0`, `"limit":60.1`, false),
+  )
+  expect text.contains(good)
+  expect (json.try_decode<Design>(text.replace(good, other)) is not none) == is_read
 }

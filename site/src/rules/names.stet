@@ -1,4 +1,4 @@
-// Which names a mode or a command may have. This isn't a claim on Design, since a design that's
+// Which names a mode, a command or a task may have. This isn't a claim on Design, since a design that's
 // already saved in the browser has to load whatever its names.
 import unicode
 

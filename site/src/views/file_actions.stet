@@ -54,6 +54,7 @@ action open(file: File) {
 fn bad_name(design: Design) -> Text? {
   bad_name_among("mode", design.modes.map((_, mode) => copy mode.name))
     else bad_name_among("command", design.commands.map((_, command) => copy command.name))
+    else bad_name_among("task", design.tasks.map((_, task) => copy task.name))
 }
 
 fn bad_name_among(kind: Str, all: [Text]) -> Text? {

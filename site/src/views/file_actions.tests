@@ -1,5 +1,5 @@
 import test_tabs { BrowserTab, css, open_tab }
-import ../rules/design { Command, the_map }
+import ../rules/design { Command, CommandId, Task, the_map }
 
 with test_tabs
 
@@ -185,4 +185,16 @@ test "a file or a save from before the trip's mark opens with nothing marked" {
   expect tab.count(css(".slot .trip")) == 0 and tab.is_visible("6 findings")
   tab.click("Download")
   expect not tab.downloads()[0].text().contains(`"changes_trip":true`)
+}
+
+test "a file is refused if a task's name is blank or taken" {
+  (name, notice) = each((" ", "a task has no name"), ("park ", "a task's name is taken: “park”"))
+  var design = named_design()
+  for each_name in ["Park", name] {
+    design.put_task(design.unused_task_id(), Task { name: each_name, steps: [CommandId(0)] })
+  }
+
+  tab = open_tab("/")
+  choose_file(tab, json.encode(design).bytes)
+  expect tab.is_visible("In that file, {notice}. Nothing was changed.") and tab.is_disabled("Undo")
 }
