@@ -2,8 +2,9 @@
 // only a design's fields, so that it shares no mistake with the code or with its claims.
 import random
 import ./controls { Input }
-import ./design { Command, CommandId, Design, Effect, ModeId, Situation, the_map }
+import ./design { Command, CommandId, Design, Effect, ModeId, Situation, Task, TaskId, the_map }
 import ./review { Finding }
+import ./times { Seconds, Time, Times }
 
 const inputs: List<Input> = [:back, :ok, :turn_right, :hold_knob]
 
@@ -41,6 +42,40 @@ pub fn tangled_design(seed: u32) -> Design {
 
   for id in commands {
     design.put_command(id, Command { ..design.commands[id], changes_trip: dice.below(3) == 0 })
+  }
+
+  design
+}
+
+// The same, with times and tasks. The times are small, so that ways often tie, and most steps are
+// taken from a walk through the design, so that many tasks can be done.
+pub fn timed_design(seed: u32) -> Design {
+  var dice = random.new(seed), design = tangled_design(seed)
+  times = List.filled_by(4, _ => Time(Seconds.units(1 + dice.below(4))))
+  limit = Time(Seconds.units(5 + dice.below(20)))
+  design.times = Times {
+    press: times[0],
+    hold: times[1],
+    click: times[2],
+    reading: times[3],
+    limit,
+  }
+
+  for number in [5, 1, 8, 3] {
+    start = modes[dice.below(modes.size)]
+    var mode = start, steps = List<CommandId?>()
+    for _ in 0..dice.below(8) {
+      (command, next) = press(design, :parked, mode, inputs[dice.below(inputs.size)]) else continue
+      if dice.below(3) > 0 { steps.push(command) }
+      mode = next
+    }
+
+    if steps.is_empty() or dice.below(4) == 0 {
+      steps.insert(dice.below(steps.size + 1), design.commands.keys().get(dice.below(12)))
+    }
+
+    is_parked_only = dice.below(4) == 0
+    design.put_task(TaskId(number), Task { name: "Task {number}", start, is_parked_only, steps })
   }
 
   design
@@ -101,6 +136,67 @@ pub fn free_modes(design: Design) -> Set<ModeId> {
   }
 
   free
+}
+
+pub fn tenths(design: Design, input: Input, from: ModeId, to: ModeId) -> Int {
+  own = if input.label.starts_with("Hold") {
+    design.times.hold
+  } else if input.label.starts_with("Turn") {
+    design.times.click
+  } else {
+    design.times.press
+  }
+
+  own.units + if from == to { 0 } else { design.times.reading.units }
+}
+
+// The least (tenths, presses) in which the first `count` steps can be run. It tries every press
+// from everywhere until nothing improves. A press that runs the due step may count as it or not.
+pub fn quickest(design: Design, situation: Situation, task: Task, count: Int) -> (Int, Int)? {
+  var best = Map<(ModeId, Int), (Int, Int)>(), before = copy best
+  best[(task.start, 0)] = (0, 0)
+  while best != before {
+    before = copy best
+    for (mode, done), (time, presses) in before {
+      for input in Input.all {
+        (command, next) = press(design, situation, mode, input) else continue
+        cost = (time + tenths(design, input, mode, next), presses + 1)
+        var places = List<(ModeId, Int)>()
+        if done < count and task.steps[done] == command { places.push((next, done + 1)) }
+        if not design.commands[command].changes_trip { places.push((next, done)) }
+        for place in places { best[place] = min(best.get(place) else cost, cost) }
+      }
+    }
+  }
+
+  design.modes.keys().filter_map(mode => best.get((mode, count))).min()
+}
+
+// The number of the earliest step that no way gets through.
+pub fn blocked_step(design: Design, situation: Situation, task: Task) -> Int? {
+  for number in 1..=task.steps.size {
+    if quickest(design, situation, task, number) is none { return number }
+  }
+
+  none
+}
+
+// The tenths that these presses take, or none if they aren't a way through the task.
+pub fn follow(design: Design, situation: Situation, task: Task, presses: [Input]) -> Int? {
+  var mode = task.start, left = task.steps.reversed(), time = 0
+  for input in presses {
+    (command, next) = try press(design, situation, mode, input)
+    if left.last() is some(due) and due == command {
+      _ = left.pop()
+    } else if design.commands[command].changes_trip {
+      return none
+    }
+
+    time += tenths(design, input, mode, next)
+    mode = next
+  }
+
+  if left.is_empty() { time } else { none }
 }
 
 pub fn counted_modes(design: Design) -> List<ModeId> {
