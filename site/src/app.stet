@@ -12,6 +12,7 @@ import ./views/mode_tree { ModeTree }
 import ./views/press_counts { PressCounts }
 import ./views/print_sheet { PrintPreview, PrintSheet }
 import ./views/review_panel { ReviewPanel }
+import ./views/tasks { Tasks }
 import ./views/test_drive { TestDrive }
 import ./views/top_bar { TopBar }
 
@@ -49,6 +50,7 @@ view Workbench() {
         :slots => <AllSlots/>
         :tree => <ModeTree/>
         :counts => <PressCounts/>
+        :tasks => <Tasks/>
         :drive => <TestDrive/>
         :print => <PrintPreview/>
       }

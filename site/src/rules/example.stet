@@ -1,7 +1,7 @@
 // The design that a first visit opens: a nearly finished draft, with a few faults left in it to
 // find.
 import ./controls { Input }
-import ./design { Command, CommandId, Design, Effect, ModeId, Picture }
+import ./design { Command, CommandId, Design, Effect, ModeId, Picture, Task }
 
 table Screen | label: Str      | parent: Screen | picture: Picture {
   map        | "Map"           | :map           | :map
@@ -122,6 +122,22 @@ fn Stock.command(self) -> Command {
   }
 }
 
+fn task_from_map(name: Str, steps: [Stock], is_parked_only: Bool = false) -> Task {
+  Task { name, is_parked_only, steps: steps.map(stock => some(stock.id())) }
+}
+
+fn example_tasks() -> List<Task> {
+  [
+    task_from_map("Drive to a charger", [:charger, :next_item, :next_item, :choose, :start]),
+    task_from_map("Skip the tolls", [:tolls, :show_map]),
+    task_from_map(
+      "Enter an address",
+      [:spell, :next_letter, :add_letter, :end_typing, :choose, :start],
+      is_parked_only: true,
+    ),
+  ]
+}
+
 pub fn example_design() -> Design {
   var design = Design("Touring wheel, draft 3")
   for screen in Screen.all {
@@ -139,5 +155,6 @@ pub fn example_design() -> Design {
     for (input, stock) in slots { design.assign(screen.id(), input, stock.id()) }
   }
 
+  for task in example_tasks() { design.put_task(design.unused_task_id(), task) }
   design
 }

@@ -1,18 +1,23 @@
-// A design, with the shortest ways from each of its modes. Every count on the page is read from
-// here.
+// A design, with the shortest ways from each of its modes and the quickest through each of its
+// tasks. Every count and time on the page is read from here.
 import ./controls { Input }
-import ./design { CommandId, Design, ModeId, Situation }
+import ./design { CommandId, Design, ModeId, Situation, TaskId }
 import ./routes { ends_in, ends_with, is_allowed, ways_to_commands, ways_to_modes }
+import ./timing { Timing, is_timing, quickest }
 
 type Ways { to_modes: Map<ModeId, List<Input>>, to_commands: Map<CommandId, List<Input>> }
+
+type Timings { parked: Timing, driving: Timing }
 
 pub type Survey {
   pub readonly design: Design,
   parked: Map<ModeId, Ways>,
   driving: Map<ModeId, Ways>,
+  timings: Map<TaskId, Timings>,
 }
   // The ways are always those of this very design.
   claim covers(@parked, @design, :parked) and covers(@driving, @design, :driving)
+  claim covers_tasks(@timings, @design)
 
 spec fn covers(table: Map<ModeId, Ways>, design: Design, situation: Situation) -> Bool {
   every from, _ in design.modes {
@@ -39,6 +44,28 @@ fn from_each_mode(design: Design, situation: Situation) -> Map<ModeId, Ways> {
   table
 }
 
+spec fn covers_tasks(table: Map<TaskId, Timings>, design: Design) -> Bool {
+  every id, task in design.tasks {
+    table.get(id) is some(timings)
+      and is_timing(timings.parked, design, :parked, task)
+      and is_timing(timings.driving, design, :driving, task)
+  }
+}
+
+fn through_each_task(design: Design) -> Map<TaskId, Timings> {
+  claim covers_tasks(result, design)
+
+  var table = Map<TaskId, Timings>()
+  for id, task in design.tasks {
+    table[id] = Timings {
+      parked: quickest(design, :parked, task),
+      driving: quickest(design, :driving, task),
+    }
+  }
+
+  table
+}
+
 pub fn Survey.new(design: Design) -> Survey {
   claim identical(result.design, design)
 
@@ -51,6 +78,7 @@ pub fn Survey.new(design: Design) -> Survey {
     design,
     parked: from_each_mode(design, :parked),
     driving: from_each_mode(design, :driving),
+    timings: through_each_task(design),
   }
 }
 
@@ -104,4 +132,15 @@ pub fn Survey.way_to_mode(self, mode: ModeId, from: ModeId, situation: Situation
   }
 
   @ways(from, situation).to_modes.get(mode)
+}
+
+// The quickest way through a task, or the step that stops it.
+pub fn Survey.timing(self, task: TaskId, situation: Situation) -> Timing {
+  require @design.tasks.has(task)
+  claim is_timing(result, @design, situation, @design.tasks[task])
+
+  match situation {
+    :parked => @timings[task].parked
+    :driving => @timings[task].driving
+  }
 }

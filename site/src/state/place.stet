@@ -8,6 +8,7 @@ pub table Tab | label: Str {
   slots       | "All slots"
   tree        | "Mode tree"
   counts      | "Press counts"
+  tasks       | "Tasks"
   drive       | "Test drive"
   print       | "Print"
 }

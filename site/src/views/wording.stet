@@ -1,7 +1,9 @@
 // The phrases that several views share.
 import ../rules/controls { Input }
 import ../rules/counts { Count }
-import ../rules/design { Design, Effect }
+import ../rules/design { CommandId, Design, Effect }
+import ../rules/times { Tenths }
+import ../rules/timing { TimedWay }
 
 pub fn effect(design: Design, what: Effect) -> Text {
   match what {
@@ -14,6 +16,16 @@ pub fn effect(design: Design, what: Effect) -> Text {
 pub fn presses(count: Int) -> Text { count.with_noun("press", "presses") }
 
 pub fn way(inputs: [Input]) -> Text { inputs.map(input => input.label).join(" → ") }
+
+pub fn seconds(time: Tenths) -> Text { "{time / 10}.{time % 10} s" }
+
+pub fn time_and_presses(timed: TimedWay) -> Text {
+  "{seconds(timed.time)}, {presses(timed.presses.size)}"
+}
+
+pub fn step(design: Design, command: CommandId?) -> Text {
+  command.map(id => copy design.commands[id].name) else "(gap)"
+}
 
 pub fn count(found: Count) -> Text {
   match found {

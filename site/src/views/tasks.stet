@@ -1,0 +1,8 @@
+// The tab in which whole tasks are timed.
+import ./task_table { TaskTable }
+
+pub view Tasks() {
+  <TaskTable cards>
+    view title(_, task) { <strong class="task-name">{task.name}</strong> }
+  </TaskTable>
+}
