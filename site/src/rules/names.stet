@@ -1,5 +1,5 @@
-// Which names a mode, a command or a task may have. This isn't a claim on Design, since a design that's
-// already saved in the browser has to load whatever its names.
+// Which names a mode, a command or a task may have. This isn't a claim on Design, since a design
+// that's already saved in the browser has to load whatever its names.
 import unicode
 
 pub type NameProblem = blank | taken

@@ -42,7 +42,12 @@ pub spec fn is_way_through(
 }
 
 // In tenths of a second. Every press counts, even an empty or a refused one.
-pub spec fn time_taken(design: Design, situation: Situation, from: ModeId, presses: [Input]) -> Int {
+pub spec fn time_taken(
+  design: Design,
+  situation: Situation,
+  from: ModeId,
+  presses: [Input],
+) -> Int {
   last = presses.last() else return 0
   earlier = presses[..presses.size - 1]
   own = match last.gesture {
