@@ -38,6 +38,11 @@ pub helper choice() {
   }
 }
 
+// What had this id in `was` still has it in `now`.
+pub fn is_kept(subject: Subject, was: Design, now: Design) -> Bool {
+  name_in(now, subject) == name_in(was, subject) or is_edit_of(subject, was, now)
+}
+
 fn name_in(design: Design, subject: Subject?) -> Text? {
   match try subject {
     :mode(id) => design.modes.get(id)?.name

@@ -1,6 +1,6 @@
 // Where the designer is in the page.
 import ../rules/controls { Input }
-import ../rules/design { CommandId, ModeId }
+import ../rules/design { CommandId, ModeId, TaskId }
 import ./choice { choice }
 
 pub table Tab | label: Str {
@@ -14,7 +14,14 @@ pub table Tab | label: Str {
 }
 
 // What a dialog is open for.
-pub type Editing = slot(ModeId, Input) | command(CommandId) | new_command | mode(ModeId) | new_mode
+pub type Editing =
+  | slot(ModeId, Input)
+  | command(CommandId)
+  | new_command
+  | mode(ModeId)
+  | new_mode
+  | task(TaskId)
+  | new_task
 
 pub var tab = Tab.assign
 pub var editing: Editing? = none

@@ -4,13 +4,15 @@ import ../state/workspace
 import ./command_editor { CommandEditor }
 import ./mode_editor { ModeEditor }
 import ./slot_picker { SlotPicker }
+import ./task_editor { TaskEditor }
 
 // Draws the open dialog, unless another tab has deleted what it's about.
 pub view Editors() {
   live is_subject_gone = match place.editing {
     some(:slot(mode, _)) | some(:mode(mode)) => not workspace.design.modes.has(mode)
     some(:command(id)) => not workspace.design.commands.has(id)
-    some(:new_command) | some(:new_mode) | none => false
+    some(:task(id)) => not workspace.design.tasks.has(id)
+    some(:new_command) | some(:new_mode) | some(:new_task) | none => false
   }
 
   // Hiding it isn't enough, since the id may come back, and for something else.
@@ -28,6 +30,8 @@ pub view Editors() {
     some(:new_command) => <CommandEditor id={none}/>
     some(:mode(id)) => <ModeEditor key={id} id={id}/>
     some(:new_mode) => <ModeEditor id={none}/>
+    some(:task(id)) => <TaskEditor key={id} id={id}/>
+    some(:new_task) => <TaskEditor id={none}/>
     none => {}
   }
 }

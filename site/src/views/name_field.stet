@@ -9,9 +9,10 @@ pub fn name_problem(name: Str, taken: [Text]) -> Text? {
   }
 }
 
-pub view NameField(edit name: Text, problem: Text?) {
+pub view NameField(edit name: Text, problem: Text?, longest: Int? = 40) {
   <label>
-    "Name" <input autofocus maxlength="40" aria-invalid={problem is not none} value={edit @name}/>
+    "Name"
+    <input autofocus maxlength={longest} aria-invalid={problem is not none} value={edit @name}/>
   </label>
   if problem is some(text) { <small class="danger" role="alert">{text}</small> }
 }

@@ -47,7 +47,7 @@ view TimeField(setting: Setting) {
     {setting.label}
     <span class="input">
       <input aria-label={setting.label} inputmode="decimal" value={edit @draft} on.change={save()}/>
-      "s"
+      <span class="unit">"s"</span>
     </span>
     if @is_refused {
       <small class="danger" role="alert">"Not changed. Give 0.1 to 60.0, in tenths."</small>

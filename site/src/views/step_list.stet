@@ -1,0 +1,104 @@
+// The part of a task's form in which its steps are added, changed, reordered and removed.
+import icons { Icon }
+import unicode
+import extra/sortable { Sortable }
+import widgets/combobox { Combobox }
+import ../rules/design { CommandId, most_steps }
+import ../rules/drafts { StepRow, TaskDraft }
+import ../state/workspace
+import ./keys { Marks }
+import ./wording
+
+pub view StepList(edit draft: TaskDraft) {
+  fn set_command(id: Int, command: CommandId?) {
+    if edit @draft.rows.first_where(row => row.id == id) is some(row) { row.command = command }
+  }
+
+  <div class="steps" role="group" aria-label="Steps" tabindex="-1">
+    <span>"Steps"</span>
+    <Sortable
+      items={@draft.rows}
+      id={row => row.id}
+      name={name_of}
+      label="Steps in order"
+      by_handle_only
+      on.move={value.apply(edit @draft.rows, row => row.id)}
+    >
+      view row(step) {
+        at = @draft.rows.find_where(row => row.id == step.id) else return
+        <StepFields
+          number={at + 1}
+          command={step.command}
+          on.choose={set_command(step.id, value)}
+          on.remove={@draft.rows.retain(row => row.id != step.id)}
+        />
+      }
+    </Sortable>
+    if @draft.rows.size < most_steps {
+      <StepAdder on.add={@draft.add_step(value)}/>
+    } else {
+      <small class="muted">"A task has at most {most_steps} steps."</small>
+    }
+  </div>
+}
+
+fn name_of(row: StepRow) -> Text { wording.step(workspace.design, row.command) }
+
+view StepFields(number: Int, command: CommandId?, on.choose: CommandId?, on.remove) {
+  <span class="step">
+    <span class="muted number">"{number}"</span>
+    <select
+      aria-label="Step {number}"
+      aria-invalid={command is none}
+      value={command.map(id => "{Int(id)}") else ""}
+      on.change={on.choose(value.to_int().map(id => CommandId(id)))}
+    >
+      if command is none { <option value="">"Gap: its command was deleted"</option> }
+      for id, choice in workspace.design.commands {
+        <option value="{Int(id)}">{choice.name}</option>
+      }
+    </select>
+    <button
+      type="button"
+      class="ghost icon small"
+      aria-label="Remove step {number}"
+      on.click={on.remove()}
+    >
+      <Icon name={icons.x}/>
+    </button>
+  </span>
+}
+
+view StepAdder(on.add: CommandId) {
+  var query = ""
+
+  live matches = workspace.design.commands
+    .filter(
+      (_, command) => unicode.lower(command.name).contains(unicode.lower(unicode.trim(@query)))
+    )
+    .keys()
+
+  fn add(command: CommandId) {
+    @query = ""
+    on.add(command)
+  }
+
+  // Enter here only ever picks. It would otherwise save the form, without what was typed.
+  <Combobox
+    aria-label="Add a step"
+    placeholder="Add a step: find a command"
+    mode={:auto_highlight}
+    text={@query}
+    options={@matches}
+    no_options="No command has that name. You can add one under Press counts."
+    on.input={@query = value}
+    on.pick={add(value)}
+    on.keydown.enter={event.prevent_default()}
+  >
+    view row(id) {
+      command = workspace.design.commands.get(id) else return
+      <span class="option-name">{command.name}</span>
+      <Marks command={command}/>
+    }
+  </Combobox>
+}

@@ -1,0 +1,140 @@
+import json
+import test_tabs { BrowserTab, css }
+import ../rules/design { Command, CommandId, ModeId }
+import ../rules/example { example_design }
+import ./tasks { charger_way, edit_command, open_tasks, outlines, tolls_way, ways }
+
+with test_tabs
+
+pub fn add_step(tab: BrowserTab, command: Str) {
+  tab.type("Add a step", command)
+  tab.press("enter")
+}
+
+// Lifts a step by its handle, and moves it up with the keys.
+pub fn move_up(tab: BrowserTab, command: Str, places: Int) {
+  tab.press_in("Move {command}", "enter")
+  for _ in 0..places { tab.press("up") }
+  tab.press("enter")
+}
+
+test "a new task is timed as a whole, so a second step can move where the first is done" {
+  set_time_limit(120s)
+  tab = open_tasks()
+  tab.click("Add task")
+  tab.type("Name", "Keep a place")
+  add_step(tab, "Save as favorite")
+  tab.click("Save")
+  expect ways(tab)[6..] == List.filled(2, "4.8 s, 2 presses Hold OK Hold Star")
+
+  tab.click("Edit task Keep a place")
+  add_step(tab, "Call this place")
+  tab.click("Save")
+  expect ways(tab)[6..] == List.filled(2, "6.7 s, 4 presses OK Turn left Star Hold OK")
+  tab.reload()
+  tab.click("Tasks")
+  expect outlines(tab)[3] == "From Map: Save as favorite, Call this place"
+}
+
+test "a task needs a name of its own, of any length, and at least one step" {
+  set_time_limit(120s)
+  tab = open_tasks()
+  for target in ["Add task", "Save"] { tab.click(target) }
+  expect tab.is_visible("Give it a name.") and tab.is_visible("Give it at least one step.")
+  add_step(tab, "Zoom in")
+  tab.type("Name", " skip THE tolls ")
+  tab.click("Save")
+  expect tab.is_visible("That name is taken.") and not tab.is_visible("Give it at least one step.")
+
+  name = "Zoom in on the junction that's coming up, without looking for long"
+  tab.type("Name", " {name} ")
+  for target in ["Remove step 1", "Save"] { tab.click(target) }
+  expect tab.is_visible("Give it at least one step.")
+  add_step(tab, "Zoom in")
+  add_step(tab, "No such command")
+  tab.click("Save")
+  expect tab.texts(css("main .task-name"))[3..] == [name]
+}
+
+test "a task takes twenty steps, and no more" {
+  set_time_limit(120s)
+  tab = open_tasks()
+  tab.click("Edit task Skip the tolls")
+  for _ in 0..18 { add_step(tab, "Zoom in") }
+  expect not tab.is_visible("Add a step") and tab.is_visible("A task has at most 20 steps.")
+  tab.click("Save")
+  expect ways(tab)[3].starts_with("17.4 s, 22 presses")
+}
+
+test "steps are reordered, changed and removed, and the start and the switch are saved" {
+  set_time_limit(120s)
+  tab = open_tasks()
+  tab.click("Edit task Drive to a charger")
+  move_up(tab, "Choose place", 2)
+  tab.type("Step 1", "Find parking")
+  tab.type("Starting mode", "Search")
+  for target in ["Remove step 3", "Parked only", "Save"] { tab.click(target) }
+  expect outlines(tab)[0]
+    == "From Search, parked only: Find parking, Choose place, Next item, Start guidance"
+  expect ways(tab)[..2] == List.filled(2, "6.6 s, 4 presses Turn left OK Turn right OK")
+  tab.click("Undo")
+  expect ways(tab)[0] == charger_way and tab.is_disabled("Undo")
+}
+
+test "a step can be dragged" {
+  tab = open_tasks()
+  tab.click("Edit task Skip the tolls")
+  tab.drag("Move Show map", "Move Avoid tolls")
+  tab.click("Save")
+  expect outlines(tab)[1] == "From Map: Show map, Avoid tolls"
+}
+
+test "deleting a task can be undone, and a form that's canceled leaves nothing behind" {
+  set_time_limit(120s)
+  tab = open_tasks()
+  for target in ["Edit task Skip the tolls", "Remove step 1", "Cancel"] { tab.click(target) }
+  for target in ["Edit task Skip the tolls", "Save"] { tab.click(target) }
+  expect tab.is_disabled("Undo")
+  for target in ["Edit task Skip the tolls", "Delete"] { tab.click(target) }
+  expect tab.texts(css("main .task-name")) == ["Drive to a charger", "Enter an address"]
+  tab.click("Undo")
+  expect ways(tab)[2] == tolls_way
+}
+
+test "a gap stays through a save, until it's filled or removed" {
+  set_time_limit(120s)
+  tab = open_tasks()
+  edit_command(tab, "Next item", "Delete")
+  tab.click("Edit task Drive to a charger")
+  tab.type("Step 2", "Previous item")
+  tab.click("Save")
+  expect outlines(tab)[0]
+    == "From Map: Find a charger, Previous item, (gap), Choose place, Start guidance"
+  expect ways(tab)[..2] == ["No way", "No way"]
+  for target in ["Edit task Drive to a charger", "Remove step 3", "Save"] { tab.click(target) }
+  expect ways(tab)[1] == "8.8 s, 5 presses OK Turn right Turn left OK OK"
+}
+
+test "an open form keeps a command that's renamed, and loses one that's deleted or replaced" {
+  set_time_limit(120s)
+  (radio, honk) = (ModeId(9), CommandId(40))
+  var design = example_design()
+  design.put_mode(radio, "Radio", the_map, :list)
+  design.put_command(honk, Command { name: "Beep" })
+  tab = open_tasks()
+  tab.store(:local, "design", json.encode(design))
+  tab.click("Edit task Skip the tolls")
+  tab.type("Starting mode", "Radio")
+  add_step(tab, "Beep")
+  design.put_command(honk, Command { name: "Honk" })
+  tab.store(:local, "design", json.encode(design))
+  expect (tab.value("Starting mode"), tab.value("Step 3")) == ("9", "40")
+
+  // This tab may or may not hear of the deletions before the new ones get those ids.
+  if each(true, false) { tab.store(:local, "design", json.encode(example_design())) }
+  design.put_mode(radio, "Phone", the_map, :list)
+  design.put_command(honk, Command { name: "Wipe" })
+  tab.store(:local, "design", json.encode(design))
+  tab.click("Save")
+  expect outlines(tab)[1] == "From Map: Avoid tolls, Show map, (gap)"
+}

@@ -1,0 +1,1 @@
+.task-name { height: auto; text-align: start; white-space: normal; }
