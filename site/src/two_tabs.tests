@@ -2,8 +2,9 @@
 // does every other job, and then the first is finished.
 import json
 import test_tabs { BrowserTab, css, open_tab }
-import ./rules/design { Command, Design, the_map }
-import ./rules/small { mute, open_preview, preview, results, say_it, search, sound_design }
+import ./rules/design { Command, Design, Task, TaskId, the_map }
+import ./rules/small { back, mute, open_preview, preview, results, say_it, search, sound_design }
+import ./views/task_editor { add_step }
 
 // `last` is the button that finishes the job.
 table Job        | tab: Str       | last: Str {
@@ -22,6 +23,24 @@ table Job        | tab: Str       | last: Str {
   empty_slot     | "Assign"       | "Empty this slot"
   empty_all      | "Assign"       | "Replace"
   raise_limit    | "Assign"       | "Raise the limit"
+  rename_task    | "Tasks"        | "Save"
+  change_start   | "Tasks"        | "Save"
+  park_task      | "Tasks"        | "Save"
+  change_step    | "Tasks"        | "Save"
+  add_task       | "Tasks"        | "Save"
+  delete_task    | "Tasks"        | "Delete"
+  set_time       | "Tasks"        | "Hold"
+}
+
+const errand = TaskId(0)
+const chore = TaskId(1)
+
+// The errand has a step whose command is renamed, and one whose command is deleted.
+fn first_design() -> Design {
+  var design = sound_design()
+  design.put_task(errand, Task { name: "Errand", steps: [say_it, open_preview, mute] })
+  design.put_task(chore, Task { name: "Chore", start: preview, steps: [mute] })
+  design
 }
 
 fn Job.begin(self, tab: BrowserTab) {
@@ -38,15 +57,27 @@ fn Job.begin(self, tab: BrowserTab) {
     :delete_mode => [mode_tab("Preview"), "Edit this mode"]
     :empty_slot => [mode_tab("Search"), "Back: Go back"]
     :empty_all => ["New", "These modes and commands, with empty slots"]
-    :raise_limit => []
+    :raise_limit | :set_time => []
+    :rename_task | :change_start | :change_step => ["Edit task Errand"]
+    :park_task => ["Edit task Errand", "Parked only"]
+    :add_task => ["Add task"]
+    :delete_task => ["Edit task Chore"]
   }
 
   for target in clicks { tab.click(target) }
   match self {
-    :rename_command | :add_command | :rename_mode | :add_mode => tab.type("Name", @name)
+    :rename_command | :add_command | :rename_mode | :add_mode | :rename_task =>
+      tab.type("Name", @name)
     :redirect => tab.type("On the screen, it", "Goes back")
     :change_parent => tab.type("Going back leads to", "Map")
     :change_picture => tab.type("Picture on the display", "tiles")
+    :change_start => tab.type("Starting mode", "Search")
+    :change_step => tab.type("Step 1", "Go back")
+    :add_task => {
+      tab.type("Name", @name)
+      add_step(tab, "Mute")
+    }
+    :set_time => tab.type("Hold", "2.5")
     else => {}
   }
 }
@@ -56,6 +87,7 @@ fn mode_tab(name: Str) -> Text { css("[role=tab]", text: name) }
 // What the job is meant to change, and nothing more.
 fn Job.apply(self, edit design: Design) {
   (command, mode) = (copy design.commands[say_it], copy design.modes[results])
+  task = copy design.tasks[errand]
   match self {
     :rename_command => design.put_command(say_it, Command { ..command, name: @name })
     :redirect => design.put_command(say_it, Command { ..command, effect: :goes_back })
@@ -72,16 +104,25 @@ fn Job.apply(self, edit design: Design) {
     :empty_slot => design.assign(search, :back, none)
     :empty_all => design.empty_slots()
     :raise_limit => design.urgent_limit += 1
+    :rename_task => design.put_task(errand, Task { ..task, name: @name })
+    :change_start => design.put_task(errand, Task { ..task, start: search })
+    :park_task => design.put_task(errand, Task { ..task, is_parked_only: true })
+    :change_step => design.put_task(errand, Task { ..task, steps: [back, task.steps[1], mute] })
+    :add_task => design.put_task(design.unused_task_id(), Task { name: @name, steps: [mute] })
+    :delete_task => design.remove_task(chore)
+    :set_time => design.times.hold = 2.5
   }
 }
 
 // The other tab also adds things of its own, so that both tabs want the next unused id.
 fn after_all_but(job: Job) -> Design {
-  var design = sound_design()
+  var design = first_design()
   design.put_mode(design.unused_mode_id(), "Weather", the_map, :list)
   design.put_command(design.unused_command_id(), Command { name: "Honk" })
   design.assign(search, :hold_star, mute)
+  design.put_task(design.unused_task_id(), Task { name: "Hush", steps: [mute] })
   design.urgent_limit = 5
+  design.times.limit = 20.0
   for other in Job.all {
     if other != job and other != :empty_all { other.apply(edit design) }
   }
@@ -96,7 +137,7 @@ test "a job keeps all that another tab saved after it was begun" with test_tabs 
   tab = open_tab("/")
   var harmful = List<Job>()
   for job in Job.all {
-    tab.store(:local, "design", json.encode(sound_design()))
+    tab.store(:local, "design", json.encode(first_design()))
     job.begin(tab)
     var wanted = after_all_but(job)
     tab.store(:local, "design", json.encode(wanted))
@@ -113,15 +154,16 @@ test "a tab that missed a save either keeps it all, or does nothing and says so"
   tab = open_tab("/")
   var harmful = List<Job>()
   for job in Job.all {
-    tab.store(:local, "design", json.encode(sound_design()))
+    tab.store(:local, "design", json.encode(first_design()))
     job.begin(tab)
     theirs = after_all_but(job)
     tab.store(:local, "design", json.encode(theirs), is_heard: false)
     tab.press_in(job.last, "enter")
 
-    // What was typed is still there, so trying again is one press. A question is asked again.
+    // What was typed is still there, so trying again is one press. A question is asked again,
+    // and a time's field shows the newest time.
     if saved(tab) == theirs and tab.is_visible(missed_notice) {
-      if job == :empty_all { job.begin(tab) }
+      if job is :empty_all | :set_time { job.begin(tab) }
       tab.press_in(job.last, "enter")
     }
 

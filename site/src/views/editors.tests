@@ -19,6 +19,7 @@ test "any dialog whose subject goes is closed for good, and says why" {
     ("Search", "OK: Say a destination"),
     ("Search", "Edit this mode"),
     ("Press counts", "Edit Zoom in"),
+    ("Tasks", "Edit task Skip the tolls"),
   )
   for target in [place_name, opener] { tab.click(target) }
   expect tab.count(css("dialog")) == 1
@@ -39,6 +40,8 @@ test "holding Enter on anything that opens a dialog changes nothing" {
     ("Assign", "Add a mode"),
     ("Assign", "Edit this mode"),
     ("Press counts", "Edit Zoom in"),
+    ("Tasks", "Add task"),
+    ("Tasks", "Edit task Skip the tolls"),
     ("New", "A blank design"),
   )
   tab.click(first)

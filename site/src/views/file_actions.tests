@@ -1,9 +1,11 @@
 import test_tabs { BrowserTab, css, open_tab }
 import ../rules/design { Command, CommandId, Task, the_map }
+import ./tasks { outlines }
+import ./time_fields { first_times, set_time, shown_times }
 
 with test_tabs
 
-fn choose_file(tab: BrowserTab, bytes: [u8]) {
+pub fn choose_file(tab: BrowserTab, bytes: [u8]) {
   tab.add_file("wheel.json", "application/json", bytes)
   tab.type(css("input[type=file]"), "wheel.json")
 }
@@ -53,7 +55,7 @@ test "every tab can show a blank design" {
   tab.click("New")
   tab.click("A blank design")
   tab.click("Replace")
-  for name in ["All slots", "Mode tree", "Test drive", "Press counts"] { tab.click(name) }
+  for name in ["All slots", "Mode tree", "Tasks", "Test drive", "Press counts"] { tab.click(name) }
   expect tab.is_visible("There are no commands yet.")
 }
 
@@ -197,4 +199,53 @@ test "a file is refused if a task's name is blank or taken" {
   tab = open_tab("/")
   choose_file(tab, json.encode(design).bytes)
   expect tab.is_visible("In that file, {notice}. Nothing was changed.") and tab.is_disabled("Undo")
+}
+
+test "a file has the tasks and the times, and emptying the slots keeps them" {
+  tab = open_tab("/")
+  tab.click("Tasks")
+  set_time(tab, "Hold", "2.5")
+  for target in ["Edit task Skip the tolls", "Remove step 2", "Save", "Download"] {
+    tab.click(target)
+  }
+
+  other = open_tab("/", browser: "colleague")
+  choose_file(other, tab.downloads()[0].body)
+  for target in [
+    "Replace",
+    "New",
+    "These modes and commands, with empty slots",
+    "Replace",
+    "Tasks",
+  ] {
+    other.click(target)
+  }
+
+  expect outlines(other) == outlines(tab) and outlines(other)[1] == "From Map: Avoid tolls"
+  expect shown_times(other) == ["1.0", "2.5", "0.5", "1.2", "12.0"]
+}
+
+test "a file or a save from before tasks opens with none, and the first times" {
+  old_text = `{"name":"Old","urgent_limit":2,"modes":[[0,{"name":"Map"}]],"commands":[]}`
+  tab = open_tab("/")
+  tab.click("Tasks")
+  set_time(tab, "Hold", "2.5")
+  if each(true, false) {
+    choose_file(tab, old_text.bytes)
+    tab.click("Replace")
+  } else {
+    tab.store(:local, "design", old_text)
+  }
+
+  expect tab.value("Name of the design") == "Old" and tab.is_visible("There are no tasks.")
+  expect shown_times(tab) == first_times
+}
+
+test "a file is refused if a task or a time in it is out of bounds, or refers to nothing" {
+  text = json.encode(example_design())
+  (good, bad) = each((`[33,0]`, `[]`), (`[33,0]`, `[33,40]`), (`"limit":12.0`, `"limit":9.25`))
+  expect text.contains(good)
+  tab = open_tab("/")
+  choose_file(tab, text.replace(good, bad).bytes)
+  expect tab.is_visible("That file isn't a design from this page, so nothing was changed.")
 }
