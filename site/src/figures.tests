@@ -201,6 +201,9 @@ fn title(design: Design, finding: Finding) -> Text {
     :driving_trap(mode) => "{design.modes[mode].name} has no way back while driving"
     :costly_exit(mode) => "{design.modes[mode].name} has no way back without changing the trip"
     :buried(command) => "{design.commands[command].name} is urgent, but too far away"
+    :impossible(task) => "{design.tasks[task].name} can't be done"
+    :undrivable(task) => "{design.tasks[task].name} can't be done while driving"
+    :too_slow(task) => "{design.tasks[task].name} takes too long while driving"
     :odd(mode, input) => "{input.label} does something else in {design.modes[mode].name}"
     :moved(id, input) => {
       mode = design.modes[id]

@@ -1,8 +1,9 @@
 // What each fault means, in terms of the design alone. The review's claims are measured against
 // these, so none of them may call the search or the review.
 import ./controls { Input }
-import ./design { CommandId, Design, Mode, ModeId, Situation, the_map }
+import ./design { CommandId, Design, Mode, ModeId, Situation, Task, the_map }
 import ./routes { ends_in, ends_with, is_allowed }
+import ./task_ways { is_way_through, time_taken }
 
 // No run of presses, however long, leads from the mode to the map.
 pub spec fn is_stuck(design: Design, situation: Situation, mode: ModeId) -> Bool {
@@ -62,6 +63,20 @@ pub spec fn is_buried(design: Design, command: CommandId) -> Bool {
   design.commands.has(command)
     and design.commands[command].is_urgent
     and any mode: ModeId { is_too_far(design, command, mode) }
+}
+
+pub spec fn can_be_done(design: Design, situation: Situation, task: Task) -> Bool {
+  opaque
+  any presses: List<Input> { is_way_through(design, situation, task, presses) }
+}
+
+// A driver has a way through the task that takes no more than the limit.
+pub spec fn is_in_time(design: Design, task: Task) -> Bool {
+  opaque
+  any presses: List<Input> {
+    is_way_through(design, :driving, task, presses)
+      and time_taken(design, :driving, task.start, presses) <= design.times.limit.units
+  }
 }
 
 pub spec fn can_run(
@@ -152,6 +167,13 @@ pub spec fn is_safe_to_drive(design: Design) -> Bool {
       and every id, command in design.commands {
         if command.is_urgent { is_within(design, id, mode, design.urgent_limit) }
       }
+  }
+}
+
+// Every task can be done, and a driver can do each that isn't parked only within the limit.
+pub spec fn passes_its_tasks(design: Design) -> Bool {
+  every _, task in design.tasks {
+    can_be_done(design, :parked, task) and (task.is_parked_only or is_in_time(design, task))
   }
 }
 

@@ -28,9 +28,13 @@ pub fn Fix.apply(self, edit design: Design) {
 
 // Of the tries that clear the finding, returns the first that leaves the fewest others.
 pub fn suggest(survey: Survey, finding: Finding) -> Fix? {
+  // Tasks have no say in which fix is best.
+  var untimed = copy survey.design
+  for id, _ in survey.design.tasks { untimed.remove_task(id) }
+
   var best: Fix? = none, fewest = Int.max_value()
   for fix in candidates(survey, finding) {
-    var fixed = copy survey.design
+    var fixed = copy untimed
     fix.apply(edit fixed)
     if not keeps_deliberate_slots(survey.design, fixed) { continue }
     after = Survey(fixed)
@@ -74,7 +78,7 @@ fn candidates(survey: Survey, finding: Finding) -> List<Fix> {
       opener = design.commands.keys().first_where(id => design.commands[id].effect == :opens(mode))
       fills(design, opener else return [], [design.modes[mode].parent])
     }
-    :unassigned => []
+    :impossible(_) | :undrivable(_) | :too_slow(_) | :unassigned => []
   }
 }
 

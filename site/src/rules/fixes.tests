@@ -102,3 +102,16 @@ test "no finding's fix changes a deliberate slot" (seed: u32) {
     }
   }
 }
+
+test "tasks change no fix, and get none of their own" (seed: u32, pick: u8) {
+  set_time_limit(120s)
+  survey = Survey(model.timed_design(seed))
+  findings = review(survey)
+  if findings.is_empty() { return }
+  finding = findings[Int(pick) % findings.size]
+  if finding is :impossible(_) | :undrivable(_) | :too_slow(_) {
+    expect suggest(survey, finding) is none
+  } else {
+    expect suggest(survey, finding) == suggest(Survey(model.tangled_design(seed)), finding)
+  }
+}

@@ -258,6 +258,17 @@ pub fn findings(design: Design) -> List<Finding> {
     if command.is_urgent and not is_near { found.push(:buried(id)) }
   }
 
+  for id, task in design.tasks {
+    driving = quickest(design, :driving, task, task.steps.size)
+    if quickest(design, :parked, task, task.steps.size) is none {
+      found.push(:impossible(id))
+    } else if not task.is_parked_only and driving is none {
+      found.push(:undrivable(id))
+    } else if not task.is_parked_only and driving is some((time, _)) and time > design.times.limit.units {
+      found.push(:too_slow(id))
+    }
+  }
+
   for id, mode in design.modes {
     for input in Input.all {
       slot = mode.slots.get(input) else continue

@@ -1,10 +1,11 @@
 // What's wrong with a design.
 import ./controls { Input }
-import ./design { CommandId, Design, ModeId, Picture, Situation, the_map }
+import ./design { CommandId, Design, ModeId, Picture, Situation, TaskId, the_map }
 import ./exits
 import ./faults {
-  breaks_habit, is_away_from_home, is_buried, is_costly_exit, is_cut_off, is_driver_mode,
-  is_excused, is_on_no_slot, is_openable, is_stuck, is_too_far, is_within,
+  breaks_habit, can_be_done, is_away_from_home, is_buried, is_costly_exit, is_cut_off,
+  is_driver_mode, is_excused, is_in_time, is_on_no_slot, is_openable, is_stuck, is_too_far,
+  is_within,
 }
 import ./habits
 import ./survey { Survey }
@@ -16,6 +17,9 @@ pub type Finding =
   | driving_trap(ModeId)    // Some do when parked, but none while driving.
   | costly_exit(ModeId)     // Some do while driving, but only by changing the trip.
   | buried(CommandId)       // It's urgent, and too many presses away from some mode.
+  | impossible(TaskId)      // There's no way through it, even when parked.
+  | undrivable(TaskId)      // There is when parked, but not while driving.
+  | too_slow(TaskId)        // A driver's quickest way is over the limit.
   | odd(ModeId, Input)      // The input does something else in most modes where it's filled.
   | moved(ModeId, Input)    // The slot's command is usually on another input.
   | behind_lock(CommandId)  // It isn't locked, but every way to it from the map has a locked step.
@@ -31,6 +35,16 @@ pub spec fn is_due(design: Design, finding: Finding) -> Bool {
       and not is_stuck(design, :parked, mode)
     :costly_exit(mode) => is_costly_exit(design, mode)
     :buried(command) => is_buried(design, command)
+    :impossible(id) => design.tasks.get(id) is some(task) and not can_be_done(design, :parked, task)
+    :undrivable(id) => design.tasks.get(id) is some(task)
+      and not task.is_parked_only
+      and can_be_done(design, :parked, task)
+      and not can_be_done(design, :driving, task)
+    :too_slow(id) => design.tasks.get(id) is some(task)
+      and not task.is_parked_only
+      and can_be_done(design, :parked, task)
+      and can_be_done(design, :driving, task)
+      and not is_in_time(design, task)
     :odd(mode, input) => breaks_habit(design, mode, input) and not is_excused(design, mode, input)
     :moved(mode, input) => is_away_from_home(design, mode, input)
       and not breaks_habit(design, mode, input)
@@ -72,9 +86,13 @@ pub fn review(survey: Survey) -> List<Finding> {
   // deliberate.
   claim if result.is_empty() { faults.keeps_commands_in_place(survey.design) }
 
+  // Nor while a task can't be done, or would keep a driver busy for too long.
+  claim if result.is_empty() { faults.passes_its_tasks(survey.design) }
+
   found = traps(survey)
     + costly_exits(survey)
     + buried_commands(survey)
+    + failed_tasks(survey)
     + inconsistencies(survey.design)
     + unopened_modes(survey)
     + commands_out_of_reach(survey)
@@ -158,6 +176,30 @@ fn buried_commands(survey: Survey) -> List<Finding> {
   }
 
   found
+}
+
+fn failed_tasks(survey: Survey) -> List<Finding> {
+  claim every finding: Finding {
+    result.has(finding)
+      == (finding is :impossible(_) | :undrivable(_) | :too_slow(_)
+        and is_due(survey.design, finding))
+  }
+
+  survey.design.tasks.keys().filter_map(id => task_finding(survey, id))
+}
+
+fn task_finding(survey: Survey, id: TaskId) -> Finding? {
+  require survey.design.tasks.has(id)
+  claim every finding: Finding {
+    (result == finding)
+      == ((finding == :impossible(id) or finding == :undrivable(id) or finding == :too_slow(id))
+        and is_due(survey.design, finding))
+  }
+
+  if survey.timing(id, :parked) is :stuck(_) { return :impossible(id) }
+  if survey.design.tasks[id].is_parked_only { return none }
+  :way(way) = survey.timing(id, :driving) else return :undrivable(id)
+  if way.time > survey.design.times.limit.units { :too_slow(id) } else { none }
 }
 
 fn inconsistencies(design: Design) -> List<Finding> {

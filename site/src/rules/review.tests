@@ -133,6 +133,13 @@ test "a deliberate slot isn't flagged, until it gets another command" {
 }
 
 test "the findings are the plain model's, each once, with the most serious first" (seed: u32) {
-  design = model.tangled_design(seed)
+  set_time_limit(120s)
+  design = model.timed_design(seed)
   expect review_of(design) == model.findings(design)
+}
+
+test "tasks and times change no other finding" (seed: u32) {
+  others = review_of(model.timed_design(seed))
+    .filter(it => it is not :impossible(_) | :undrivable(_) | :too_slow(_))
+  expect others == review_of(model.tangled_design(seed))
 }

@@ -1,6 +1,6 @@
 // Each finding in words, for the review panel and the printed sheet.
 import ../rules/controls { Input }
-import ../rules/design { CommandId, Design, ModeId, the_map }
+import ../rules/design { CommandId, Design, ModeId, Situation, TaskId, the_map }
 import ../rules/exits
 import ../rules/fixes { Fix }
 import ../rules/habits
@@ -12,6 +12,7 @@ pub table Kind | label: Str     | tone: Literal {
   trap         | "Trap"         | "danger"
   costly_exit  | "Costly exit"  | "danger"
   buried       | "Buried"       | "danger"
+  task | "Task" | "danger"
   inconsistent | "Inconsistent" | "warning"
   out_of_reach | "Out of reach" | "muted"
 }
@@ -21,6 +22,7 @@ pub fn kind(finding: Finding) -> Kind {
     :trap(_) | :driving_trap(_) => :trap
     :costly_exit(_) => :costly_exit
     :buried(_) => :buried
+    :impossible(_) | :undrivable(_) | :too_slow(_) => :task
     :odd(_, _) | :moved(_, _) => :inconsistent
     :behind_lock(_) | :never_opened(_) | :unassigned => :out_of_reach
   }
@@ -32,6 +34,9 @@ pub fn title(design: Design, finding: Finding) -> Text {
     :driving_trap(mode) => "{design.modes[mode].name} has no way back while driving"
     :costly_exit(mode) => "{design.modes[mode].name} has no way back without changing the trip"
     :buried(command) => "{design.commands[command].name} is urgent, but too far away"
+    :impossible(task) => "{design.tasks[task].name} can't be done"
+    :undrivable(task) => "{design.tasks[task].name} can't be done while driving"
+    :too_slow(task) => "{design.tasks[task].name} takes too long while driving"
     :odd(mode, input) => "{input.label} does something else in {design.modes[mode].name}"
     :moved(mode, input) => "{name_on(design, mode, input)} moves in {design.modes[mode].name}"
     :behind_lock(command) => "{design.commands[command].name} is behind a locked step"
@@ -55,6 +60,12 @@ pub fn detail(survey: Survey, finding: Finding) -> Text {
       "While driving, every way back changes the trip. The shortest is {wording.way(way)}, which runs {marked.join(" and ")}."
     }
     :buried(command) => buried_detail(survey, command)
+    :impossible(task) => "Even when parked, no way gets through {blocked_step(survey, task, :parked)}."
+    :undrivable(task) => "While driving, no way gets through {blocked_step(survey, task, :driving)}."
+    :too_slow(task) => {
+      :way(way) = survey.timing(task, :driving) else panic("a driver can do it")
+      "It takes {wording.seconds(way.time)}, and the limit is {design.times.limit} s. The quickest way is {wording.way(way.presses)}."
+    }
     :odd(mode, input) => {
       usual = habits.usual_command(design, input) else panic("an odd input has a usual command")
       among = if habits.shared_command(design, input) == usual {
@@ -91,6 +102,11 @@ pub fn advice(design: Design, fix: Fix) -> Text {
 
 fn name_on(design: Design, mode: ModeId, input: Input) -> Text {
   design.commands[design.modes[mode].slots[input].command].name
+}
+
+fn blocked_step(survey: Survey, task: TaskId, situation: Situation) -> Text {
+  :stuck(index) = survey.timing(task, situation) else panic("the task can't be done")
+  wording.numbered_step(survey.design, survey.design.tasks[task], index)
 }
 
 fn buried_detail(survey: Survey, command: CommandId) -> Text {

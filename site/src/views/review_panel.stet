@@ -66,6 +66,9 @@ view Details(finding: Finding) {
         "Go to {workspace.design.modes[mode].name}"
       </button>
     }
+    if finding is :impossible(task) | :undrivable(task) | :too_slow(task) {
+      <button class="small" on.click={place.open_editor(:task(task))}>"Edit the task"</button>
+    }
     if finding is :odd(mode, input) | :moved(mode, input) {
       <button class="small" on.click={workspace.change(it => it.set_deliberate(mode, input, true))}>
         "It's deliberate"
@@ -96,7 +99,7 @@ fn mode_to_show(finding: Finding) -> ModeId? {
       | :moved(mode, _) => mode
     :buried(command) | :behind_lock(command) =>
       workspace.design.modes.keys().first_where(id => workspace.design.modes[id].offers(command))
-    :unassigned => none
+    :impossible(_) | :undrivable(_) | :too_slow(_) | :unassigned => none
   }
 }
 

@@ -229,7 +229,7 @@ test "a longer way back will do, if it leaves the trip alone" {
   empty_slots(tab, "Route options", ["Map: Show map", "Back: Go back"])
   expect titles(tab) == before
   empty_slots(tab, "Route options", ["Menu: Open menu"])
-  expect titles(tab).size == 7
+  expect titles(tab).size == 8 and titles(tab)[4] == "Skip the tolls can't be done"
   expect titles(tab)[2] == "Route options has no way back without changing the trip"
 }
 

@@ -1,7 +1,7 @@
 // The phrases that several views share.
 import ../rules/controls { Input }
 import ../rules/counts { Count }
-import ../rules/design { CommandId, Design, Effect }
+import ../rules/design { CommandId, Design, Effect, Task }
 import ../rules/times { Tenths }
 import ../rules/timing { TimedWay }
 
@@ -25,6 +25,13 @@ pub fn time_and_presses(timed: TimedWay) -> Text {
 
 pub fn step(design: Design, command: CommandId?) -> Text {
   command.map(id => copy design.commands[id].name) else "(gap)"
+}
+
+pub fn numbered_step(design: Design, task: Task, index: Int) -> Text {
+  match task.steps[index] {
+    some(id) => "step {index + 1}, {design.commands[id].name}"
+    none => "step {index + 1}, a gap where a command was deleted"
+  }
 }
 
 pub fn count(found: Count) -> Text {
