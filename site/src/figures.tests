@@ -3,20 +3,28 @@
 import json
 import test_tabs { BrowserTab, css, open_tab }
 import ./rules/controls { Control, Input }
-import ./rules/design { CommandId, Design, ModeId, Situation, the_map }
-import ./rules/model { Goal, fewest, tangled_design }
+import ./rules/design { CommandId, Design, ModeId, Situation, Task, the_map }
+import ./rules/model { Goal, fewest, timed_design }
 import ./rules/review { Finding }
 
 // The first test says what these were picked for.
-const seeds: List<u32> = [112, 178, 225]
+const seeds: List<u32> = [112, 178, 225, 288]
 
 fn has_detour(design: Design, from: ModeId, goal: Goal) -> Bool {
   fewest(design, :driving, from, goal) is some(presses)
     and fewest(design, :parked, from, goal) != presses
 }
 
+fn best(design: Design, situation: Situation, task: Task) -> (Int, Int)? {
+  model.quickest(design, situation, task, task.steps.size)
+}
+
+fn is_slower_driving(design: Design, task: Task) -> Bool {
+  best(design, :driving, task) is some(cost) and best(design, :parked, task) != cost
+}
+
 test "between them, the designs have each case that a view could get wrong" {
-  designs = seeds.map(tangled_design)
+  designs = seeds.map(timed_design)
   expect designs.any(it => it.commands.any((id, _) => has_detour(it, the_map, :command(id))))
   expect designs.any(it => it.modes.any((id, _) => has_detour(it, the_map, :mode(id))))
   expect designs.any(it => it.modes.any((id, _) => has_detour(it, id, :mode(the_map))))
@@ -27,6 +35,9 @@ test "between them, the designs have each case that a view could get wrong" {
   expect found.any(it => it is :odd(_, _)) and found.any(it => it is :moved(_, _))
   expect found.any(it => it is :buried(_)) and found.any(it => it is :behind_lock(_))
   expect found.any(it => it is :never_opened(_)) and found.has(:unassigned)
+  expect found.any(it => it is :impossible(_)) and found.any(it => it is :undrivable(_))
+  expect found.any(it => it is :too_slow(_))
+  expect designs.any(it => it.tasks.any((_, task) => is_slower_driving(it, task)))
 }
 
 fn open_on(design: Design, view_name: Str) -> BrowserTab {
@@ -36,7 +47,7 @@ fn open_on(design: Design, view_name: Str) -> BrowserTab {
   tab
 }
 
-fn sample() -> Design { tangled_design(seeds[each(0..seeds.size)]) }
+fn sample() -> Design { timed_design(seeds[each(0..seeds.size)]) }
 
 fn in_words(presses: Int) -> Text {
   if presses == 1 { "1 press" } else { "{presses} presses" }
@@ -86,7 +97,7 @@ fn expect_directions(design: Design, from: ModeId, command: CommandId, way: Str,
 test "the printed sheet's counts, ways and ways back are true" with test_tabs {
   design = sample()
   tab = open_on(design, "Print")
-  cells = tab.texts(css(".paper td"))
+  cells = tab.texts(css(".paper .press-counts td"))
   expect cells.size == 4 * design.commands.size
   for row, id in design.commands.keys() {
     expect cells[4 * row..4 * row + 3]
@@ -281,5 +292,48 @@ test "a test drive's goal has its true count, and Show me takes no more presses"
       (at, mode) => showing.has(mode.name) and fewest(design, situation, at, :mode(the_map)) is none
     )
     expect tab.has_text(css(".verdict"), "You're trapped") == is_stuck
+  }
+}
+
+fn in_seconds(tenths: Int) -> Text { "{(F64(tenths) / 10.0).to_fixed(1)} s" }
+
+test "the tab and the sheet have a quickest way through each task, or none" with test_tabs {
+  design = sample()
+  tab = open_on(design, each("Tasks", "Print"))
+  cells = tab.texts(css("main .quickest"))
+  expect cells.size == 2 * design.tasks.size
+  var keys = tab.texts(css("main .quickest kbd"))
+  for row, task in design.tasks.values() {
+    for situation in Situation.all {
+      cell = cells[2 * row + Int(situation)]
+      (time, count) = best(design, situation, task) else {
+        expect cell == "No way"
+        continue
+      }
+
+      expect cell == "{in_seconds(time)}, {in_words(count)} {keys[..count].join(" ")}"
+      way = keys[..count].filter_map(key => Input.all.first_where(it => it.label == key))
+      expect model.follow(design, situation, task, way) == time
+      keys.remove_range(0, count)
+    }
+  }
+}
+
+test "a task's finding gives the step that stops it, or a driver's time" with test_tabs {
+  design = sample()
+  notes = open_on(design, "Print").texts(css(".paper .noted"))
+  for at, finding in model.findings(design) {
+    if finding is :too_slow(id) {
+      (time, _) = best(design, :driving, design.tasks[id]) else panic("a driver can do it")
+      expect notes[at].contains(
+        "It takes {in_seconds(time)}, and the limit is {in_seconds(design.times.limit.units)}."
+      )
+    } else if finding is :impossible(id) | :undrivable(id) {
+      situation: Situation = if finding is :impossible(_) { :parked } else { :driving }
+      number = model.blocked_step(design, situation, design.tasks[id]) else panic("it's blocked")
+      name =
+        design.tasks[id].steps[number - 1].map(it => copy design.commands[it].name) else "a gap"
+      expect notes[at].contains("step {number}, {name}")
+    }
   }
 }

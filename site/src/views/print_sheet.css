@@ -15,8 +15,9 @@ p { margin: 0; }
 small { color: #555; font-size: 7.5pt; font-weight: 400; }
 
 .legend { display: flex; flex-wrap: wrap; gap: 2pt 18pt; margin-top: 3pt; }
+.times { margin-bottom: 4pt; break-after: avoid; }
 .mode { margin-top: 11pt; break-inside: avoid; }
-.noted { margin-top: 4pt; break-inside: avoid; }
+.noted { margin-top: 4pt; overflow-wrap: anywhere; break-inside: avoid; }
 .target { display: inline-block; }
 
 /* The boxes lie as the controls do on the wheel, with a gap for its hub. */

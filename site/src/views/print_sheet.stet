@@ -5,9 +5,11 @@ import extra/data_table { Column, Query, column }
 import ../rules/controls { Control }
 import ../rules/counts
 import ../rules/design { CommandId, ModeId, Situation, the_map }
+import ../rules/times { Setting }
 import ../state/workspace
 import ./finding_text
 import ./keys { ControlIcon, Marks }
+import ./task_table { TaskTable }
 import ./wording
 
 pub view PrintPreview() {
@@ -15,7 +17,9 @@ pub view PrintPreview() {
     <button class="primary" on.click={Window.print()}>
       <Icon name={icons.printer}/>"Print the mapping"
     </button>
-    <span class="muted">"It has every mode, the press counts and what's still flagged."</span>
+    <span class="muted">
+      "It has every mode, the press counts, the tasks and what's still flagged."
+    </span>
   </div>
   <div class="paper light"><PrintSheet/></div>
 }
@@ -45,6 +49,19 @@ pub view PrintSheet() {
     }
     <h2 class="part">"Presses from the map"</h2>
     <Counts/>
+    <h2 class="part">"Tasks"</h2>
+    <p class="legend times">
+      for setting in Setting.all {
+        <span>"{setting.label}: {design.times.get(setting)} s"</span>
+      }
+    </p>
+    if design.tasks.is_empty() {
+      <p>"There are no tasks."</p>
+    } else {
+      <TaskTable cards={false}>
+        view title(_, task) { <strong class="task-name">{task.name}</strong> }
+      </TaskTable>
+    }
     <h2 class="part">"Review"</h2>
     if workspace.findings.is_empty() { <p>"Nothing is flagged."</p> }
     for finding in workspace.findings key finding {
@@ -126,6 +143,7 @@ view Counts() {
 
   <data_table.Table
     table={@table}
+    class="press-counts"
     label="Presses from the map"
     empty="There are no commands."
     cards={false}

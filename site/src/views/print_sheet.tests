@@ -1,6 +1,8 @@
 import json
 import test_tabs { css, open_tab }
-import ../rules/design { Command, Design }
+import ../rules/design { Command, Design, Task, TaskId }
+import ./tasks { address_way, charger_way, tolls_way }
+import ./time_fields { set_time }
 
 with test_tabs
 
@@ -19,7 +21,7 @@ test "the sheet has every slot, all forty counts and the findings" {
     "Hold –",
   ]
   expect tab.texts(css(".paper .exit"))[2] == "Back to the map: 2 presses parked, NO WAY driving"
-  cells = tab.texts(css(".paper td"))
+  cells = tab.texts(css(".paper .press-counts td"))
   expect cells.size == 40 * 4
   expect cells[24..28] == ["Cancel route", "3", "3", "Star → Knob → Hold Back"]
   expect cells[156..] == ["Update maps", "3", "Locked", "Menu → Hold Knob → Hold OK (parked only)"]
@@ -71,4 +73,38 @@ test "printing while any dialog is open gives the mapping, and not the dialog" {
   expect tab.is_visible("Presses from the map")
   tab.set_printing(false)
   expect tab.is_visible(css("dialog"))
+}
+
+test "the sheet has each task's quickest ways, the five times and the tasks' findings" {
+  tab = open_tab("/")
+  tab.click("Tasks")
+  set_time(tab, "Driving limit", "9.2")
+  tab.set_printing(true)
+  expect tab.texts(css(".on-paper .task-name"))
+    == ["Drive to a charger", "Skip the tolls", "Enter an address"]
+  expect tab.texts(css(".on-paper .quickest"))
+    == [charger_way, charger_way, tolls_way, tolls_way, address_way, "No way"]
+  expect tab.texts(css(".on-paper .times span")) == [
+    "Short press: 1.0 s",
+    "Hold: 1.8 s",
+    "Click of the knob: 0.5 s",
+    "Reading a new screen: 1.2 s",
+    "Driving limit: 9.2 s",
+  ]
+  expect tab.texts(css(".on-paper .noted"))[3]
+    .starts_with("Drive to a charger takes too long while driving. It takes 9.3 s")
+}
+
+test "a long list of tasks is printed whole" {
+  var design = Design("Long")
+  design.put_command(CommandId(0), Command { name: "Beep" })
+  design.assign(the_map, :ok, CommandId(0))
+  for number in 0..120 {
+    design.put_task(TaskId(number), Task { name: "Task {number}", steps: [CommandId(0)] })
+  }
+
+  tab = open_tab("/")
+  tab.store(:local, "design", json.encode(design))
+  tab.set_printing(true)
+  expect tab.texts(css(".on-paper .quickest")) == List.filled(2 * 120, "1.0 s, 1 press OK")
 }
