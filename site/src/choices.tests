@@ -2,7 +2,7 @@
 // passes to another that gets its id, however that comes about.
 import json
 import test_tabs { BrowserTab, css, open_tab }
-import ./rules/design { Command, CommandId, Design, ModeId, the_map }
+import ./rules/design { Command, CommandId, Design, ModeId, Task, TaskId, the_map }
 import ./rules/small { sound_design }
 
 const mode = ModeId(4)
@@ -97,4 +97,17 @@ test "nor does a choice in an open form pass to a new mode" with test_tabs {
   expect tab.value(field) != "0"
   for design in Story.deleted_then_new.saves() { save(tab, design) }
   expect tab.value(field) == "0"
+}
+
+test "a task that's the goal stays so if it's renamed, but passes to no other" with test_tabs {
+  is_renamed = each(true, false)
+  var design = design_with("Radio")
+  design.put_task(TaskId(0), Task { name: "Tune", steps: [opener] })
+  tab = open_tab("/")
+  save(tab, design)
+  Chooser.goal.choose(tab, "Tune")
+  if not is_renamed { design = design_with("Phone") }
+  design.put_task(TaskId(0), Task { name: "Dial", steps: [opener] })
+  save(tab, design)
+  expect Chooser.goal.has_choice(tab) == is_renamed
 }

@@ -337,3 +337,26 @@ test "a task's finding gives the step that stops it, or a driver's time" with te
     }
   }
 }
+
+test "Show me takes a task's true quickest time" with test_tabs {
+  set_time_limit(120s)
+  design = sample()
+  tab = open_on(design, "Test drive")
+  for _, task in design.tasks {
+    tab.type("Goal", task.name)
+    for situation in Situation.all {
+      tab.click(situation.label)
+      expect tab.texts(css(".mode-name")) == [design.modes[task.start].name]
+      (time, count) = best(design, situation, task) else {
+        expect tab.is_disabled("Show me")
+          and tab.has_text(css(".verdict"), "There's no way through")
+        continue
+      }
+
+      tab.click("Show me")
+      test_tabs.wait(30s)
+      expect tab.count(css(".trail li")) == count and tab.count(css(".refused")) == 0
+      expect tab.has_text(css(".verdict"), "took {in_seconds(time)}. There's no quicker way.")
+    }
+  }
+}

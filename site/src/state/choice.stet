@@ -1,11 +1,11 @@
-// A mode or a command that the designer has picked. Its id isn't enough to know it by, since a new
+// A mode, a command or a task that the designer has picked. Its id isn't enough to know it by, since a new
 // one may get a deleted one's id, and another design uses the same ids for other things.
-import ../rules/design { CommandId, Design, ModeId, the_map }
+import ../rules/design { CommandId, Design, ModeId, TaskId, the_map }
 import ./workspace
 
-pub type Subject = mode(ModeId) | command(CommandId)
+pub type Subject = mode(ModeId) | command(CommandId) | task(TaskId)
 
-// While what was picked isn't in the design, the choice is the map, or no command.
+// While what was picked isn't in the design, the choice is the map, or no command or task.
 pub helper choice() {
   var chosen: Subject? = none
   var name: Text? = none
@@ -15,6 +15,7 @@ pub helper choice() {
   live current = if name_in(workspace.design, @chosen) == @name { @chosen } else { none }
   pub live mode = if @current is some(:mode(id)) { id } else { the_map }
   pub live command: CommandId? = if @current is some(:command(id)) { id } else { none }
+  pub live task_id: TaskId? = if @current is some(:task(id)) { id } else { none }
 
   pub fn choose(subject: Subject?) {
     @name = name_in(workspace.design, subject)
@@ -47,6 +48,7 @@ fn name_in(design: Design, subject: Subject?) -> Text? {
   match try subject {
     :mode(id) => design.modes.get(id)?.name
     :command(id) => design.commands.get(id)?.name
+    :task(id) => design.tasks.get(id)?.name
   }
 }
 
@@ -59,6 +61,7 @@ fn is_edit_of(subject: Subject?, was: Design, now: Design) -> Bool {
       edited.put_mode(id, mode.name, mode.parent, mode.picture)
     }
     :command(id) => edited.put_command(id, now.commands.get(id) else return false)
+    :task(id) => edited.put_task(id, now.tasks.get(id) else return false)
   }
 
   edited == now

@@ -104,8 +104,8 @@ view Cell(id: CommandId, from: ModeId, field: Str) {
 
 fn show_on_wheel(command: CommandId, from: ModeId) {
   drive.set_situation(counts.directions(workspace.survey, command, from)?.situation else :parked)
+  drive.set_goal(:command(command))
   drive.start_from(from)
-  drive.set_goal(command)
   drive.demonstrate()
   place.show_tab(:drive)
 }

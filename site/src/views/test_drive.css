@@ -17,7 +17,7 @@ select { max-width: 14rem; }
 }
 
 .caption.refused { background: var(--glow-red); }
-.verdict { margin: 0; font-weight: 500; }
+.verdict { margin: 0; overflow-wrap: anywhere; font-weight: 500; }
 
 .trail { display: flex; flex-wrap: wrap; gap: 6px; margin: 0; padding: 0; list-style: none; }
 

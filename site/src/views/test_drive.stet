@@ -3,8 +3,9 @@ import icons { Icon }
 import widgets/menus
 import widgets/shortcuts
 import ../rules/controls { Input }
-import ../rules/design { CommandId, the_map }
+import ../rules/design { CommandId, TaskId, the_map }
 import ../rules/replay { Outcome }
+import ../state/choice { Subject }
 import ../state/drive
 import ../state/workspace
 import ./cockpit { Cockpit }
@@ -41,18 +42,27 @@ view Toolbar() {
     <select
       aria-label="Goal"
       on.keydown={pass_to_wheel(event)}
-      value={drive.goal.map(id => "{Int(id)}") else ""}
-      on.change={drive.set_goal(value.to_int().map(id => CommandId(id)))}
+      value={goal_option()}
+      on.change={drive.set_goal(goal_for(value))}
     >
       <option value="">"Pick a goal…"</option>
-      for id, command in workspace.design.commands {
-        <option value="{Int(id)}">{command.name}</option>
+      if not workspace.design.tasks.is_empty() {
+        <optgroup label="Whole tasks">
+          for id, task in workspace.design.tasks {
+            <option value="task-{Int(id)}">{task.name}</option>
+          }
+        </optgroup>
       }
+      <optgroup label="Commands">
+        for id, command in workspace.design.commands {
+          <option value="{Int(id)}">{command.name}</option>
+        }
+      </optgroup>
     </select>
-    <button disabled={shortest_way() is none} on.click={drive.demonstrate()}>
+    <button disabled={not has_way()} on.click={drive.demonstrate()}>
       <Icon name={icons.play}/>"Show me"
     </button>
-    <button class="ghost end" on.click={drive.start_from(the_map)}>
+    <button class="ghost end" on.click={drive.start_over()}>
       <Icon name={icons.rotate_ccw}/>"Start over"
     </button>
     <menus.Popover class="ghost wide-only" popup_label="Keys for the wheel">
@@ -60,6 +70,17 @@ view Toolbar() {
       <shortcuts.Sheet commands={hotkeys.for_the_wheel()}/>
     </menus.Popover>
   </div>
+}
+
+fn goal_option() -> Text {
+  drive.task_goal.map(id => "task-{Int(id)}") else drive.goal.map(id => "{Int(id)}") else ""
+}
+
+fn goal_for(option: Str) -> Subject? {
+  match option.strip_prefix("task-") {
+    some(number) => :task(TaskId(try number.to_int()))
+    none => :command(CommandId(try option.to_int()))
+  }
 }
 
 // The list of goals keeps the focus after a pick, and would take the wheel's keys for a search.
@@ -90,12 +111,19 @@ fn shortest_way() -> List<Input>? {
   workspace.survey.way_to_command(try drive.goal, drive.start, drive.situation)
 }
 
+fn has_way() -> Bool {
+  match drive.task_goal {
+    some(id) => workspace.survey.timing(id, drive.situation) is :way(_)
+    none => shortest_way() is not none
+  }
+}
+
 fn verdict() -> Text {
   is_stuck = workspace.survey.way_to_mode(the_map, drive.mode, drive.situation) is none
   warning = "You're trapped: no presses lead back to the map while {drive.situation.name}."
-  match drive.goal {
-    some(goal) if is_stuck => "{progress(goal)} {warning}"
-    some(goal) => progress(goal)
+  match drive.task_goal.map(task_progress) else drive.goal.map(progress) {
+    some(text) if is_stuck => "{text} {warning}"
+    some(text) => text
     none if is_stuck => warning
     none => "Press, hold or turn a control on the wheel. Pick a goal to race the shortest way."
   }
@@ -111,5 +139,29 @@ fn progress(goal: CommandId) -> Text {
     some(index) if index + 1 == way.size =>
       "Reached {name} in {wording.presses(way.size)}. There's no shorter way."
     some(index) => "Reached {name} in {wording.presses(index + 1)}. It can be done in {way.size}: {wording.way(way)}."
+  }
+}
+
+fn task_progress(id: TaskId) -> Text {
+  design = workspace.design
+  task = design.tasks[id]
+  so_far = drive.attempt_at(id)
+  time = wording.seconds(so_far.time)
+  quickest = workspace.survey.timing(id, drive.situation)
+  match so_far.standing {
+    :due(index) => {
+      status = "Time so far: {time}. Due now: {wording.numbered_step(design, task, index)}."
+      match quickest {
+        :way(_) => status
+        :stuck(_) => "{status} There's no way through {task.name} while {drive.situation.name}."
+      }
+    }
+    :failed(command) =>
+      "The attempt failed: “{design.commands[command].name}” changed the trip out of turn."
+    :finished => {
+      :way(way) = quickest else panic("the attempt is a way through")
+      if way.time == so_far.time { return "{task.name} took {time}. There's no quicker way." }
+      "{task.name} took {time}. It can be done in {wording.seconds(way.time)}: {wording.way(way.presses)}."
+    }
   }
 }

@@ -1,4 +1,6 @@
 import test_tabs { BrowserTab, css, open_tab, wait }
+import ./task_editor { add_step }
+import ./time_fields { set_time }
 
 with test_tabs
 
@@ -135,6 +137,123 @@ test "a new command doesn't take a deleted one's place as the goal" {
   tab.press("enter")
   for target in ["Edit Honk", "Delete", "Add command"] { tab.click(target) }
   tab.type("Name", each("Wipe", "Honk"))
+  for target in ["Save", "Test drive"] { tab.click(target) }
+  expect tab.value("Goal") == "" and said(tab).ends_with("Pick a goal to race the shortest way.")
+}
+
+fn press_keys(tab: BrowserTab, keys: [Str]) {
+  for key in keys { tab.press_in("Start over", key) }
+}
+
+test "a task's drive shows the step and the time, and ends by comparing it with the quickest" {
+  tab = start_drive()
+  tab.type("Goal", "Drive to a charger")
+  expect said(tab) == "Time so far: 0.0 s. Due now: step 1, Find a charger."
+  tab.click("Hold Menu: empty")
+  press_keys(tab, ["h", "l", "l"])
+  expect said(tab) == "Time so far: 6.2 s. Due now: step 3, Next item."
+  press_keys(tab, ["l", "h", "h"])
+  result = "Drive to a charger took 11.1 s. It can be done in 9.3 s: OK → Turn right → Turn right → Turn right → OK → OK."
+  expect said(tab) == result
+
+  // The result stands, even though this changes the trip.
+  tab.click("Star button")
+  expect said(tab) == result and showing(tab) == "Route preview"
+}
+
+test "changing the trip out of turn fails the attempt for good, and the command is named" {
+  tab = start_drive()
+  tab.type("Goal", "Skip the tolls")
+  tab.click("Star button")
+  failure = "The attempt failed: “Navigate home” changed the trip out of turn."
+  expect said(tab) == failure
+  press_keys(tab, ["k", "s", "q"])
+  expect said(tab) == failure
+
+  // Avoid tolls is one of the steps, but only once.
+  tab.click("Start over")
+  press_keys(tab, ["shift+h", "k", "s", "s"])
+  expect said(tab) == "The attempt failed: “Avoid tolls” changed the trip out of turn."
+}
+
+test "a refused press costs its time and does no step, and parking restarts the task" {
+  tab = start_drive()
+  tab.type("Goal", "Enter an address")
+  press_keys(tab, ["h", "shift+h"])
+  expect said(tab)
+    == "Time so far: 4.0 s. Due now: step 1, Type an address. There's no way through Enter an address while driving."
+  expect tab.is_disabled("Show me")
+  tab.click("Parked")
+  expect showing(tab) == "Map" and trail(tab) == []
+  expect said(tab) == "Time so far: 0.0 s. Due now: step 1, Type an address."
+  tab.click("Show me")
+  wait(20s)
+  expect said(tab) == "Enter an address took 13.3 s. There's no quicker way."
+    and trail(tab).size == 7
+}
+
+fn start_tolls_from(tab: BrowserTab, mode: Str) {
+  for target in ["Tasks", "Edit task Skip the tolls"] { tab.click(target) }
+  tab.type("Starting mode", mode)
+  for target in ["Save", "Test drive"] { tab.click(target) }
+}
+
+test "picking a task, Start over and parking all go to its starting mode, even once that changes" {
+  set_time_limit(120s)
+  tab = start_drive()
+  tab.click("Menu button")
+  start_tolls_from(tab, "Results")
+  tab.type("Goal", "Skip the tolls")
+  expect showing(tab) == "Results"
+  for restart in ["Start over", "Parked", "Driving"] {
+    for target in ["OK button", restart] { tab.click(target) }
+    expect showing(tab) == "Results" and trail(tab) == []
+  }
+
+  start_tolls_from(tab, "Traffic")
+  expect showing(tab) == "Traffic"
+  tab.type("Goal", "Zoom in")
+  expect said(tab) == "Zoom in is 2 presses from Traffic. Can you find it?"
+  tab.click("Start over")
+  expect showing(tab) == "Map"
+}
+
+test "Show me plays a task's quickest way, and not its shortest" {
+  tab = open_tab("/")
+  tab.click("Tasks")
+  set_time(tab, "Hold", "5.0")
+  tab.click("Test drive")
+  tab.type("Goal", "Skip the tolls")
+  for target in ["Star button", "Show me"] { tab.click(target) }
+  wait(20s)
+  expect trail(tab).size == 6 and said(tab) == "Skip the tolls took 11.5 s. There's no quicker way."
+
+  // Undo makes another way the quickest, whose later presses would be wrong here.
+  tab.click("Show me")
+  wait(800ms)
+  tab.click("Undo")
+  wait(20s)
+  expect trail(tab) == ["1. OK Open search"]
+}
+
+test "a command that's shown from Press counts starts where it's counted from, even after a task" {
+  set_time_limit(120s)
+  tab = start_drive()
+  tab.type("Goal", "Skip the tolls")
+  tab.click("Press counts")
+  tab.type("Count from", "Results")
+  tab.click("Show Zoom in on the wheel")
+  wait(10s)
+  expect trail(tab) == ["1. Map Show map", "2. Turn right Zoom in"]
+}
+
+test "a new task doesn't take a deleted one's place as the goal" {
+  set_time_limit(120s)
+  tab = start_drive()
+  tab.type("Goal", "Enter an address")
+  for target in ["Tasks", "Edit task Enter an address", "Delete", "Add task"] { tab.click(target) }
+  tab.type("Name", each("Wipe", "Enter an address"))
+  add_step(tab, "Zoom in")
   for target in ["Save", "Test drive"] { tab.click(target) }
   expect tab.value("Goal") == "" and said(tab).ends_with("Pick a goal to race the shortest way.")
 }
