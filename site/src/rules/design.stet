@@ -253,6 +253,11 @@ pub fn Design.put_command(edit self, id: CommandId, command: Command) {
 
 // The task's starting mode and commands are all in the design.
 pub fn Design.has_parts_of(self, task: Task) -> Bool {
+  claim result
+    == (@modes.has(task.start) and every step in task.steps {
+      if step is some(id) { @commands.has(id) }
+    })
+
   @modes.has(task.start) and task.steps.all(step => step.map(id => @commands.has(id)) else true)
 }
 

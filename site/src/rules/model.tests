@@ -264,7 +264,9 @@ pub fn findings(design: Design) -> List<Finding> {
       found.push(:impossible(id))
     } else if not task.is_parked_only and driving is none {
       found.push(:undrivable(id))
-    } else if not task.is_parked_only and driving is some((time, _)) and time > design.times.limit.units {
+    } else if not task.is_parked_only
+        and driving is some((time, _))
+        and time > design.times.limit.units {
       found.push(:too_slow(id))
     }
   }

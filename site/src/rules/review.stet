@@ -103,6 +103,10 @@ pub fn review(survey: Survey) -> List<Finding> {
     a_clear_design_is_steady(survey.design)
   }
 
+  prove if found.is_empty() { faults.passes_its_tasks(survey.design) } by {
+    a_clear_design_passes_its_tasks(survey.design)
+  }
+
   found
 }
 

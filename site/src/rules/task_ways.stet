@@ -48,6 +48,8 @@ pub spec fn time_taken(
   from: ModeId,
   presses: [Input],
 ) -> Int {
+  claim 0 <= result <= 1200 * presses.size
+
   last = presses.last() else return 0
   earlier = presses[..presses.size - 1]
   own = match last.gesture {
@@ -60,4 +62,79 @@ pub spec fn time_taken(
     ends_in(design, situation, from, presses) != ends_in(design, situation, from, earlier)
   reading = if is_new_screen { design.times.reading.units } else { 0 }
   time_taken(design, situation, from, earlier) + own + reading
+}
+
+// What each press runs, if anything.
+pub spec fn commands_run(
+  design: Design,
+  situation: Situation,
+  from: ModeId,
+  presses: [Input],
+) -> [CommandId?] {
+  if presses.is_empty() { return [] }
+  commands_run(design, situation, from, presses[..presses.size - 1])
+    + [ends_with(design, situation, from, presses)]
+}
+
+pub spec fn is_trip_change(design: Design, command: CommandId?) -> Bool {
+  command is some(id) and design.commands.get(id)?.changes_trip == true
+}
+
+pub spec fn trip_changes(design: Design, commands: [CommandId?]) -> [CommandId?] {
+  commands.filter(command => is_trip_change(design, command))
+}
+
+pub proof fn only_steps_change_the_trip(
+  design: Design,
+  situation: Situation,
+  task: Task,
+  presses: [Input],
+) {
+  require keeps_turn(design, situation, task, presses)
+  claim trip_changes(design, commands_run(design, situation, task.start, presses))
+    == trip_changes(design, task.steps[..steps_done(design, situation, task, presses)])
+
+  if presses.size > 0 {
+    only_steps_change_the_trip(design, situation, task, presses[..presses.size - 1])
+  }
+}
+
+// The steps that are done if just the marked presses count as steps. It's none if a marked press
+// doesn't run the step that's due, or an unmarked one changes the trip.
+pub spec fn steps_marked(
+  design: Design,
+  situation: Situation,
+  task: Task,
+  presses: [Input],
+  marks: [Bool],
+) -> Int? {
+  if presses.is_empty() { return 0 }
+  done = try steps_marked(design, situation, task, presses[..presses.size - 1], marks)
+  command = ends_with(design, situation, task.start, presses)
+  if marks.get(presses.size - 1) == true {
+    if is_turn_of(task, done, try command) { done + 1 } else { none }
+  } else {
+    if is_trip_change(design, command) { none } else { done }
+  }
+}
+
+// `steps_done` counts a step at the first press that runs it when it's due. That loses no way:
+// presses that get through the task by counting later ones are a way through it too.
+pub proof fn putting_off_a_step_gains_nothing(
+  design: Design,
+  situation: Situation,
+  task: Task,
+  presses: [Input],
+  marks: [Bool],
+) {
+  spec done = steps_done(design, situation, task, presses)
+  claim if steps_marked(design, situation, task, presses, marks) is some(marked) {
+    keeps_turn(design, situation, task, presses)
+      and 0 <= marked <= done
+      and every step in marked..done { not is_trip_change(design, task.steps[step]) }
+  }
+
+  if presses.size > 0 {
+    putting_off_a_step_gains_nothing(design, situation, task, presses[..presses.size - 1], marks)
+  }
 }

@@ -1,9 +1,13 @@
 // The quickest way through a task.
 import ./controls { Input }
-import ./design { Design, ModeId, Situation, Task }
-import ./routes { is_allowed }
-import ./task_ways { is_way_through, keeps_turn, steps_done, time_taken }
+import ./design { Design, ModeId, Situation, Task, most_steps }
+import ./routes { ends_in, is_allowed }
+import ./task_ways {
+  commands_run, is_way_through, keeps_turn, steps_done, time_taken, trip_changes,
+}
 import ./times { Tenths }
+
+part proofs/timing
 
 pub data TimedWay { presses: List<Input>, time: Tenths }
 
@@ -60,6 +64,16 @@ pub spec fn is_timing(timing: Timing, design: Design, situation: Situation, task
 pub fn quickest(design: Design, situation: Situation, task: Task) -> Timing {
   claim is_timing(result, design, situation, task)
 
+  // The way makes just the changes to the trip that the task asks for, and in the task's order.
+  claim if result is :way(way) {
+    trip_changes(design, commands_run(design, situation, task.start, way.presses))
+      == trip_changes(design, task.steps)
+  } by {
+    if result is :way(way) {
+      task_ways.only_steps_change_the_trip(design, situation, task, way.presses)
+    }
+  }
+
   ways = ways_to_stages(design, situation, task)
   best = ways.keys().min_by(stage => (-stage.done, ways[stage].time, ways[stage].presses.size))
     else panic("the start is a stage")
@@ -68,32 +82,76 @@ pub fn quickest(design: Design, situation: Situation, task: Task) -> Timing {
 
 // This is Dijkstra's search. No press undoes a step, so it finishes with each before the next.
 fn ways_to_stages(design: Design, situation: Situation, task: Task) -> Map<Stage, TimedWay> {
+  claim has_quickest_to_stages(result, design, situation, task)
   claim terminates
   claim never panics
 
   start = Stage { mode: task.start, done: 0 }
-  var ways = Map<Stage, TimedWay>(), waiting = Set.of([start])
+  var ways = Map<Stage, TimedWay>(), waiting = Set<Stage>()
   ways[start] = TimedWay { presses: [], time: 0 }
-  while first_waiting(waiting, ways) is some(stage) {
+  waiting.add(start)
+  spec stages = all_stages(design)
+  while not waiting.is_empty() {
+    decreases (stages_left(stages, ways), total_time(ways), total_presses(ways), waiting.size)
+    invariant every other in waiting { ways.has(other) }
+    invariant is_within(ways, start, 0, 0)
+    invariant every other, known in ways { leads_to(design, situation, task, known, other) }
+    invariant every other, known in ways {
+      waiting.has(other) or is_settled(design, situation, task, ways, other, known)
+    }
+
+    prove every _, known in ways { known.time >= 0 }
+    prove total_time(ways) >= 0 and total_presses(ways) >= 0 and stages_left(stages, ways) >= 0
+    spec waiting_first = waiting.size
+    stage = first_waiting(waiting, ways)
     waiting.swap_remove(stage)
+    prove waiting.size < waiting_first
     way = copy ways[stage]
-    for input in Input.all {
+    spec (ways_before, waiting_before) = (ways, waiting.size)
+    for at, input in Input.all {
+      invariant every other in waiting { ways.has(other) }
+      invariant is_better(stages, ways, ways_before)
+        or (identical(ways, ways_before) and waiting.size == waiting_before)
+      invariant is_within(ways, start, 0, 0)
+      invariant ways.get(stage) == way
+      invariant every other, known in ways { leads_to(design, situation, task, known, other) }
+      invariant every other, known in ways {
+        other == stage
+          or waiting.has(other)
+          or is_settled(design, situation, task, ways, other, known)
+      }
+
+      invariant every tried: Input {
+        Int(tried) >= at or is_tried(design, situation, task, ways, stage, way, tried)
+      }
+
       next = stage_after(design, situation, task, stage, input) else continue
       time = way.time + design.times.of_press(input, changes_mode: next.mode != stage.mode)
       if ways.get(next) is some(known) and known.is_as_good_as(time, way.presses.size + 1) {
         continue
       }
 
+      proof the_last_press(design, situation, task, way.presses + [input])
+      spec before = ways
       ways[next] = TimedWay { presses: way.presses + [input], time }
       waiting.add(next)
+      proof a_better_way_is_progress(design, before, ways, next)
     }
+  }
+
+  prove every presses: List<Input> { is_matched(design, situation, task, ways, presses) } by {
+    settled_ways_are_quickest(design, situation, task, ways, presses)
   }
 
   ways
 }
 
-fn first_waiting(waiting: Set<Stage>, ways: Map<Stage, TimedWay>) -> Stage? {
+fn first_waiting(waiting: Set<Stage>, ways: Map<Stage, TimedWay>) -> Stage {
+  require not waiting.is_empty() and every stage in waiting { ways.has(stage) }
+  claim waiting.has(result)
+
   waiting.keys().min_by(stage => (stage.done, ways[stage].time, ways[stage].presses.size))
+    else panic("one is waiting")
 }
 
 fn TimedWay.is_as_good_as(self, time: Tenths, presses: Int) -> Bool {

@@ -1,5 +1,6 @@
-// A mode, a command or a task that the designer has picked. Its id isn't enough to know it by, since a new
-// one may get a deleted one's id, and another design uses the same ids for other things.
+// A mode, a command or a task that the designer has picked. Its id isn't enough to know it by,
+// since a new one may get a deleted one's id, and another design uses the same ids for other
+// things.
 import ../rules/design { CommandId, Design, ModeId, TaskId, the_map }
 import ./workspace
 

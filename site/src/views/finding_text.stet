@@ -12,7 +12,7 @@ pub table Kind | label: Str     | tone: Literal {
   trap         | "Trap"         | "danger"
   costly_exit  | "Costly exit"  | "danger"
   buried       | "Buried"       | "danger"
-  task | "Task" | "danger"
+  task         | "Task"         | "danger"
   inconsistent | "Inconsistent" | "warning"
   out_of_reach | "Out of reach" | "muted"
 }
@@ -60,8 +60,10 @@ pub fn detail(survey: Survey, finding: Finding) -> Text {
       "While driving, every way back changes the trip. The shortest is {wording.way(way)}, which runs {marked.join(" and ")}."
     }
     :buried(command) => buried_detail(survey, command)
-    :impossible(task) => "Even when parked, no way gets through {blocked_step(survey, task, :parked)}."
-    :undrivable(task) => "While driving, no way gets through {blocked_step(survey, task, :driving)}."
+    :impossible(task) =>
+      "Even when parked, no way gets through {blocked_step(survey, task, :parked)}."
+    :undrivable(task) =>
+      "While driving, no way gets through {blocked_step(survey, task, :driving)}."
     :too_slow(task) => {
       :way(way) = survey.timing(task, :driving) else panic("a driver can do it")
       "It takes {wording.seconds(way.time)}, and the limit is {design.times.limit} s. The quickest way is {wording.way(way.presses)}."

@@ -37,3 +37,15 @@ proof fn a_clear_design_is_steady(design: Design) {
     habits.a_placed_command_has_a_home(design, mode, input)
   }
 }
+
+proof fn a_clear_design_passes_its_tasks(design: Design) {
+  require is_clear(design)
+  claim faults.passes_its_tasks(design)
+
+  prove every id, task in design.tasks {
+    can_be_done(design, :parked, task) and (task.is_parked_only or is_in_time(design, task))
+  } by {
+    prove not is_due(design, :impossible(id)) and not is_due(design, :undrivable(id))
+    prove not is_due(design, :too_slow(id))
+  }
+}
