@@ -42,8 +42,6 @@ pub fn attempt(design: Design, situation: Situation, task: Task, presses: [Input
   var stage = Stage { mode: task.start, done: 0 }, time: Tenths = 0
   for at, input in presses {
     invariant stage == timing.stage_of(design, situation, task, presses[..at])
-    invariant time == time_taken(design, situation, task.start, presses[..at])
-    invariant every count in 0..=at { is_under_way(design, situation, task, presses[..count]) }
 
     proof timing.the_last_press(design, situation, task, presses[..at + 1])
     is_new_screen = design.mode_after(stage.mode, input, situation) != stage.mode

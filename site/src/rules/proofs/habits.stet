@@ -112,5 +112,10 @@ pub proof fn an_empty_mode_changes_no_habit(design: Design, larger: Design, id: 
 
   prove every command: CommandId { home_of(larger, command) == home_of(design, command) } by {
     prove placings(larger.modes.values(), command) == placings(design.modes.values(), command)
+
+    // Without this, the proof needs a long search.
+    prove every input: Input {
+      is_commonest(larger, input, command) == is_commonest(design, input, command)
+    }
   }
 }

@@ -174,5 +174,4 @@ proof fn a_better_way_is_progress(
   claim is_better(all_stages(design), ways, before)
 
   a_new_stage_leaves_fewer(all_stages(design), before, ways, found)
-  prove before.has(found) or all_stages(design).has(found)
 }
