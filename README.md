@@ -30,8 +30,8 @@ These were decided here, or by the owner in answer to a question.
 - A short press, a long press and one click of the knob each count as one press. The knob can also be pressed and held, so a mode has sixteen slots.
 - A command stays put, opens a mode, or goes back. Going back leads to the mode's fixed parent. There's no history of screens, and no cursor in a list.
 - A mode is checked for a way back while driving even if it opens only when parked, since the car can pull away while it's showing.
-- A command can be marked as one that **changes the trip**, as "Cancel route" does. Older files and saves have nothing marked. Marks change no press count, worst case or tree, and no finding but the next and those about tasks.
-- A mode is a **costly exit** if it has a way back to the map while driving, but every such way runs a marked command at some step. It isn't a trap. These findings come right after the traps, in the modes' order, and each gives a shortest driving way back and the marked commands on it.
+- A command can be marked as one that **changes the trip**, as "Cancel route" does. Older files and saves have nothing marked. Marks help to choose a way, as the next section says. They change no press count or worst case, and no finding but the next and those about tasks.
+- A mode is a **costly exit** if it has a way back to the map while driving, but every such way runs a marked command at some step. It isn't a trap. These findings come right after the traps, in the modes' order, and each gives the driving way back and the marked commands on it.
 - A fix for a trap or a costly exit is offered only if it leaves that mode with a driving way back that runs no marked command.
 - An urgent command is **buried** if, while driving, it can't be run within the limit (two presses at first) from some mode. Traps and modes that can't be opened are left out of that, since they have findings of their own.
 - A slot is **inconsistent** if its input has another command in more than half of the modes where that input is filled, or if its mode lacks that command on the input where it's commonest. A tie goes to the earlier mode. Only these findings can be dismissed as deliberate.
@@ -41,6 +41,20 @@ These were decided here, or by the owner in answer to a question.
 - Undo is forgotten on a reload, or when another tab changes the design.
 - An open form takes another tab's changes, except in the fields that were edited in it. It closes if what it's about is deleted. A tab that missed another's save, as a frozen one may, refuses its next change, says so, and shows the newest design.
 - In the driving tree, a mode that opens only when parked hangs from the mode before it on its parked way, so it may be drawn deeper than its parked count.
+
+## How a way is chosen
+
+This goes for every way to a command or a mode: in Press counts, on the sheet, in Assign, along the branches of Mode tree, in the findings' explanations, and in the test drive. Tasks have their own rules, below.
+
+1. It has **the fewest presses**, so it's always as long as its count.
+2. Of those, it **changes the trip the fewest times**. It does so at each press that runs a marked command, even the same one again. The last press of a way to a command doesn't count, and every press of a way to a mode does.
+3. Of those, it has **the earliest input** at the first press where they differ. The order is Map, Menu, Voice, Star, Back, OK, Knob, the turns left and right, and then the holds in the same order.
+
+Press counts and the sheet have one way for each command. It's a driver's whenever a driver has one, even if a parked one would leave the trip alone.
+
+In Press counts, on the sheet and in Assign, a way that changes the trip is followed by a **warning**, such as "changes the trip: Edit route". It names the commands of the presses that count, in their order, each once, and comes after any "parked only". The sheet also has the findings, so an explanation names those commands too if its way back changes the trip.
+
+**Open question for the owner:** should a longer way that leaves the trip alone be given in place of a shorter one that changes it? For now it isn't, since the brief and rule 1 below promise the shortest way, and the ticket that asked for these ways didn't lift that. To see it, empty the slot for a press of Map in Route options. The way back is then OK, with "changes the trip: Start guidance", though Menu, Map would harm nothing.
 
 ## Tasks and times
 
