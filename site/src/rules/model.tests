@@ -47,8 +47,39 @@ pub fn tangled_design(seed: u32) -> Design {
   design
 }
 
-// The same, with times and tasks. The times are small, so that ways often tie, and most steps are
-// taken from a walk through the design, so that many tasks can be done.
+// Like that, but with many equally short ways, and with half of the commands marked.
+pub fn crowded_design(seed: u32) -> Design {
+  var dice = random.new(seed), design = Design("Crowd {seed}")
+  for number in 1..9 {
+    design.put_mode(ModeId(number), "Mode {number}", ModeId(number / 2), :list)
+  }
+
+  for number in 0..24 {
+    design.put_command(CommandId(number), Command {
+      name: "Command {number}",
+      effect: if number < 18 {
+        :opens(ModeId(number / 2))
+      } else if number < 21 {
+        :goes_back
+      } else {
+        :stays
+      },
+      is_locked: dice.below(6) == 0,
+      changes_trip: dice.below(2) == 0,
+    })
+  }
+
+  for number in 0..9 {
+    for input in inputs {
+      design.assign(ModeId(number), input, CommandId(dice.below(24)))
+    }
+  }
+
+  design
+}
+
+// A tangled design, with times and tasks. The times are small, so that ways often tie, and most
+// steps are taken from a walk through the design, so that many tasks can be done.
 pub fn timed_design(seed: u32) -> Design {
   var dice = random.new(seed), design = tangled_design(seed)
   times = List.filled_by(4, _ => Time(Seconds.units(1 + dice.below(4))))
@@ -120,6 +151,53 @@ pub fn fewest(design: Design, situation: Situation, from: ModeId, goal: Goal) ->
   }
 
   none
+}
+
+// The marked command of each press that counts, or none if a press is empty or refused.
+pub fn marked_on(
+  design: Design,
+  situation: Situation,
+  from: ModeId,
+  goal: Goal,
+  presses: [Input],
+) -> List<CommandId>? {
+  var mode = from, marked = List<CommandId>()
+  for at, input in presses {
+    (command, next) = try press(design, situation, mode, input)
+    is_asked_for = goal is :command(_) and at == presses.size - 1
+    if design.commands[command].changes_trip and not is_asked_for { marked.push(command) }
+    mode = next
+  }
+
+  marked
+}
+
+// Every run of just this many presses that gets to the goal, in the inputs' order.
+fn runs_to(
+  design: Design,
+  situation: Situation,
+  from: ModeId,
+  goal: Goal,
+  count: Int,
+) -> List<List<Input>> {
+  var found = List<List<Input>>()
+  for input in Input.all {
+    (command, next) = press(design, situation, from, input) else continue
+    if count > 1 {
+      for rest in runs_to(design, situation, next, goal, count - 1) { found.push([input] + rest) }
+    } else if goal == :command(command) or goal == :mode(next) {
+      found.push([input])
+    }
+  }
+
+  found
+}
+
+// Of all the shortest ways, the first that changes the trip the fewest times.
+pub fn chosen_way(design: Design, situation: Situation, from: ModeId, goal: Goal) -> List<Input>? {
+  if goal == :mode(from) { return [] }
+  runs_to(design, situation, from, goal, try fewest(design, situation, from, goal))
+    .min_by(way => (marked_on(design, situation, from, goal, way) else panic("it's a way")).size)
 }
 
 // The modes from which a driver can get to the map with no marked command, found from the map

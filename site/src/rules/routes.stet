@@ -1,4 +1,5 @@
-// The shortest ways from one mode to every mode and every command.
+// The shortest ways from one mode to every mode and every command. Of equally short ones, each is
+// the first, in the inputs' order, that changes the trip the fewest times.
 import ./controls { Input }
 import ./design { CommandId, Design, ModeId, Situation }
 
@@ -40,49 +41,79 @@ pub spec fn is_allowed(
   is_allowed(design, situation, from, earlier) and not (situation == :driving and command.is_locked)
 }
 
-// Each way is allowed and opens its mode. Wherever any presses lead, there's a way that's no
-// longer.
+// How many of the presses run a command that changes the trip.
+pub spec fn times_changed(
+  design: Design,
+  situation: Situation,
+  from: ModeId,
+  presses: [Input],
+) -> Int {
+  claim 0 <= result <= presses.size
+
+  if presses.is_empty() { return 0 }
+  earlier = times_changed(design, situation, from, presses[..presses.size - 1])
+  id = ends_with(design, situation, from, presses) else return earlier
+  if design.commands.get(id)?.changes_trip == true { earlier + 1 } else { earlier }
+}
+
+// The presses of a way to a command that count as changing the trip. The last is what was asked
+// for.
+pub spec fn lead_up(presses: [Input]) -> [Input] {
+  if presses.is_empty() { presses } else { presses[..presses.size - 1] }
+}
+
+// `changes` is how many times the way changes the trip.
+pub data CountedWay { presses: List<Input>, changes: Size }
+
+fn CountedWay.is_as_good_as(self, presses: Int, changes: Int) -> Bool {
+  @presses.size < presses or (@presses.size == presses and @changes <= changes)
+}
+
+// Each way is allowed and opens its mode. Wherever any presses lead, there's a way that's shorter,
+// or is as short and changes the trip no more often.
 pub spec fn has_shortest_to_modes(
-  ways: Map<ModeId, List<Input>>,
+  ways: Map<ModeId, CountedWay>,
   design: Design,
   situation: Situation,
   from: ModeId,
 ) -> Bool {
-  are_real = every mode, way in ways {
-    ends_in(design, situation, from, way) == mode and is_allowed(design, situation, from, way)
-  }
-
+  are_real = every mode, way in ways { leads_to(design, situation, from, way, mode) }
   are_real and every presses: List<Input> {
-    ways.get(ends_in(design, situation, from, presses)) is some(way) and way.size <= presses.size
+    changes = times_changed(design, situation, from, presses)
+    is_within(ways, ends_in(design, situation, from, presses), presses.size, changes)
   }
 }
 
-// Each way is allowed and runs its command. Whatever any presses run, there's a way that's no
-// longer.
+// Each way is allowed and runs its command. Whatever any presses run, there's a way that's shorter,
+// or is as short and changes the trip no more often.
 pub spec fn has_shortest_to_commands(
-  ways: Map<CommandId, List<Input>>,
+  ways: Map<CommandId, CountedWay>,
   design: Design,
   situation: Situation,
   from: ModeId,
 ) -> Bool {
-  are_real = every command, way in ways {
-    ends_with(design, situation, from, way) == command and is_allowed(design, situation, from, way)
-  }
-
+  are_real = every command, way in ways { leads_to_run(design, situation, from, way, command) }
   are_real and every presses: List<Input> {
     if ends_with(design, situation, from, presses) is some(command) {
-      ways.get(command) is some(way) and way.size <= presses.size
+      changes = times_changed(design, situation, from, lead_up(presses))
+      is_within(ways, command, presses.size, changes)
     }
   }
 }
 
-// Records a way unless one as short is known already, and returns whether it did.
-fn keep_shorter<K: Key + Copy + Owned>(
-  edit ways: Map<K, List<Input>>,
+// Records a way unless one as good is known already, and returns whether it did.
+fn keep_better<K: Key + Copy + Owned>(
+  edit ways: Map<K, CountedWay>,
   goal: K,
-  take way: List<Input>,
+  take way: CountedWay,
 ) -> Bool {
-  if ways.get(goal) is some(known) and known.size <= way.size { return false }
+  if ways.get(goal) is some(known) {
+    if known.is_as_good_as(way.presses.size, way.changes) { return false }
+
+    // Ties go to the way that's tried first, so a new one mustn't take the old one's place in line.
+    ways.retain((other, _) => other != goal)
+  }
+
   ways[goal] = way
   true
 }
@@ -92,20 +123,20 @@ pub fn ways_to_modes(
   design: Design,
   situation: Situation,
   from: ModeId,
-) -> Map<ModeId, List<Input>> {
+) -> Map<ModeId, CountedWay> {
   claim has_shortest_to_modes(result, design, situation, from)
   claim terminates
   claim never panics
 
-  var ways = Map<ModeId, List<Input>>(), waiting: List<ModeId> = [from]
-  ways[from] = []
+  var ways = Map<ModeId, CountedWay>(), waiting: List<ModeId> = [from]
+  ways[from] = CountedWay { presses: [], changes: 0 }
   while not waiting.is_empty() {
-    decreases (modes_left(design, ways), total_presses(ways), waiting.size)
+    decreases (modes_left(design, ways), total_presses(ways), total_changes(ways), waiting.size)
     invariant every other in waiting { ways.has(other) }
-    invariant ways.get(from) is some(first) and first.is_empty()
+    invariant is_within(ways, from, 0, 0)
     invariant every other, known in ways { leads_to(design, situation, from, known, other) }
     invariant every other, known in ways {
-      waiting.has(other) or is_settled(design, situation, ways, other, known.size)
+      waiting.has(other) or is_settled(design, situation, ways, other, known)
     }
 
     mode = waiting.remove(0)
@@ -115,32 +146,34 @@ pub fn ways_to_modes(
       invariant every other in waiting { ways.has(other) }
       invariant is_better(design, ways, ways_before)
         or (identical(ways, ways_before) and waiting.size == waiting_before)
-      invariant ways.get(from) is some(first) and first.is_empty()
+      invariant is_within(ways, from, 0, 0)
       invariant ways.get(mode) == way
       invariant every other, known in ways { leads_to(design, situation, from, known, other) }
       invariant every other, known in ways {
-        other == mode
-          or waiting.has(other)
-          or is_settled(design, situation, ways, other, known.size)
+        other == mode or waiting.has(other) or is_settled(design, situation, ways, other, known)
       }
 
       invariant every tried: Input {
-        Int(tried) >= at or is_within(ways, design.mode_after(mode, tried, situation), way.size + 1)
+        Int(tried) >= at or is_tried(design, situation, ways, mode, way, tried)
       }
 
-      proof one_more_press(design, situation, from, way, input)
+      proof one_more_press(design, situation, from, way.presses, input)
+      command = design.runs(mode, input, situation) else continue
       next = design.mode_after(mode, input, situation)
+      changes = way.changes + Int(design.commands[command].changes_trip)
       spec before = ways
-      if keep_shorter(edit ways, next, way + [input]) {
+      if keep_better(edit ways, next, CountedWay { presses: way.presses + [input], changes }) {
         proof a_new_mode_leaves_fewer(design.modes.keys(), before, ways, next)
         prove is_better(design, ways, before)
+        waiting.retain(other => other != next)
         waiting.push(next)
       }
     }
   }
 
   prove every presses: List<Input> {
-    is_within(ways, ends_in(design, situation, from, presses), presses.size)
+    changes = times_changed(design, situation, from, presses)
+    is_within(ways, ends_in(design, situation, from, presses), presses.size, changes)
   } by {
     settled_ways_are_shortest(design, situation, from, ways, presses)
   }
@@ -148,22 +181,21 @@ pub fn ways_to_modes(
   ways
 }
 
-// A command's way is the way to the nearest mode that offers it, and then one more press.
+// A command's way is the best way to a mode that offers it, and then one more press.
 pub fn ways_to_commands(
   design: Design,
   situation: Situation,
   from: ModeId,
-) -> Map<CommandId, List<Input>> {
+) -> Map<CommandId, CountedWay> {
   claim has_shortest_to_commands(result, design, situation, from)
 
-  var ways = Map<CommandId, List<Input>>()
+  var ways = Map<CommandId, CountedWay>()
   to_modes = ways_to_modes(design, situation, from)
   for mode, way in to_modes {
     invariant every command, known in ways { leads_to_run(design, situation, from, known, command) }
     invariant every other, known in to_modes {
-      _rest.has(other) or every tried: Input {
-        is_counted(design, situation, ways, other, tried, known.size)
-      }
+      _rest.has(other)
+        or every tried: Input { is_counted(design, situation, ways, other, tried, known) }
     }
 
     spec before = ways
@@ -172,14 +204,20 @@ pub fn ways_to_commands(
         leads_to_run(design, situation, from, known, command)
       }
 
-      invariant every command, known in before { is_within(ways, command, known.size) }
-      invariant every tried: Input {
-        Int(tried) >= at or is_counted(design, situation, ways, mode, tried, way.size)
+      invariant every command, known in before {
+        is_within(ways, command, known.presses.size, known.changes)
       }
 
-      proof one_more_press(design, situation, from, way, input)
+      invariant every tried: Input {
+        Int(tried) >= at or is_counted(design, situation, ways, mode, tried, way)
+      }
+
+      proof one_more_press(design, situation, from, way.presses, input)
       command = design.runs(mode, input, situation) else continue
-      _ = keep_shorter(edit ways, command, way + [input])
+      _ = keep_better(edit ways, command, CountedWay {
+        presses: way.presses + [input],
+        changes: way.changes,
+      })
     }
   }
 

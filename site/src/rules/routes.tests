@@ -1,6 +1,7 @@
-import ./design { the_map }
+import ./design { Command, the_map }
 import ./small {
-  back, mute, open_preview, open_search, preview, results, say_it, search, small_design, type_it,
+  back, mute, open_preview, open_search, preview, results, say_it, search, show_map, small_design,
+  type_it,
 }
 
 // Typing is a locked shortcut from the map to the results, and speaking is the long way round.
@@ -18,9 +19,9 @@ test "a locked shortcut counts when parked, and the long way counts when driving
   design = with_a_locked_shortcut()
   parked = ways_to_commands(design, :parked, the_map)
   driving = ways_to_commands(design, :driving, the_map)
-  expect parked[open_preview] == [:star, :turn_right]
-  expect driving[open_preview] == [:ok, :hold_voice, :turn_right]
-  expect parked[type_it] == [:star] and not driving.has(type_it)
+  expect parked[open_preview].presses == [:star, :turn_right]
+  expect driving[open_preview].presses == [:ok, :hold_voice, :turn_right]
+  expect parked[type_it].presses == [:star] and not driving.has(type_it)
 }
 
 test "a command on no slot has no way, and nor has a mode that nothing leads to" {
@@ -34,5 +35,43 @@ test "the nearest mode that offers a command is used, and a tap before a hold" {
   design.assign(preview, :map, mute)
   design.assign(search, :hold_map, mute)
   design.assign(search, :knob, mute)
-  expect ways_to_commands(design, :driving, the_map)[mute] == [:ok, :knob]
+  expect ways_to_commands(design, :driving, the_map)[mute].presses == [:ok, :knob]
+}
+
+pub fn mark(edit design: Design, commands: [CommandId]) {
+  for id in commands {
+    design.put_command(id, Command { ..design.commands[id], changes_trip: true })
+  }
+}
+
+test "a shorter way is kept, even if a longer one would leave the trip alone" {
+  var design = with_a_locked_shortcut()
+  mark(edit design, [type_it])
+  expect ways_to_modes(design, :parked, the_map)[results]
+    == CountedWay { presses: [:star], changes: 1 }
+}
+
+test "each press of a marked command counts, but not the last press of a way to a command" {
+  var design = small_design()
+  mark(edit design, [back, mute])
+  for mode in [preview, results, search] { design.assign(mode, :back, back) }
+  design.assign(search, :voice, mute)
+  expect ways_to_modes(design, :driving, preview)[search].changes == 2
+  expect ways_to_commands(design, :driving, preview)[mute].changes == 2
+
+  design.assign(results, :hold_ok, open_search)
+  design.assign(search, :hold_map, show_map)
+  expect ways_to_modes(design, :driving, preview)[the_map]
+    == CountedWay { presses: [:back, :hold_ok, :hold_map], changes: 1 }
+}
+
+test "a way that replaces a marked one wins no tie by the marked one's input" {
+  var design = small_design()
+  mark(edit design, [type_it])
+  design.assign(the_map, :star, type_it)
+  design.assign(the_map, :ok, open_search)
+  design.assign(the_map, :hold_ok, say_it)
+  for mode in [search, results] { design.assign(mode, :knob, open_preview) }
+  expect ways_to_modes(design, :parked, the_map)[preview].presses == [:ok, :knob]
+  expect ways_to_commands(design, :parked, the_map)[open_preview].presses == [:ok, :knob]
 }

@@ -2,10 +2,13 @@
 // tasks. Every count and time on the page is read from here.
 import ./controls { Input }
 import ./design { CommandId, Design, ModeId, Situation, TaskId }
-import ./routes { ends_in, ends_with, is_allowed, ways_to_commands, ways_to_modes }
+import ./routes {
+  CountedWay, ends_in, ends_with, is_allowed, lead_up, times_changed, ways_to_commands,
+  ways_to_modes,
+}
 import ./timing { Timing, is_timing, quickest }
 
-type Ways { to_modes: Map<ModeId, List<Input>>, to_commands: Map<CommandId, List<Input>> }
+type Ways { to_modes: Map<ModeId, CountedWay>, to_commands: Map<CommandId, CountedWay> }
 
 type Timings { parked: Timing, driving: Timing }
 
@@ -108,6 +111,16 @@ pub fn Survey.way_to_command(
     }
   }
 
+  // None that's as short changes the trip less often.
+  claim every presses: List<Input> {
+    if result is some(way)
+        and ends_with(@design, situation, from, presses) == command
+        and presses.size == way.size {
+      times_changed(@design, situation, from, lead_up(way))
+        <= times_changed(@design, situation, from, lead_up(presses))
+    }
+  }
+
   // A driver is never given a way to a locked command.
   claim if situation == :driving
       and @design.commands.get(command) is some(found)
@@ -115,7 +128,7 @@ pub fn Survey.way_to_command(
     result is none
   }
 
-  @ways(from, situation).to_commands.get(command)
+  @ways(from, situation).to_commands.get(command)?.presses
 }
 
 // The shortest run of presses that opens a mode, or none if no presses can.
@@ -131,7 +144,17 @@ pub fn Survey.way_to_mode(self, mode: ModeId, from: ModeId, situation: Situation
     }
   }
 
-  @ways(from, situation).to_modes.get(mode)
+  // None that's as short changes the trip less often.
+  claim every presses: List<Input> {
+    if result is some(way)
+        and ends_in(@design, situation, from, presses) == mode
+        and presses.size == way.size {
+      times_changed(@design, situation, from, way)
+        <= times_changed(@design, situation, from, presses)
+    }
+  }
+
+  @ways(from, situation).to_modes.get(mode)?.presses
 }
 
 // The quickest way through a task, or the step that stops it.

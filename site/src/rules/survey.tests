@@ -1,3 +1,4 @@
+import ./model { chosen_way }
 import ./small { Filling, few_inputs, filled_with }
 
 // Tries every run of up to `most` presses, and reads the slots for itself.
@@ -37,6 +38,25 @@ test "every count is the fewest that trying all the presses finds" (fillings: Li
       for command, _ in design.commands {
         expected = fewest_presses(design, command, from, situation == :driving, design.modes.size)
         expect survey.way_to_command(command, from, situation)?.size == expected
+      }
+    }
+  }
+}
+
+test "every way is the one that the plain model chooses" (seed: u32) {
+  for design in [model.tangled_design(seed), model.crowded_design(seed)] {
+    survey = Survey(design)
+    for situation in Situation.all {
+      for from, _ in design.modes {
+        for mode, _ in design.modes {
+          expect survey.way_to_mode(mode, from, situation)
+            == chosen_way(design, situation, from, :mode(mode))
+        }
+
+        for command, _ in design.commands {
+          expect survey.way_to_command(command, from, situation)
+            == chosen_way(design, situation, from, :command(command))
+        }
       }
     }
   }

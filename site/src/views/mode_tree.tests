@@ -8,7 +8,7 @@ test "the tree has each mode under the one that opens it, and its dead ends depe
   tab = open_tab("/")
   tab.click("Mode tree")
   expect tab.texts(css(".mode-name, .edge")).join(", ")
-    == "Map, OK, Search, Hold OK, Keyboard, Star, Route preview, Knob, Route options, Menu, Main menu, Star, Results, Knob, Traffic, Hold Knob, Settings"
+    == "Map, OK, Search, Hold OK, Keyboard, Hold OK, Route preview, Knob, Route options, Menu, Main menu, Star, Results, Knob, Traffic, Hold Knob, Settings"
   expect tab.texts(css("li li .mode-name"))
     == ["Keyboard", "Route options", "Results", "Traffic", "Settings"]
   expect tab.texts(css(".barred")) == ["Hold OK", "Hold Knob"]
@@ -32,14 +32,14 @@ test "a mode that nothing opens is drawn apart, and a click goes to its slots" {
 
 test "a locked branch gives way to one that a driver can take" {
   tab = open_tab("/")
-  for target in ["Press counts", "Edit Navigate home", "Lock it while driving", "Save"] {
+  for target in ["Press counts", "Edit Route overview", "Lock it while driving", "Save"] {
     tab.click(target)
   }
 
   tab.click("Mode tree")
-  expect tab.texts(css(".mode-name, .edge"))[5..7] == ["Hold OK", "Route preview"]
-  tab.click("Parked")
   expect tab.texts(css(".mode-name, .edge"))[5..7] == ["Star", "Route preview"]
+  tab.click("Parked")
+  expect tab.texts(css(".mode-name, .edge"))[5..7] == ["Hold OK", "Route preview"]
 }
 
 fn open_from(edit design: Design, from: ModeId, to: ModeId, is_locked: Bool = false) {

@@ -13,7 +13,7 @@ test "the counts and ways match those worked out by hand" {
   tab = open_tab("/")
   tab.click("Press counts")
   expect row(tab, "Mute") == ["1", "1", "1", "Hold Voice"]
-  expect row(tab, "Cancel") == ["3", "3", "4", "Star", "Knob", "Hold Back"]
+  expect row(tab, "Cancel") == ["3", "3", "4", "Hold OK", "Knob", "Hold Back"]
   expect tab.count(css(".buried")) == 1
   expect row(tab, "Type an") == ["2", "Locked", "Locked", "OK", "Hold OK"]
   expect row(tab, "Night") == ["3", "No way", "No way", "Menu", "Hold Knob", "OK"]

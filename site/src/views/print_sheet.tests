@@ -23,7 +23,7 @@ test "the sheet has every slot, all forty counts and the findings" {
   expect tab.texts(css(".paper .exit"))[2] == "Back to the map: 2 presses parked, NO WAY driving"
   cells = tab.texts(css(".paper .press-counts td"))
   expect cells.size == 40 * 4
-  expect cells[24..28] == ["Cancel route", "3", "3", "Star → Knob → Hold Back"]
+  expect cells[24..28] == ["Cancel route", "3", "3", "Hold OK → Knob → Hold Back"]
   expect cells[156..] == ["Update maps", "3", "Locked", "Menu → Hold Knob → Hold OK (parked only)"]
   expect tab.count(css(".paper .noted")) == 6
 }

@@ -36,7 +36,7 @@ test "a goal compares the presses made with the shortest way" {
   expect said(tab) == "Cancel route is 3 presses from Map. Can you find it?"
   for key in ["w", "y", "s", "k", "shift+y", "l"] { tab.press_in("Start over", key) }
   expect said(tab)
-    == "Reached Cancel route in 5 presses. It can be done in 3: Star → Knob → Hold Back."
+    == "Reached Cancel route in 5 presses. It can be done in 3: Hold OK → Knob → Hold Back."
   tab.type("Goal", "Night colors")
   expect said(tab) == "There's no way to Night colors from Map while driving."
   expect tab.is_disabled("Show me")
@@ -103,7 +103,7 @@ test "two quick presses are two presses" {
 
 test "Show me goes round a locked step while driving" {
   tab = open_tab("/")
-  for target in ["Press counts", "Edit Navigate home", "Lock it while driving", "Save"] {
+  for target in ["Press counts", "Edit Route overview", "Lock it while driving", "Save"] {
     tab.click(target)
   }
 
@@ -111,7 +111,7 @@ test "Show me goes round a locked step while driving" {
   tab.type("Goal", "Start guidance")
   tab.click("Show me")
   wait(10s)
-  expect trail(tab) == ["1. Hold OK Route overview", "2. OK Start guidance"]
+  expect trail(tab) == ["1. Star Navigate home", "2. OK Start guidance"]
 }
 
 test "a goal is counted from the mode that's showing when it's picked" {

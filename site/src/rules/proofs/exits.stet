@@ -28,14 +28,14 @@ proof fn the_locked_search_decides(
   design: Design,
   locked: Design,
   from: ModeId,
-  ways: Map<ModeId, List<Input>>,
+  ways: Map<ModeId, routes.CountedWay>,
 ) {
   require is_trip_locked(locked, design)
   require routes.has_shortest_to_modes(ways, locked, :driving, from)
   claim ways.has(the_map) == can_leave_freely(design, from)
 
   if ways.get(the_map) is some(way) {
-    free_ways_are_kept(design, locked, from, way)
+    free_ways_are_kept(design, locked, from, way.presses)
   } else {
     prove every presses: List<Input> {
       ends_in(design, :driving, from, presses) != the_map

@@ -4,50 +4,73 @@ spec fn leads_to(
   design: Design,
   situation: Situation,
   from: ModeId,
-  way: [Input],
+  way: CountedWay,
   mode: ModeId,
 ) -> Bool {
-  ends_in(design, situation, from, way) == mode and is_allowed(design, situation, from, way)
+  ends_in(design, situation, from, way.presses) == mode
+    and is_allowed(design, situation, from, way.presses)
+    and way.changes == times_changed(design, situation, from, way.presses)
 }
 
 spec fn leads_to_run(
   design: Design,
   situation: Situation,
   from: ModeId,
-  way: [Input],
+  way: CountedWay,
   command: CommandId,
 ) -> Bool {
-  ends_with(design, situation, from, way) == command and is_allowed(design, situation, from, way)
+  ends_with(design, situation, from, way.presses) == command
+    and is_allowed(design, situation, from, way.presses)
+    and way.changes == times_changed(design, situation, from, lead_up(way.presses))
 }
 
-spec fn is_within<K: Key>(ways: Map<K, List<Input>>, goal: K, count: Int) -> Bool {
-  ways.get(goal) is some(way) and way.size <= count
+spec fn is_within<K: Key>(ways: Map<K, CountedWay>, goal: K, count: Int, changes: Int) -> Bool {
+  ways.get(goal) is some(way)
+    and (way.presses.size < count or (way.presses.size == count and way.changes <= changes))
 }
 
-// The mode is `count` presses away, and each mode that it leads to has a way of at most one more.
-spec fn is_settled(
-  design: Design,
-  situation: Situation,
-  ways: Map<ModeId, List<Input>>,
-  mode: ModeId,
-  count: Int,
-) -> Bool {
-  every input: Input {
-    is_within(ways, design.mode_after(mode, input, situation), count + 1)
+spec fn changes_at(design: Design, situation: Situation, mode: ModeId, input: Input) -> Int {
+  if design.runs(mode, input, situation) is some(id) and design.commands[id].changes_trip {
+    1
+  } else {
+    0
   }
 }
 
-// The mode is `count` presses away, and what this input runs there has a way of at most one more.
+// One more press after this way to the mode would be no improvement.
+spec fn is_tried(
+  design: Design,
+  situation: Situation,
+  ways: Map<ModeId, CountedWay>,
+  mode: ModeId,
+  way: CountedWay,
+  input: Input,
+) -> Bool {
+  changes = way.changes + changes_at(design, situation, mode, input)
+  is_within(ways, design.mode_after(mode, input, situation), way.presses.size + 1, changes)
+}
+
+spec fn is_settled(
+  design: Design,
+  situation: Situation,
+  ways: Map<ModeId, CountedWay>,
+  mode: ModeId,
+  way: CountedWay,
+) -> Bool {
+  every input: Input { is_tried(design, situation, ways, mode, way, input) }
+}
+
+// What this input runs in the mode has a way that's as good as this one and one more press.
 spec fn is_counted(
   design: Design,
   situation: Situation,
-  ways: Map<CommandId, List<Input>>,
+  ways: Map<CommandId, CountedWay>,
   mode: ModeId,
   input: Input,
-  count: Int,
+  way: CountedWay,
 ) -> Bool {
   if design.runs(mode, input, situation) is some(command) {
-    is_within(ways, command, count + 1)
+    is_within(ways, command, way.presses.size + 1, way.changes)
   } else {
     true
   }
@@ -63,6 +86,10 @@ proof fn one_more_press(
   spec mode = ends_in(design, situation, from, way)
   claim ends_in(design, situation, from, way + [input]) == design.mode_after(mode, input, situation)
   claim ends_with(design, situation, from, way + [input]) == design.runs(mode, input, situation)
+  claim times_changed(design, situation, from, way + [input])
+    == times_changed(design, situation, from, way) + changes_at(design, situation, mode, input)
+  claim times_changed(design, situation, from, lead_up(way + [input]))
+    == times_changed(design, situation, from, way)
   claim if is_allowed(design, situation, from, way)
       and design.runs(mode, input, situation) is not none {
     is_allowed(design, situation, from, way + [input])
@@ -74,39 +101,46 @@ proof fn settled_ways_are_shortest(
   design: Design,
   situation: Situation,
   from: ModeId,
-  ways: Map<ModeId, List<Input>>,
+  ways: Map<ModeId, CountedWay>,
   presses: [Input],
 ) {
-  require is_within(ways, from, 0)
-  require every mode, way in ways { is_settled(design, situation, ways, mode, way.size) }
-  claim is_within(ways, ends_in(design, situation, from, presses), presses.size)
+  require is_within(ways, from, 0, 0)
+  require every mode, way in ways { is_settled(design, situation, ways, mode, way) }
+
+  spec changes = times_changed(design, situation, from, presses)
+  claim is_within(ways, ends_in(design, situation, from, presses), presses.size, changes)
 
   if presses.size > 0 {
     settled_ways_are_shortest(design, situation, from, ways, presses[..presses.size - 1])
   }
 }
 
-spec fn modes_left(design: Design, ways: Map<ModeId, List<Input>>) -> Int {
+spec fn modes_left(design: Design, ways: Map<ModeId, CountedWay>) -> Int {
   design.modes.keys().count(mode => not ways.has(mode))
 }
 
-spec fn total_presses(ways: Map<ModeId, List<Input>>) -> Int { ways.values().sum(way => way.size) }
+spec fn total_presses(ways: Map<ModeId, CountedWay>) -> Int {
+  ways.values().sum(way => way.presses.size)
+}
 
-// A mode has been found, or a way has got shorter. That can't go on forever, so the search ends.
+spec fn total_changes(ways: Map<ModeId, CountedWay>) -> Int {
+  ways.values().sum(way => way.changes)
+}
+
+// A mode has been found, or a way has got better. That can't go on forever, so the search ends.
 spec fn is_better(
   design: Design,
-  ways: Map<ModeId, List<Input>>,
-  before: Map<ModeId, List<Input>>,
+  ways: Map<ModeId, CountedWay>,
+  before: Map<ModeId, CountedWay>,
 ) -> Bool {
-  modes_left(design, ways) < modes_left(design, before)
-    or (modes_left(design, ways) == modes_left(design, before)
-      and total_presses(ways) < total_presses(before))
+  (modes_left(design, ways), total_presses(ways), total_changes(ways))
+    < (modes_left(design, before), total_presses(before), total_changes(before))
 }
 
 proof fn a_new_mode_leaves_fewer(
   modes: [ModeId],
-  before: Map<ModeId, List<Input>>,
-  ways: Map<ModeId, List<Input>>,
+  before: Map<ModeId, CountedWay>,
+  ways: Map<ModeId, CountedWay>,
   found: ModeId,
 ) {
   require every mode: ModeId { ways.has(mode) == (before.has(mode) or mode == found) }

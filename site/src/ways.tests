@@ -1,0 +1,115 @@
+// The ways that the page gives in the example, worked out by hand.
+import test_tabs { BrowserTab, css, open_tab, wait }
+
+with test_tabs
+
+fn click_each(tab: BrowserTab, targets: [Str]) {
+  for target in targets { tab.click(target) }
+}
+
+fn look_up(tab: BrowserTab, command: Str) {
+  tab.click("Press counts")
+  tab.type(css("input[type=search]"), command)
+  tab.press("enter")
+}
+
+fn in_counts(tab: BrowserTab, command: Str) -> Text {
+  look_up(tab, command)
+  tab.texts(css(".counts td"))[4]
+}
+
+fn on_sheet(tab: BrowserTab, command: Str) -> Text {
+  tab.click("Print")
+  cells = tab.texts(css(".paper .press-counts td"))
+  cells[(cells.find(command) else panic("{command} isn't on the sheet")) + 3]
+}
+
+// The ways in, parked and driving, and then the ways back.
+fn in_assign(tab: BrowserTab, mode: Str) -> List<Text> {
+  tab.click("Assign")
+  tab.click(css("[role=tab]", text: mode))
+  tab.texts(css(".ways p"))
+}
+
+fn toggle_mark(tab: BrowserTab, command: Str) {
+  look_up(tab, command)
+  click_each(tab, ["Edit {command}", "It changes the trip", "Save"])
+}
+
+test "the ways from the map leave the trip alone, in Press counts and on the sheet" {
+  set_time_limit(120s)
+  tab = open_tab("/")
+  for (command, way) in [
+    ("Avoid tolls", "Hold OK → Knob → Star"),
+    ("Cancel route", "Hold OK → Knob → Hold Back"),
+    ("Next item", "Hold OK → Turn right"),
+    ("Navigate home", "Star"),
+    ("Start guidance", "Hold OK → OK"),
+  ] {
+    expect in_counts(tab, command) == way.replace(" → ", " ")
+    expect on_sheet(tab, command) == way
+  }
+}
+
+test "so does a way from another mode" {
+  tab = open_tab("/")
+  tab.click("Press counts")
+  tab.type("Count from", "Traffic")
+  expect in_counts(tab, "Edit route") == "Map Hold OK Knob"
+}
+
+test "so do the tree's branches, and a mode's way in" {
+  tab = open_tab("/")
+  tab.click("Mode tree")
+  for situation in ["Parked", "Driving"] {
+    tab.click(situation)
+    expect tab.texts(css(".stage > .subtree > ul > li > .edge")) == ["OK", "Hold OK", "Menu"]
+    expect tab.texts(css(".mode-name, .edge"))[5..7] == ["Hold OK", "Route preview"]
+  }
+
+  expect in_assign(tab, "Route options")[..2] == ["Parked Hold OK Knob", "Driving Hold OK Knob"]
+}
+
+test "so does a mode's way back" {
+  tab = open_tab("/")
+  click_each(tab, ["Route options", "Hold Knob: empty"])
+  tab.type("Command", "Show map")
+  tab.press("enter")
+  click_each(tab, ["Map: Show map", "Empty this slot"])
+  expect in_assign(tab, "Route options")[2..] == ["Parked Hold Knob", "Driving Hold Knob"]
+}
+
+test "so do the ways that the test drive plays and recommends" {
+  tab = open_tab("/")
+  tab.click("Test drive")
+  tab.type("Goal", "Avoid highways")
+  tab.click("Show me")
+  wait(10s)
+  expect tab.texts(css(".trail strong")) == ["1. Hold OK", "2. Knob", "3. Hold Star"]
+  tab.click("Start over")
+  for key in ["l", "shift+h", "k", "shift+s"] { tab.press_in("Start over", key) }
+  expect tab.texts(css(".verdict"))
+    == ["Reached Avoid highways in 4 presses. It can be done in 3: Hold OK → Knob → Hold Star."]
+}
+
+test "so does the way in a finding's explanation" {
+  tab = open_tab("/")
+  click_each(tab, ["Results", "Hold Knob: empty"])
+  tab.type("Command", "Show map")
+  tab.press("enter")
+  tab.click("Map: Show map")
+  tab.type("Command", "Cancel route")
+  tab.press("enter")
+  expect tab.texts(css(".detail")) == [
+    "Parked, the way back is OK → Hold Knob. If the car pulls away first, every way back has a locked step.",
+  ]
+}
+
+test "ways follow the marks at once, and with Undo" {
+  set_time_limit(120s)
+  tab = open_tab("/")
+  for command in ["Navigate home", "Route overview"] { toggle_mark(tab, command) }
+  expect in_counts(tab, "Cancel route") == "Star Knob Hold Back"
+  click_each(tab, ["Undo", "Undo"])
+  expect tab.texts(css(".counts td"))[4] == "Hold OK Knob Hold Back"
+}
