@@ -1,9 +1,10 @@
-// The press counts as the table and the printed sheet give them.
+// The press counts and the ways, as the table, the printed sheet and Assign give them.
 import ./design { CommandId, Design, ModeId, Situation, the_map }
-import ./faults { can_run, is_buried, is_driver_mode, is_within }
+import ./faults { can_run, changes_trip, is_buried, is_driver_mode, is_within }
 import ./review { driver_modes }
-import ./routes { ends_with, is_allowed }
+import ./routes { ends_in, ends_with, is_allowed, lead_up, times_changed }
 import ./survey { Survey }
+import ./warnings { marked_commands, trip_changes }
 import ./controls { Input }
 
 part proofs/counts
@@ -61,9 +62,10 @@ pub fn count(survey: Survey, command: CommandId, from: ModeId, situation: Situat
   }
 }
 
-// The way that's shown beside a command's counts, and when it can be taken.
-pub data Directions { presses: List<Input>, situation: Situation }
+// A way, when it can be taken, and the commands by which it changes the trip.
+pub data Directions { presses: List<Input>, situation: Situation, warning: List<CommandId> }
 
+// The way that's shown beside a command's counts.
 pub fn directions(survey: Survey, command: CommandId, from: ModeId) -> Directions? {
   require survey.design.modes.has(from)
 
@@ -84,11 +86,63 @@ pub fn directions(survey: Survey, command: CommandId, from: ModeId) -> Direction
     }
   }
 
-  if survey.way_to_command(command, from, :driving) is some(presses) {
-    return Directions { presses, situation: :driving }
+  // No way that's as short changes the trip less often.
+  claim every presses: List<Input> {
+    if result is some(way)
+        and ends_with(survey.design, way.situation, from, presses) == command
+        and presses.size == way.presses.size {
+      times_changed(survey.design, way.situation, from, lead_up(way.presses))
+        <= times_changed(survey.design, way.situation, from, lead_up(presses))
+    }
   }
 
-  Directions { presses: try survey.way_to_command(command, from, :parked), situation: :parked }
+  claim if result is some(way) { warns_of(survey.design, from, way, lead_up(way.presses)) }
+
+  situation: Situation = if survey.way_to_command(command, from, :driving) is none {
+    :parked
+  } else {
+    :driving
+  }
+
+  presses = try survey.way_to_command(command, from, situation)
+  warning = trip_changes(survey.design, situation, from, presses[..presses.size - 1])
+  Directions { presses, situation, warning }
+}
+
+pub fn directions_to_mode(
+  survey: Survey,
+  mode: ModeId,
+  from: ModeId,
+  situation: Situation,
+) -> Directions? {
+  require survey.design.modes.has(from)
+  claim if result is some(way) {
+    way.situation == situation
+      and ends_in(survey.design, situation, from, way.presses) == mode
+      and is_allowed(survey.design, situation, from, way.presses)
+  }
+
+  // Any other way is longer, or changes the trip at least as often.
+  claim every presses: List<Input> {
+    if ends_in(survey.design, situation, from, presses) == mode {
+      result is some(way)
+        and (way.presses.size, times_changed(survey.design, situation, from, way.presses))
+          <= (presses.size, times_changed(survey.design, situation, from, presses))
+    }
+  }
+
+  claim if result is some(way) { warns_of(survey.design, from, way, way.presses) }
+
+  presses = try survey.way_to_mode(mode, from, situation)
+  warning = trip_changes(survey.design, situation, from, presses)
+  Directions { presses, situation, warning }
+}
+
+// The way has a warning exactly when the presses that count change the trip, and it names their
+// marked commands.
+spec fn warns_of(design: Design, from: ModeId, way: Directions, counted: [Input]) -> Bool {
+  way.warning.is_empty() == not changes_trip(design, way.situation, from, counted)
+    and way.warning == marked_commands(design, way.situation, from, counted)
 }
 
 // Puts counts in order, from the nearest to those that can't be reached.

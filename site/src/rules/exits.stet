@@ -4,31 +4,9 @@ import ./design { Command, CommandId, Design, ModeId, the_map }
 import ./faults { can_leave_freely, changes_trip }
 import ./routes { ends_in, is_allowed, ways_to_modes }
 import ./survey { Survey }
+import ./warnings { trip_changes }
 
 part proofs/exits
-
-// The commands that change the trip, among those that a driver's presses run. Each is listed once.
-pub fn trip_changes(design: Design, from: ModeId, presses: [Input]) -> List<CommandId> {
-  claim result.is_empty() == not changes_trip(design, from, presses)
-
-  var found = List<CommandId>(), mode = from
-  for at, input in presses {
-    invariant mode == ends_in(design, :driving, from, presses[..at])
-
-    // Something has been found exactly when the presses so far change the trip.
-    invariant found.is_empty() == not changes_trip(design, from, presses[..at])
-
-    if design.runs(mode, input, :driving) is some(id)
-        and design.commands[id].changes_trip
-        and not found.has(id) {
-      found.push(id)
-    }
-
-    mode = design.mode_after(mode, input, :driving)
-  }
-
-  found
-}
 
 pub fn has_free_exit(survey: Survey, mode: ModeId) -> Bool {
   require survey.design.modes.has(mode)
@@ -36,7 +14,7 @@ pub fn has_free_exit(survey: Survey, mode: ModeId) -> Bool {
 
   // The shortest way is nearly always free, which saves another search.
   shortest = survey.way_to_mode(the_map, mode, :driving) else return false
-  if trip_changes(survey.design, mode, shortest).is_empty() { return true }
+  if trip_changes(survey.design, :driving, mode, shortest).is_empty() { return true }
   locked = with_trip_locked(survey.design)
   ways = ways_to_modes(locked, :driving, mode)
   proof the_locked_search_decides(survey.design, locked, mode, ways)

@@ -11,11 +11,11 @@ pub spec fn is_stuck(design: Design, situation: Situation, mode: ModeId) -> Bool
   every presses: List<Input> { ends_in(design, situation, mode, presses) != the_map }
 }
 
-// One of a driver's presses, at whatever step, runs a command that changes the trip.
-pub spec fn changes_trip(design: Design, from: ModeId, presses: [Input]) -> Bool {
+// One of the presses, at whatever step, runs a command that changes the trip.
+pub spec fn changes_trip(design: Design, situation: Situation, from: ModeId, presses: [Input]) -> Bool {
   if presses.is_empty() { return false }
-  changes_trip(design, from, presses[..presses.size - 1])
-    or (ends_with(design, :driving, from, presses) is some(id)
+  changes_trip(design, situation, from, presses[..presses.size - 1])
+    or (ends_with(design, situation, from, presses) is some(id)
       and design.commands.get(id)?.changes_trip == true)
 }
 
@@ -25,7 +25,7 @@ pub spec fn can_leave_freely(design: Design, mode: ModeId) -> Bool {
   any presses: List<Input> {
     ends_in(design, :driving, mode, presses) == the_map
       and is_allowed(design, :driving, mode, presses)
-      and not changes_trip(design, mode, presses)
+      and not changes_trip(design, :driving, mode, presses)
   }
 }
 

@@ -1,11 +1,11 @@
 // Each finding in words, for the review panel and the printed sheet.
 import ../rules/controls { Input }
 import ../rules/design { CommandId, Design, ModeId, Situation, TaskId, the_map }
-import ../rules/exits
 import ../rules/fixes { Fix }
 import ../rules/habits
 import ../rules/review { Finding }
 import ../rules/survey { Survey }
+import ../rules/warnings
 import ./wording
 
 pub table Kind | label: Str     | tone: Literal {
@@ -56,7 +56,7 @@ pub fn detail(survey: Survey, finding: Finding) -> Text {
     }
     :costly_exit(mode) => {
       way = survey.way_to_mode(the_map, mode, :driving) else panic("it's no trap while driving")
-      marked = exits.trip_changes(design, mode, way).map(id => "“{design.commands[id].name}”")
+      marked = warnings.trip_changes(design, :driving, mode, way).map(id => "“{design.commands[id].name}”")
       "While driving, every way back changes the trip. The shortest is {wording.way(way)}, which runs {marked.join(" and ")}."
     }
     :buried(command) => buried_detail(survey, command)

@@ -14,7 +14,7 @@ spec fn with_lock(command: Command) -> Command {
 proof fn free_ways_are_kept(design: Design, locked: Design, from: ModeId, presses: [Input]) {
   require is_trip_locked(locked, design)
   claim is_allowed(locked, :driving, from, presses)
-    == (is_allowed(design, :driving, from, presses) and not changes_trip(design, from, presses))
+    == (is_allowed(design, :driving, from, presses) and not changes_trip(design, :driving, from, presses))
   claim if is_allowed(locked, :driving, from, presses) {
     ends_in(locked, :driving, from, presses) == ends_in(design, :driving, from, presses)
   }
@@ -40,7 +40,7 @@ proof fn the_locked_search_decides(
     prove every presses: List<Input> {
       ends_in(design, :driving, from, presses) != the_map
         or not is_allowed(design, :driving, from, presses)
-        or changes_trip(design, from, presses)
+        or changes_trip(design, :driving, from, presses)
     } by {
       free_ways_are_kept(design, locked, from, presses)
     }
