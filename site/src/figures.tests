@@ -15,6 +15,10 @@ fn has_detour(design: Design, from: ModeId, goal: Goal) -> Bool {
     and fewest(design, :parked, from, goal) != presses
 }
 
+fn is_warned(design: Design, from: ModeId, goal: Goal) -> Bool {
+  not warned_of(design, :driving, from, goal).is_empty()
+}
+
 fn best(design: Design, situation: Situation, task: Task) -> (Int, Int)? {
   model.quickest(design, situation, task, task.steps.size)
 }
@@ -28,6 +32,9 @@ test "between them, the designs have each case that a view could get wrong" {
   expect designs.any(it => it.commands.any((id, _) => has_detour(it, the_map, :command(id))))
   expect designs.any(it => it.modes.any((id, _) => has_detour(it, the_map, :mode(id))))
   expect designs.any(it => it.modes.any((id, _) => has_detour(it, id, :mode(the_map))))
+  expect designs.any(it => it.commands.any((id, _) => is_warned(it, the_map, :command(id))))
+  expect designs.any(it => it.modes.any((id, _) => is_warned(it, the_map, :mode(id))))
+  expect designs.any(it => it.modes.any((id, _) => is_warned(it, id, :mode(the_map))))
   expect designs.any(it => it.urgent_limit != 2)
   found = designs.flat_map(model.findings)
   expect found.any(it => it is :trap(_)) and found.any(it => it is :driving_trap(_))
@@ -62,8 +69,33 @@ fn figures(design: Design, from: ModeId, command: CommandId) -> List<Text> {
   Situation.all.map(it => figure(design, it, command, fewest(design, it, from, :command(command))))
 }
 
+fn labels(design: Design, situation: Situation, from: ModeId, goal: Goal) -> List<Text> {
+  way = model.chosen_way(design, situation, from, goal) else panic("there's no way")
+  way.map(input => Text(input.label))
+}
+
+// The names that the model's way has in its warning.
+fn warned_of(design: Design, situation: Situation, from: ModeId, goal: Goal) -> List<Text> {
+  way = model.chosen_way(design, situation, from, goal) else return []
+  marked = model.marked_on(design, situation, from, goal, way) else panic("it's a way")
+  Set.of(marked).keys().map(id => copy design.commands[id].name)
+}
+
 // Follows a way as it's written, such as "OK → Hold Knob", and expects that no press is refused.
-fn expect_shortest(design: Design, situation: Situation, from: ModeId, goal: Goal, way: Str) {
+// After it there has to be just the mark, and then any warning that's due.
+fn expect_shortest(
+  design: Design,
+  situation: Situation,
+  from: ModeId,
+  goal: Goal,
+  text: Str,
+  mark: Str = "",
+) {
+  names = warned_of(design, situation, from, goal)
+  ending = if names.is_empty() { Text(mark) } else { "{mark} changes the trip: {names.join(", ")}" }
+  way = text.strip_suffix(ending) else panic("{text} doesn't end with {ending}")
+  expect way.replace(" → ", " ") == labels(design, situation, from, goal).join(" ")
+
   var rest = "{way.replace(" → ", " ")} ", mode = from, presses = 0, has_arrived = false
   while not rest.is_empty() {
     input =
@@ -82,13 +114,7 @@ fn expect_directions(design: Design, from: ModeId, command: CommandId, way: Str,
   if fewest(design, :driving, from, goal) is not none {
     expect_shortest(design, :driving, from, goal, way)
   } else if fewest(design, :parked, from, goal) is not none {
-    expect_shortest(
-      design,
-      :parked,
-      from,
-      goal,
-      way.strip_suffix(mark) else panic("{way} isn't marked"),
-    )
+    expect_shortest(design, :parked, from, goal, way, mark: mark)
   } else {
     expect way == ""
   }
@@ -285,6 +311,8 @@ test "a test drive's goal has its true count, and Show me takes no more presses"
     tab.click("Show me")
     test_tabs.wait(10s)
     expect tab.count(css(".trail li")) == presses and tab.count(css(".refused")) == 0
+    expect tab.texts(css(".trail strong")).map(step => Text(step.cut(' ').1 else ""))
+      == labels(design, situation, the_map, :command(id))
     expect tab.has_text(css(".verdict"), "There's no shorter way.")
 
     showing = tab.texts(css(".mode-name"))

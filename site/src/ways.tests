@@ -1,7 +1,12 @@
 // The ways that the page gives in the example, worked out by hand.
+import json
 import test_tabs { BrowserTab, css, open_tab, wait }
+import ./rules/design { Command }
+import ./rules/example { example_design }
 
 with test_tabs
+
+const warnings = css("main .trip-warning")
 
 fn click_each(tab: BrowserTab, targets: [Str]) {
   for target in targets { tab.click(target) }
@@ -49,6 +54,11 @@ test "the ways from the map leave the trip alone, in Press counts and on the she
     expect in_counts(tab, command) == way.replace(" → ", " ")
     expect on_sheet(tab, command) == way
   }
+
+  expect tab.count(css(".paper .press-counts td")) == 40 * 4 and tab.count(warnings) == 0
+  tab.resize(1366, 2400)  // Only the rows in view are drawn.
+  look_up(tab, "")
+  expect tab.count(css(".counts .way")) == 40 and tab.count(warnings) == 0
 }
 
 test "so does a way from another mode" {
@@ -112,4 +122,77 @@ test "ways follow the marks at once, and with Undo" {
   expect in_counts(tab, "Cancel route") == "Star Knob Hold Back"
   click_each(tab, ["Undo", "Undo"])
   expect tab.texts(css(".counts td"))[4] == "Hold OK Knob Hold Back"
+}
+
+test "a way that has to change the trip has a warning, until the mark is undone" {
+  set_time_limit(120s)
+  tab = open_tab("/")
+  toggle_mark(tab, "Edit route")
+  expect in_counts(tab, "Avoid tolls") == "Hold OK Knob Star changes the trip: Edit route"
+  expect in_counts(tab, "Edit route") == "Hold OK Knob"
+  expect on_sheet(tab, "Avoid tolls") == "Hold OK → Knob → Star changes the trip: Edit route"
+  expect on_sheet(tab, "Edit route") == "Hold OK → Knob"
+  expect in_assign(tab, "Route options") == [
+    "Parked Hold OK Knob changes the trip: Edit route",
+    "Driving Hold OK Knob changes the trip: Edit route",
+    "Parked Map",
+    "Driving Map",
+  ]
+  expect tab.count(warnings) == 2
+  tab.click("Undo")
+  expect tab.count(warnings) == 0
+}
+
+test "a warning follows parked only, and names its commands in the way's order" {
+  set_time_limit(120s)
+  tab = open_tab("/")
+  for command in ["Open settings", "Open menu"] { toggle_mark(tab, command) }
+  warning = "changes the trip: Open menu, Open settings"
+  expect in_counts(tab, "Night colors") == "Menu Hold Knob OK parked only {warning}"
+  expect on_sheet(tab, "Night colors") == "Menu → Hold Knob → OK (parked only) {warning}"
+  expect in_assign(tab, "Settings")[..2] == ["Parked Menu Hold Knob {warning}", "Driving No way"]
+}
+
+test "the shortest way is given with its warning, though a longer one leaves the trip alone" {
+  tab = open_tab("/")
+  click_each(tab, ["Route options", "Map: Show map", "Empty this slot"])
+  expect in_assign(tab, "Route options")[2..]
+    == ["Parked OK changes the trip: Start guidance", "Driving OK changes the trip: Start guidance"]
+}
+
+test "a trap's parked way back isn't printed without its warning" {
+  set_time_limit(120s)
+  tab = open_tab("/")
+  toggle_mark(tab, "Finish typing")
+  tab.click("Print")
+  expect tab.texts(css(".paper .noted"))[0]
+    .contains("Parked, the way back is OK → Map. That changes the trip: Finish typing. If the car")
+}
+
+test "on a phone, the whole of each warning is in view, even with long names" {
+  set_time_limit(120s)
+  var design = example_design()
+  for id, command in copy design.commands {
+    if command.name == "Open menu" or command.name == "Open settings" {
+      name = command.name.replace(" ", "").pad_end(40, fill: 'W')
+      design.put_command(id, Command { ..command, name, changes_trip: true })
+    }
+  }
+
+  tab = open_tab("/")
+  tab.resize(360, 740)
+  tab.store(:local, "design", json.encode(design))
+  look_up(tab, "Night colors")
+  expect_warnings_in_view(tab, 1)
+  _ = in_assign(tab, "Settings")
+  expect_warnings_in_view(tab, 1)
+  tab.click("Print")
+  expect_warnings_in_view(tab, 5)
+}
+
+fn expect_warnings_in_view(tab: BrowserTab, count: Int) {
+  boxes = tab.bounding_boxes(warnings)
+  expect boxes.size == count
+  expect boxes.all(box => box.x >= 0.0 and box.x + box.width <= 350.0 and box.width >= 100.0)
+  expect not tab.overflows_horizontally(warnings) and not tab.overflows_horizontally(css("html"))
 }

@@ -12,7 +12,12 @@ pub spec fn is_stuck(design: Design, situation: Situation, mode: ModeId) -> Bool
 }
 
 // One of the presses, at whatever step, runs a command that changes the trip.
-pub spec fn changes_trip(design: Design, situation: Situation, from: ModeId, presses: [Input]) -> Bool {
+pub spec fn changes_trip(
+  design: Design,
+  situation: Situation,
+  from: ModeId,
+  presses: [Input],
+) -> Bool {
   if presses.is_empty() { return false }
   changes_trip(design, situation, from, presses[..presses.size - 1])
     or (ends_with(design, situation, from, presses) is some(id)

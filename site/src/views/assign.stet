@@ -1,12 +1,13 @@
 // The tab in which slots are filled, a mode at a time.
 import icons { Icon }
 import widgets/tabs
+import ../rules/counts
 import ../rules/design { ModeId, Situation, the_map }
 import ../state/place
 import ../state/workspace
 import ./cockpit { Cockpit }
 import ./display { Display }
-import ./keys { Way }
+import ./keys { TripWarning, Way }
 
 pub view Assign() {
   <div class="mode-bar">
@@ -62,8 +63,11 @@ view Ways(title: Str, from: ModeId, to: ModeId) {
     for situation in Situation.all {
       <p>
         <span class="muted">"{situation.label} "</span>
-        match workspace.survey.way_to_mode(to, from, situation) {
-          some(way) => <Way presses={way}/>
+        match counts.directions_to_mode(workspace.survey, to, from, situation) {
+          some(way) => <span>
+            <Way presses={way.presses}/>
+            <TripWarning commands={way.warning}/>
+          </span>
           none => <strong class.danger={to == the_map}>"No way"</strong>
         }
       </p>

@@ -1,11 +1,11 @@
 // Each finding in words, for the review panel and the printed sheet.
 import ../rules/controls { Input }
+import ../rules/counts
 import ../rules/design { CommandId, Design, ModeId, Situation, TaskId, the_map }
 import ../rules/fixes { Fix }
 import ../rules/habits
 import ../rules/review { Finding }
 import ../rules/survey { Survey }
-import ../rules/warnings
 import ./wording
 
 pub table Kind | label: Str     | tone: Literal {
@@ -51,13 +51,21 @@ pub fn detail(survey: Survey, finding: Finding) -> Text {
   match finding {
     :trap(_) => "No presses lead from here to the map, whether the car is parked or moving."
     :driving_trap(mode) => {
-      way = survey.way_to_mode(the_map, mode, :parked) else panic("it's no trap when parked")
-      "Parked, the way back is {wording.way(way)}. If the car pulls away first, every way back has a locked step."
+      way = counts.directions_to_mode(survey, the_map, mode, :parked)
+        else panic("it's no trap when parked")
+      warning = if way.warning.is_empty() {
+        ""
+      } else {
+        " That {wording.warning(design, way.warning)}."
+      }
+
+      "Parked, the way back is {wording.way(way.presses)}.{warning} If the car pulls away first, every way back has a locked step."
     }
     :costly_exit(mode) => {
-      way = survey.way_to_mode(the_map, mode, :driving) else panic("it's no trap while driving")
-      marked = warnings.trip_changes(design, :driving, mode, way).map(id => "“{design.commands[id].name}”")
-      "While driving, every way back changes the trip. The shortest is {wording.way(way)}, which runs {marked.join(" and ")}."
+      way = counts.directions_to_mode(survey, the_map, mode, :driving)
+        else panic("it's no trap while driving")
+      marked = way.warning.map(id => "“{design.commands[id].name}”")
+      "While driving, every way back changes the trip. The shortest is {wording.way(way.presses)}, which runs {marked.join(" and ")}."
     }
     :buried(command) => buried_detail(survey, command)
     :impossible(task) =>

@@ -17,3 +17,6 @@ kbd.held { background: var(--muted); }
 .urgent { color: light-dark(#b45f06, var(--glow-amber)); }
 .locked { color: light-dark(#6d4bc4, var(--glow-violet)); }
 .trip { color: light-dark(#b3261e, var(--glow-red)); }
+
+/* It has the text's own color, so that it loses nothing in black and white. */
+.trip-warning { display: block; font-size: max(0.9em, 9pt); white-space: normal; overflow-wrap: anywhere; }

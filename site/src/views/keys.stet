@@ -1,7 +1,9 @@
-// Small pieces that stand for a control, a run of presses or a command's marks.
+// Small pieces that stand for a control, a run of presses, its warning or a command's marks.
 import icons { Icon }
 import ../rules/controls { Control, Input }
-import ../rules/design { Command }
+import ../rules/design { Command, CommandId }
+import ../state/workspace
+import ./wording
 
 pub view ControlIcon(control: Control) {
   match control {
@@ -22,6 +24,13 @@ pub view Way(presses: List<Input>) {
       " "
     }
   </span>
+}
+
+// Follows a way, and draws nothing if that leaves the trip alone.
+pub view TripWarning(commands: List<CommandId>) {
+  if not commands.is_empty() {
+    " " <strong class="trip-warning">{wording.warning(workspace.design, commands)}</strong>
+  }
 }
 
 pub view Marks(command: Command) {

@@ -8,7 +8,7 @@ import ../state/choice { choice }
 import ../state/drive
 import ../state/place
 import ../state/workspace
-import ./keys { Marks, Way }
+import ./keys { Marks, TripWarning, Way }
 import ./mode_select { ModeSelect }
 import ./wording
 
@@ -98,6 +98,7 @@ view Cell(id: CommandId, from: ModeId, field: Str) {
     else => if counts.directions(workspace.survey, id, from) is some(way) {
       <Way presses={way.presses}/>
       if way.situation == :parked { <small class="muted">" parked only"</small> }
+      <TripWarning commands={way.warning}/>
     }
   }
 }

@@ -41,4 +41,9 @@ small { color: #555; font-size: 7.5pt; font-weight: 400; }
 
 @media screen and (width < 40rem) {
   .pad { grid-template: "map menu" "voice star" "back knob" "ok knob" / 1fr 1fr; }
+
+  /* The ways and their warnings stay in view. The table sets its columns' widths inline. */
+  .press-counts :global(:is(td, th)) { width: auto !important; min-width: 0 !important; padding-inline: 3px; white-space: normal; }
+  .press-counts :global(th:last-child) { width: 40% !important; }
+  .press-counts :global(td:first-child) { overflow-wrap: anywhere; }
 }

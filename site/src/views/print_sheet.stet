@@ -8,7 +8,7 @@ import ../rules/design { CommandId, ModeId, Situation, the_map }
 import ../rules/times { Setting }
 import ../state/workspace
 import ./finding_text
-import ./keys { ControlIcon, Marks }
+import ./keys { ControlIcon, Marks, TripWarning }
 import ./task_table { TaskTable }
 import ./wording
 
@@ -110,14 +110,14 @@ view ControlBox(mode: ModeId, control: Control) {
   </div>
 }
 
-data Line { id: Int, name: Text, parked: Text, driving: Text, way: Text }
+data Line { id: Int, name: Text, parked: Text, driving: Text }
 pub Line is fields.Fields
 
 const columns: List<Column> = [
   column("name", "Command", sortable: false),
   column("parked", "Parked", sortable: false, width: 80),
   column("driving", "Driving", sortable: false, width: 80),
-  column("way", "Shortest way", sortable: false, cell_class: "wrap"),
+  column("way", "Shortest way", cell_class: "wrap", has_data: false),
 ]
 
 fn line_for(id: CommandId) -> Line {
@@ -127,11 +127,6 @@ fn line_for(id: CommandId) -> Line {
     name: survey.design.commands[id].name,
     parked: wording.count(counts.count(survey, id, the_map, :parked)),
     driving: wording.count(counts.count(survey, id, the_map, :driving)),
-    way: match counts.directions(survey, id, the_map) {
-      some(way) if way.situation == :parked => "{wording.way(way.presses)} (parked only)"
-      some(way) => wording.way(way.presses)
-      none => ""
-    },
   }
 }
 
@@ -147,5 +142,15 @@ view Counts() {
     label="Presses from the map"
     empty="There are no commands."
     cards={false}
-  />
+  >
+    view cell(line, field) {
+      if field != "way" {
+        {@table.cell_text(line, field)}
+      } else if counts.directions(workspace.survey, CommandId(line.id), the_map) is some(way) {
+        {wording.way(way.presses)}
+        if way.situation == :parked { " (parked only)" }
+        <TripWarning commands={way.warning}/>
+      }
+    }
+  </data_table.Table>
 }

@@ -17,6 +17,10 @@ pub fn presses(count: Int) -> Text { count.with_noun("press", "presses") }
 
 pub fn way(inputs: [Input]) -> Text { inputs.map(input => input.label).join(" → ") }
 
+pub fn warning(design: Design, commands: [CommandId]) -> Text {
+  "changes the trip: {commands.map(id => design.commands[id].name).join(", ")}"
+}
+
 pub fn seconds(time: Tenths) -> Text { "{time / 10}.{time % 10} s" }
 
 pub fn time_and_presses(timed: TimedWay) -> Text {

@@ -14,7 +14,8 @@ spec fn with_lock(command: Command) -> Command {
 proof fn free_ways_are_kept(design: Design, locked: Design, from: ModeId, presses: [Input]) {
   require is_trip_locked(locked, design)
   claim is_allowed(locked, :driving, from, presses)
-    == (is_allowed(design, :driving, from, presses) and not changes_trip(design, :driving, from, presses))
+    == (is_allowed(design, :driving, from, presses)
+      and not changes_trip(design, :driving, from, presses))
   claim if is_allowed(locked, :driving, from, presses) {
     ends_in(locked, :driving, from, presses) == ends_in(design, :driving, from, presses)
   }
