@@ -101,21 +101,20 @@ pub spec fn has_shortest_to_commands(
   }
 }
 
-// Records a way unless one as good is known already, and returns whether it did.
-fn keep_better<K: Key + Copy + Owned>(
-  edit ways: Map<K, CountedWay>,
-  goal: K,
+// Ties go to the way that's tried first, so a better way mustn't take the old one's place in line.
+fn put_last(
+  edit ways: Map<ModeId, CountedWay>,
+  edit waiting: List<ModeId>,
+  mode: ModeId,
   take way: CountedWay,
-) -> Bool {
-  if ways.get(goal) is some(known) {
-    if known.is_as_good_as(way.presses.size, way.changes) { return false }
-
-    // Ties go to the way that's tried first, so a new one mustn't take the old one's place in line.
-    ways.retain((other, _) => other != goal)
+) {
+  if ways.has(mode) {
+    ways.retain((other, _) => other != mode)
+    waiting.retain(other => other != mode)
   }
 
-  ways[goal] = way
-  true
+  ways[mode] = way
+  waiting.push(mode)
 }
 
 // This is a breadth-first search, so the nearest modes come first in its result.
@@ -161,13 +160,18 @@ pub fn ways_to_modes(
       command = design.runs(mode, input, situation) else continue
       next = design.mode_after(mode, input, situation)
       changes = way.changes + Int(design.commands[command].changes_trip)
-      spec before = ways
-      if keep_better(edit ways, next, CountedWay { presses: way.presses + [input], changes }) {
-        proof a_new_mode_leaves_fewer(design.modes.keys(), before, ways, next)
-        prove is_better(design, ways, before)
-        waiting.retain(other => other != next)
-        waiting.push(next)
+      if ways.get(next) is some(known) and known.is_as_good_as(way.presses.size + 1, changes) {
+        continue
       }
+
+      spec before = ways
+      put_last(edit ways, edit waiting, next, CountedWay {
+        presses: way.presses + [input],
+        changes,
+      })
+
+      proof a_new_mode_leaves_fewer(design.modes.keys(), before, ways, next)
+      prove is_better(design, ways, before)
     }
   }
 
@@ -214,10 +218,12 @@ pub fn ways_to_commands(
 
       proof one_more_press(design, situation, from, way.presses, input)
       command = design.runs(mode, input, situation) else continue
-      _ = keep_better(edit ways, command, CountedWay {
-        presses: way.presses + [input],
-        changes: way.changes,
-      })
+      if ways.get(command) is some(known)
+          and known.is_as_good_as(way.presses.size + 1, way.changes) {
+        continue
+      }
+
+      ways[command] = CountedWay { presses: way.presses + [input], changes: way.changes }
     }
   }
 
