@@ -98,6 +98,20 @@ pub fn directions(survey: Survey, command: CommandId, from: ModeId) -> Direction
 
   claim if result is some(way) { warns_of(survey.design, from, way, lead_up(way.presses)) }
 
+  // Someone who follows the way never changes the trip unawares before its last press.
+  claim if result is some(way) {
+    every made in 1..way.presses.size {
+      if ends_with(survey.design, way.situation, from, way.presses[..made]) is some(id)
+          and survey.design.commands[id].changes_trip {
+        way.warning.has(id)
+      }
+    }
+  } by {
+    if result is some(way) {
+      warnings.names_what_is_run(survey.design, way.situation, from, lead_up(way.presses))
+    }
+  }
+
   situation: Situation = if survey.way_to_command(command, from, :driving) is none {
     :parked
   } else {

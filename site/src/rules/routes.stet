@@ -108,6 +108,19 @@ fn put_last(
   mode: ModeId,
   take way: CountedWay,
 ) {
+  claim every other: ModeId {
+    ways.get(other) == if other == mode { some(way) } else { (old ways).get(other) }
+  }
+
+  claim every other: ModeId {
+    waiting.has(other) == (other == mode or (old waiting).has(other))
+  }
+
+  claim if (old ways).get(mode) is some(known) {
+    total_presses(ways) == total_presses(old ways) - known.presses.size + way.presses.size
+      and total_changes(ways) == total_changes(old ways) - known.changes + way.changes
+  }
+
   if ways.has(mode) {
     ways.retain((other, _) => other != mode)
     waiting.retain(other => other != mode)

@@ -21,6 +21,25 @@ pub spec fn marked_commands(
   if is_new { earlier + [id] } else { earlier }
 }
 
+// Whoever makes the presses meets no change to the trip that wasn't named, and all that were.
+pub proof fn names_what_is_run(
+  design: Design,
+  situation: Situation,
+  from: ModeId,
+  presses: [Input],
+) {
+  claim every id: CommandId {
+    marked_commands(design, situation, from, presses).has(id)
+      == (design.commands.get(id)?.changes_trip == true and any made in 1..=presses.size {
+        ends_with(design, situation, from, presses[..made]) == id
+      })
+  }
+
+  if presses.size > 0 {
+    names_what_is_run(design, situation, from, presses[..presses.size - 1])
+  }
+}
+
 pub fn trip_changes(
   design: Design,
   situation: Situation,
