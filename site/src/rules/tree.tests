@@ -27,3 +27,19 @@ test "the tree has each mode that can be opened once, and a driver's at its true
     }
   }
 }
+
+fn along_branches(tree: [Branch], mode: ModeId) -> List<Input> {
+  branch = tree.first_where(it => it.to == mode) else return []
+  along_branches(tree, branch.from) + [branch.input]
+}
+
+test "the branches to a mode are the way that the plain model chooses" (seed: u32) {
+  design = model.crowded_design(seed)
+  for situation in Situation.all {
+    tree = branches(Survey(design), situation)
+    for mode, _ in design.modes {
+      way = model.chosen_way(design, situation, the_map, :mode(mode)) else continue
+      expect along_branches(tree, mode) == way
+    }
+  }
+}
