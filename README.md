@@ -13,7 +13,7 @@ It's written in Stet, whose pages are experimental. It has only been tried in Ch
 
 - **Assign:** choose a mode, and click a slot, or press, hold or turn a control on the wheel, to give it a command. Modes are added and edited here.
 - **All slots** has every mode side by side, and **Mode tree** draws how deep each lies and which are dead ends.
-- **Press counts** has each command's shortest way from any mode. Click a command to rename it, lock it, mark it as urgent or as changing the trip, or change where it leads.
+- **Press counts** has each command's shortest way from any mode, with a warning if it changes the trip. Click a command to rename it, lock it, mark it as urgent or as changing the trip, or change where it leads.
 - **Tasks** has each task's quickest way, parked and driving, and sets the five times. Click a task to change it. Drag a step by its handle, or press Enter there and use the arrow keys, to move it.
 - **Test drive** makes the wheel work, by pointer, touch or keys. Pick a command or a task as the goal and race the best way, or have it shown.
 - **Print** gives the mapping, the counts, the tasks, the times and the findings.
@@ -81,6 +81,8 @@ These are proved for every design, and for runs of presses of any length. The co
 7. **A task's time is that of a real way through it, and no way through it is quicker.** None that's as quick has fewer presses. A task has no way only if no presses get through it, and the step that's then given is the earliest that none get through. (timing.stet, survey.stet)
 8. **A task's way changes the trip only by its own steps, and a driver's never runs a locked command.** The marked commands that it runs are just the task's marked steps, in their order. (timing.stet)
 9. **Each task gets exactly the finding that's defined above,** or none. (`is_due` in review.stet)
+10. **No way that's as short changes the trip fewer times** than the one that's given to a command or a mode. A driver's way is compared with a driver's others, and a parked one with the parked ones. Which of the rest is given is only tested. (routes.stet, survey.stet, counts.stet)
+11. **A way for Press counts, the sheet or Assign has a warning exactly when it changes the trip.** The warning has just the marked commands of the presses that count, in the order in which they're first run, each once. (`directions` and `directions_to_mode` in counts.stet, warnings.stet)
 
 These are proved too:
 
@@ -105,10 +107,11 @@ These are proved too:
 
 ## What's only tested
 
-- All that the page draws, saves and prints. site/src/figures.tests opens four tangled designs, which have locked shortcuts and every kind of finding between them. It compares the counts, ways, bars, tree, tasks' times and findings on the page and the sheet with a slow, plain model's (rules/model.tests). The other page tests use answers worked out by hand, and only they read the explanation of a finding that isn't about a task.
-- That the claims mean what this file says. On generated designs, the counts, the tasks' times and the findings are compared with that model, which shares no code with the rules or their claims.
+- All that the page draws, saves and prints. site/src/figures.tests opens four tangled designs, which have locked shortcuts and every kind of finding between them. It compares the counts, ways, warnings, bars, tree, tasks' times and findings on the page and the sheet with a slow, plain model's (rules/model.tests). The other page tests use answers worked out by hand, and only they read the explanation of a finding that isn't about a task.
+- That the claims mean what this file says. On generated designs, the counts, the ways, the warnings, the tasks' times and the findings are compared with that model, which shares no code with the rules or their claims.
 - That tasks and times change no other finding and no fix, and how a typed time is read.
-- That marks change no finding but costly exits and tasks, and which commands a costly exit's explanation names.
+- That marks change no finding but costly exits and tasks, and which commands a finding's explanation names.
+- That a tie between ways goes to the earliest input, that the tree's branches and "Show me" follow the chosen way, and that warnings fit on a phone.
 - That Open and the forms agree about names, that a choice never passes to another mode, command or task (choices.tests), and that notices leave the limit's buttons clear (notices.tests).
 - The order of the findings, and that none is listed twice. The order of a bar's parts, and of a sorted column.
 - That the tree has no mode twice, and has each at its true depth, apart from the parked-only ones above.
