@@ -70,33 +70,37 @@ In Press counts, on the sheet and in Assign, a way that changes the trip is foll
 
 ## The rules, and what's proved
 
-These are proved for every design, and for runs of presses of any length. The code is in site/src/rules, where faults.stet and task_ways.stet say what each fault and each way through a task means without using the search.
+These are proved for every design, and for runs of presses of any length. The code is in site/src/rules, where faults.stet and task_ways.stet say what each fault and each way through a task means without using the search. A marked command is one that changes the trip.
 
-1. **Press counts are the true shortest paths.** A command's way does run it, no fewer presses can, and a command has no count only if no presses can run it. The same goes for the ways to modes. The worst case is the driving count from the farthest mode that can be opened and isn't a trap, and a bar counts each command once, under its true count. (routes.stet, survey.stet, counts.stet)
-2. **A locked command is never a step in a driving path,** not even the last. The way that's chosen for the table and the printed sheet is a driver's whenever a driver has one, and is otherwise marked as parked. (`is_allowed` in routes.stet, `directions` in counts.stet)
+1. **Press counts are the true shortest paths.** A command's way does run it, no fewer presses can, and a command has no count only if no presses can run it. The same goes for the ways to modes. The worst case is the driving count from the farthest mode that can be opened and isn't a trap, and each bar in Press counts has every command once, under its true count. (routes.stet, survey.stet, counts.stet)
+2. **A locked command is never a step in a driving path,** not even the last. The way that's chosen for Press counts and the sheet is a driver's whenever a driver has one, and is otherwise "parked only". (`is_allowed` in routes.stet, `directions` in counts.stet)
 3. **Every mode with no way back to the map is flagged,** whether that's always or only while driving, and no other mode is called a trap. (review.stet)
 4. **Every mode that a driver can leave for the map only by changing the trip is flagged as a costly exit,** and no other mode is. (review.stet, exits.stet)
 5. **Exactly the buried commands, the inconsistent slots and the things out of reach are flagged,** as they're defined above. An urgent command is buried exactly when its worst case isn't within the limit. Adding an empty mode never changes which slots are inconsistent. (`is_due` in review.stet, habits.stet, counts.stet)
-6. **An empty review can be trusted.** From every mode, a driver can then reach the map with no locked or marked command, and run each urgent command within the limit. Two modes that have a command share an input for it, deliberate slots aside. Every task can be done, and a driver can do each that isn't parked only within the limit. (review.stet)
+6. **If the review is empty, all of these hold.** (review.stet)
+   - From every mode, a driver has a way to the map that leaves the trip alone. It may be longer than the way back that's shown.
+   - From every mode, a driver can run each urgent command within the limit on presses. That way may change the trip.
+   - Two modes that have a command share an input for it, deliberate slots aside.
+   - Every task can be done. Unless it's parked only, a driver can do it within the limit on time.
 7. **A task's time is that of a real way through it, and no way through it is quicker.** None that's as quick has fewer presses. A task has no way only if no presses get through it, and the step that's then given is the earliest that none get through. (timing.stet, survey.stet)
 8. **A task's way changes the trip only by its own steps, and a driver's never runs a locked command.** The marked commands that it runs are just the task's marked steps, in their order. (timing.stet)
 9. **Each task gets exactly the finding that's defined above,** or none. (`is_due` in review.stet)
-10. **No way that's as short changes the trip fewer times** than the one that's given to a command or a mode. A driver's way is compared with a driver's others, and a parked one with the parked ones. Which of the rest is given is only tested. (routes.stet, survey.stet, counts.stet)
-11. **A way for Press counts, the sheet or Assign has a warning exactly when it changes the trip.** The warning has just the marked commands of the presses that count, in the order in which they're first run, each once. (`directions` and `directions_to_mode` in counts.stet, warnings.stet)
+10. **No way that's as short changes the trip fewer times** than the one that's given to a command or a mode. A longer way may change it less, and so may a parked way where a driver's is given. That a tie goes to the earliest input is only tested. (routes.stet, survey.stet, counts.stet)
+11. **In Press counts, on the sheet and in Assign, a way to a command or a mode has a warning exactly when it changes the trip.** The last press of a way to a command doesn't count. The warning names just the marked commands that the counted presses run, in their order, each once. The sheet's "Back to the map" is only a count, and has no warning even if that way changes the trip. (`directions` and `directions_to_mode` in counts.stet, warnings.stet)
 
 These are proved too:
 
 - A press runs the command on its slot, unless that's locked and the car is moving. It then stays put, opens the command's mode or goes back to the parent, as the command says. A press that runs nothing goes nowhere. (design.stet)
 - A design always has its map, and never refers to a missing mode or command. Filling a slot changes no other, saving a mode or a command changes no other, and deleting one does what's said above and no more. Emptying all the slots keeps the modes and commands. None of these changes the design's name, its limit or its times. (design.stet)
 - Saving or deleting a task changes nothing else, and setting a time changes no other. No other edit changes a task, except for the gaps and the starting mode that are described above. (design.stet, times.stet)
-- When a command's form takes in another tab's change, it takes the lock too, unless the lock was edited in the form. That forms do take changes in is only tested. (drafts.stet)
-- Each step of a test drive runs the command, and shows the mode, that the search expects. (replay.stet)
+- When a command's open form is updated with another tab's change, it gets that tab's "Lock it while driving", unless that switch was changed in the form. That open forms are updated at all is only tested. (drafts.stet)
+- A press in the test drive runs the same command, and leads to the same mode, as it does in the press counts. (replay.stet)
 - An attempt at a task has the true time of its presses and the step that's truly due. It ends at the first press that finishes the task or changes the trip out of turn, and names that press's command if it failed. (attempt.stet)
-- Counting a step at the first press that runs it when it's due loses no way through a task. (task_ways.stet)
-- Each branch of the tree is a press that opens its mode, and is marked as locked exactly when it would be refused. Every mode that can be opened has a branch, apart from the map. (tree.stet)
+- A task's step counts as done at the first press that runs it when it's due. Waiting for a later press would never find another way through. (task_ways.stet)
+- Each branch of Mode tree is a press that opens its mode, and has a lock exactly when that press would be refused. Every mode that can be opened has a branch, apart from the map. (tree.stet)
 - The searches, the review, the worst case and the bars always end, and never panic. The other proofs are about calls that return.
 
-**The proofs stop at the rules' answers.** None says that a view asks about the right mode, parked or driving, or that it draws the answer that it got.
+**What's proved is the working out, and not what's on the screen.** That the page asks about the right mode, parked or driving, and then draws or prints the answer that it got, is only tested.
 
 ## What's checked at run time
 
