@@ -38,3 +38,39 @@ Each of these was seen, and README.md allows it or is silent.
 4. **Should the test drive warn?** In that same design, count from Route options and play Zoom in. It runs Start guidance, and says only "There's no shorter way". It says the same to someone who gets to Avoid highways by Navigate home in the example.
 5. **Should a replaced design outlast another tab's change?** The question before New or Open says "Undo brings it back until you close or reload the page". Replace a design with a blank one, and raise the limit in a second tab. Undo is then off, and the old design is gone for good. README.md says so, but the question doesn't.
 6. **Should Open refuse a field that it doesn't know?** A file that was edited by hand to say `locked` for `is_locked` opens with no notice and nothing locked, and Keyboard's driving trap is no longer flagged.
+
+## 2027-01-08, a second review, at a27329d
+
+Two more small bugs were found: a moved step that isn't saved, and a choice that's forgotten. No count, finding, fix or time was wrong. The code hasn't changed since the review above, so its two bugs are still open.
+
+### What was tried
+
+All of it was on the built page, in Chromium, and in places that the review above left out.
+
+- Forty random variations of the example were compared with a model written for this review: inconsistent slots and their explanations, commands on no slot, the cells and colors of All slots, and Mode tree's depths and ways back. Nothing differed.
+- In each, fixes were applied until none was offered, 561 in all. Each cleared its finding, named the commands and inputs that it filled, changed no deliberate slot, and made no count greater. They never went round in a circle.
+- Twenty-five random attempts at tasks, with random times, matched the model at every press. None of those failed, so a failing one was tried by hand. So was changing or replacing the design during "Show me".
+- A task's form: 20 steps, moving them by mouse, touch and keys, dragging out of the form, Escape, and Ctrl+Z. Sorting, searching and scrolling Press counts. Long presses by mouse and touch in Assign.
+- Downloading under odd names and opening the result, opening one file twice, and printing in dark mode with a form open.
+
+### Bugs
+
+**1. A step that's moved by the keys goes back to its old place on Save, with no warning.**
+
+- Input: in the example, open Tasks and click Drive to a charger. On the handle of Find a charger, press Enter, and then the down arrow twice. The form now shows Next item, Next item, Find a charger, Choose place, Start guidance. Click Save.
+- Right answer: the task is saved in the order that's shown, or the form stays open and says that the move isn't finished. README.md says "press Enter there and use the arrow keys, to move it", and that's what was done.
+- What happened: the form closed with no notice, and the task still began with Find a charger. Leaving the handle by Tab drops the move too. It's kept only after a second Enter, which neither README.md nor any visible text mentions. The only signs are that the row looks raised, and that the steps keep their old numbers.
+
+**2. "Count from" goes back to Map whenever Press counts is left.**
+
+- Input: in the example, open Press counts and count from Traffic. Click Assign, and then Press counts again. Or rename Traffic in Assign before coming back, or leave by a row's "Show on the wheel".
+- Right answer: it still counts from Traffic. README.md says that "the mode that's showing and the one that counts are from each stay with what was chosen, even if it's renamed". A mode can be renamed or deleted only in Assign, so someone with one browser tab never sees that hold for "Count from".
+- What happened: it counted from Map each time, so Cancel route went from 4 presses to 3 with no change to the design. The field does say Map, and no work is lost. But a designer who changes a slot and comes back to see the effect may take that for an improvement.
+
+### For the owner to decide
+
+Each of these was seen, and README.md allows it or is silent.
+
+1. **Should the fix for a mode that can't be opened avoid a command that changes the trip?** In the example, empty Star and Hold OK in Map, and OK in Results. The fix for "Route preview can't be opened" is to put Navigate home on Hold Menu in Results, though Route overview and Choose place open it harmlessly. Six ways on the sheet then have "changes the trip: Navigate home", which is the harm that the ticket was about.
+2. **Should a fix say when it would raise a worse finding?** In the example, set the driving limit to 10.0, and put Finish typing on Hold Map in Results. The fix for "Finish typing moves in Results" puts that locked command on OK, and moves Choose place to a hold. Drive to a charger goes from 9.3 s to 10.1 s, and is then flagged as too long. The advice gives no hint of it.
+3. **Should a click outside a form throw away what's in it?** Add a task, give it a name and 20 steps, and click beside the form. It closes with no question, and Undo can't bring it back.
