@@ -159,7 +159,7 @@ test "a file's limit may be the largest number, which can't be raised" {
   expect tab.has_text(css(".limit"), wording.presses(Int.max_value() - 1))
 }
 
-fn empty_slots(tab: BrowserTab, mode: Str, slots: [Text]) {
+pub fn empty_slots(tab: BrowserTab, mode: Str, slots: [Text]) {
   tab.click(css("[role=tab]", text: mode))
   for slot in slots {
     for target in [copy slot, "Empty this slot"] { tab.click(target) }
@@ -189,7 +189,7 @@ fn put_cancel_on_hold_back(tab: BrowserTab, mode: Str) {
   tab.press("enter")
 }
 
-fn titles(tab: BrowserTab) -> List<Text> { tab.texts(css(".finding .title")) }
+pub fn titles(tab: BrowserTab) -> List<Text> { tab.texts(css(".finding .title")) }
 
 test "a mode whose only way back is Cancel route is a costly exit, until that's unmarked" {
   set_time_limit(120s)
