@@ -2,7 +2,7 @@
 // these, so none of them may call the search or the review.
 import ./controls { Input }
 import ./design { CommandId, Design, Mode, ModeId, Situation, Task, the_map }
-import ./routes { ends_in, ends_with, is_allowed }
+import ./routes { ends_in, ends_with, is_allowed, lead_up }
 import ./task_ways { is_way_through, time_taken }
 
 // No run of presses, however long, leads from the mode to the map.
@@ -57,6 +57,17 @@ pub spec fn is_within(design: Design, command: CommandId, mode: ModeId, most: In
   opaque
   any presses: List<Input> {
     presses.size <= most and ends_with(design, :driving, mode, presses) == command
+  }
+}
+
+// A driver can do that with no change to the trip before the last press.
+pub spec fn is_freely_within(design: Design, command: CommandId, mode: ModeId, most: Int) -> Bool {
+  opaque
+  any presses: List<Input> {
+    presses.size <= most
+      and ends_with(design, :driving, mode, presses) == command
+      and is_allowed(design, :driving, mode, presses)
+      and not changes_trip(design, :driving, mode, lead_up(presses))
   }
 }
 
@@ -163,14 +174,14 @@ pub spec fn is_excused(design: Design, mode: ModeId, input: Input) -> Bool {
   design.slot(mode, input) is some(slot) and slot.is_deliberate
 }
 
-// Whatever is showing when the car pulls away, the driver can get to the map without changing the
-// trip, and can run each urgent command within the limit.
+// Whatever is showing when the car pulls away, the driver can get to the map, and can run each
+// urgent command within the limit, without changing the trip on the way to either.
 pub spec fn is_safe_to_drive(design: Design) -> Bool {
   every mode, _ in design.modes {
     not is_stuck(design, :driving, mode)
       and can_leave_freely(design, mode)
       and every id, command in design.commands {
-        if command.is_urgent { is_within(design, id, mode, design.urgent_limit) }
+        if command.is_urgent { is_freely_within(design, id, mode, design.urgent_limit) }
       }
   }
 }

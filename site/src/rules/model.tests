@@ -216,6 +216,16 @@ pub fn free_modes(design: Design) -> Set<ModeId> {
   free
 }
 
+// Whether a driver can run the command in `most` presses or fewer, with no marked command before
+// it. It tries every run of presses.
+pub fn has_harmless_way(design: Design, from: ModeId, command: CommandId, most: Int) -> Bool {
+  most > 0 and Input.all.any(input => {
+    (ran, next) = press(design, :driving, from, input) else return false
+    ran == command
+      or (not design.commands[ran].changes_trip and has_harmless_way(design, next, command, most - 1))
+  })
+}
+
 pub fn tenths(design: Design, input: Input, from: ModeId, to: ModeId) -> Int {
   own = if input.label.starts_with("Hold") {
     design.times.hold

@@ -1,3 +1,4 @@
+import random
 import ./design { Command }
 import ./model
 import ./small {
@@ -56,6 +57,37 @@ test "marks change no other finding" (seed: u32) {
   }
 
   expect review_of(design).filter(it => it is not :costly_exit(_)) == review_of(unmarked)
+}
+
+// The sound design with a few marks, urgent commands and slots changed, so that its review is
+// often still empty.
+fn nearly_sound_design(seed: u32) -> Design {
+  var dice = random.new(seed), design = sound_design()
+  design.urgent_limit = 2 + dice.below(3)
+  for id, command in copy design.commands {
+    is_urgent = command.is_urgent or (not command.is_locked and dice.below(8) == 0)
+    design.put_command(id, Command { ..command, is_urgent, changes_trip: dice.below(3) == 0 })
+  }
+
+  for _ in 0..dice.below(4) {
+    (mode, input) = (ModeId(dice.below(4)), [Input.map, :back, :menu][dice.below(3)])
+    design.assign(mode, input, design.commands.keys().get(dice.below(10)))
+    design.set_deliberate(mode, input, true)
+  }
+
+  design
+}
+
+test "with an empty review, each urgent command has a harmless way from every mode" (seed: u32) {
+  design = nearly_sound_design(seed)
+  if not review_of(design).is_empty() { return }
+  for id, command in design.commands {
+    for mode, _ in design.modes {
+      if command.is_urgent {
+        expect model.has_harmless_way(design, mode, id, design.urgent_limit)
+      }
+    }
+  }
 }
 
 test "an urgent command may be at the limit, and no deeper" {
