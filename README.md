@@ -1,6 +1,6 @@
 # Steering Wheel Button Map
 
-A page for fitting a car's navigation commands onto six buttons and a knob. It works out the shortest way to every command, and flags traps, costly exits, inconsistent buttons and urgent commands that are buried too deep. It also times whole tasks against a driving limit. It opens on an example of nine modes, forty commands and three tasks, with six faults left in it to find.
+A page for fitting a car's navigation commands onto six buttons and a knob. It works out the shortest way to every command, and flags traps, costly exits, inconsistent buttons and urgent commands that are buried too deep or can't be reached in time without changing the trip. It also times whole tasks against a driving limit. It opens on an example of nine modes, forty commands and three tasks, with six faults left in it to find.
 
     stet run --watch    # serves it at http://127.0.0.1:8080, and needs Node 22.15 or later
     stet test           # some of the tests need Chromium
@@ -30,10 +30,11 @@ These were decided here, or by the owner in answer to a question.
 - A short press, a long press and one click of the knob each count as one press. The knob can also be pressed and held, so a mode has sixteen slots.
 - A command stays put, opens a mode, or goes back. Going back leads to the mode's fixed parent. There's no history of screens, and no cursor in a list.
 - A mode is checked for a way back while driving even if it opens only when parked, since the car can pull away while it's showing.
-- A command can be marked as one that **changes the trip**, as "Cancel route" does. Older files and saves have nothing marked. Marks help to choose a way, as the next section says. They change no press count or worst case, and no finding but the next and those about tasks.
+- A command can be marked as one that **changes the trip**, as "Cancel route" does. Older files and saves have nothing marked. Marks help to choose a way, as the next section says. They change no press count or worst case, and no finding but costly exits, costly ways and those about tasks.
 - A mode is a **costly exit** if it has a way back to the map while driving, but every such way runs a marked command at some step. It isn't a trap. These findings come right after the traps, in the modes' order, and each gives the driving way back and the marked commands on it.
 - A fix for a trap or a costly exit is offered only if it leaves that mode with a driving way back that runs no marked command.
 - An urgent command is **buried** if, while driving, it can't be run within the limit (two presses at first) from some mode. Traps and modes that can't be opened are left out of that, since they have findings of their own.
+- An urgent command that isn't buried has a **costly way** if, from one of those same modes, every driving way to it within the limit changes the trip. The last press doesn't count. These findings come right after the buried commands, in the commands' order, and each gives the limit and names the modes. They're offered a fix as buried commands are, but never one that would bury the command.
 - A slot is **inconsistent** if its input has another command in more than half of the modes where that input is filled, or if its mode lacks that command on the input where it's commonest. A tie goes to the earlier mode. Only these findings can be dismissed as deliberate.
 - "Fill in the slots that most modes share", and the green in All slots, go by more than half of all the modes.
 - A mode is **out of reach** if no presses open it from the map, even when parked. A command is, if it's on no slot, or if it isn't locked but can be run from the map only when parked. An urgent one of that last kind is called buried instead. A command that's only in a mode that can't be opened has no finding of its own, unless it's urgent.
@@ -62,7 +63,7 @@ In Press counts, on the sheet and in Assign, a way that changes the trip is foll
 - There are five **times**, each in tenths of a second from 0.1 to 60.0. At first a short press takes 1.0, the knob's included, a hold 1.8, and a click of the knob, which is a turn either way, 0.5. Each press that changes the mode, even the last, adds 1.2 for reading the screen. The driving limit is 12.0.
 - A time is saved at Enter, or when its field is left. One that's refused leaves the old time in place. A comma may stand for the point.
 - A **way** through a task runs its steps in order from its starting mode, with any other presses before or between them. A press does one step at most. It may run a command that changes the trip only if that's the step that's due. A driving way runs no locked command. The way that's shown is the quickest, and of equally quick ones it has the fewest presses. Both ways are shown even if the task is parked only.
-- A task gets the first of these findings that applies, and only the first if it's parked only: it **can't be done**, it **can't be done while driving**, or it **takes too long while driving**, which means more than the limit. The first two give the earliest step that no way gets through, and the third gives the time, the limit and the way. They follow the buried commands, in the tasks' order, have no fix, and can't be called deliberate.
+- A task gets the first of these findings that applies, and only the first if it's parked only: it **can't be done**, it **can't be done while driving**, or it **takes too long while driving**, which means more than the limit. The first two give the earliest step that no way gets through, and the third gives the time, the limit and the way. They follow the costly ways, in the tasks' order, have no fix, and can't be called deliberate.
 - Tasks and times change no press count, no other finding, and no fix that's suggested.
 - Deleting a command leaves a **gap** at each step that had it, and no new command takes its place. The task can't be done until the gap is filled or removed, but it can be saved, downloaded and opened meanwhile. A task whose starting mode is deleted starts from the map. Emptying all the slots keeps tasks and times. Older files and saves have no tasks, and the first times.
 - When a task is the test drive's goal, picking it, "Start over", and switching between parked and driving all go to its starting mode. Every press costs its time, even an empty or refused one. Changing the trip out of turn fails the attempt. Once it's done or has failed, the wheel still works, but the result stands. "Show me" stops if a change makes another way the quickest while it's playing.
@@ -75,11 +76,11 @@ These are proved for every design, and for runs of presses of any length. The co
 1. **Press counts are the true shortest paths.** A command's way does run it, no fewer presses can, and a command has no count only if no presses can run it. The same goes for the ways to modes. The worst case is the driving count from the farthest mode that can be opened and isn't a trap, and each bar in Press counts has every command once, under its true count. (routes.stet, survey.stet, counts.stet)
 2. **A locked command is never a step in a driving path,** not even the last. The way that's chosen for Press counts and the sheet is a driver's whenever a driver has one, and is otherwise "parked only". (`is_allowed` in routes.stet, `directions` in counts.stet)
 3. **Every mode with no way back to the map is flagged,** whether that's always or only while driving, and no other mode is called a trap. (review.stet)
-4. **Every mode that a driver can leave for the map only by changing the trip is flagged as a costly exit,** and no other mode is. (review.stet, exits.stet)
-5. **Exactly the buried commands, the inconsistent slots and the things out of reach are flagged,** as they're defined above. An urgent command is buried exactly when its worst case isn't within the limit. Adding an empty mode never changes which slots are inconsistent. (`is_due` in review.stet, habits.stet, counts.stet)
+4. **Every mode that a driver can leave for the map only by changing the trip is flagged as a costly exit,** and no other mode is. (review.stet, free_ways.stet)
+5. **Exactly the buried commands, the costly ways, the inconsistent slots and the things out of reach are flagged,** as they're defined above. An urgent command is buried exactly when its worst case isn't within the limit. Adding an empty mode never changes which slots are inconsistent. (`is_due` in review.stet, habits.stet, counts.stet)
 6. **If the review is empty, all of these hold.** (review.stet)
    - From every mode, a driver has a way to the map that leaves the trip alone. It may be longer than the way back that's shown.
-   - From every mode, a driver can run each urgent command within the limit on presses. That way may change the trip.
+   - From every mode, a driver can run each urgent command within the limit on presses, without changing the trip before the last press. That way may be longer than the one that's shown.
    - Two modes that have a command share an input for it, deliberate slots aside.
    - Every task can be done. Unless it's parked only, a driver can do it within the limit on time.
 7. **A task's time is that of a real way through it, and no way through it is quicker.** None that's as quick has fewer presses. A task has no way only if no presses get through it, and the step that's then given is the earliest that none get through. (timing.stet, survey.stet)
@@ -114,7 +115,7 @@ These are proved too:
 - All that the page draws, saves and prints. site/src/figures.tests opens four tangled designs, which have locked shortcuts and every kind of finding between them. It compares the counts, ways, warnings, bars, tree, tasks' times and findings on the page and the sheet with a slow, plain model's (rules/model.tests). The other page tests use answers worked out by hand, and only they read the explanation of a finding that isn't about a task.
 - That the claims mean what this file says. On generated designs, the counts, the ways, the warnings, the tasks' times and the findings are compared with that model, which shares no code with the rules or their claims.
 - That tasks and times change no other finding and no fix, and how a typed time is read.
-- That marks change no finding but costly exits and tasks, and which commands a finding's explanation names.
+- That marks change no finding but costly exits, costly ways and tasks, and which commands and modes a finding's explanation names.
 - That a tie between ways goes to the earliest input, that the tree's branches and "Show me" follow the chosen way, and that warnings fit on a phone.
 - That Open and the forms agree about names, that a choice never passes to another mode, command or task (choices.tests), and that notices leave the limit's buttons clear (notices.tests).
 - The order of the findings, and that none is listed twice. The order of a bar's parts, and of a sorted column.

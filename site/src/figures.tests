@@ -38,7 +38,7 @@ test "between them, the designs have each case that a view could get wrong" {
   expect designs.any(it => it.urgent_limit != 2)
   found = designs.flat_map(model.findings)
   expect found.any(it => it is :trap(_)) and found.any(it => it is :driving_trap(_))
-  expect found.any(it => it is :costly_exit(_))
+  expect found.any(it => it is :costly_exit(_)) and found.any(it => it is :costly_way(_))
   expect found.any(it => it is :odd(_, _)) and found.any(it => it is :moved(_, _))
   expect found.any(it => it is :buried(_)) and found.any(it => it is :behind_lock(_))
   expect found.any(it => it is :never_opened(_)) and found.has(:unassigned)
@@ -238,6 +238,8 @@ fn title(design: Design, finding: Finding) -> Text {
     :driving_trap(mode) => "{design.modes[mode].name} has no way back while driving"
     :costly_exit(mode) => "{design.modes[mode].name} has no way back without changing the trip"
     :buried(command) => "{design.commands[command].name} is urgent, but too far away"
+    :costly_way(command) =>
+      "{design.commands[command].name} is urgent, but getting to it changes the trip"
     :impossible(task) => "{design.tasks[task].name} can't be done"
     :undrivable(task) => "{design.tasks[task].name} can't be done while driving"
     :too_slow(task) => "{design.tasks[task].name} takes too long while driving"

@@ -81,6 +81,18 @@ pub spec fn is_buried(design: Design, command: CommandId) -> Bool {
     and any mode: ModeId { is_too_far(design, command, mode) }
 }
 
+pub spec fn is_costly_from(design: Design, command: CommandId, mode: ModeId) -> Bool {
+  is_driver_mode(design, mode) and not is_freely_within(design, command, mode, design.urgent_limit)
+}
+
+// It's urgent and near enough, but from some mode every way within the limit changes the trip.
+pub spec fn is_costly_way(design: Design, command: CommandId) -> Bool {
+  design.commands.has(command)
+    and design.commands[command].is_urgent
+    and not is_buried(design, command)
+    and any mode: ModeId { is_costly_from(design, command, mode) }
+}
+
 pub spec fn can_be_done(design: Design, situation: Situation, task: Task) -> Bool {
   opaque
   any presses: List<Input> { is_way_through(design, situation, task, presses) }

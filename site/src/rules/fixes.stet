@@ -1,9 +1,8 @@
 // Suggests a change for a finding, by trying a few likely ones and reviewing each result.
 import ./controls { Input }
 import ./design { CommandId, Design, ModeId, the_map }
-import ./exits { has_free_exit }
 import ./habits
-import ./review { Finding, review, too_far_from }
+import ./review { Finding, costly_from, review, too_far_from }
 import ./survey { Survey }
 
 // No fix that's suggested takes a command out of a mode, unlocks one, or changes a deliberate slot.
@@ -41,11 +40,13 @@ pub fn suggest(survey: Survey, finding: Finding) -> Fix? {
 
     // One kind of bad exit isn't mended by turning it into another.
     if finding is :trap(mode) | :driving_trap(mode) | :costly_exit(mode)
-        and not has_free_exit(after, mode) {
+        and not after.has_free_exit(mode) {
       continue
     }
 
+    // Nor is a costly way mended by burying its command.
     left = review(after)
+    if finding is :costly_way(command) and left.has(:buried(command)) { continue }
     if not left.has(finding) and left.size < fewest { (best, fewest) = (copy fix, left.size) }
   }
 
@@ -65,6 +66,8 @@ fn candidates(survey: Survey, finding: Finding) -> List<Fix> {
       fills(design, best_exit(survey, mode) else return [], [mode])
     :buried(command) =>
       fills(design, command, [the_map]) + fills(design, command, too_far_from(survey, command))
+    :costly_way(command) =>
+      fills(design, command, [the_map]) + fills(design, command, costly_from(survey, command))
     :odd(mode, input) => restorations(design, mode, input)
     :moved(mode, input) => {
       command = design.assigned(mode, input) else return []
@@ -85,7 +88,7 @@ fn candidates(survey: Survey, finding: Finding) -> List<Fix> {
 // Of the ways out that leave the trip alone, the one that the most modes have.
 fn best_exit(survey: Survey, mode: ModeId) -> CommandId? {
   design = survey.design
-  can_go_back = has_free_exit(survey, design.modes[mode].parent)
+  can_go_back = survey.has_free_exit(design.modes[mode].parent)
   exits = design.commands.filter((_, command) => {
     not command.is_locked
       and not command.changes_trip

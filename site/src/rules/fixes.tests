@@ -32,6 +32,35 @@ test "a commoner exit that's marked gives way to going back, if the parent's own
   expect suggest(Survey(design), :costly_exit(preview)) is none
 }
 
+test "a costly way isn't offered a fix that would bury its command" {
+  var design = Design("House")
+  (list, attic, stairs) = (ModeId(1), ModeId(2), ModeId(3))
+  (open, cancel, leave, climb) = (CommandId(0), CommandId(1), CommandId(2), CommandId(3))
+  design.put_mode(attic, "Attic", the_map, :list)
+  design.put_mode(list, "List", the_map, :list)
+  design.put_command(open, Command { name: "Open list", effect: :opens(list) })
+  design.put_command(cancel, Command {
+    name: "Cancel",
+    effect: :opens(the_map),
+    changes_trip: true,
+  })
+
+  design.put_command(leave, Command { name: "Leave", effect: :goes_back, is_urgent: true })
+  design.assign(the_map, :ok, open)
+  design.assign(the_map, :back, leave)
+  design.assign(list, :star, cancel)
+  expect suggest(Survey(design), :costly_way(leave)) == :fill(leave, :back, [list])
+
+  // That would now open the attic, which is two presses from the map.
+  design.put_mode(stairs, "Stairs", the_map, :list)
+  design.put_command(climb, Command { name: "Climb down", effect: :opens(stairs) })
+  design.assign(attic, :ok, climb)
+  design.assign(stairs, :star, cancel)
+  design.put_mode(list, "List", attic, :list)
+  expect review(Survey(design)).has(:costly_way(leave))
+  expect suggest(Survey(design), :costly_way(leave)) is none
+}
+
 test "nothing is suggested for a full mode, or for an urgent command that's locked" {
   var design = sound_design()
   for input in Input.all { design.assign(preview, input, mute) }

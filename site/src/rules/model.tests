@@ -222,7 +222,8 @@ pub fn has_harmless_way(design: Design, from: ModeId, command: CommandId, most: 
   most > 0 and Input.all.any(input => {
     (ran, next) = press(design, :driving, from, input) else return false
     ran == command
-      or (not design.commands[ran].changes_trip and has_harmless_way(design, next, command, most - 1))
+      or (not design.commands[ran].changes_trip
+        and has_harmless_way(design, next, command, most - 1))
   })
 }
 
@@ -294,6 +295,11 @@ pub fn counted_modes(design: Design) -> List<ModeId> {
   })
 }
 
+pub fn costly_modes(design: Design, command: CommandId) -> List<ModeId> {
+  counted_modes(design)
+    .filter(mode => not has_harmless_way(design, mode, command, design.urgent_limit))
+}
+
 pub fn worst(design: Design, command: CommandId) -> Int? {
   var most = 0
   for mode in counted_modes(design) {
@@ -344,6 +350,14 @@ pub fn findings(design: Design) -> List<Finding> {
   for id, command in design.commands {
     is_near = worst(design, id) is some(most) and most <= design.urgent_limit
     if command.is_urgent and not is_near { found.push(:buried(id)) }
+  }
+
+  for id, command in design.commands {
+    if command.is_urgent
+        and not found.has(:buried(id))
+        and not costly_modes(design, id).is_empty() {
+      found.push(:costly_way(id))
+    }
   }
 
   for id, task in design.tasks {

@@ -1,11 +1,10 @@
 // What's wrong with a design.
 import ./controls { Input }
 import ./design { CommandId, Design, ModeId, Picture, Situation, TaskId, the_map }
-import ./exits
 import ./faults {
-  breaks_habit, can_be_done, is_away_from_home, is_buried, is_costly_exit, is_cut_off,
-  is_driver_mode, is_excused, is_in_time, is_on_no_slot, is_openable, is_stuck, is_too_far,
-  is_within,
+  breaks_habit, can_be_done, is_away_from_home, is_buried, is_costly_exit, is_costly_from,
+  is_costly_way, is_cut_off, is_driver_mode, is_excused, is_in_time, is_on_no_slot, is_openable,
+  is_stuck, is_too_far, is_within,
 }
 import ./habits
 import ./survey { Survey }
@@ -17,6 +16,7 @@ pub type Finding =
   | driving_trap(ModeId)    // Some do when parked, but none while driving.
   | costly_exit(ModeId)     // Some do while driving, but only by changing the trip.
   | buried(CommandId)       // It's urgent, and too many presses away from some mode.
+  | costly_way(CommandId)   // It's near enough, but from some mode only by changing the trip.
   | impossible(TaskId)      // There's no way through it, even when parked.
   | undrivable(TaskId)      // There is when parked, but not while driving.
   | too_slow(TaskId)        // A driver's quickest way is over the limit.
@@ -35,6 +35,7 @@ pub spec fn is_due(design: Design, finding: Finding) -> Bool {
       and not is_stuck(design, :parked, mode)
     :costly_exit(mode) => is_costly_exit(design, mode)
     :buried(command) => is_buried(design, command)
+    :costly_way(command) => is_costly_way(design, command)
     :impossible(id) => design.tasks.get(id) is some(task) and not can_be_done(design, :parked, task)
     :undrivable(id) => design.tasks.get(id) is some(task)
       and not task.is_parked_only
@@ -79,6 +80,10 @@ pub fn review(survey: Survey) -> List<Finding> {
     result.has(:buried(command)) == is_buried(survey.design, command)
   }
 
+  claim every command: CommandId {
+    result.has(:costly_way(command)) == is_costly_way(survey.design, command)
+  }
+
   // "Nothing to flag" is never a false comfort, whichever modes the rules above leave out.
   claim if result.is_empty() { faults.is_safe_to_drive(survey.design) }
 
@@ -92,6 +97,7 @@ pub fn review(survey: Survey) -> List<Finding> {
   found = traps(survey)
     + costly_exits(survey)
     + buried_commands(survey)
+    + costly_ways(survey)
     + failed_tasks(survey)
     + inconsistencies(survey.design)
     + unopened_modes(survey)
@@ -156,7 +162,7 @@ fn costly_exits(survey: Survey) -> List<Finding> {
           and is_costly_exit(survey.design, done))
     }
 
-    if has_way_back(survey, mode, :driving) and not exits.has_free_exit(survey, mode) {
+    if has_way_back(survey, mode, :driving) and not survey.has_free_exit(mode) {
       found.push(:costly_exit(mode))
     }
   }
@@ -177,6 +183,31 @@ fn buried_commands(survey: Survey) -> List<Finding> {
     }
 
     if command.is_urgent and not too_far_from(survey, id).is_empty() { found.push(:buried(id)) }
+  }
+
+  found
+}
+
+fn costly_ways(survey: Survey) -> List<Finding> {
+  claim every finding: Finding {
+    result.has(finding)
+      == (finding is :costly_way(command) and is_costly_way(survey.design, command))
+  }
+
+  var found = List<Finding>()
+  for id, command in survey.design.commands {
+    invariant every finding: Finding {
+      found.has(finding)
+        == (finding is :costly_way(done)
+          and not _rest.has(done)
+          and is_costly_way(survey.design, done))
+    }
+
+    if command.is_urgent
+        and too_far_from(survey, id).is_empty()
+        and not costly_from(survey, id).is_empty() {
+      found.push(:costly_way(id))
+    }
   }
 
   found
@@ -340,6 +371,16 @@ pub fn too_far_from(survey: Survey, command: CommandId) -> List<ModeId> {
   claim every mode: ModeId { result.has(mode) == is_too_far(survey.design, command, mode) }
 
   driver_modes(survey).filter(mode => not is_within_limit(survey, command, mode))
+}
+
+// The driver's modes from which no way within that limit leaves the trip alone.
+pub fn costly_from(survey: Survey, command: CommandId) -> List<ModeId> {
+  claim every mode: ModeId {
+    result.has(mode) == is_costly_from(survey.design, command, mode)
+  }
+
+  driver_modes(survey)
+    .filter(mode => survey.free_way(command, mode, survey.design.urgent_limit) is none)
 }
 
 fn is_within_limit(survey: Survey, command: CommandId, mode: ModeId) -> Bool {

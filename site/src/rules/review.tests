@@ -40,13 +40,16 @@ fn mark(edit design: Design, id: CommandId) {
 test "an exit is costly only if every driving way changes the trip, at whatever step" {
   var design = sound_design()
   mark(edit design, show_map)
-  expect review_of(design) == []
+
+  // Going back is a free exit, though it's too long a way to Mute.
+  expect review_of(design) == [:costly_way(mute)]
 
   // Going back now ends in Search. Preview's Finish is unmarked, but it's locked.
   design.assign(search, :back, none)
-  expect review_of(design) == [:costly_exit(search), :costly_exit(results), :costly_exit(preview)]
+  expect review_of(design)
+    == [:costly_exit(search), :costly_exit(results), :costly_exit(preview), :costly_way(mute)]
   design.put_command(finish, Command { ..design.commands[finish], is_locked: false })
-  expect review_of(design) == []
+  expect review_of(design) == [:costly_way(mute)]
 }
 
 test "marks change no other finding" (seed: u32) {
@@ -56,7 +59,8 @@ test "marks change no other finding" (seed: u32) {
     unmarked.put_command(id, Command { ..command, changes_trip: false })
   }
 
-  expect review_of(design).filter(it => it is not :costly_exit(_)) == review_of(unmarked)
+  expect review_of(design).filter(it => it is not :costly_exit(_) | :costly_way(_))
+    == review_of(unmarked)
 }
 
 // The sound design with a few marks, urgent commands and slots changed, so that its review is
@@ -88,6 +92,30 @@ test "with an empty review, each urgent command has a harmless way from every mo
       }
     }
   }
+}
+
+test "a way is costly from just the modes that the plain model gives" (seed: u32) {
+  design = if each(true, false) { model.crowded_design(seed) } else { nearly_sound_design(seed) }
+  survey = Survey(design)
+  for id, _ in design.commands {
+    expect costly_from(survey, id) == model.costly_modes(design, id)
+  }
+}
+
+test "a harmless way has to be within the limit, and open to a driver" {
+  var design = sound_design()
+  for id in [show_map, mute] { mark(edit design, id) }
+
+  // Preview's Finish is unmarked, but it's locked.
+  for (limit, modes) in [(2, [results, preview][..]), (3, [preview][..])] {
+    design.urgent_limit = limit
+    expect review_of(design) == [:costly_way(mute)] and costly_from(Survey(design), mute) == modes
+  }
+
+  design.urgent_limit = Int.max_value()
+  expect review_of(design) == []
+  design.urgent_limit = 1
+  expect review_of(design) == [:buried(mute)]
 }
 
 test "an urgent command may be at the limit, and no deeper" {

@@ -1,7 +1,9 @@
 // A design, with the shortest ways from each of its modes and the quickest through each of its
 // tasks. Every count and time on the page is read from here.
 import ./controls { Input }
-import ./design { CommandId, Design, ModeId, Situation, TaskId }
+import ./design { CommandId, Design, ModeId, Situation, TaskId, the_map }
+import ./faults { can_leave_freely, is_freely_within }
+import ./free_ways { are_free_ways }
 import ./routes {
   CountedWay, ends_in, ends_with, is_allowed, lead_up, times_changed, ways_to_commands,
   ways_to_modes,
@@ -16,10 +18,14 @@ pub type Survey {
   pub readonly design: Design,
   parked: Map<ModeId, Ways>,
   driving: Map<ModeId, Ways>,
+  free: Map<ModeId, Map<ModeId, CountedWay>>,
   timings: Map<TaskId, Timings>,
 }
   // The ways are always those of this very design.
   claim covers(@parked, @design, :parked) and covers(@driving, @design, :driving)
+  claim every from, _ in @design.modes {
+    @free.get(from) is some(ways) and are_free_ways(ways, @design, from)
+  }
   claim covers_tasks(@timings, @design)
 
 spec fn covers(table: Map<ModeId, Ways>, design: Design, situation: Situation) -> Bool {
@@ -81,6 +87,7 @@ pub fn Survey.new(design: Design) -> Survey {
     design,
     parked: from_each_mode(design, :parked),
     driving: from_each_mode(design, :driving),
+    free: free_ways.from_each_mode(design),
     timings: through_each_task(design),
   }
 }
@@ -155,6 +162,40 @@ pub fn Survey.way_to_mode(self, mode: ModeId, from: ModeId, situation: Situation
   }
 
   @ways(from, situation).to_modes.get(mode)?.presses
+}
+
+// Whether a driver can get back to the map without changing the trip.
+pub fn Survey.has_free_exit(self, from: ModeId) -> Bool {
+  require @design.modes.has(from)
+  claim result == can_leave_freely(@design, from)
+
+  @free[from].has(the_map)
+}
+
+// A driver's way to a command that has `most` presses or fewer, and leaves the trip alone until the
+// last.
+pub fn Survey.free_way(self, command: CommandId, from: ModeId, most: Int) -> List<Input>? {
+  require @design.modes.has(from)
+  claim (result is not none) == is_freely_within(@design, command, from, most)
+
+  ways = @free[from]
+  for mode, way in ways {
+    invariant every other, known in ways {
+      _rest.has(other)
+        or known.presses.size >= most
+        or every input: Input { @design.runs(other, input, :driving) != command }
+    }
+
+    if way.presses.size >= most { continue }
+    last =
+      Input.all.first_where(input => @design.runs(mode, input, :driving) == command) else continue
+    presses = way.presses + [last]
+    proof free_ways.one_last_press(@design, from, way.presses, last, presses, most)
+    return presses
+  }
+
+  proof free_ways.no_free_way_is_missed(@design, from, ways, command, most)
+  none
 }
 
 // The quickest way through a task, or the step that stops it.

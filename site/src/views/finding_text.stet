@@ -12,6 +12,7 @@ pub table Kind | label: Str     | tone: Literal {
   trap         | "Trap"         | "danger"
   costly_exit  | "Costly exit"  | "danger"
   buried       | "Buried"       | "danger"
+  costly_way   | "Costly way"   | "danger"
   task         | "Task"         | "danger"
   inconsistent | "Inconsistent" | "warning"
   out_of_reach | "Out of reach" | "muted"
@@ -22,6 +23,7 @@ pub fn kind(finding: Finding) -> Kind {
     :trap(_) | :driving_trap(_) => :trap
     :costly_exit(_) => :costly_exit
     :buried(_) => :buried
+    :costly_way(_) => :costly_way
     :impossible(_) | :undrivable(_) | :too_slow(_) => :task
     :odd(_, _) | :moved(_, _) => :inconsistent
     :behind_lock(_) | :never_opened(_) | :unassigned => :out_of_reach
@@ -34,6 +36,8 @@ pub fn title(design: Design, finding: Finding) -> Text {
     :driving_trap(mode) => "{design.modes[mode].name} has no way back while driving"
     :costly_exit(mode) => "{design.modes[mode].name} has no way back without changing the trip"
     :buried(command) => "{design.commands[command].name} is urgent, but too far away"
+    :costly_way(command) =>
+      "{design.commands[command].name} is urgent, but getting to it changes the trip"
     :impossible(task) => "{design.tasks[task].name} can't be done"
     :undrivable(task) => "{design.tasks[task].name} can't be done while driving"
     :too_slow(task) => "{design.tasks[task].name} takes too long while driving"
@@ -68,6 +72,10 @@ pub fn detail(survey: Survey, finding: Finding) -> Text {
       "While driving, every way back changes the trip. The shortest is {wording.way(way.presses)}, which runs {marked.join(" and ")}."
     }
     :buried(command) => buried_detail(survey, command)
+    :costly_way(command) => {
+      modes = review.costly_from(survey, command).map(mode => design.modes[mode].name).join(", ")
+      "The limit while driving is {wording.presses(design.urgent_limit)}. From {modes}, every way within it changes the trip."
+    }
     :impossible(task) =>
       "Even when parked, no way gets through {blocked_step(survey, task, :parked)}."
     :undrivable(task) =>

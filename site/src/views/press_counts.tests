@@ -3,7 +3,7 @@ import test_tabs { BrowserTab, css, open_tab }
 with test_tabs
 
 // The parked, driving and worst counts of one command, and then its way.
-fn row(tab: BrowserTab, name: Str) -> List<Text> {
+pub fn row(tab: BrowserTab, name: Str) -> List<Text> {
   tab.type(css("input[type=search]"), name)
   tab.press("enter")
   tab.texts(css(".figure")) + tab.texts(css(".counts kbd"))

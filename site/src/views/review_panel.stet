@@ -99,6 +99,7 @@ fn mode_to_show(finding: Finding) -> ModeId? {
       | :moved(mode, _) => mode
     :buried(command) | :behind_lock(command) =>
       workspace.design.modes.keys().first_where(id => workspace.design.modes[id].offers(command))
+    :costly_way(command) => review.costly_from(workspace.survey, command).first()
     :impossible(_) | :undrivable(_) | :too_slow(_) | :unassigned => none
   }
 }

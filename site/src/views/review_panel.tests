@@ -196,8 +196,11 @@ test "a mode whose only way back is Cancel route is a costly exit, until that's 
   tab = open_tab("/")
   put_cancel_on_hold_back(tab, "Settings")
   title = "Settings has no way back without changing the trip"
-  expect titles(tab).size == 6 and titles(tab)[1] == title
-  expect tab.texts(css(".finding .status"))[..3] == ["Trap", "Costly exit", "Buried"]
+  expect titles(tab).size == 9 and titles(tab)[1] == title
+
+  // The ways from there to the other three urgent commands run Cancel route too.
+  expect tab.texts(css(".finding .status"))[..6]
+    == ["Trap", "Costly exit", "Buried", "Costly way", "Costly way", "Costly way"]
   expect tab.texts(css(".trapped")) == ["Keyboard"]
 
   tab.click(css(".title", text: title))
@@ -225,11 +228,12 @@ test "a locked way back doesn't excuse a costly one, which is listed after the t
 
 test "a longer way back will do, if it leaves the trip alone" {
   tab = open_tab("/")
-  before = titles(tab)
+  var expected = titles(tab)
+  expected.insert(3, "Report hazard is urgent, but getting to it changes the trip")
   empty_slots(tab, "Route options", ["Map: Show map", "Back: Go back"])
-  expect titles(tab) == before
+  expect titles(tab) == expected
   empty_slots(tab, "Route options", ["Menu: Open menu"])
-  expect titles(tab).size == 8 and titles(tab)[4] == "Skip the tolls can't be done"
+  expect titles(tab).size == 9 and titles(tab)[5] == "Skip the tolls can't be done"
   expect titles(tab)[2] == "Route options has no way back without changing the trip"
 }
 

@@ -17,8 +17,10 @@ proof fn a_clear_design_is_safe(design: Design) {
     prove not is_due(design, :costly_exit(mode))
   }
 
-  prove every command, _ in design.commands { not is_buried(design, command) } by {
-    prove not is_due(design, :buried(command))
+  prove every command, _ in design.commands {
+    not is_buried(design, command) and not is_costly_way(design, command)
+  } by {
+    prove not is_due(design, :buried(command)) and not is_due(design, :costly_way(command))
   }
 }
 

@@ -76,7 +76,7 @@ spec fn is_counted(
   }
 }
 
-proof fn one_more_press(
+pub proof fn one_more_press(
   design: Design,
   situation: Situation,
   from: ModeId,
