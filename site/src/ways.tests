@@ -169,6 +169,22 @@ test "a trap's parked way back isn't printed without its warning" {
     .contains("Parked, the way back is OK → Map. That changes the trip: Finish typing. If the car")
 }
 
+test "each count of a way back on the sheet is followed by its own way's warning" {
+  set_time_limit(120s)
+  tab = open_tab("/")
+  click_each(tab, ["Route options", "Map: Show map", "Empty this slot", "Print"])
+  expect tab.texts(css(".paper .exit"))[4..6] == [
+    "Back to the map: 1 press parked, 1 press driving",
+    "Back to the map: 1 press parked (changes the trip: Start guidance), 1 press driving (changes the trip: Start guidance)",
+  ]
+
+  tab.click("Undo")
+  toggle_mark(tab, "Finish typing")
+  tab.click("Print")
+  expect tab.texts(css(".paper .exit"))[2]
+    == "Back to the map: 2 presses parked (changes the trip: Finish typing), NO WAY driving"
+}
+
 test "on a phone, the whole of each warning is in view, even with long names" {
   set_time_limit(120s)
   var design = example_design()
