@@ -131,11 +131,31 @@ test "the printed sheet's counts, ways and ways back are true" with test_tabs {
     expect_directions(design, the_map, id, cells[4 * row + 3], " (parked only)")
   }
 
-  expect tab.texts(css(".paper .exit"))[1..] == design.modes.keys()[1..].map(mode => {
-    back =
-      Situation.all.map(it => fewest(design, it, mode, :mode(the_map)).map(in_words) else "NO WAY")
-    "Back to the map: {back[0]} parked, {back[1]} driving"
+  expect tab.texts(css(".paper .exit"))[1..] == ways_back(design)
+}
+
+fn way_back(design: Design, situation: Situation, mode: ModeId) -> Text {
+  presses = fewest(design, situation, mode, :mode(the_map)) else return "NO WAY {situation.name}"
+  names = warned_of(design, situation, mode, :mode(the_map))
+  warning = if names.is_empty() { "" } else { " (changes the trip: {names.join(", ")})" }
+  "{in_words(presses)} {situation.name}{warning}"
+}
+
+fn ways_back(design: Design) -> List<Text> {
+  design.modes.keys()[1..].map(mode => {
+    "Back to the map: {way_back(design, :parked, mode)}, {way_back(design, :driving, mode)}"
   })
+}
+
+// Here many ways back change the trip, some more than once, and some only while driving.
+test "a way back on the sheet has a warning exactly when it changes the trip" with test_tabs {
+  set_time_limit(120s)
+  tab = open_on(Design("Blank"), "Print")
+  for seed in 0..30 {
+    design = model.crowded_design(u32(seed))
+    tab.store(:local, "design", json.encode(design))
+    expect tab.texts(css(".paper .exit"))[1..] == ways_back(design)
+  }
 }
 
 fn bar(design: Design, situation: Situation, from: ModeId) -> List<Text> {
