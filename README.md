@@ -53,7 +53,7 @@ This goes for every way to a command or a mode: in Press counts, on the sheet, i
 
 Press counts and the sheet have one way for each command. It's a driver's whenever a driver has one, even if a parked one would leave the trip alone.
 
-In Press counts, on the sheet and in Assign, a way that changes the trip is followed by a **warning**, such as "changes the trip: Edit route". It names the commands of the presses that count, in their order, each once, and comes after any "parked only". The sheet also has the findings, so an explanation names those commands too if its way back changes the trip.
+In Press counts, on the sheet and in Assign, a way that changes the trip is followed by a **warning**, such as "changes the trip: Edit route". It names the commands of the presses that count, in their order, each once, and comes after any "parked only". Each count in the sheet's "Back to the map" is followed by its own way's warning, in parentheses. The sheet also has the findings, so an explanation names those commands too if its way back changes the trip.
 
 **Open question for the owner:** should a longer way that leaves the trip alone be given in place of a shorter one that changes it? For now it isn't, since the brief and rule 1 below promise the shortest way, and the ticket that asked for these ways didn't lift that. To see it, empty the slot for a press of Map in Route options. The way back is then OK, with "changes the trip: Start guidance", though Menu, Map would harm nothing.
 
@@ -87,7 +87,7 @@ These are proved for every design, and for runs of presses of any length. The co
 8. **A task's way changes the trip only by its own steps, and a driver's never runs a locked command.** The marked commands that it runs are just the task's marked steps, in their order. (timing.stet)
 9. **Each task gets exactly the finding that's defined above,** or none. (`is_due` in review.stet)
 10. **No way that's as short changes the trip fewer times** than the one that's given to a command or a mode. A longer way may change it less, and so may a parked way where a driver's is given. That a tie goes to the earliest input is only tested. (routes.stet, survey.stet, counts.stet)
-11. **In Press counts, on the sheet and in Assign, a way to a command or a mode has a warning exactly when it changes the trip.** The last press of a way to a command doesn't count. The warning names just the marked commands that the counted presses run, in their order, each once. The sheet's "Back to the map" is only a count, and has no warning even if that way changes the trip. (`directions` and `directions_to_mode` in counts.stet, warnings.stet)
+11. **In Press counts, on the sheet and in Assign, a way to a command or a mode has a warning exactly when it changes the trip.** The last press of a way to a command doesn't count. The warning names just the marked commands that the counted presses run, in their order, each once. That includes the ways behind the sheet's "Back to the map". Mode tree's way back is only a count, and has no warning. (`directions` and `directions_to_mode` in counts.stet, warnings.stet)
 
 These are proved too:
 

@@ -185,6 +185,22 @@ test "each count of a way back on the sheet is followed by its own way's warning
     == "Back to the map: 2 presses parked (changes the trip: Finish typing), NO WAY driving"
 }
 
+test "on a phone, a way back's warning wraps, even with a long name" {
+  var design = example_design()
+  for id, command in copy design.commands {
+    if command.name == "Finish typing" {
+      design.put_command(id, Command { ..command, name: "W".repeat(40), changes_trip: true })
+    }
+  }
+
+  tab = open_tab("/")
+  tab.resize(360, 740)
+  tab.store(:local, "design", json.encode(design))
+  tab.click("Print")
+  box = tab.bounding_box(css(".paper .exit strong"))
+  expect box.x >= 0.0 and box.x + box.width <= 350.0
+}
+
 test "on a phone, the whole of each warning is in view, even with long names" {
   set_time_limit(120s)
   var design = example_design()

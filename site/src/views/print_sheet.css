@@ -17,6 +17,8 @@ small { color: #555; font-size: 7.5pt; font-weight: 400; }
 .legend { display: flex; flex-wrap: wrap; gap: 2pt 18pt; margin-top: 3pt; }
 .times { margin-bottom: 4pt; break-after: avoid; }
 .mode { margin-top: 11pt; break-inside: avoid; }
+.exit { overflow-wrap: anywhere; }
+.exit strong { color: black; font-size: 9pt; }
 .noted { margin-top: 4pt; overflow-wrap: anywhere; break-inside: avoid; }
 .target { display: inline-block; }
 

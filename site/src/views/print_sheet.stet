@@ -41,7 +41,7 @@ pub view PrintSheet() {
     </p>
     for id, mode in design.modes {
       <section class="mode">
-        <h2>{mode.name} <small class="exit">{ways_back(id)}</small></h2>
+        <h2>{mode.name} <small class="exit"><WaysBack mode={id}/></small></h2>
         <div class="pad">
           for control in Control.all { <ControlBox mode={id} control={control}/> }
         </div>
@@ -73,16 +73,25 @@ pub view PrintSheet() {
   </article>
 }
 
-fn ways_back(mode: ModeId) -> Text {
-  if mode == the_map { return "Every drive starts here" }
-  ways = Situation.all.map(
-    situation => match workspace.survey.way_to_mode(the_map, mode, situation) {
-      some(way) => "{wording.presses(way.size)} {situation.name}"
-      none => "NO WAY {situation.name}"
-    }
-  )
+view WaysBack(mode: ModeId) {
+  if mode == the_map {
+    "Every drive starts here"
+  } else {
+    "Back to the map: " <WayBack mode={mode} situation={:parked}/>
+    ", " <WayBack mode={mode} situation={:driving}/>
+  }
+}
 
-  "Back to the map: {ways.join(", ")}"
+view WayBack(mode: ModeId, situation: Situation) {
+  match counts.directions_to_mode(workspace.survey, the_map, mode, situation) {
+    some(way) => {
+      "{wording.presses(way.presses.size)} {situation.name}"
+      if not way.warning.is_empty() {
+        " " <strong>"({wording.warning(workspace.design, way.warning)})"</strong>
+      }
+    }
+    none => "NO WAY {situation.name}"
+  }
 }
 
 view ControlBox(mode: ModeId, control: Control) {

@@ -209,7 +209,8 @@ test "a mode whose only way back is Cancel route is a costly exit, until that's 
   expect tab.texts(css(".advice")) == ["Put “Show map” on Map in Settings."]
   expect tab.is_visible("Go to Settings") and not tab.is_visible("It's deliberate")
   tab.click("Print")
-  expect tab.texts(css(".paper .exit"))[8] == "Back to the map: 1 press parked, 1 press driving"
+  expect tab.texts(css(".paper .exit"))[8]
+    == "Back to the map: 1 press parked (changes the trip: Cancel route), 1 press driving (changes the trip: Cancel route)"
   expect tab.texts(css(".paper .noted"))[1] == "{title}. {detail}"
 
   for target in ["Press counts", "Edit Cancel route", "It changes the trip", "Save"] {
