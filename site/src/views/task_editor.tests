@@ -81,6 +81,24 @@ test "steps are reordered, changed and removed, and the start and the switch are
   expect ways(tab)[0] == charger_way and tab.is_disabled("Undo")
 }
 
+// The form shows Find a charger third, but it hasn't been put down.
+fn open_with_lifted_step() -> BrowserTab {
+  tab = open_tasks()
+  tab.click("Edit task Drive to a charger")
+  tab.press_in("Move Find a charger", "enter")
+  for _ in 0..2 { tab.press("down") }
+  tab
+}
+
+test "Save keeps a step that's still lifted where it's shown" {
+  set_time_limit(120s)
+  tab = open_with_lifted_step()
+  tab.click("Save")
+  expect outlines(tab)[0]
+    == "From Map: Next item, Next item, Find a charger, Choose place, Start guidance"
+  expect ways(tab)[1].starts_with("13.2 s, 8 presses")
+}
+
 test "a step can be dragged" {
   tab = open_tasks()
   tab.click("Edit task Skip the tolls")
