@@ -1,4 +1,5 @@
 import json
+import random
 import test_tabs { BrowserTab, css }
 import ../rules/design { Command, CommandId, ModeId }
 import ../rules/example { example_design }
@@ -97,6 +98,59 @@ test "Save keeps a step that's still lifted where it's shown" {
   expect outlines(tab)[0]
     == "From Map: Next item, Next item, Find a charger, Choose place, Start guidance"
   expect ways(tab)[1].starts_with("13.2 s, 8 presses")
+}
+
+// What's done between moving a lifted step and Save.
+type Ending = nothing | enter | escape | tab_on | tab_back | click_away | focus_away | other_tab
+
+fn Ending.make(self, tab: BrowserTab) {
+  match self {
+    :nothing => {}
+    :enter | :escape => tab.press(@name)
+    :tab_on => tab.press("tab")
+    :tab_back => tab.press("shift+tab")
+    :click_away => tab.click(css("dialog h2"))
+    :focus_away => tab.focus("Name")
+    :other_tab => {
+      var design = example_design()
+      design.urgent_limit = 3
+      tab.store(:local, "design", json.encode(design))
+    }
+  }
+}
+
+test "however a step is lifted and left, only Escape takes back its move" {
+  set_time_limit(240s)
+  tab = open_tasks()
+  steps: List<Text> = [
+    "Type an address", "Next letter", "Enter letter", "Finish typing", "Choose place",
+    "Start guidance",
+  ]
+  var dice = random.new(1), wrong = List<(Text, Ending)>()
+  for lift in ["enter", "space", "click"] {
+    for ending in Ending.all {
+      from = dice.below(steps.size)
+      to = (from + 1 + dice.below(steps.size - 1)) % steps.size
+      tab.store(:local, "design", json.encode(example_design()))
+      tab.click("Edit task Enter an address")
+      handle = "Move {steps[from]}"
+      if lift == "click" { tab.click(handle) } else { tab.press_in(handle, lift) }
+      for _ in 0..(to - from).abs() {
+        tab.press(if to > from { "down" } else { "up" })
+      }
+
+      ending.make(tab)
+      tab.click("Save")
+
+      var wanted = copy steps
+      if ending != :escape { wanted.insert(to, wanted.remove(from)) }
+      if outlines(tab)[2] != "From Map, parked only: {wanted.join(", ")}" {
+        wrong.push((lift, ending))
+      }
+    }
+  }
+
+  expect wrong == []
 }
 
 test "a step can be dragged" {
