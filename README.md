@@ -14,7 +14,7 @@ It's written in Stet, whose pages are experimental. It has only been tried in Ch
 - **Assign:** choose a mode, and click a slot, or press, hold or turn a control on the wheel, to give it a command. Modes are added and edited here.
 - **All slots** has every mode side by side, and **Mode tree** draws how deep each lies and which are dead ends.
 - **Press counts** has each command's shortest way from any mode, with a warning if it changes the trip. Click a command to rename it, lock it, mark it as urgent or as changing the trip, or change where it leads.
-- **Tasks** has each task's quickest way, parked and driving, and sets the five times. Click a task to change it. Drag a step by its handle, or press Enter there and use the arrow keys, to move it.
+- **Tasks** has each task's quickest way, parked and driving, and sets the five times. Click a task to change it. To move a step, drag its handle, or press Enter there and use the arrow keys. Enter puts it down, and Escape puts it back. Save, Tab or leaving the list in any other way keeps it where it's shown.
 - **Test drive** makes the wheel work, by pointer, touch or keys. Pick a command or a task as the goal and race the best way, or have it shown.
 - **Print** gives the mapping, the counts, the tasks, the times and the findings.
 - **Review** is always there. It explains each finding, and offers a fix when it can find one.

@@ -1,7 +1,8 @@
 // The part of a task's form in which its steps are added, changed, reordered and removed.
+import browser
 import icons { Icon }
 import unicode
-import extra/sortable { Sortable }
+import extra/sortable
 import widgets/combobox { Combobox }
 import ../rules/design { CommandId, most_steps }
 import ../rules/drafts { StepRow, TaskDraft }
@@ -14,16 +15,40 @@ pub view StepList(edit draft: TaskDraft) {
     if edit @draft.rows.first_where(row => row.id == id) is some(row) { row.command = command }
   }
 
-  <div class="steps" role="group" aria-label="Steps" tabindex="-1">
+  fn move_step(move: sortable.Move<Int>) { move.apply(edit @draft.rows, row => row.id) }
+
+  live lists = [copy @draft.rows]
+  live board = sortable.board(@lists, row => row.id, name_of, on.move: move_step(value))
+
+  // The move of a step that's lifted, and that no pointer is dragging.
+  live unfinished = if @board.is_pressed { none } else { @board.planned }
+
+  // The list cancels a move when its handle is left, so the order that's shown is kept first.
+  fn keep_move() {
+    if @unfinished is some(move) { move_step(move) }
+  }
+
+  // A click on the handle is a real drop, so a screen reader isn't told that the move was canceled.
+  action put_down() {
+    skip if running
+
+    if document.active_element?.as<HTMLElement>() is some(handle) { await handle.click() }
+  }
+
+  // The list hears these before any handler in the markup could.
+  task finish_moves {
+    window.on_keydown(
+      key => if key.key == "Tab" and @unfinished is not none { put_down() },
+      capture: true,
+    )
+    window.on_click(_ => keep_move(), capture: true)
+    await until false
+  }
+
+  <div class="steps" role="group" aria-label="Steps" tabindex="-1" on.focusout={keep_move()}>
     <span>"Steps"</span>
-    <Sortable
-      items={@draft.rows}
-      id={row => row.id}
-      name={name_of}
-      label="Steps in order"
-      by_handle_only
-      on.move={value.apply(edit @draft.rows, row => row.id)}
-    >
+    <MoveHint is_lifted={@board.planned is not none} is_dragged={@board.is_pressed}/>
+    <sortable.Column board={@board} index={0} label="Steps in order" by_handle_only>
       view row(step) {
         at = @draft.rows.find_where(row => row.id == step.id) else return
         <StepFields
@@ -33,7 +58,7 @@ pub view StepList(edit draft: TaskDraft) {
           on.remove={@draft.rows.retain(row => row.id != step.id)}
         />
       }
-    </Sortable>
+    </sortable.Column>
     if @draft.rows.size < most_steps {
       <StepAdder on.add={@draft.add_step(value)}/>
     } else {
@@ -43,6 +68,21 @@ pub view StepList(edit draft: TaskDraft) {
 }
 
 fn name_of(row: StepRow) -> Text { wording.step(workspace.design, row.command) }
+
+// The hints share one place, so that nothing shifts under the pointer when they change.
+view MoveHint(is_lifted: Bool, is_dragged: Bool) {
+  <small class="move-hint" class.lifted={is_lifted}>
+    <span class="muted" class.shown={not is_lifted}>
+      "To move a step, drag its handle, or press Enter there and use the arrow keys."
+    </span>
+    <span class.shown={is_lifted and is_dragged}>
+      "Let go to put the step down. Escape cancels."
+    </span>
+    <span class.shown={is_lifted and not is_dragged}>
+      "Press Enter, or tap its new place, to put the step down. Escape cancels."
+    </span>
+  </small>
+}
 
 view StepFields(number: Int, command: CommandId?, on.choose: CommandId?, on.remove) {
   <span class="step">

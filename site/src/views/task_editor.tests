@@ -100,6 +100,20 @@ test "Save keeps a step that's still lifted where it's shown" {
   expect ways(tab)[1].starts_with("13.2 s, 8 presses")
 }
 
+const lifted_hint = "Press Enter, or tap its new place, to put the step down. Escape cancels."
+
+test "a lifted step has a hint until Enter or Tab puts it down, or Escape puts it back" {
+  set_time_limit(120s)
+  (key, first, news) =
+    each(("enter", "25", "Dropped"), ("tab", "25", "Dropped"), ("escape", "18", "Canceled"))
+  tab = open_with_lifted_step()
+  expect tab.is_visible(lifted_hint)
+  save_button = tab.bounding_box("Save")
+  tab.press(key)
+  expect not tab.is_visible(lifted_hint) and tab.bounding_box("Save") == save_button
+  expect tab.value("Step 1") == first and tab.has_text(css(".steps [aria-live]"), news)
+}
+
 // What's done between moving a lifted step and Save.
 type Ending = nothing | enter | escape | tab_on | tab_back | click_away | focus_away | other_tab
 
