@@ -2,8 +2,10 @@
 // passes to another that gets its id, however that comes about.
 import json
 import test_tabs { BrowserTab, css, open_tab }
-import ./rules/design { Command, CommandId, Design, ModeId, Task, TaskId, the_map }
+import ./rules/design { Command, CommandId, Design, Effect, ModeId, Task, TaskId, the_map }
+import ./rules/example { example_design }
 import ./rules/small { sound_design }
+import ./views/file_actions { choose_file }
 
 const mode = ModeId(4)
 const opener = CommandId(8)
@@ -97,6 +99,42 @@ test "nor does a choice in an open form pass to a new mode" with test_tabs {
   expect tab.value(field) != "0"
   for design in Story.deleted_then_new.saves() { save(tab, design) }
   expect tab.value(field) == "0"
+}
+
+fn saved(tab: BrowserTab) -> Design? { json.try_decode<Design>(try tab.stored(:local, "design")) }
+
+test "Settings, chosen in a form, becomes Phone only by being renamed" with test_tabs {
+  set_time_limit(120s)
+  (traffic, settings, recenter) = (ModeId(7), ModeId(8), CommandId(9))
+  var file = example_design()
+  is_renamed = each(false, true)
+  if not is_renamed {
+    file.remove_mode(settings)
+    file.urgent_limit = 3
+  }
+
+  file.put_mode(settings, "Phone", ModeId(6), :switches)
+  (tab, other) = (open_tab("/"), open_tab("/"))
+  (place_name, opener_name, field, choice) = each(
+    ("Press counts", "Edit Recenter", "On the screen, it", "Opens Settings"),
+    ("Traffic", "Edit this mode", "Going back leads to", "Settings"),
+  )
+  for target in [place_name, opener_name] { tab.click(target) }
+  tab.type(field, choice)
+  chosen = tab.value(field)
+  choose_file(other, json.encode(file).bytes)
+  other.click("Replace")
+
+  // The first options are "Stays put" and Map.
+  expect tab.value(field) == if is_renamed { chosen } else { "0" }
+  tab.click("Save")
+  stored = saved(tab) else panic("nothing is saved")
+  if place_name == "Traffic" {
+    expect stored.modes[traffic].parent == if is_renamed { settings } else { the_map }
+  } else {
+    expect stored.commands[recenter].effect
+      == if is_renamed { Effect.opens(settings) } else { :stays }
+  }
 }
 
 test "a task that's the goal stays so if it's renamed, but passes to no other" with test_tabs {
