@@ -4,7 +4,7 @@ import json
 import test_tabs { BrowserTab, css, open_tab }
 import ./rules/design { Command, CommandId, Design, Effect, ModeId, Task, TaskId, the_map }
 import ./rules/example { example_design }
-import ./rules/small { sound_design }
+import ./rules/small { mute, search, sound_design }
 import ./views/file_actions { choose_file }
 
 const mode = ModeId(4)
@@ -102,6 +102,90 @@ test "nor does a choice in an open form pass to a new mode" with test_tabs {
 }
 
 fn saved(tab: BrowserTab) -> Design? { json.try_decode<Design>(try tab.stored(:local, "design")) }
+
+// Each form's field in which a mode is chosen.
+table Field   | tab: Str       | opener: Str        | label: Str            | choice: Str {
+  new_command | "Press counts" | "Add command"      | "On the screen, it"   | "Opens Radio"
+  command     | "Press counts" | "Edit Mute"        | "On the screen, it"   | "Opens Radio"
+  new_mode    | "Assign"       | "Add a mode"       | "Going back leads to" | "Radio"
+  mode        | "Assign"       | "Edit this mode"   | "Going back leads to" | "Radio"
+  task        | "Tasks"        | "Edit task Errand" | "Starting mode"       | "Radio"
+}
+
+fn with_errand(take design: Design, start: ModeId = the_map) -> Design {
+  design.put_task(TaskId(0), Task { name: "Errand", start, steps: [mute] })
+  design
+}
+
+fn Field.open(self, tab: BrowserTab) {
+  save(tab, with_errand(design_with("Radio")))
+  tab.reload()
+  for target in [css("[role=tab]", text: "Search"), Text(@tab), Text(@opener)] { tab.click(target) }
+}
+
+// The first option is "Stays put" or the map.
+fn Field.has_choice(self, tab: BrowserTab) -> Bool { tab.value(@label) != "0" }
+
+test "in any form, a chosen mode stays if it's renamed, and passes to no other" with test_tabs {
+  set_time_limit(240s)
+  tab = open_tab("/")
+  var wrong = List<(Field, Story)>()
+  for field in Field.all {
+    for story in Story.all {
+      field.open(tab)
+      tab.type(field.label, field.choice)
+      expect field.has_choice(tab)
+      for design in story.saves() { save(tab, with_errand(design)) }
+      if field.has_choice(tab) != (story == :renamed) { wrong.push((field, story)) }
+    }
+  }
+
+  expect wrong == []
+}
+
+test "a form takes the new mode from another tab only if that field wasn't edited" with test_tabs {
+  set_time_limit(120s)
+  var theirs = with_errand(design_with("Phone"), start: mode)
+  theirs.put_command(mute, Command { name: "Mute", effect: :opens(mode) })
+  theirs.put_mode(search, "Search", mode, :list)
+  tab = open_tab("/")
+  var wrong = List<(Field, Bool)>()
+  for field in [Field.command, :mode, :task] {
+    for is_edited in [true, false] {
+      field.open(tab)
+      if is_edited { tab.type(field.label, field.choice) }
+      save(tab, theirs)
+      if field.has_choice(tab) == is_edited { wrong.push((field, is_edited)) }
+    }
+  }
+
+  expect wrong == []
+}
+
+test "the map is never lost, however it's renamed" with test_tabs {
+  tab = open_tab("/")
+  Field.command.open(tab)
+  tab.type("On the screen, it", "Opens Map")
+  var theirs = design_with("Phone")
+  theirs.put_mode(the_map, "Home", the_map, :map)
+  save(tab, theirs)
+  expect Field.command.has_choice(tab)
+}
+
+test "a slot's dialog stays open only for as long as its own mode is there" with test_tabs {
+  set_time_limit(120s)
+  tab = open_tab("/")
+  var wrong = List<Story>()
+  for story in Story.all {
+    save(tab, design_with("Radio"))
+    tab.reload()
+    for target in [css("[role=tab]", text: "Radio"), "OK: empty"] { tab.click(target) }
+    for design in story.saves() { save(tab, design) }
+    if tab.is_visible("Empty this slot") != (story == :renamed) { wrong.push(story) }
+  }
+
+  expect wrong == []
+}
 
 test "Settings, chosen in a form, becomes Phone only by being renamed" with test_tabs {
   set_time_limit(120s)
