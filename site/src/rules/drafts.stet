@@ -1,29 +1,38 @@
 // While a form is open, another tab may change what it's about from `was` to `now`. The form's
-// draft takes those changes, except in the fields that were edited in it.
+// draft takes those changes, except in the fields that were edited in it. `lost` has the modes that
+// the other tab deleted or replaced, whose ids may now be other modes'.
 import ./design { Command, CommandId, Mode, ModeId, Task, the_map }
 
-pub fn updated_command(draft: Command, was: Command, now: Command) -> Command {
-  // If only one side has edits, the draft has just those.
-  claim if now == was { result == draft }
+pub fn updated_command(draft: Command, was: Command, now: Command, lost: [ModeId]) -> Command {
+  // If only one side has edits, the draft has just those, unless it opens a lost mode.
+  claim if now == was and not (draft.effect is :opens(mode) and lost.has(mode)) { result == draft }
   claim if draft == was { result == now }
 
   // A form never sets or lifts a lock that wasn't touched in it.
   claim if draft.is_locked == was.is_locked { result.is_locked == now.is_locked }
 
+  // A mode that was chosen in the form never passes to another.
+  claim if draft.effect != was.effect and result.effect is :opens(mode) {
+    draft.effect == :opens(mode) and not lost.has(mode)
+  }
+
+  is_lost = draft.effect != was.effect and draft.effect is :opens(mode) and lost.has(mode)
   Command {
     name: updated(draft.name, was.name, now.name),
-    effect: updated(draft.effect, was.effect, now.effect),
+    effect: if is_lost { :stays } else { updated(draft.effect, was.effect, now.effect) },
     is_locked: updated(draft.is_locked, was.is_locked, now.is_locked),
     is_urgent: updated(draft.is_urgent, was.is_urgent, now.is_urgent),
     changes_trip: updated(draft.changes_trip, was.changes_trip, now.changes_trip),
   }
 }
 
-pub fn updated_mode(draft: Mode, was: Mode, now: Mode) -> Mode {
+pub fn updated_mode(draft: Mode, was: Mode, now: Mode, lost: [ModeId]) -> Mode {
+  claim if draft.parent != was.parent { is_own_or_map(result.parent, draft.parent, lost) }
+
   Mode {
     ..now,
     name: updated(draft.name, was.name, now.name),
-    parent: updated(draft.parent, was.parent, now.parent),
+    parent: updated_choice(draft.parent, was.parent, now.parent, lost),
     picture: updated(draft.picture, was.picture, now.picture),
   }
 }
@@ -51,13 +60,24 @@ pub fn TaskDraft.add_step(edit self, command: CommandId) {
 }
 
 // The steps count as one field.
-pub fn updated_task(draft: TaskDraft, was: TaskDraft, now: TaskDraft) -> TaskDraft {
+pub fn updated_task(draft: TaskDraft, was: TaskDraft, now: TaskDraft, lost: [ModeId]) -> TaskDraft {
+  claim if draft.start != was.start { is_own_or_map(result.start, draft.start, lost) }
+
   TaskDraft {
     name: updated(draft.name, was.name, now.name),
-    start: updated(draft.start, was.start, now.start),
+    start: updated_choice(draft.start, was.start, now.start, lost),
     is_parked_only: updated(draft.is_parked_only, was.is_parked_only, now.is_parked_only),
     rows: if draft.steps() == was.steps() { now.rows } else { draft.rows },
   }
+}
+
+// The field still has the mode that was chosen in it, or has the map if that one's lost.
+spec fn is_own_or_map(field: ModeId, chosen: ModeId, lost: [ModeId]) -> Bool {
+  field == if lost.has(chosen) { the_map } else { chosen }
+}
+
+fn updated_choice(draft: ModeId, was: ModeId, now: ModeId, lost: [ModeId]) -> ModeId {
+  if draft != was and lost.has(draft) { the_map } else { updated(draft, was, now) }
 }
 
 fn updated<T: Equal + Copy + Owned>(draft: T, was: T, now: T) -> T {

@@ -42,7 +42,13 @@ pub helper choice() {
 
 // What had this id in `was` still has it in `now`.
 pub fn is_kept(subject: Subject, was: Design, now: Design) -> Bool {
-  name_in(now, subject) == name_in(was, subject) or is_edit_of(subject, was, now)
+  subject == :mode(the_map)
+    or name_in(now, subject) == name_in(was, subject)
+    or is_edit_of(subject, was, now)
+}
+
+pub fn lost_modes(was: Design, now: Design) -> List<ModeId> {
+  was.modes.keys().filter(id => not is_kept(:mode(id), was, now))
 }
 
 fn name_in(design: Design, subject: Subject?) -> Text? {

@@ -1,4 +1,5 @@
 // Where the designer is in the page.
+import widgets/toasts
 import ../rules/controls { Input }
 import ../rules/design { CommandId, ModeId, TaskId }
 import ./choice { choice }
@@ -39,3 +40,8 @@ pub fn show_mode(id: ModeId) {
 pub fn open_editor(subject: Editing) { @editing = subject }
 
 pub fn close_editor() { @editing = none }
+
+pub fn close_lost_editor() {
+  toasts.show("Another tab has deleted what you were editing.", kind: :warning)
+  close_editor()
+}

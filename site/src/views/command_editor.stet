@@ -2,8 +2,9 @@
 import unicode
 import widgets/dialog { Dialog }
 import widgets/toasts
-import ../rules/design { Command, CommandId, Effect }
+import ../rules/design { Command, CommandId, Design, Effect }
 import ../rules/drafts
+import ../state/choice
 import ../state/place
 import ../state/workspace
 import ./name_field { NameField, RenameNotice, name_problem }
@@ -11,21 +12,17 @@ import ./wording
 
 // `id` is none for a new command.
 pub view CommandEditor(id: CommandId?) {
-  live stored = if id is some(known) {
-    copy workspace.design.commands[known]
-  } else {
-    Command { name: "" }
-  }
-
+  live stored = stored_in(workspace.design, id)
   var draft = copy @stored
   var has_tried = false
-  var last_seen = copy @stored
+  var last_seen = copy workspace.design
 
   task follow_other_tabs {
-    restart on @stored
+    restart on workspace.design
 
-    @draft = drafts.updated_command(@draft, @last_seen, @stored)
-    @last_seen = @stored
+    lost = choice.lost_modes(@last_seen, workspace.design)
+    @draft = drafts.updated_command(@draft, stored_in(@last_seen, id), @stored, lost)
+    @last_seen = workspace.design
   }
 
   live taken = workspace.design.commands
@@ -78,22 +75,23 @@ pub view CommandEditor(id: CommandId?) {
   </Dialog>
 }
 
+fn stored_in(design: Design, id: CommandId?) -> Command {
+  if id is some(known) and design.commands.get(known) is some(command) {
+    command
+  } else {
+    Command { name: "" }
+  }
+}
+
 view EffectField(edit effect: Effect) {
   live choices: List<Effect> =
     [Effect.stays, :goes_back] + workspace.design.modes.map((id, _) => Effect.opens(id))
 
-  // Another tab may delete the chosen mode while this form is open.
-  task drop_deleted_mode {
-    run while not @choices.has(@effect)
-
-    @effect = :stays
-  }
-
   <label>
     "On the screen, it"
     <select value={Int(@choices.find(@effect) else 0)} on.change={@effect = @choices[value]}>
-      for i, choice in @choices key choice {
-        <option value="{i}">{wording.effect(workspace.design, choice)}</option>
+      for i, option in @choices key option {
+        <option value="{i}">{wording.effect(workspace.design, option)}</option>
       }
     </select>
   </label>

@@ -1,4 +1,3 @@
-import widgets/toasts
 import ../state/place
 import ../state/workspace
 import ./command_editor { CommandEditor }
@@ -19,8 +18,7 @@ pub view Editors() {
   task close_for_good {
     run while @is_subject_gone
 
-    toasts.show("Another tab has deleted what you were editing.", kind: :warning)
-    place.close_editor()
+    place.close_lost_editor()
   }
 
   if @is_subject_gone { return }

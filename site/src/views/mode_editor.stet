@@ -2,9 +2,10 @@
 import unicode
 import widgets/dialog { Dialog }
 import widgets/toasts
-import ../rules/design { Mode, ModeId, Picture, the_map }
+import ../rules/design { Design, Mode, ModeId, Picture, the_map }
 import ../rules/drafts
 import ../rules/habits
+import ../state/choice
 import ../state/place
 import ../state/workspace
 import ./mode_select { ModeSelect }
@@ -12,29 +13,18 @@ import ./name_field { NameField, RenameNotice, name_problem }
 
 // `id` is none for a new mode.
 pub view ModeEditor(id: ModeId?) {
-  live stored = if id is some(known) {
-    copy workspace.design.modes[known]
-  } else {
-    Mode { name: "" }
-  }
-
+  live stored = stored_in(workspace.design, id)
   var draft = copy @stored
   var wants_usual_slots = id is none
   var has_tried = false
-  var last_seen = copy @stored
+  var last_seen = copy workspace.design
 
   task follow_other_tabs {
-    restart on @stored
+    restart on workspace.design
 
-    @draft = drafts.updated_mode(@draft, @last_seen, @stored)
-    @last_seen = @stored
-  }
-
-  // Another tab may delete the chosen mode while this form is open, and a new one may get its id.
-  task drop_deleted_parent {
-    run while not workspace.design.modes.has(@draft.parent)
-
-    @draft.parent = the_map
+    lost = choice.lost_modes(@last_seen, workspace.design)
+    @draft = drafts.updated_mode(@draft, stored_in(@last_seen, id), @stored, lost)
+    @last_seen = workspace.design
   }
 
   live taken =
@@ -96,4 +86,8 @@ pub view ModeEditor(id: ModeId?) {
       </footer>
     </form>
   </Dialog>
+}
+
+fn stored_in(design: Design, id: ModeId?) -> Mode {
+  if id is some(known) and design.modes.get(known) is some(mode) { mode } else { Mode { name: "" } }
 }

@@ -2,7 +2,7 @@
 import unicode
 import widgets/dialog { Dialog }
 import widgets/toasts
-import ../rules/design { Design, Steps, Task, TaskId, the_map }
+import ../rules/design { Design, Steps, Task, TaskId }
 import ../rules/drafts { TaskDraft }
 import ../state/choice
 import ../state/place
@@ -21,8 +21,10 @@ pub view TaskEditor(id: TaskId?) {
   task follow_other_tabs {
     restart on workspace.design
 
-    was = without_lost(stored_in(@last_seen, id), @last_seen, workspace.design)
-    @draft = drafts.updated_task(without_lost(@draft, @last_seen, workspace.design), was, @stored)
+    edited = with_gaps(@draft, @last_seen, workspace.design)
+    was = with_gaps(stored_in(@last_seen, id), @last_seen, workspace.design)
+    @draft =
+      drafts.updated_task(edited, was, @stored, choice.lost_modes(@last_seen, workspace.design))
     @last_seen = workspace.design
   }
 
@@ -91,9 +93,8 @@ fn stored_in(design: Design, id: TaskId?) -> TaskDraft {
   }
 }
 
-// Another tab may delete a mode or a command that the form has, and a new one may get its id.
-fn without_lost(take draft: TaskDraft, was: Design, now: Design) -> TaskDraft {
-  if not choice.is_kept(:mode(draft.start), was, now) { draft.start = the_map }
+// Another tab may delete a command that the form has, and a new one may get its id.
+fn with_gaps(take draft: TaskDraft, was: Design, now: Design) -> TaskDraft {
   for edit row in draft.rows {
     if row.command is some(id) and not choice.is_kept(:command(id), was, now) { row.command = none }
   }

@@ -1,7 +1,7 @@
 import json
 import random
 import test_tabs { BrowserTab, css }
-import ../rules/design { Command, CommandId, ModeId }
+import ../rules/design { Command, CommandId, ModeId, the_map }
 import ../rules/example { example_design }
 import ./tasks { charger_way, edit_command, open_tasks, outlines, tolls_way, ways }
 
