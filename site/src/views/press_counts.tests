@@ -43,6 +43,30 @@ test "the bars count from the chosen mode" {
   expect tab.texts(css(".spread-driving > span")) == ["1 press: 1", "Locked: 8", "No way: 31"]
 }
 
+test "Count from stays while other views are visited, and through a renaming and an Undo" {
+  set_time_limit(120s)
+  tab = open_tab("/")
+  tab.click("Press counts")
+  tab.type("Count from", "Traffic")
+  expect row(tab, "Cancel")[1] == "4"
+  for way_out in ["Show Cancel route on the wheel", "Assign"] {
+    for target in [way_out, "Press counts"] { tab.click(target) }
+    expect tab.value("Count from") == "7" and row(tab, "Cancel")[1] == "4"
+  }
+
+  for target in ["Assign", "Traffic", "Edit this mode"] { tab.click(target) }
+  tab.type("Name", "Jams")
+  for target in ["Save", "Press counts"] { tab.click(target) }
+  expect tab.value("Count from") == "7" and row(tab, "Cancel")[1] == "4"
+  for target in ["Assign", "Edit this mode", "Delete", "Press counts"] { tab.click(target) }
+  expect tab.value("Count from") == "0" and row(tab, "Cancel")[1] == "3"
+  tab.click("Undo")
+  expect tab.value("Count from") == "7" and row(tab, "Cancel")[1] == "4"
+  tab.reload()
+  tab.click("Press counts")
+  expect tab.value("Count from") == "0"
+}
+
 test "a row's way plays on the wheel, from the chosen mode and parked if need be" {
   tab = open_tab("/")
   tab.click("Press counts")
