@@ -5,6 +5,7 @@ import test_tabs { BrowserTab, css, open_tab }
 import ./rules/design { Command, CommandId, Design, Effect, ModeId, Task, TaskId, the_map }
 import ./rules/example { example_design }
 import ./rules/small { mute, search, sound_design }
+import ./state/place { Tab }
 import ./views/file_actions { choose_file }
 
 const mode = ModeId(4)
@@ -19,7 +20,12 @@ fn design_with(name: Str) -> Design {
   design
 }
 
-type Chooser = goal | start | assign_tab | count_from
+table Chooser | home: Tab {
+  goal        | :drive
+  start       | :drive
+  assign_tab  | :assign
+  count_from  | :counts
+}
 
 fn Chooser.choose(self, tab: BrowserTab, name: Str) {
   match self {
@@ -79,6 +85,26 @@ test "a choice stays with what was chosen, and never passes to another" with tes
       chooser.choose(tab, "Radio")
       expect chooser.has_choice(tab)
       for design in story.saves() { save(tab, design) }
+      if chooser.has_choice(tab) != story.keeps_choice { wrong.push((chooser, story)) }
+    }
+  }
+
+  expect wrong == []
+}
+
+test "it's the same if the changes come while another view is showing" with test_tabs {
+  set_time_limit(240s)
+  tab = open_tab("/")
+  var wrong = List<(Chooser, Story)>()
+  for chooser in Chooser.all {
+    others = Tab.all.filter(it => it != chooser.home)
+    for story in Story.all {
+      save(tab, design_with("Radio"))
+      tab.reload()
+      chooser.choose(tab, "Radio")
+      tab.click(others[Int(story)].label)
+      for design in story.saves() { save(tab, design) }
+      tab.click(chooser.home.label)
       if chooser.has_choice(tab) != story.keeps_choice { wrong.push((chooser, story)) }
     }
   }
