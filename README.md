@@ -19,7 +19,7 @@ It's written in Stet, whose pages are experimental. It has only been tried in Ch
 - **Print** gives the mapping, the counts, the tasks, the times and the findings.
 - **Review** is always there. It explains each finding, and offers a fix when it can find one.
 
-The test drive's goal and start, the mode that's showing and the one that counts are from each stay with what was chosen, even if it's renamed. If it's deleted, or the design is replaced by one that lacks it, there's no goal or the map stands in, and nothing that's added takes its place. An Undo straight afterwards brings the choice back. A file or another tab's save is judged by how it looks, so one that differs only in the chosen thing counts as a renaming, and one that has it again under the same name counts as an Undo.
+The test drive's goal and start, the mode that's showing and the one that counts are from each stay with what was chosen until the page is reloaded, whichever view is showing, and even if it's renamed. If it's deleted, or the design is replaced by one that lacks it, there's no goal or the map stands in, and nothing that's added takes its place. An Undo straight afterwards brings the choice back. A file or another tab's save is judged by how it looks, so one that differs only in the chosen thing counts as a renaming, and one that has it again under the same name counts as an Undo.
 
 The design is saved in the browser as you go, and can be downloaded and opened as a file. A browser that crashes or is killed can lose the last minute of saves. If the saved design can't be read, the page warns and opens the example, and the warning has a button that downloads the saved text, unchanged. The next change takes the warning away, and keeps that text under the storage key "design.unread".
 

@@ -27,8 +27,12 @@ pub type Editing =
 pub var tab = Tab.assign
 pub var editing: Editing? = none
 live chosen_mode = choice()
+live chosen_origin = choice()
 
 pub live mode = @chosen_mode.mode
+
+// The mode that Press counts counts from.
+pub live origin = @chosen_origin.mode
 
 pub fn show_tab(chosen: Tab) { @tab = chosen }
 
@@ -36,6 +40,8 @@ pub fn show_mode(id: ModeId) {
   @chosen_mode.choose(:mode(id))
   @tab = :assign
 }
+
+pub fn count_from(id: ModeId) { @chosen_origin.choose(:mode(id)) }
 
 pub fn open_editor(subject: Editing) { @editing = subject }
 

@@ -4,7 +4,6 @@ import icons { Icon }
 import extra/data_table { Column, column }
 import ../rules/counts { Count }
 import ../rules/design { CommandId, ModeId, Situation }
-import ../state/choice { choice }
 import ../state/drive
 import ../state/place
 import ../state/workspace
@@ -36,14 +35,13 @@ const columns: List<Column> = [
 ]
 
 pub view PressCounts() {
-  live chosen = choice()
-  live from = @chosen.mode
+  live from = place.origin
   live table = data_table.table(lines(@from), line => "{line.id}", columns, is_paged: false)
 
   <div class="row">
     <data_table.Search table={@table}/>
     <label class="from">
-      "Count from" <ModeSelect mode={@from} on.choose={@chosen.choose(:mode(value))}/>
+      "Count from" <ModeSelect mode={@from} on.choose={place.count_from(value)}/>
     </label>
     <button class="end" on.click={place.open_editor(:new_command)}>
       <Icon name={icons.plus}/>"Add command"
