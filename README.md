@@ -19,7 +19,7 @@ It's written in Stet, whose pages are experimental. It has only been tried in Ch
 - **Print** gives the mapping, the counts, the tasks, the times and the findings.
 - **Review** is always there. It explains each finding, and offers a fix when it can find one.
 
-The test drive's goal and start, the mode that's showing and the one that counts are from each stay with what was chosen until the page is reloaded, whichever view is showing, and even if it's renamed. If it's deleted, or the design is replaced by one that lacks it, there's no goal or the map stands in, and nothing that's added takes its place. An Undo straight afterwards brings the choice back. A file or another tab's save is judged by how it looks, so one that differs only in the chosen thing counts as a renaming, and one that has it again under the same name counts as an Undo.
+The test drive's goal and start, the mode that's showing and the one that counts are from each stay with what was chosen until the page is reloaded, whichever view is showing, and even if it's renamed. If it's deleted, or the design is replaced by one that lacks it, there's no goal or the map stands in, and nothing that's added takes its place. An Undo straight afterwards brings the choice back. A file or another tab's save is judged by how it looks, so one that differs only in the chosen thing counts as a renaming. Another tab's save that has it again under the same name counts as an Undo, but opening a file in this tab doesn't bring back a choice that had gone.
 
 The design is saved in the browser as you go, and can be downloaded and opened as a file. A browser that crashes or is killed can lose the last minute of saves. If the saved design can't be read, the page warns and opens the example, and the warning has a button that downloads the saved text, unchanged. The next change takes the warning away, and keeps that text under the storage key "design.unread".
 
@@ -39,7 +39,11 @@ These were decided here, or by the owner in answer to a question.
 - "Fill in the slots that most modes share", and the green in All slots, go by more than half of all the modes.
 - A mode is **out of reach** if no presses open it from the map, even when parked. A command is, if it's on no slot, or if it isn't locked but can be run from the map only when parked. An urgent one of that last kind is called buried instead. A command that's only in a mode that can't be opened has no finding of its own, unless it's urgent.
 - Deleting a command empties its slots. Deleting a mode makes the commands that opened it stay put, and the modes that went back to it go back to the map. The map can't be deleted.
-- Undo is forgotten on a reload, or when another tab changes the design.
+- Undo is forgotten on a reload, or when another tab changes the design. That holds even for a design that was replaced by New or Open, which is then gone unless it was downloaded.
+- The test drive's verdict on a command is about presses alone, and doesn't say whether they changed the trip.
+- A fix may use a marked command to open a mode, and may slow a task.
+- Open ignores fields that it doesn't know, so a switch that's misspelled in a file is read as off.
+- A click outside a form cancels it.
 - An open form takes another tab's changes, except in the fields that were edited in it. It closes if what it's about is deleted, and a slot's dialog also closes if its mode is replaced. A mode that was chosen in a form falls back to "Stays put" or the map if another tab deletes or replaces it. That's judged as for the drive's goal, so a renaming that arrives along with other changes counts as replacing any mode but the map. A tab that missed another's save, as a frozen one may, refuses its next change, says so, and shows the newest design.
 - In the driving tree, a mode that opens only when parked hangs from the mode before it on its parked way, so it may be drawn deeper than its parked count.
 
@@ -55,7 +59,7 @@ Press counts and the sheet have one way for each command. It's a driver's whenev
 
 In Press counts, on the sheet and in Assign, a way that changes the trip is followed by a **warning**, such as "changes the trip: Edit route". It names the commands of the presses that count, in their order, each once, and comes after any "parked only". Each count in the sheet's "Back to the map" is followed by its own way's warning, in parentheses. The sheet also has the findings, so an explanation names those commands too if its way back changes the trip.
 
-**Open question for the owner:** should a longer way that leaves the trip alone be given in place of a shorter one that changes it? For now it isn't, since the brief and rule 1 below promise the shortest way, and the ticket that asked for these ways didn't lift that. To see it, empty the slot for a press of Map in Route options. The way back is then OK, with "changes the trip: Start guidance", though Menu, Map would harm nothing.
+The shortest way stays, with its warning, even where a longer one is harmless. If the slot for a press of Map in Route options is emptied, the way back is OK, with "changes the trip: Start guidance", though Menu, Map would harm nothing.
 
 ## Tasks and times
 
@@ -117,9 +121,10 @@ These are proved too:
 - That tasks and times change no other finding and no fix, and how a typed time is read.
 - That marks change no finding but costly exits, costly ways and tasks, and which commands and modes a finding's explanation names.
 - That a tie between ways goes to the earliest input, that the tree's branches and "Show me" follow the chosen way, and that warnings fit on a phone.
-- That Open and the forms agree about names, that a choice never passes to another mode, command or task (choices.tests), and that notices leave the limit's buttons clear (notices.tests).
+- That Open and the forms agree about names, that a choice lasts through other views and never passes to another mode, command or task (choices.tests), and that notices leave the limit's buttons clear (notices.tests).
 - The order of the findings, and that none is listed twice. The order of a bar's parts, and of a sorted column.
 - That the tree has no mode twice, and has each at its true depth, apart from the parked-only ones above.
+- That Save keeps a lifted step where it's shown, however its handle is left (task_editor.tests).
 - That no edit undoes another tab's. site/src/two_tabs.tests tries each kind of edit against all the others.
 - Which fix is suggested, and that it takes no command out of a mode and makes no way longer.
 
