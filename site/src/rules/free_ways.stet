@@ -2,7 +2,7 @@
 import ./controls { Input }
 import ./design { Command, CommandId, Design, ModeId }
 import ./faults { changes_trip, is_freely_within }
-import ./routes { CountedWay, ends_in, ends_with, is_allowed, lead_up, ways_to_modes }
+import ./routes { CountedWay, ends_in, is_allowed, ways_to_modes }
 
 part proofs/free_ways
 

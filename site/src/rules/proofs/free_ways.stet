@@ -63,18 +63,6 @@ pub proof fn no_free_way_is_missed(
   }
 
   claim not is_freely_within(design, command, from, most)
-
-  prove every presses: List<Input> {
-    if ends_with(design, :driving, from, presses) == command
-        and is_free(design, from, lead_up(presses)) {
-      presses.size > most
-    }
-  } by {
-    if presses.size > 0 and is_free(design, from, lead_up(presses)) {
-      prove ways.get(ends_in(design, :driving, from, lead_up(presses))) is some(way)
-        and way.presses.size < presses.size
-    }
-  }
 }
 
 // The last press doesn't count, so it may run any command.
@@ -91,8 +79,4 @@ pub proof fn one_last_press(
   claim if design.runs(ends_in(design, :driving, from, way), last, :driving) is some(command) {
     is_freely_within(design, command, from, most)
   }
-
-  routes.one_more_press(design, :driving, from, way, last)
-  prove lead_up(presses) == way
-  prove not changes_trip(design, :driving, from, lead_up(presses))
 }

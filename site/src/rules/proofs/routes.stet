@@ -76,7 +76,7 @@ spec fn is_counted(
   }
 }
 
-pub proof fn one_more_press(
+proof fn one_more_press(
   design: Design,
   situation: Situation,
   from: ModeId,
