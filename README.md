@@ -44,7 +44,7 @@ These were decided here, or by the owner in answer to a question.
 - A fix may use a marked command to open a mode, and may slow a task.
 - Open ignores fields that it doesn't know, so a switch that's misspelled in a file is read as off.
 - A click outside a form cancels it.
-- An open form takes another tab's changes, except in the fields that were edited in it. It closes if what it's about is deleted, and a slot's dialog also closes if its mode is replaced. A mode that was chosen in a form falls back to "Stays put" or the map if another tab deletes or replaces it. That's judged as for the drive's goal, so a renaming that arrives along with other changes counts as replacing any mode but the map. A tab that missed another's save, as a frozen one may, refuses its next change, says so, and shows the newest design.
+- An open form takes another tab's changes, except in the fields that were edited in it. It closes if what it's about is deleted, and a slot's dialog also closes if its mode is replaced. Any other form stays open then, and says what it now edits. A mode that was chosen in a form falls back to "Stays put" or the map if another tab deletes or replaces it. That's judged as for the drive's goal, so a renaming that arrives along with other changes counts as replacing any mode but the map. A tab that missed another's save, as a frozen one may, refuses its next change, says so, and shows the newest design.
 - In the driving tree, a mode that opens only when parked hangs from the mode before it on its parked way, so it may be drawn deeper than its parked count.
 
 ## How a way is chosen
@@ -98,7 +98,7 @@ These are proved too:
 - A press runs the command on its slot, unless that's locked and the car is moving. It then stays put, opens the command's mode or goes back to the parent, as the command says. A press that runs nothing goes nowhere. (design.stet)
 - A design always has its map, and never refers to a missing mode or command. Filling a slot changes no other, saving a mode or a command changes no other, and deleting one does what's said above and no more. Emptying all the slots keeps the modes and commands. None of these changes the design's name, its limit or its times. (design.stet)
 - Saving or deleting a task changes nothing else, and setting a time changes no other. No other edit changes a task, except for the gaps and the starting mode that are described above. (design.stet, times.stet)
-- When a command's open form is updated with another tab's change, it gets that tab's "Lock it while driving", unless that switch was changed in the form. A mode that was chosen in any form never becomes another mode, other than the map when it's lost. That open forms are updated at all, and which modes count as lost, are only tested. (drafts.stet)
+- When a command's open form is updated with another tab's change, it gets that tab's "Lock it while driving", unless that switch was changed in the form. In any form, such an update never swaps a newly chosen mode for another, except for the map in place of one that's lost. That open forms are updated at all, and which modes count as lost, are only tested. (drafts.stet)
 - A press in the test drive runs the same command, and leads to the same mode, as it does in the press counts. (replay.stet)
 - An attempt at a task has the true time of its presses and the step that's truly due. It ends at the first press that finishes the task or changes the trip out of turn, and names that press's command if it failed. (attempt.stet)
 - A task's step counts as done at the first press that runs it when it's due. Waiting for a later press would never find another way through. (task_ways.stet)
@@ -128,7 +128,7 @@ These are proved too:
 - That no edit undoes another tab's. site/src/two_tabs.tests tries each kind of edit against all the others.
 - Which fix is suggested, and that it takes no command out of a mode and makes no way longer.
 
-With 40 modes and 200 commands, a change took about 0.4 s when it was measured, and 0.6 s with 20 tasks of 20 steps. A file may be of any size. Mode tree draws up to 150 levels below the map, and says that a deeper tree is too deep to draw.
+With 40 modes and 200 commands, a change took about 0.4 s when it was measured, 0.6 s with 20 tasks of 20 steps, and 1.4 s with every command urgent. A file may be of any size. Mode tree draws up to 150 levels below the map, and says that a deeper tree is too deep to draw.
 
 ## The code
 
