@@ -128,7 +128,7 @@ These are proved too:
 - That no edit undoes another tab's. site/src/two_tabs.tests tries each kind of edit against all the others.
 - Which fix is suggested, and that it takes no command out of a mode and makes no way longer.
 
-With 40 modes and 200 commands, a change took about 0.4 s when it was measured, 0.6 s with 20 tasks of 20 steps, and 1.4 s with every command urgent. A file may be of any size. Mode tree draws up to 150 levels below the map, and says that a deeper tree is too deep to draw.
+With 40 modes and 200 commands, a change took about 0.4 s when it was measured, 0.6 s with 20 tasks of 20 steps, and 1.5 s with every command urgent. A file may be of any size. Mode tree draws up to 150 levels below the map, and says that a deeper tree is too deep to draw.
 
 ## The code
 

@@ -203,11 +203,12 @@ pub fn ways_to_commands(
   design: Design,
   situation: Situation,
   from: ModeId,
+  to_modes: Map<ModeId, CountedWay>,
 ) -> Map<CommandId, CountedWay> {
+  proved require has_shortest_to_modes(to_modes, design, situation, from)
   claim has_shortest_to_commands(result, design, situation, from)
 
   var ways = Map<CommandId, CountedWay>()
-  to_modes = ways_to_modes(design, situation, from)
   for mode, way in to_modes {
     invariant every command, known in ways { leads_to_run(design, situation, from, known, command) }
     invariant every other, known in to_modes {

@@ -15,10 +15,14 @@ fn with_a_locked_shortcut() -> Design {
   design
 }
 
+fn command_ways(design: Design, situation: Situation, from: ModeId) -> Map<CommandId, CountedWay> {
+  ways_to_commands(design, situation, from, ways_to_modes(design, situation, from))
+}
+
 test "a locked shortcut counts when parked, and the long way counts when driving" {
   design = with_a_locked_shortcut()
-  parked = ways_to_commands(design, :parked, the_map)
-  driving = ways_to_commands(design, :driving, the_map)
+  parked = command_ways(design, :parked, the_map)
+  driving = command_ways(design, :driving, the_map)
   expect parked[open_preview].presses == [:star, :turn_right]
   expect driving[open_preview].presses == [:ok, :hold_voice, :turn_right]
   expect parked[type_it].presses == [:star] and not driving.has(type_it)
@@ -26,7 +30,7 @@ test "a locked shortcut counts when parked, and the long way counts when driving
 
 test "a command on no slot has no way, and nor has a mode that nothing leads to" {
   design = with_a_locked_shortcut()
-  expect not ways_to_commands(design, :parked, the_map).has(mute)
+  expect not command_ways(design, :parked, the_map).has(mute)
   expect ways_to_modes(design, :parked, results).keys() == [results, search, preview]
 }
 
@@ -35,7 +39,7 @@ test "the nearest mode that offers a command is used, and a tap before a hold" {
   design.assign(preview, :map, mute)
   design.assign(search, :hold_map, mute)
   design.assign(search, :knob, mute)
-  expect ways_to_commands(design, :driving, the_map)[mute].presses == [:ok, :knob]
+  expect command_ways(design, :driving, the_map)[mute].presses == [:ok, :knob]
 }
 
 pub fn mark(edit design: Design, commands: [CommandId]) {
@@ -57,7 +61,7 @@ test "each press of a marked command counts, but not the last press of a way to 
   for mode in [preview, results, search] { design.assign(mode, :back, back) }
   design.assign(search, :voice, mute)
   expect ways_to_modes(design, :driving, preview)[search].changes == 2
-  expect ways_to_commands(design, :driving, preview)[mute].changes == 2
+  expect command_ways(design, :driving, preview)[mute].changes == 2
 
   design.assign(results, :hold_ok, open_search)
   design.assign(search, :hold_map, show_map)
@@ -73,5 +77,5 @@ test "a way that replaces a marked one wins no tie by the marked one's input" {
   design.assign(the_map, :hold_ok, say_it)
   for mode in [search, results] { design.assign(mode, :knob, open_preview) }
   expect ways_to_modes(design, :parked, the_map)[preview].presses == [:ok, :knob]
-  expect ways_to_commands(design, :parked, the_map)[open_preview].presses == [:ok, :knob]
+  expect command_ways(design, :parked, the_map)[open_preview].presses == [:ok, :knob]
 }

@@ -44,10 +44,9 @@ fn from_each_mode(design: Design, situation: Situation) -> Map<ModeId, Ways> {
 
   var table = Map<ModeId, Ways>()
   for from, _ in design.modes {
-    table[from] = Ways {
-      to_modes: ways_to_modes(design, situation, from),
-      to_commands: ways_to_commands(design, situation, from),
-    }
+    to_modes = ways_to_modes(design, situation, from)
+    to_commands = ways_to_commands(design, situation, from, to_modes)
+    table[from] = Ways { to_modes, to_commands }
   }
 
   table
