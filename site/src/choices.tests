@@ -2,6 +2,7 @@
 // passes to another that gets its id, however that comes about.
 import json
 import test_tabs { BrowserTab, css, open_tab }
+import ./helpers { store_design, stored_design }
 import ./rules/design { Command, CommandId, Design, Effect, ModeId, Task, TaskId, the_map }
 import ./rules/example { example_design }
 import ./rules/small { mute, search, sound_design }
@@ -72,19 +73,17 @@ fn Story.saves(self) -> List<Design> {
   }
 }
 
-fn save(tab: BrowserTab, design: Design) { tab.store(:local, "design", json.encode(design)) }
-
 test "a choice stays with what was chosen, and never passes to another" with test_tabs {
   set_time_limit(240s)
   tab = open_tab("/")
   var wrong = List<(Chooser, Story)>()
   for chooser in Chooser.all {
     for story in Story.all {
-      save(tab, design_with("Radio"))
+      store_design(tab, design_with("Radio"))
       tab.reload()
       chooser.choose(tab, "Radio")
       expect chooser.has_choice(tab)
-      for design in story.saves() { save(tab, design) }
+      for design in story.saves() { store_design(tab, design) }
       if chooser.has_choice(tab) != story.keeps_choice { wrong.push((chooser, story)) }
     }
   }
@@ -99,11 +98,11 @@ test "it's the same if the changes come while another view is showing" with test
   for chooser in Chooser.all {
     others = Tab.all.filter(it => it != chooser.home)
     for story in Story.all {
-      save(tab, design_with("Radio"))
+      store_design(tab, design_with("Radio"))
       tab.reload()
       chooser.choose(tab, "Radio")
       tab.click(others[Int(story)].label)
-      for design in story.saves() { save(tab, design) }
+      for design in story.saves() { store_design(tab, design) }
       tab.click(chooser.home.label)
       if chooser.has_choice(tab) != story.keeps_choice { wrong.push((chooser, story)) }
     }
@@ -119,15 +118,13 @@ test "nor does a choice in an open form pass to a new mode" with test_tabs {
     ("Press counts", "Add command", "On the screen, it", "Opens Radio"),
   )
   tab = open_tab("/")
-  save(tab, design_with("Radio"))
+  store_design(tab, design_with("Radio"))
   for target in [place_name, opener_name] { tab.click(target) }
   tab.type(field, choice)
   expect tab.value(field) != "0"
-  for design in Story.deleted_then_new.saves() { save(tab, design) }
+  for design in Story.deleted_then_new.saves() { store_design(tab, design) }
   expect tab.value(field) == "0"
 }
-
-fn saved(tab: BrowserTab) -> Design? { json.try_decode<Design>(try tab.stored(:local, "design")) }
 
 // Each form's field in which a mode is chosen.
 table Field   | tab: Str       | opener: Str        | label: Str            | choice: Str {
@@ -144,7 +141,7 @@ fn with_errand(take design: Design, start: ModeId = the_map) -> Design {
 }
 
 fn Field.open(self, tab: BrowserTab) {
-  save(tab, with_errand(design_with("Radio")))
+  store_design(tab, with_errand(design_with("Radio")))
   tab.reload()
   for target in [css("[role=tab]", text: "Search"), Text(@tab), Text(@opener)] { tab.click(target) }
 }
@@ -161,7 +158,7 @@ test "in any form, a chosen mode stays if it's renamed, and passes to no other" 
       field.open(tab)
       tab.type(field.label, field.choice)
       expect field.has_choice(tab)
-      for design in story.saves() { save(tab, with_errand(design)) }
+      for design in story.saves() { store_design(tab, with_errand(design)) }
       if field.has_choice(tab) != (story == :renamed) { wrong.push((field, story)) }
     }
   }
@@ -180,7 +177,7 @@ test "a form takes the new mode from another tab only if that field wasn't edite
     for is_edited in [true, false] {
       field.open(tab)
       if is_edited { tab.type(field.label, field.choice) }
-      save(tab, theirs)
+      store_design(tab, theirs)
       if field.has_choice(tab) == is_edited { wrong.push((field, is_edited)) }
     }
   }
@@ -194,7 +191,7 @@ test "the map is never lost, however it's renamed" with test_tabs {
   tab.type("On the screen, it", "Opens Map")
   var theirs = design_with("Phone")
   theirs.put_mode(the_map, "Home", the_map, :map)
-  save(tab, theirs)
+  store_design(tab, theirs)
   expect Field.command.has_choice(tab)
 }
 
@@ -203,10 +200,10 @@ test "a slot's dialog stays open only for as long as its own mode is there" with
   tab = open_tab("/")
   var wrong = List<Story>()
   for story in Story.all {
-    save(tab, design_with("Radio"))
+    store_design(tab, design_with("Radio"))
     tab.reload()
     for target in [css("[role=tab]", text: "Radio"), "OK: empty"] { tab.click(target) }
-    for design in story.saves() { save(tab, design) }
+    for design in story.saves() { store_design(tab, design) }
     if tab.is_visible("Empty this slot") != (story == :renamed) { wrong.push(story) }
   }
 
@@ -238,7 +235,7 @@ test "Settings, chosen in a form, becomes Phone only by being renamed" with test
   // The first options are "Stays put" and Map.
   expect tab.value(field) == if is_renamed { chosen } else { "0" }
   tab.click("Save")
-  stored = saved(tab) else panic("nothing is saved")
+  stored = stored_design(tab) else panic("nothing is saved")
   if place_name == "Traffic" {
     expect stored.modes[traffic].parent == if is_renamed { settings } else { the_map }
   } else {
@@ -252,10 +249,10 @@ test "a task that's the goal stays so if it's renamed, but passes to no other" w
   var design = design_with("Radio")
   design.put_task(TaskId(0), Task { name: "Tune", steps: [opener] })
   tab = open_tab("/")
-  save(tab, design)
+  store_design(tab, design)
   Chooser.goal.choose(tab, "Tune")
   if not is_renamed { design = design_with("Phone") }
   design.put_task(TaskId(0), Task { name: "Dial", steps: [opener] })
-  save(tab, design)
+  store_design(tab, design)
   expect Chooser.goal.has_choice(tab) == is_renamed
 }

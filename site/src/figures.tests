@@ -1,7 +1,7 @@
 // Reads back every count, way and flag that the page draws, and compares it with the plain model's.
 // In the example, the parked and driving ways mostly agree, which would hide a view's mix-up.
-import json
 import test_tabs { BrowserTab, css, open_tab }
+import ./helpers { store_design }
 import ./rules/controls { Control, Input }
 import ./rules/design { CommandId, Design, ModeId, Situation, Task, the_map }
 import ./rules/model { Goal, fewest, timed_design }
@@ -49,7 +49,7 @@ test "between them, the designs have each case that a view could get wrong" {
 
 fn open_on(design: Design, view_name: Str) -> BrowserTab {
   tab = open_tab("/")
-  tab.store(:local, "design", json.encode(design))
+  store_design(tab, design)
   tab.click(view_name)
   tab
 }
@@ -153,7 +153,7 @@ test "a way back on the sheet has a warning exactly when it changes the trip" wi
   tab = open_on(Design("Blank"), "Print")
   for seed in 0..30 {
     design = model.crowded_design(u32(seed))
-    tab.store(:local, "design", json.encode(design))
+    store_design(tab, design)
     expect tab.texts(css(".paper .exit"))[1..] == ways_back(design)
   }
 }

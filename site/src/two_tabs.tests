@@ -1,7 +1,7 @@
 // Whatever is saved in one tab, another tab's work stays. Each job here is begun, then another tab
 // does every other job, and then the first is finished.
-import json
 import test_tabs { BrowserTab, css, open_tab }
+import ./helpers { store_design, store_text, stored_design }
 import ./rules/design { Command, Design, Task, TaskId, the_map }
 import ./rules/small { back, mute, open_preview, preview, results, say_it, search, sound_design }
 import ./views/task_editor { add_step }
@@ -130,20 +130,18 @@ fn after_all_but(job: Job) -> Design {
   design
 }
 
-fn saved(tab: BrowserTab) -> Design? { json.try_decode<Design>(try tab.stored(:local, "design")) }
-
 test "a job keeps all that another tab saved after it was begun" with test_tabs {
   set_time_limit(240s)
   tab = open_tab("/")
   var harmful = List<Job>()
   for job in Job.all {
-    tab.store(:local, "design", json.encode(first_design()))
+    store_design(tab, first_design())
     job.begin(tab)
     var wanted = after_all_but(job)
-    tab.store(:local, "design", json.encode(wanted))
+    store_design(tab, wanted)
     tab.press_in(job.last, "enter")
     job.apply(edit wanted)
-    if saved(tab) != wanted { harmful.push(job) }
+    if stored_design(tab) != wanted { harmful.push(job) }
   }
 
   expect harmful == []
@@ -154,22 +152,22 @@ test "a tab that missed a save either keeps it all, or does nothing and says so"
   tab = open_tab("/")
   var harmful = List<Job>()
   for job in Job.all {
-    tab.store(:local, "design", json.encode(first_design()))
+    store_design(tab, first_design())
     job.begin(tab)
     theirs = after_all_but(job)
-    tab.store(:local, "design", json.encode(theirs), is_heard: false)
+    store_design(tab, theirs, is_heard: false)
     tab.press_in(job.last, "enter")
 
     // What was typed is still there, so trying again is one press. A question is asked again,
     // and a time's field shows the newest time.
-    if saved(tab) == theirs and tab.is_visible(missed_notice) {
+    if stored_design(tab) == theirs and tab.is_visible(missed_notice) {
       if job is :empty_all | :set_time { job.begin(tab) }
       tab.press_in(job.last, "enter")
     }
 
     var wanted = copy theirs
     job.apply(edit wanted)
-    if saved(tab) != wanted { harmful.push(job) }
+    if stored_design(tab) != wanted { harmful.push(job) }
     tab.reload()
   }
 
@@ -180,11 +178,14 @@ test "nor does it undo, redo or apply a fix that was meant for the old design" w
   tab = open_tab("/")
   var harmful = List<Text>()
   for button in ["Undo", "Redo", "Apply fix"] {
-    tab.store(:local, "design", none)
+    store_text(tab, none)
     for target in ["Raise the limit", "Lower the limit", "Undo"] { tab.click(target) }
-    tab.store(:local, "design", json.encode(sound_design()), is_heard: false)
+    store_design(tab, sound_design(), is_heard: false)
     tab.click(button)
-    if saved(tab) != sound_design() or not tab.is_visible(missed_notice) { harmful.push(button) }
+    if stored_design(tab) != sound_design() or not tab.is_visible(missed_notice) {
+      harmful.push(button)
+    }
+
     tab.reload()
   }
 
@@ -195,13 +196,13 @@ const missed_notice = "Another tab had changed the design, so that wasn't done. 
 
 // A tab that's frozen, or kept for the Back button, isn't told of the saves that it sleeps through.
 fn miss_a_new_mode(tab: BrowserTab) {
-  var design = saved(tab) else panic("nothing is saved yet")
+  var design = stored_design(tab) else panic("nothing is saved yet")
   design.put_mode(design.unused_mode_id(), "Weather", the_map, :list)
-  tab.store(:local, "design", json.encode(design), is_heard: false)
+  store_design(tab, design, is_heard: false)
 }
 
 fn has_mode(tab: BrowserTab, name: Str) -> Bool {
-  saved(tab) is some(design) and design.modes.any((_, mode) => mode.name == name)
+  stored_design(tab) is some(design) and design.modes.any((_, mode) => mode.name == name)
 }
 
 test "Undo in a tab that missed a save doesn't erase it" with test_tabs {

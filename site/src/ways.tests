@@ -1,6 +1,6 @@
 // The ways that the page gives in the example, worked out by hand.
-import json
 import test_tabs { BrowserTab, css, open_tab, wait }
+import ./helpers { store_design }
 import ./rules/design { Command }
 import ./rules/example { example_design }
 
@@ -195,7 +195,7 @@ test "on a phone, a way back's warning wraps, even with a long name" {
 
   tab = open_tab("/")
   tab.resize(360, 740)
-  tab.store(:local, "design", json.encode(design))
+  store_design(tab, design)
   tab.click("Print")
   box = tab.bounding_box(css(".paper .exit strong"))
   expect box.x >= 0.0 and box.x + box.width <= 350.0
@@ -213,7 +213,7 @@ test "on a phone, the whole of each warning is in view, even with long names" {
 
   tab = open_tab("/")
   tab.resize(360, 740)
-  tab.store(:local, "design", json.encode(design))
+  store_design(tab, design)
   look_up(tab, "Night colors")
   expect_warnings_in_view(tab, 1)
   _ = in_assign(tab, "Settings")

@@ -1,5 +1,5 @@
-import json
 import test_tabs { css, open_tab }
+import ../helpers { store_design }
 import ../rules/design { Design }
 
 with test_tabs
@@ -95,7 +95,7 @@ test "an open form shows another tab's changes, and says when it's now about som
 
   var other = Design("Another car")
   other.put_command(CommandId(0), Command { name: "Open the trunk", is_locked: true })
-  tab.store(:local, "design", json.encode(other))
+  store_design(tab, other)
   expect tab.value("Name") == "Home" and tab.is_checked("Lock it while driving")
   expect tab.texts(css("dialog .alert")) == [
     "Another tab has changed “Show map” to “Open the trunk”, which is what this form now edits.",

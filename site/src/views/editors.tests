@@ -1,5 +1,5 @@
-import json
 import test_tabs { css, open_tab }
+import ../helpers { store_design, store_text }
 import ../rules/design { Design }
 
 with test_tabs
@@ -23,8 +23,8 @@ test "any dialog whose subject goes is closed for good, and says why" {
   )
   for target in [place_name, opener] { tab.click(target) }
   expect tab.count(css("dialog")) == 1
-  tab.store(:local, "design", json.encode(Design("Blank")))
-  tab.store(:local, "design", none)
+  store_design(tab, Design("Blank"))
+  store_text(tab, none)
   expect tab.count(css("dialog")) == 0
   expect tab.is_visible("Another tab has deleted what you were editing.")
 }

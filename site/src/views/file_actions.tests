@@ -1,4 +1,5 @@
 import test_tabs { BrowserTab, css, open_tab }
+import ../helpers { store_design, store_text, stored_text }
 import ../rules/design { Command, CommandId, Task, the_map }
 import ./tasks { outlines }
 import ./time_fields { first_times, set_time, shown_times }
@@ -61,7 +62,7 @@ test "every tab can show a blank design" {
 
 test "the page says so if what was saved can't be read" {
   tab = open_tab("/")
-  tab.store(:local, "design", "damaged")
+  store_text(tab, "damaged")
   tab.reload()
   expect tab.has_text(css(".alert"), "couldn't be read") and tab.is_visible("6 findings")
 }
@@ -91,7 +92,7 @@ test "when the browser's storage is full, the page says so, and work goes on" {
 
 test "the example can be changed when what was saved can't be read, and that text is kept" {
   tab = open_tab("/")
-  tab.store(:local, "design", "damaged")
+  store_text(tab, "damaged")
   tab.click("Apply fix")
   expect tab.is_visible("5 findings") and tab.stored(:local, "design.unread") == "damaged"
 }
@@ -106,7 +107,7 @@ test "a file is refused if a name in it is taken or blank, and the notice says w
   choose_file(tab, tab.downloads()[0].text().replace(name, renamed).bytes)
   expect tab.count(css("dialog")) == 0
   expect tab.is_visible("{notice} Nothing was changed.")
-  expect tab.is_disabled("Undo") and tab.stored(:local, "design") is none
+  expect tab.is_disabled("Undo") and stored_text(tab) is none
 }
 
 // It has a mode named "Café" and a command named "Süd", and neither is the last of its kind.
@@ -145,7 +146,7 @@ test "Open refuses just the names that the forms do, and for the same reason" {
     each(("mode", "Assign", "Add a mode"), ("command", "Press counts", "Add command"))
   tab = open_tab("/")
   for name in awkward_names {
-    tab.store(:local, "design", json.encode(named_design()))
+    store_design(tab, named_design())
     tab.reload()
     for target in [place_name, opener] { tab.click(target) }
     tab.type("Name", name)
@@ -164,7 +165,7 @@ test "Open refuses just the names that the forms do, and for the same reason" {
 test "a design that's already saved in the browser loads, whatever its names" {
   design = with_one_more(each("mode", "command"), each("", "Radio", "Beep"))
   tab = open_tab("/")
-  tab.store(:local, "design", json.encode(design))
+  store_design(tab, design)
   tab.reload()
   expect tab.value("Name of the design") == "Names" and tab.count(css(".alert")) == 0
 }
@@ -180,7 +181,7 @@ test "a file or a save from before the trip's mark opens with nothing marked" {
     choose_file(tab, old_text.bytes)
     tab.click("Replace")
   } else {
-    tab.store(:local, "design", old_text)
+    store_text(tab, old_text)
     tab.reload()
   }
 
@@ -234,7 +235,7 @@ test "a file or a save from before tasks opens with none, and the first times" {
     choose_file(tab, old_text.bytes)
     tab.click("Replace")
   } else {
-    tab.store(:local, "design", old_text)
+    store_text(tab, old_text)
   }
 
   expect tab.value("Name of the design") == "Old" and tab.is_visible("There are no tasks.")

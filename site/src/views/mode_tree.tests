@@ -1,5 +1,5 @@
-import json
 import test_tabs { BrowserTab, css, open_tab }
+import ../helpers { store_design }
 import ../rules/design { Command, CommandId, Design }
 
 with test_tabs
@@ -63,7 +63,7 @@ fn chain(depth: Int) -> Design {
 fn open_tree(design: Design) -> BrowserTab {
   tab = open_tab("/")
   expect not tab.overflows_horizontally(css("html"))
-  tab.store(:local, "design", json.encode(design))
+  store_design(tab, design)
   tab.click("Mode tree")
   tab
 }

@@ -1,5 +1,5 @@
-import json
 import test_tabs { css, open_tab }
+import ../helpers { store_design }
 import ../rules/design { Command, Design, Task, TaskId }
 import ./tasks { address_way, charger_way, tolls_way }
 import ./time_fields { set_time }
@@ -57,7 +57,7 @@ test "a long list of commands is printed whole" {
 
   design.assign(the_map, :ok, CommandId(249))
   tab = open_tab("/")
-  tab.store(:local, "design", json.encode(design))
+  store_design(tab, design)
   tab.set_printing(true)
   cells = tab.texts(css(".on-paper td"))
   expect cells.size == 250 * 4 and cells[996..] == ["Command 249", "1", "1", "OK"]
@@ -104,7 +104,7 @@ test "a long list of tasks is printed whole" {
   }
 
   tab = open_tab("/")
-  tab.store(:local, "design", json.encode(design))
+  store_design(tab, design)
   tab.set_printing(true)
   expect tab.texts(css(".on-paper .quickest")) == List.filled(2 * 120, "1.0 s, 1 press OK")
 }

@@ -1,5 +1,5 @@
-import json
 import test_tabs { BrowserTab, css, open_tab }
+import ../helpers { store_design }
 import ../rules/design { Command, Design, the_map }
 import ../rules/small {
   back, finish, open_preview, preview, results, search, show_map, small_design,
@@ -152,7 +152,7 @@ test "a file's limit may be the largest number, which can't be raised" {
   var design = Design("No limit")
   design.urgent_limit = Int.max_value()
   tab = open_tab("/")
-  tab.store(:local, "design", json.encode(design))
+  store_design(tab, design)
   tab.click("Raise the limit")
   expect tab.is_disabled("Undo")
   tab.click("Lower the limit")
@@ -255,7 +255,7 @@ test "a costly exit's explanation names each marked command on a driver's way, a
   design.assign(search, :map, show_map)
 
   tab = open_tab("/")
-  tab.store(:local, "design", json.encode(design))
+  store_design(tab, design)
   tab.click(css(".title", text: "Attic has no way back without changing the trip"))
   expect tab.has_text(
     css(".detail"),

@@ -1,6 +1,6 @@
-import json
 import random
 import test_tabs { BrowserTab, css }
+import ../helpers { store_design }
 import ../rules/design { Command, CommandId, ModeId, the_map }
 import ../rules/example { example_design }
 import ./tasks { charger_way, edit_command, open_tasks, outlines, tolls_way, ways }
@@ -128,7 +128,7 @@ fn Ending.make(self, tab: BrowserTab) {
     :other_tab => {
       var design = example_design()
       design.urgent_limit = 3
-      tab.store(:local, "design", json.encode(design))
+      store_design(tab, design)
     }
   }
 }
@@ -145,7 +145,7 @@ test "however a step is lifted and left, only Escape takes back its move" {
     for ending in Ending.all {
       from = dice.below(steps.size)
       to = (from + 1 + dice.below(steps.size - 1)) % steps.size
-      tab.store(:local, "design", json.encode(example_design()))
+      store_design(tab, example_design())
       tab.click("Edit task Enter an address")
       handle = "Move {steps[from]}"
       if lift == "click" { tab.click(handle) } else { tab.press_in(handle, lift) }
@@ -208,19 +208,19 @@ test "an open form keeps a command that's renamed, and loses one that's deleted 
   design.put_mode(radio, "Radio", the_map, :list)
   design.put_command(honk, Command { name: "Beep" })
   tab = open_tasks()
-  tab.store(:local, "design", json.encode(design))
+  store_design(tab, design)
   tab.click("Edit task Skip the tolls")
   tab.type("Starting mode", "Radio")
   add_step(tab, "Beep")
   design.put_command(honk, Command { name: "Honk" })
-  tab.store(:local, "design", json.encode(design))
+  store_design(tab, design)
   expect (tab.value("Starting mode"), tab.value("Step 3")) == ("9", "40")
 
   // This tab may or may not hear of the deletions before the new ones get those ids.
-  if each(true, false) { tab.store(:local, "design", json.encode(example_design())) }
+  if each(true, false) { store_design(tab, example_design()) }
   design.put_mode(radio, "Phone", the_map, :list)
   design.put_command(honk, Command { name: "Wipe" })
-  tab.store(:local, "design", json.encode(design))
+  store_design(tab, design)
   tab.click("Save")
   expect outlines(tab)[1] == "From Map: Avoid tolls, Show map, (gap)"
 }

@@ -1,5 +1,5 @@
-import json
 import test_tabs { css, open_tab }
+import ../helpers { store_design, store_text, stored_text }
 import ../rules/design { Design }
 
 with test_tabs
@@ -47,7 +47,7 @@ test "leaving the page saves nothing if no name was typed" {
   tab.hide()
   tab.show()
   tab.reload()
-  expect tab.stored(:local, "design") is none
+  expect stored_text(tab) is none
 }
 
 const rescue = "Download the saved text"
@@ -57,16 +57,16 @@ test "the warning about an unreadable design downloads the saved text, unchanged
   tab = open_tab("/")
   expect not tab.is_visible(rescue)
   tab.store(:local, "design.unread", "from an earlier mishap")
-  tab.store(:local, "design", text)
+  store_text(tab, text)
   tab.reload()
   tab.click(rescue)
   expect tab.downloads().map(file => copy file.body) == [concat([text])]
-  expect tab.stored(:local, "design") == text and tab.is_visible("6 findings")
+  expect stored_text(tab) == text and tab.is_visible("6 findings")
 }
 
 test "it's still that text if a save failed, or if this tab missed another's" {
   tab = open_tab("/")
-  tab.store(:local, "design", "damaged")
+  store_text(tab, "damaged")
   tab.set_storage_full(true)
   tab.click("Apply fix")
   tab.click(rescue)
@@ -74,7 +74,7 @@ test "it's still that text if a save failed, or if this tab missed another's" {
   tab.set_storage_full(false)
   tab.reload()
   tab.store(:local, "design.unread", "damaged", is_heard: false)
-  tab.store(:local, "design", json.encode(Design("Theirs")), is_heard: false)
+  store_design(tab, Design("Theirs"), is_heard: false)
   tab.click(rescue)
   expect tab.downloads().map(file => file.text()) == ["damaged", "damaged"]
 }
