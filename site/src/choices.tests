@@ -2,12 +2,11 @@
 // passes to another that gets its id, however that comes about.
 import json
 import test_tabs { BrowserTab, css, open_tab }
-import ./helpers { store_design, stored_design }
+import ./helpers { choose_file, store_design, stored_design }
 import ./rules/design { Command, CommandId, Design, Effect, ModeId, Task, TaskId, the_map }
 import ./rules/example { example_design }
 import ./rules/small { mute, search, sound_design }
 import ./state/place { Tab }
-import ./views/file_actions { choose_file }
 
 const mode = ModeId(4)
 const opener = CommandId(8)

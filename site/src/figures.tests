@@ -1,7 +1,7 @@
 // Reads back every count, way and flag that the page draws, and compares it with the plain model's.
 // In the example, the parked and driving ways mostly agree, which would hide a view's mix-up.
 import test_tabs { BrowserTab, css, open_tab }
-import ./helpers { store_design }
+import ./helpers { finding_titles, store_design }
 import ./rules/controls { Control, Input }
 import ./rules/design { CommandId, Design, ModeId, Situation, Task, the_map }
 import ./rules/model { Goal, fewest, timed_design }
@@ -281,7 +281,7 @@ test "the panel and the sheet name every finding" with test_tabs {
   design = sample()
   tab = open_on(design, "Print")
   titles = model.findings(design).map(finding => title(design, finding))
-  expect tab.texts(css(".finding .title")) == titles
+  expect finding_titles(tab) == titles
   expect tab.texts(css(".paper .noted strong")) == titles.map(text => "{text}.")
   expect tab.count(css(".all-clear")) == 0
   expect tab.has_text(css(".paper .legend"), "within {in_words(design.urgent_limit)}")

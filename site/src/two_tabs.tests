@@ -1,10 +1,9 @@
 // Whatever is saved in one tab, another tab's work stays. Each job here is begun, then another tab
 // does every other job, and then the first is finished.
 import test_tabs { BrowserTab, css, open_tab }
-import ./helpers { store_design, store_text, stored_design }
+import ./helpers { add_step, store_design, store_text, stored_design }
 import ./rules/design { Command, Design, Task, TaskId, the_map }
 import ./rules/small { back, mute, open_preview, preview, results, say_it, search, sound_design }
-import ./views/task_editor { add_step }
 
 // `last` is the button that finishes the job.
 table Job        | tab: Str       | last: Str {

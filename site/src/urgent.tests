@@ -1,8 +1,6 @@
 // An urgent command that a driver can get to in time only by changing the trip.
 import test_tabs { BrowserTab, css, open_tab }
-import ./views/press_counts { row }
-import ./views/review_panel { empty_slots, titles }
-import ./views/tasks { edit_command }
+import ./helpers { empty_slots, finding_titles, look_up_counts, toggle_switch }
 
 with test_tabs
 
@@ -25,13 +23,12 @@ test "there's no all-clear while reporting a hazard in time starts guidance" {
   set_time_limit(120s)
   tab = open_without_harmless_way()
   expect not tab.is_visible("Nothing to flag")
-  expect titles(tab) == [costly_hazard] and not tab.is_visible("It's deliberate")
+  expect finding_titles(tab) == [costly_hazard] and not tab.is_visible("It's deliberate")
   detail = "The limit while driving is 2 presses. From Route options, every way within it changes the trip."
   expect tab.texts(css(".detail")) == [detail] and tab.is_visible("Go to Route options")
   tab.click("Print")
   expect tab.texts(css(".paper .noted")) == ["{costly_hazard}. {detail}"]
-  tab.click("Press counts")
-  expect row(tab, "hazard")[..3] == ["1", "1", "2"] and tab.count(css(".buried")) == 0
+  expect look_up_counts(tab, "hazard")[..3] == ["1", "1", "2"] and tab.count(css(".buried")) == 0
 
   expect tab.texts(css(".advice")) == ["Put “Report hazard” on Hold Star in Route options."]
   tab.click("Apply fix")
@@ -46,19 +43,19 @@ test "that finding follows the limit and the marks, and a buried command doesn't
   tab.click("Raise the limit")
   expect tab.is_visible("Nothing to flag")
   for _ in 0..2 { tab.click("Lower the limit") }
-  expect titles(tab)
+  expect finding_titles(tab)
     == ["Mute guidance", "Repeat instruction", "Report hazard", "Cancel route"].map(
       name => "{name} is urgent, but too far away"
     )
   tab.click("Raise the limit")
-  expect titles(tab) == [costly_hazard]
-  edit_command(tab, "Start guidance", "It changes the trip")
+  expect finding_titles(tab) == [costly_hazard]
+  toggle_switch(tab, "Start guidance", "It changes the trip")
   expect tab.is_visible("Nothing to flag")
 }
 
 test "it comes right after the buried commands" {
   tab = open_tab("/")
   empty_slots(tab, "Route options", ["Map: Show map"])
-  expect titles(tab).size == 7
-  expect titles(tab)[2..4] == ["Cancel route is urgent, but too far away", costly_hazard]
+  expect finding_titles(tab).size == 7
+  expect finding_titles(tab)[2..4] == ["Cancel route is urgent, but too far away", costly_hazard]
 }

@@ -1,6 +1,6 @@
 // The ways that the page gives in the example, worked out by hand.
 import test_tabs { BrowserTab, css, open_tab, wait }
-import ./helpers { store_design }
+import ./helpers { search_counts, store_design, toggle_switch }
 import ./rules/design { Command }
 import ./rules/example { example_design }
 
@@ -12,14 +12,8 @@ fn click_each(tab: BrowserTab, targets: [Str]) {
   for target in targets { tab.click(target) }
 }
 
-fn look_up(tab: BrowserTab, command: Str) {
-  tab.click("Press counts")
-  tab.type(css("input[type=search]"), command)
-  tab.press("enter")
-}
-
 fn in_counts(tab: BrowserTab, command: Str) -> Text {
-  look_up(tab, command)
+  search_counts(tab, command)
   tab.texts(css(".counts td"))[4]
 }
 
@@ -34,11 +28,6 @@ fn in_assign(tab: BrowserTab, mode: Str) -> List<Text> {
   tab.click("Assign")
   tab.click(css("[role=tab]", text: mode))
   tab.texts(css(".ways p"))
-}
-
-fn toggle_mark(tab: BrowserTab, command: Str) {
-  look_up(tab, command)
-  click_each(tab, ["Edit {command}", "It changes the trip", "Save"])
 }
 
 test "the ways from the map leave the trip alone, in Press counts and on the sheet" {
@@ -57,7 +46,7 @@ test "the ways from the map leave the trip alone, in Press counts and on the she
 
   expect tab.count(css(".paper .press-counts td")) == 40 * 4 and tab.count(warnings) == 0
   tab.resize(1366, 2400)  // Only the rows in view are drawn.
-  look_up(tab, "")
+  search_counts(tab, "")
   expect tab.count(css(".counts .way")) == 40 and tab.count(warnings) == 0
 }
 
@@ -118,7 +107,10 @@ test "so does the way in a finding's explanation" {
 test "ways follow the marks at once, and with Undo" {
   set_time_limit(120s)
   tab = open_tab("/")
-  for command in ["Navigate home", "Route overview"] { toggle_mark(tab, command) }
+  for command in ["Navigate home", "Route overview"] {
+    toggle_switch(tab, command, "It changes the trip")
+  }
+
   expect in_counts(tab, "Cancel route") == "Star Knob Hold Back"
   click_each(tab, ["Undo", "Undo"])
   expect tab.texts(css(".counts td"))[4] == "Hold OK Knob Hold Back"
@@ -127,7 +119,7 @@ test "ways follow the marks at once, and with Undo" {
 test "a way that has to change the trip has a warning, until the mark is undone" {
   set_time_limit(120s)
   tab = open_tab("/")
-  toggle_mark(tab, "Edit route")
+  toggle_switch(tab, "Edit route", "It changes the trip")
   expect in_counts(tab, "Avoid tolls") == "Hold OK Knob Star changes the trip: Edit route"
   expect in_counts(tab, "Edit route") == "Hold OK Knob"
   expect on_sheet(tab, "Avoid tolls") == "Hold OK → Knob → Star changes the trip: Edit route"
@@ -146,7 +138,10 @@ test "a way that has to change the trip has a warning, until the mark is undone"
 test "a warning follows parked only, and names its commands in the way's order" {
   set_time_limit(120s)
   tab = open_tab("/")
-  for command in ["Open settings", "Open menu"] { toggle_mark(tab, command) }
+  for command in ["Open settings", "Open menu"] {
+    toggle_switch(tab, command, "It changes the trip")
+  }
+
   warning = "changes the trip: Open menu, Open settings"
   expect in_counts(tab, "Night colors") == "Menu Hold Knob OK parked only {warning}"
   expect on_sheet(tab, "Night colors") == "Menu → Hold Knob → OK (parked only) {warning}"
@@ -163,7 +158,7 @@ test "the shortest way is given with its warning, though a longer one leaves the
 test "a trap's parked way back isn't printed without its warning" {
   set_time_limit(120s)
   tab = open_tab("/")
-  toggle_mark(tab, "Finish typing")
+  toggle_switch(tab, "Finish typing", "It changes the trip")
   tab.click("Print")
   expect tab.texts(css(".paper .noted"))[0]
     .contains("Parked, the way back is OK → Map. That changes the trip: Finish typing. If the car")
@@ -179,7 +174,7 @@ test "each count of a way back on the sheet is followed by its own way's warning
   ]
 
   tab.click("Undo")
-  toggle_mark(tab, "Finish typing")
+  toggle_switch(tab, "Finish typing", "It changes the trip")
   tab.click("Print")
   expect tab.texts(css(".paper .exit"))[2]
     == "Back to the map: 2 presses parked (changes the trip: Finish typing), NO WAY driving"
@@ -214,7 +209,7 @@ test "on a phone, the whole of each warning is in view, even with long names" {
   tab = open_tab("/")
   tab.resize(360, 740)
   store_design(tab, design)
-  look_up(tab, "Night colors")
+  search_counts(tab, "Night colors")
   expect_warnings_in_view(tab, 1)
   _ = in_assign(tab, "Settings")
   expect_warnings_in_view(tab, 1)

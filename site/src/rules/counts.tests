@@ -1,7 +1,6 @@
 import ./model
-import ./routes { mark }
 import ./small {
-  back, finish, mute, open_preview, open_search, preview, results, say_it, search, show_map,
+  back, finish, mark, mute, open_preview, open_search, preview, results, say_it, search, show_map,
   sound_design, type_it,
 }
 

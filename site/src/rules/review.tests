@@ -2,7 +2,7 @@ import random
 import ./design { Command }
 import ./model
 import ./small {
-  back, finish, mute, open_preview, preview, results, say_it, search, show_map, sound_design,
+  back, finish, mark, mute, open_preview, preview, results, say_it, search, show_map, sound_design,
   type_it,
 }
 
@@ -33,13 +33,9 @@ test "a mode that nothing opens is still flagged as a trap" {
   expect review_of(design) == [:trap(ModeId(9)), :never_opened(ModeId(9))]
 }
 
-fn mark(edit design: Design, id: CommandId) {
-  design.put_command(id, Command { ..design.commands[id], changes_trip: true })
-}
-
 test "an exit is costly only if every driving way changes the trip, at whatever step" {
   var design = sound_design()
-  mark(edit design, show_map)
+  mark(edit design, [show_map])
 
   // Going back is a free exit, though it's too long a way to Mute.
   expect review_of(design) == [:costly_way(mute)]
@@ -104,7 +100,7 @@ test "a way is costly from just the modes that the plain model gives" (seed: u32
 
 test "a harmless way has to be within the limit, and open to a driver" {
   var design = sound_design()
-  for id in [show_map, mute] { mark(edit design, id) }
+  mark(edit design, [show_map, mute])
 
   // Preview's Finish is unmarked, but it's locked.
   for (limit, modes) in [(2, [results, preview][..]), (3, [preview][..])] {

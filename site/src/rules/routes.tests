@@ -1,7 +1,7 @@
-import ./design { Command, the_map }
+import ./design { the_map }
 import ./small {
-  back, mute, open_preview, open_search, preview, results, say_it, search, show_map, small_design,
-  type_it,
+  back, mark, mute, open_preview, open_search, preview, results, say_it, search, show_map,
+  small_design, type_it,
 }
 
 // Typing is a locked shortcut from the map to the results, and speaking is the long way round.
@@ -40,12 +40,6 @@ test "the nearest mode that offers a command is used, and a tap before a hold" {
   design.assign(search, :hold_map, mute)
   design.assign(search, :knob, mute)
   expect command_ways(design, :driving, the_map)[mute].presses == [:ok, :knob]
-}
-
-pub fn mark(edit design: Design, commands: [CommandId]) {
-  for id in commands {
-    design.put_command(id, Command { ..design.commands[id], changes_trip: true })
-  }
 }
 
 test "a shorter way is kept, even if a longer one would leave the trip alone" {

@@ -1,4 +1,5 @@
-// A small design for the rules' tests. Its slots are empty, so that each test can fill its own.
+// What the rules' tests share. The small design's slots are empty, so that each test can fill its
+// own.
 import ./controls { Input }
 import ./design { Command, CommandId, Design, ModeId, the_map }
 
@@ -29,6 +30,13 @@ pub fn small_design() -> Design {
   design.put_command(mute, Command { name: "Mute", is_urgent: true })
   design.put_command(finish, Command { name: "Finish", effect: :opens(the_map), is_locked: true })
   design
+}
+
+// Marks the commands as changing the trip.
+pub fn mark(edit design: Design, commands: [CommandId]) {
+  for id in commands {
+    design.put_command(id, Command { ..design.commands[id], changes_trip: true })
+  }
 }
 
 // Generated designs use only these inputs, so that their slots collide and every run of presses can

@@ -1,5 +1,5 @@
 import test_tabs { css, open_tab }
-import ../helpers { store_design }
+import ../helpers { search_counts, store_design, toggle_switch }
 import ../rules/design { Design }
 
 with test_tabs
@@ -27,12 +27,8 @@ test "a new command needs a name of its own, and is then offered first" {
 
 test "locking a step sends the driving count the long way round" {
   tab = open_tab("/")
-  tab.click("Press counts")
-  tab.click("Edit Open search")
-  tab.click("Lock it while driving")
-  tab.click("Save")
-  tab.type(css("input[type=search]"), "charger")
-  tab.press("enter")
+  toggle_switch(tab, "Open search", "Lock it while driving")
+  search_counts(tab, "charger")
   expect tab.texts(css(".figure")) == ["2", "4", "4"]
   expect tab.texts(css(".counts kbd")) == ["Menu", "Star", "Back", "Turn right"]
 }
@@ -78,10 +74,7 @@ test "renaming a command keeps a lock that another tab set while the form was op
   (editor, other) = (open_tab("/"), open_tab("/"))
   for target in ["Press counts", "Edit Open search"] { editor.click(target) }
   editor.type("Name", "Find a place")
-  for target in ["Press counts", "Edit Open search", "Lock it while driving", "Save"] {
-    other.click(target)
-  }
-
+  toggle_switch(other, "Open search", "Lock it while driving")
   for target in ["Save", "Print"] { editor.click(target) }
   expect editor.texts(css(".paper td"))[44..47] == ["Find a place", "1", "Locked"]
 }

@@ -1,15 +1,11 @@
-import test_tabs { BrowserTab, css, open_tab }
-import ../helpers { store_design, store_text, stored_text }
+import test_tabs { css, open_tab }
+import ../helpers {
+  choose_file, first_times, set_time, shown_times, store_design, store_text, stored_text,
+  task_outlines,
+}
 import ../rules/design { Command, CommandId, Task, the_map }
-import ./tasks { outlines }
-import ./time_fields { first_times, set_time, shown_times }
 
 with test_tabs
-
-pub fn choose_file(tab: BrowserTab, bytes: [u8]) {
-  tab.add_file("wheel.json", "application/json", bytes)
-  tab.type(css("input[type=file]"), "wheel.json")
-}
 
 test "a downloaded design opens in another browser" {
   tab = open_tab("/")
@@ -222,7 +218,8 @@ test "a file has the tasks and the times, and emptying the slots keeps them" {
     other.click(target)
   }
 
-  expect outlines(other) == outlines(tab) and outlines(other)[1] == "From Map: Avoid tolls"
+  expect task_outlines(other) == task_outlines(tab)
+    and task_outlines(other)[1] == "From Map: Avoid tolls"
   expect shown_times(other) == ["1.0", "2.5", "0.5", "1.2", "12.0"]
 }
 

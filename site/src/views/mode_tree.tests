@@ -1,5 +1,5 @@
 import test_tabs { BrowserTab, css, open_tab }
-import ../helpers { store_design }
+import ../helpers { store_design, toggle_switch }
 import ../rules/design { Command, CommandId, Design }
 
 with test_tabs
@@ -32,10 +32,7 @@ test "a mode that nothing opens is drawn apart, and a click goes to its slots" {
 
 test "a locked branch gives way to one that a driver can take" {
   tab = open_tab("/")
-  for target in ["Press counts", "Edit Route overview", "Lock it while driving", "Save"] {
-    tab.click(target)
-  }
-
+  toggle_switch(tab, "Route overview", "Lock it while driving")
   tab.click("Mode tree")
   expect tab.texts(css(".mode-name, .edge"))[5..7] == ["Star", "Route preview"]
   tab.click("Parked")

@@ -1,24 +1,17 @@
-import test_tabs { BrowserTab, css, open_tab }
+import test_tabs { css, open_tab }
+import ../helpers { look_up_counts, toggle_switch }
 
 with test_tabs
 
-// The parked, driving and worst counts of one command, and then its way.
-pub fn row(tab: BrowserTab, name: Str) -> List<Text> {
-  tab.type(css("input[type=search]"), name)
-  tab.press("enter")
-  tab.texts(css(".figure")) + tab.texts(css(".counts kbd"))
-}
-
 test "the counts and ways match those worked out by hand" {
   tab = open_tab("/")
-  tab.click("Press counts")
-  expect row(tab, "Mute") == ["1", "1", "1", "Hold Voice"]
-  expect row(tab, "Cancel") == ["3", "3", "4", "Hold OK", "Knob", "Hold Back"]
+  expect look_up_counts(tab, "Mute") == ["1", "1", "1", "Hold Voice"]
+  expect look_up_counts(tab, "Cancel") == ["3", "3", "4", "Hold OK", "Knob", "Hold Back"]
   expect tab.count(css(".buried")) == 1
-  expect row(tab, "Type an") == ["2", "Locked", "Locked", "OK", "Hold OK"]
-  expect row(tab, "Night") == ["3", "No way", "No way", "Menu", "Hold Knob", "OK"]
+  expect look_up_counts(tab, "Type an") == ["2", "Locked", "Locked", "OK", "Hold OK"]
+  expect look_up_counts(tab, "Night") == ["3", "No way", "No way", "Menu", "Hold Knob", "OK"]
   tab.type("Count from", "Route preview")
-  expect row(tab, "Cancel") == ["2", "2", "4", "Knob", "Hold Back"]
+  expect look_up_counts(tab, "Cancel") == ["2", "2", "4", "Knob", "Hold Back"]
 }
 
 test "the bars share out all forty commands, and follow a change" {
@@ -32,7 +25,7 @@ test "the bars share out all forty commands, and follow a change" {
   tab.click("Apply fix")
   expect tab.texts(css(".spread-parked > span"))
     == ["1 press: 14", "2 presses: 14", "3 presses: 12"]
-  expect row(tab, "Cancel") == ["1", "1", "2", "Hold Back"]
+  expect look_up_counts(tab, "Cancel") == ["1", "1", "2", "Hold Back"]
 }
 
 test "the bars count from the chosen mode" {
@@ -48,20 +41,20 @@ test "Count from stays while other views are visited, and through a renaming and
   tab = open_tab("/")
   tab.click("Press counts")
   tab.type("Count from", "Traffic")
-  expect row(tab, "Cancel")[1] == "4"
+  expect look_up_counts(tab, "Cancel")[1] == "4"
   for way_out in ["Show Cancel route on the wheel", "Assign"] {
     for target in [way_out, "Press counts"] { tab.click(target) }
-    expect tab.value("Count from") == "7" and row(tab, "Cancel")[1] == "4"
+    expect tab.value("Count from") == "7" and look_up_counts(tab, "Cancel")[1] == "4"
   }
 
   for target in ["Assign", "Traffic", "Edit this mode"] { tab.click(target) }
   tab.type("Name", "Jams")
   for target in ["Save", "Press counts"] { tab.click(target) }
-  expect tab.value("Count from") == "7" and row(tab, "Cancel")[1] == "4"
+  expect tab.value("Count from") == "7" and look_up_counts(tab, "Cancel")[1] == "4"
   for target in ["Assign", "Edit this mode", "Delete", "Press counts"] { tab.click(target) }
-  expect tab.value("Count from") == "0" and row(tab, "Cancel")[1] == "3"
+  expect tab.value("Count from") == "0" and look_up_counts(tab, "Cancel")[1] == "3"
   tab.click("Undo")
-  expect tab.value("Count from") == "7" and row(tab, "Cancel")[1] == "4"
+  expect tab.value("Count from") == "7" and look_up_counts(tab, "Cancel")[1] == "4"
   tab.reload()
   tab.click("Press counts")
   expect tab.value("Count from") == "0"
@@ -71,7 +64,7 @@ test "a row's way plays on the wheel, from the chosen mode and parked if need be
   tab = open_tab("/")
   tab.click("Press counts")
   tab.type("Count from", "Main menu")
-  expect row(tab, "Night") == ["2", "No way", "No way", "Hold Knob", "OK"]
+  expect look_up_counts(tab, "Night") == ["2", "No way", "No way", "Hold Knob", "OK"]
   tab.click("Show Night colors on the wheel")
   test_tabs.wait(5s)
   expect tab.texts(css(".trail li")) == ["1. Hold Knob Open settings", "2. OK Night colors"]
@@ -79,12 +72,10 @@ test "a row's way plays on the wheel, from the chosen mode and parked if need be
 
 test "a row's way goes round a locked shortcut, or else is marked as parked only" {
   tab = open_tab("/")
-  for target in ["Press counts", "Edit Open search", "Lock it while driving", "Save"] {
-    tab.click(target)
-  }
-
-  expect row(tab, "Night")[3..] == ["Menu", "Hold Knob", "OK"] and tab.is_visible("parked only")
-  expect row(tab, "charger")[3..] == ["Menu", "Star", "Back", "Turn right"]
+  toggle_switch(tab, "Open search", "Lock it while driving")
+  expect look_up_counts(tab, "Night")[3..] == ["Menu", "Hold Knob", "OK"]
+    and tab.is_visible("parked only")
+  expect look_up_counts(tab, "charger")[3..] == ["Menu", "Star", "Back", "Turn right"]
   expect not tab.is_visible("parked only")
   tab.click("Show Find a charger on the wheel")
   test_tabs.wait(10s)

@@ -1,8 +1,6 @@
 import test_tabs { css, open_tab }
-import ../helpers { store_design }
+import ../helpers { address_way, charger_way, set_time, store_design, toggle_switch, tolls_way }
 import ../rules/design { Command, Design, Task, TaskId }
-import ./tasks { address_way, charger_way, tolls_way }
-import ./time_fields { set_time }
 
 with test_tabs
 
@@ -30,10 +28,8 @@ test "the sheet has every slot, all forty counts and the findings" {
 
 test "the sheet sends a driver round a locked shortcut" {
   tab = open_tab("/")
-  for target in ["Press counts", "Edit Open search", "Lock it while driving", "Save", "Print"] {
-    tab.click(target)
-  }
-
+  toggle_switch(tab, "Open search", "Lock it while driving")
+  tab.click("Print")
   cells = tab.texts(css(".paper td"))
   expect cells[44..48] == ["Open search", "1", "Locked", "OK (parked only)"]
   expect cells[72..76] == ["Find a charger", "2", "4", "Menu → Star → Back → Turn right"]

@@ -1,5 +1,5 @@
 import test_tabs { BrowserTab, css, open_tab }
-import ../helpers { store_design }
+import ../helpers { empty_slots, finding_titles, store_design, toggle_switch }
 import ../rules/design { Command, Design, the_map }
 import ../rules/small {
   back, finish, open_preview, preview, results, search, show_map, small_design,
@@ -26,7 +26,7 @@ test "the example's faults are listed, and each is explained" {
     ),
     ("Night colors is behind a locked step", "a driver can't get to it"),
   ]
-  expect tab.texts(css(".finding .title")) == expected.map(((title, _)) => copy title)
+  expect finding_titles(tab) == expected.map(((title, _)) => copy title)
   expect tab.is_visible("6 findings")
   expect tab.texts(css(".trapped")) == ["Keyboard", "Settings"]
   for (title, detail) in expected {
@@ -82,7 +82,7 @@ test "each fix does what it says, and together they clear the review" {
     tab.click("Apply fix")
   }
 
-  expect tab.texts(css(".finding .title")) == ["Night colors moves in Settings"]
+  expect finding_titles(tab) == ["Night colors moves in Settings"]
   tab.click("Apply fix")
   expect tab.is_visible("Nothing to flag")
   tab.click(css("[role=tab]", text: "Keyboard"))
@@ -99,13 +99,8 @@ test "a double click applies one fix" {
 
 test "a buried command's counts are a driver's, and take no locked shortcut" {
   tab = open_tab("/")
-  for target in ["Press counts", "Edit Open search", "Lock it while driving", "Save"] {
-    tab.click(target)
-  }
-
-  tab.type(css("input[type=search]"), "charger")
-  tab.press("enter")
-  for target in ["Edit Find a charger", "It's urgent", "Save"] { tab.click(target) }
+  toggle_switch(tab, "Open search", "Lock it while driving")
+  toggle_switch(tab, "Find a charger", "It's urgent")
   tab.click(css(".title", text: "Find a charger is urgent, but too far away"))
   expect tab.texts(css(".detail")) == [
     "The limit while driving is 2 presses. It takes 4 from Map, Route options, Traffic. It takes 3 from Route preview, Main menu.",
@@ -114,10 +109,7 @@ test "a buried command's counts are a driver's, and take no locked shortcut" {
 
 test "an urgent command that's locked is flagged as one that a driver can never use" {
   tab = open_tab("/")
-  for target in ["Press counts", "Edit Mute guidance", "Lock it while driving", "Save"] {
-    tab.click(target)
-  }
-
+  toggle_switch(tab, "Mute guidance", "Lock it while driving")
   tab.click(css(".title", text: "Mute guidance is urgent, but too far away"))
   expect tab.texts(css(".detail"))
     == ["It's also locked while driving, so a driver can never use it."]
@@ -159,13 +151,6 @@ test "a file's limit may be the largest number, which can't be raised" {
   expect tab.has_text(css(".limit"), wording.presses(Int.max_value() - 1))
 }
 
-pub fn empty_slots(tab: BrowserTab, mode: Str, slots: [Text]) {
-  tab.click(css("[role=tab]", text: mode))
-  for slot in slots {
-    for target in [copy slot, "Empty this slot"] { tab.click(target) }
-  }
-}
-
 test "empty slots don't count against a habit, but a new mode gets only what most modes share" {
   set_time_limit(120s)
   tab = open_tab("/")
@@ -189,14 +174,12 @@ fn put_cancel_on_hold_back(tab: BrowserTab, mode: Str) {
   tab.press("enter")
 }
 
-pub fn titles(tab: BrowserTab) -> List<Text> { tab.texts(css(".finding .title")) }
-
 test "a mode whose only way back is Cancel route is a costly exit, until that's unmarked" {
   set_time_limit(120s)
   tab = open_tab("/")
   put_cancel_on_hold_back(tab, "Settings")
   title = "Settings has no way back without changing the trip"
-  expect titles(tab).size == 9 and titles(tab)[1] == title
+  expect finding_titles(tab).size == 9 and finding_titles(tab)[1] == title
 
   // The ways from there to the other three urgent commands run Cancel route too.
   expect tab.texts(css(".finding .status"))[..6]
@@ -213,29 +196,26 @@ test "a mode whose only way back is Cancel route is a costly exit, until that's 
     == "Back to the map: 1 press parked (changes the trip: Cancel route), 1 press driving (changes the trip: Cancel route)"
   expect tab.texts(css(".paper .noted"))[1] == "{title}. {detail}"
 
-  for target in ["Press counts", "Edit Cancel route", "It changes the trip", "Save"] {
-    tab.click(target)
-  }
-
-  expect titles(tab).size == 5 and not titles(tab).has(title)
+  toggle_switch(tab, "Cancel route", "It changes the trip")
+  expect finding_titles(tab).size == 5 and not finding_titles(tab).has(title)
 }
 
 test "a locked way back doesn't excuse a costly one, which is listed after the traps" {
   tab = open_tab("/")
   put_cancel_on_hold_back(tab, "Keyboard")
-  expect titles(tab)[..2]
+  expect finding_titles(tab)[..2]
     == ["Settings has no way back to the map", "Keyboard has no way back without changing the trip"]
 }
 
 test "a longer way back will do, if it leaves the trip alone" {
   tab = open_tab("/")
-  var expected = titles(tab)
+  var expected = finding_titles(tab)
   expected.insert(3, "Report hazard is urgent, but getting to it changes the trip")
   empty_slots(tab, "Route options", ["Map: Show map", "Back: Go back"])
-  expect titles(tab) == expected
+  expect finding_titles(tab) == expected
   empty_slots(tab, "Route options", ["Menu: Open menu"])
-  expect titles(tab).size == 9 and titles(tab)[5] == "Skip the tolls can't be done"
-  expect titles(tab)[2] == "Route options has no way back without changing the trip"
+  expect finding_titles(tab).size == 9 and finding_titles(tab)[5] == "Skip the tolls can't be done"
+  expect finding_titles(tab)[2] == "Route options has no way back without changing the trip"
 }
 
 test "a costly exit's explanation names each marked command on a driver's way, and no other" {

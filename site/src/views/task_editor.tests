@@ -1,23 +1,13 @@
 import random
-import test_tabs { BrowserTab, css }
-import ../helpers { store_design }
+import test_tabs { BrowserTab, css, open_tab }
+import ../helpers {
+  add_step, charger_way, delete_command, move_step_up, open_tasks, store_design, task_outlines,
+  task_ways, tolls_way,
+}
 import ../rules/design { Command, CommandId, ModeId, the_map }
 import ../rules/example { example_design }
-import ./tasks { charger_way, edit_command, open_tasks, outlines, tolls_way, ways }
 
 with test_tabs
-
-pub fn add_step(tab: BrowserTab, command: Str) {
-  tab.type("Add a step", command)
-  tab.press("enter")
-}
-
-// Lifts a step by its handle, and moves it up with the keys.
-pub fn move_up(tab: BrowserTab, command: Str, places: Int) {
-  tab.press_in("Move {command}", "enter")
-  for _ in 0..places { tab.press("up") }
-  tab.press("enter")
-}
 
 test "a new task is timed as a whole, so a second step can move where the first is done" {
   set_time_limit(120s)
@@ -26,15 +16,15 @@ test "a new task is timed as a whole, so a second step can move where the first 
   tab.type("Name", "Keep a place")
   add_step(tab, "Save as favorite")
   tab.click("Save")
-  expect ways(tab)[6..] == List.filled(2, "4.8 s, 2 presses Hold OK Hold Star")
+  expect task_ways(tab)[6..] == List.filled(2, "4.8 s, 2 presses Hold OK Hold Star")
 
   tab.click("Edit task Keep a place")
   add_step(tab, "Call this place")
   tab.click("Save")
-  expect ways(tab)[6..] == List.filled(2, "6.7 s, 4 presses OK Turn left Star Hold OK")
+  expect task_ways(tab)[6..] == List.filled(2, "6.7 s, 4 presses OK Turn left Star Hold OK")
   tab.reload()
   tab.click("Tasks")
-  expect outlines(tab)[3] == "From Map: Save as favorite, Call this place"
+  expect task_outlines(tab)[3] == "From Map: Save as favorite, Call this place"
 }
 
 test "a task needs a name of its own, of any length, and at least one step" {
@@ -64,22 +54,22 @@ test "a task takes twenty steps, and no more" {
   for _ in 0..18 { add_step(tab, "Zoom in") }
   expect not tab.is_visible("Add a step") and tab.is_visible("A task has at most 20 steps.")
   tab.click("Save")
-  expect ways(tab)[3].starts_with("17.4 s, 22 presses")
+  expect task_ways(tab)[3].starts_with("17.4 s, 22 presses")
 }
 
 test "steps are reordered, changed and removed, and the start and the switch are saved" {
   set_time_limit(120s)
   tab = open_tasks()
   tab.click("Edit task Drive to a charger")
-  move_up(tab, "Choose place", 2)
+  move_step_up(tab, "Choose place", 2)
   tab.type("Step 1", "Find parking")
   tab.type("Starting mode", "Search")
   for target in ["Remove step 3", "Parked only", "Save"] { tab.click(target) }
-  expect outlines(tab)[0]
+  expect task_outlines(tab)[0]
     == "From Search, parked only: Find parking, Choose place, Next item, Start guidance"
-  expect ways(tab)[..2] == List.filled(2, "6.6 s, 4 presses Turn left OK Turn right OK")
+  expect task_ways(tab)[..2] == List.filled(2, "6.6 s, 4 presses Turn left OK Turn right OK")
   tab.click("Undo")
-  expect ways(tab)[0] == charger_way and tab.is_disabled("Undo")
+  expect task_ways(tab)[0] == charger_way and tab.is_disabled("Undo")
 }
 
 // The form shows Find a charger third, but it hasn't been put down.
@@ -95,9 +85,9 @@ test "Save keeps a step that's still lifted where it's shown" {
   set_time_limit(120s)
   tab = open_with_lifted_step()
   tab.click("Save")
-  expect outlines(tab)[0]
+  expect task_outlines(tab)[0]
     == "From Map: Next item, Next item, Find a charger, Choose place, Start guidance"
-  expect ways(tab)[1].starts_with("13.2 s, 8 presses")
+  expect task_ways(tab)[1].starts_with("13.2 s, 8 presses")
 }
 
 const lifted_hint = "Press Enter, or tap its new place, to put the step down. Escape cancels."
@@ -158,7 +148,7 @@ test "however a step is lifted and left, only Escape takes back its move" {
 
       var wanted = copy steps
       if ending != :escape { wanted.insert(to, wanted.remove(from)) }
-      if outlines(tab)[2] != "From Map, parked only: {wanted.join(", ")}" {
+      if task_outlines(tab)[2] != "From Map, parked only: {wanted.join(", ")}" {
         wrong.push((lift, ending))
       }
     }
@@ -172,7 +162,7 @@ test "a step can be dragged" {
   tab.click("Edit task Skip the tolls")
   tab.drag("Move Show map", "Move Avoid tolls")
   tab.click("Save")
-  expect outlines(tab)[1] == "From Map: Show map, Avoid tolls"
+  expect task_outlines(tab)[1] == "From Map: Show map, Avoid tolls"
 }
 
 test "deleting a task can be undone, and a form that's canceled leaves nothing behind" {
@@ -184,21 +174,22 @@ test "deleting a task can be undone, and a form that's canceled leaves nothing b
   for target in ["Edit task Skip the tolls", "Delete"] { tab.click(target) }
   expect tab.texts(css("main .task-name")) == ["Drive to a charger", "Enter an address"]
   tab.click("Undo")
-  expect ways(tab)[2] == tolls_way
+  expect task_ways(tab)[2] == tolls_way
 }
 
 test "a gap stays through a save, until it's filled or removed" {
   set_time_limit(120s)
-  tab = open_tasks()
-  edit_command(tab, "Next item", "Delete")
+  tab = open_tab("/")
+  delete_command(tab, "Next item")
+  tab.click("Tasks")
   tab.click("Edit task Drive to a charger")
   tab.type("Step 2", "Previous item")
   tab.click("Save")
-  expect outlines(tab)[0]
+  expect task_outlines(tab)[0]
     == "From Map: Find a charger, Previous item, (gap), Choose place, Start guidance"
-  expect ways(tab)[..2] == ["No way", "No way"]
+  expect task_ways(tab)[..2] == ["No way", "No way"]
   for target in ["Edit task Drive to a charger", "Remove step 3", "Save"] { tab.click(target) }
-  expect ways(tab)[1] == "8.8 s, 5 presses OK Turn right Turn left OK OK"
+  expect task_ways(tab)[1] == "8.8 s, 5 presses OK Turn right Turn left OK OK"
 }
 
 test "an open form keeps a command that's renamed, and loses one that's deleted or replaced" {
@@ -222,5 +213,5 @@ test "an open form keeps a command that's renamed, and loses one that's deleted 
   design.put_command(honk, Command { name: "Wipe" })
   store_design(tab, design)
   tab.click("Save")
-  expect outlines(tab)[1] == "From Map: Avoid tolls, Show map, (gap)"
+  expect task_outlines(tab)[1] == "From Map: Avoid tolls, Show map, (gap)"
 }

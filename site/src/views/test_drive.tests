@@ -1,6 +1,5 @@
 import test_tabs { BrowserTab, css, open_tab, wait }
-import ./task_editor { add_step }
-import ./time_fields { set_time }
+import ../helpers { add_step, delete_command, set_time, toggle_switch }
 
 with test_tabs
 
@@ -103,10 +102,7 @@ test "two quick presses are two presses" {
 
 test "Show me goes round a locked step while driving" {
   tab = open_tab("/")
-  for target in ["Press counts", "Edit Route overview", "Lock it while driving", "Save"] {
-    tab.click(target)
-  }
-
+  toggle_switch(tab, "Route overview", "Lock it while driving")
   tab.click("Test drive")
   tab.type("Goal", "Start guidance")
   tab.click("Show me")
@@ -132,10 +128,8 @@ test "a new command doesn't take a deleted one's place as the goal" {
   tab.type("Goal", "Honk")
   expect said(tab) == "There's no way to Honk from Map while driving."
 
-  tab.click("Press counts")
-  tab.type(css("input[type=search]"), "Honk")
-  tab.press("enter")
-  for target in ["Edit Honk", "Delete", "Add command"] { tab.click(target) }
+  delete_command(tab, "Honk")
+  tab.click("Add command")
   tab.type("Name", each("Wipe", "Honk"))
   for target in ["Save", "Test drive"] { tab.click(target) }
   expect tab.value("Goal") == "" and said(tab).ends_with("Pick a goal to race the shortest way.")

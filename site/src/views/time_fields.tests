@@ -1,16 +1,9 @@
-import test_tabs { BrowserTab, css, open_tab }
-import ./tasks { open_tasks, tolls_way, ways }
-
-with test_tabs
-
-pub fn set_time(tab: BrowserTab, label: Str, text: Str) {
-  tab.type(label, text)
-  tab.press("enter")
+import test_tabs { css }
+import ../helpers {
+  first_times, open_tasks, search_counts, set_time, shown_times, task_ways, tolls_way,
 }
 
-pub fn shown_times(tab: BrowserTab) -> List<Text> { Setting.all.map(it => tab.value(it.label)) }
-
-pub const first_times: List<Text> = ["1.0", "1.8", "0.5", "1.2", "12.0"]
+with test_tabs
 
 test "each time has its own field, and its own part in a task's time" {
   tab = open_tasks()
@@ -27,7 +20,7 @@ test "each time has its own field, and its own part in a task's time" {
   expect shown_times(tab) == ["1.1", "2.0", "0.3", "10.0", "60.0"]
 
   // That's five short presses, a hold, a click and five new screens.
-  expect ways(tab)[4].starts_with("57.8 s, 7 presses")
+  expect task_ways(tab)[4].starts_with("57.8 s, 7 presses")
 }
 
 test "a time that's out of bounds, or finer than a tenth, is refused" {
@@ -42,16 +35,14 @@ test "a time that's out of bounds, or finer than a tenth, is refused" {
 test "of equally quick ways the one with the fewest presses is shown, and no count changes" {
   tab = open_tasks()
   set_time(tab, "Hold", "4.9")
-  expect ways(tab)[2..4] == List.filled(2, "11.5 s, 4 presses Hold OK Knob Star Map")
+  expect task_ways(tab)[2..4] == List.filled(2, "11.5 s, 4 presses Hold OK Knob Star Map")
   set_time(tab, "Hold", "5.0")
-  expect ways(tab)[2..4] == List.filled(2, "11.5 s, 6 presses OK Turn left OK Knob Star Map")
+  expect task_ways(tab)[2..4] == List.filled(2, "11.5 s, 6 presses OK Turn left OK Knob Star Map")
 
   for _ in 0..2 { tab.click("Undo") }
-  expect shown_times(tab) == first_times and ways(tab)[3] == tolls_way
+  expect shown_times(tab) == first_times and task_ways(tab)[3] == tolls_way
   for _ in 0..2 { tab.click("Redo") }
-  tab.click("Press counts")
-  tab.type(css("input[type=search]"), "tolls")
-  tab.press("enter")
+  search_counts(tab, "tolls")
   expect tab.texts(css(".figure"))[..2] == ["3", "3"]
 }
 
