@@ -59,3 +59,15 @@ test "it comes right after the buried commands" {
   expect finding_titles(tab).size == 7
   expect finding_titles(tab)[2..4] == ["Cancel route is urgent, but too far away", costly_hazard]
 }
+
+test "its finding and its fix name each mode, and its button goes to the first" {
+  tab = open_tab("/")
+  for mode in ["Route options", "Route preview"] { empty_slots(tab, mode, ["Map: Show map"]) }
+  tab.click(css(".title", text: costly_hazard))
+  expect tab.texts(css(".detail")) == [
+    "The limit while driving is 2 presses. From Route preview, Route options, every way within it changes the trip.",
+  ]
+  expect tab.texts(css(".advice"))
+    == ["Put “Report hazard” on Hold Menu in Route preview, Route options."]
+  expect tab.texts(css(".finding .row button")) == ["Apply fix", "Go to Route preview"]
+}

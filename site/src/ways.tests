@@ -1,6 +1,6 @@
 // The ways that the page gives in the example, worked out by hand.
 import test_tabs { BrowserTab, css, open_tab, wait }
-import ./helpers { search_counts, store_design, toggle_switch }
+import ./helpers { empty_slots, search_counts, store_design, toggle_switch }
 import ./rules/design { Command }
 import ./rules/example { example_design }
 
@@ -222,4 +222,19 @@ fn expect_warnings_in_view(tab: BrowserTab, count: Int) {
   expect boxes.size == count
   expect boxes.all(box => box.x >= 0.0 and box.x + box.width <= 350.0 and box.width >= 100.0)
   expect not tab.overflows_horizontally(warnings) and not tab.overflows_horizontally(css("html"))
+}
+
+test "a fix may open a mode by changing the trip, and the ways in then warn of that" {
+  set_time_limit(120s)
+  tab = open_tab("/")
+  toggle_switch(tab, "Check traffic", "It changes the trip")
+  tab.click("Assign")
+  empty_slots(tab, "Main menu", ["Knob: Check traffic"])
+  tab.click(css(".title", text: "Traffic can't be opened"))
+  expect tab.texts(css(".advice")) == ["Put “Check traffic” on Hold Menu in Main menu."]
+  tab.click("Apply fix")
+  expect in_assign(tab, "Traffic")[..2] == [
+    "Parked Menu Hold Menu changes the trip: Check traffic",
+    "Driving Menu Hold Menu changes the trip: Check traffic",
+  ]
 }

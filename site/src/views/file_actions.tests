@@ -1,7 +1,7 @@
 import test_tabs { css, open_tab }
 import ../helpers {
-  choose_file, first_times, set_time, shown_times, store_design, store_text, stored_text,
-  task_outlines,
+  choose_file, first_times, look_up_counts, set_time, shown_times, store_design, store_text,
+  stored_text, task_outlines,
 }
 import ../rules/design { Command, CommandId, Task, the_map }
 
@@ -246,4 +246,20 @@ test "a file is refused if a task or a time in it is out of bounds, or refers to
   tab = open_tab("/")
   choose_file(tab, text.replace(good, bad).bytes)
   expect tab.is_visible("That file isn't a design from this page, so nothing was changed.")
+}
+
+test "Open ignores fields that it doesn't know, so a misspelled switch is off" {
+  set_time_limit(120s)
+  tab = open_tab("/")
+  tab.click("Download")
+  settings = `"name":"Open settings","effect":{"opens":8},`
+  text = tab.downloads()[0]
+    .text()
+    .replace(`{"name":"Touring`, `{"author":"Ada","name":"Touring`)
+    .replace("{settings}\"is_locked\"", "{settings}\"is_lockd\"")
+  expect text.contains("author") and text.contains("is_lockd")
+  choose_file(tab, text.bytes)
+  tab.click("Replace")
+  expect tab.is_visible("5 findings") and not tab.is_visible("Night colors is behind a locked step")
+  expect look_up_counts(tab, "Night colors") == ["3", "3", "3", "Menu", "Hold Knob", "OK"]
 }

@@ -1,6 +1,9 @@
 import test_tabs { css, open_tab }
+import ../helpers { stored_design }
 
 with test_tabs
+
+const traffic = ModeId(7)
 
 test "a new mode has the shared slots, or else is a trap" {
   tab = open_tab("/")
@@ -66,4 +69,33 @@ test "renaming a mode keeps a parent that another tab set while the form was ope
   expect other.texts(css(".mode-name")) == ["Find"]
   other.click("Back button")
   expect other.texts(css(".mode-name")) == ["Traffic"]
+}
+
+test "a mode can't have another mode's name, but may have its own or a command's" {
+  tab = open_tab("/")
+  for target in ["Traffic", "Edit this mode"] { tab.click(target) }
+  tab.type("Name", "  search ")
+  tab.click("Save")
+  expect tab.is_visible("That name is taken.")
+  (typed, saved) = each(("  TRAFFIC ", "TRAFFIC"), ("Recenter", "Recenter"))
+  tab.type("Name", typed)
+  tab.click("Save")
+  expect stored_design(tab)?.modes.get(traffic)?.name == saved
+}
+
+test "a form that another tab renames says so, and saves both tabs' changes" {
+  (editor, other) = (open_tab("/"), open_tab("/"))
+  for tab in [editor, other] {
+    for target in ["Traffic", "Edit this mode"] { tab.click(target) }
+  }
+
+  editor.type("Picture on the display", "tiles")
+  other.type("Name", "Jams")
+  other.click("Save")
+  expect editor.texts(css("dialog .alert"))
+    == ["Another tab has changed “Traffic” to “Jams”, which is what this form now edits."]
+  editor.click("Save")
+  modes = stored_design(editor)?.modes else panic("nothing is saved")
+  expect modes[traffic].name == "Jams" and modes[traffic].picture == :tiles
+  expect modes[modes[traffic].parent].name == "Main menu"
 }

@@ -73,3 +73,20 @@ test "holding Enter on an empty slot opens it, and picks nothing" {
   tab.press("enter")
   expect tab.is_visible("Hold Back: Cancel route")
 }
+
+test "a slot's search gives the likeliest first, and a step's keeps the commands' order" {
+  tab = open_tab("/")
+  (clicks, field, offered) = each(
+    (
+      ["Main menu", "Knob: Check traffic"],
+      "Command",
+      ["Edit route", "Cancel route", "Route overview"],
+    ),
+    (["Tasks", "Add task"], "Add a step", ["Cancel route", "Route overview", "Edit route"]),
+  )
+  for target in clicks { tab.click(target) }
+  tab.type(field, "  ROUTE ")
+  expect tab.texts(css(".option-name")) == offered.map(name => Text(name))
+  tab.type(field, "zzz")
+  expect tab.is_visible("No command has that name. You can add one under Press counts.")
+}

@@ -1,5 +1,5 @@
 import test_tabs { BrowserTab, css, open_tab, wait }
-import ../helpers { add_step, delete_command, set_time, toggle_switch }
+import ../helpers { add_step, delete_command, open_tasks, set_time, toggle_switch }
 
 with test_tabs
 
@@ -250,4 +250,26 @@ test "a new task doesn't take a deleted one's place as the goal" {
   add_step(tab, "Zoom in")
   for target in ["Save", "Test drive"] { tab.click(target) }
   expect tab.value("Goal") == "" and said(tab).ends_with("Pick a goal to race the shortest way.")
+}
+
+// The list of goals has this name twice, so the option is picked by its value.
+fn pick_avoid_tolls(tab: BrowserTab, group: Str) {
+  option = css(`optgroup[label="` + group + `"] option`, text: "Avoid tolls")
+  tab.type("Goal", tab.attribute(option, "value") else panic("it has no value"))
+}
+
+test "a task and a command of the same name are different goals" {
+  set_time_limit(120s)
+  tab = open_tasks()
+  tab.click("Edit task Skip the tolls")
+  tab.type("Name", "Avoid tolls")
+  for target in ["Save", "Test drive"] { tab.click(target) }
+  pick_avoid_tolls(tab, "Whole tasks")
+  expect said(tab) == "Time so far: 0.0 s. Due now: step 1, Avoid tolls."
+  pick_avoid_tolls(tab, "Commands")
+  expect said(tab) == "Avoid tolls is 3 presses from Map. Can you find it?"
+  press_keys(tab, ["s", "k", "s"])
+  expect said(tab) == "Reached Avoid tolls in 3 presses. There's no shorter way."
+  tab.type("Goal", "Pick a goal…")
+  expect trail(tab) == [] and showing(tab) == "Route options" and tab.is_disabled("Show me")
 }
