@@ -51,7 +51,7 @@ pub fn lost_modes(was: Design, now: Design) -> List<ModeId> {
   was.modes.keys().filter(id => not is_kept(:mode(id), was, now))
 }
 
-fn name_in(design: Design, subject: Subject?) -> Text? {
+pub fn name_in(design: Design, subject: Subject?) -> Text? {
   match try subject {
     :mode(id) => design.modes.get(id)?.name
     :command(id) => design.commands.get(id)?.name

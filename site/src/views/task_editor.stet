@@ -1,21 +1,17 @@
 // The dialog in which a task is added, changed or deleted.
-import unicode
-import widgets/dialog { Dialog }
-import widgets/toasts
 import ../rules/design { Design, Steps, Task, TaskId }
 import ../rules/drafts { TaskDraft }
-import ../state/choice
+import ../state/choice { Subject }
 import ../state/place
 import ../state/workspace
+import ./form { Form }
 import ./mode_select { ModeSelect }
-import ./name_field { NameField, RenameNotice, name_problem }
 import ./step_list { StepList }
 
 // `id` is none for a new task.
 pub view TaskEditor(id: TaskId?) {
   live stored = stored_in(workspace.design, id)
   var draft = copy @stored
-  var has_tried = false
   var last_seen = copy workspace.design
 
   task follow_other_tabs {
@@ -28,15 +24,10 @@ pub view TaskEditor(id: TaskId?) {
     @last_seen = workspace.design
   }
 
-  live taken = workspace.design.tasks.filter((other, _) => id != other).map((_, it) => copy it.name)
-  live problem = name_problem(@draft.name, @taken)
-
-  fn save() {
-    @has_tried = true
-    if @problem is not none { return }
+  fn save(name: Text) {
     target = id
     task = Task {
-      name: unicode.trim(@draft.name),
+      name,
       start: @draft.start,
       is_parked_only: @draft.is_parked_only,
       steps: Steps.of(@draft.steps()) else return,
@@ -46,43 +37,21 @@ pub view TaskEditor(id: TaskId?) {
     if is_saved { place.close_editor() }
   }
 
-  fn delete(target: TaskId) {
-    name = copy @stored.name
-    if not workspace.change(it => it.remove_task(target)) { return }
-    toasts.show("Deleted {name}.")
-    place.close_editor()
-  }
-
-  <Dialog aria-label="Task" on.close={place.close_editor()}>
-    <h2>
-      if id is none { "New task" } else { "Edit task" }
-    </h2>
-    <form on.submit={save()}>
-      <RenameNotice name={@stored.name}/>
-      <NameField
-        name={edit @draft.name}
-        problem={if @has_tried { @problem } else { none }}
-        longest={none}
-      />
-      <label>
-        "Starting mode" <ModeSelect mode={@draft.start} on.choose={@draft.start = value}/>
-      </label>
-      <label>
-        <input type="checkbox" role="switch" checked={edit @draft.is_parked_only}/>"Parked only"
-      </label>
-      <StepList draft={edit @draft}/>
-      if @has_tried and @draft.rows.is_empty() {
-        <small class="danger" role="alert">"Give it at least one step."</small>
-      }
-      <footer>
-        if id is some(known) {
-          <button type="button" class="danger" on.click={delete(known)}>"Delete"</button>
-        }
-        <button type="button" on.click={place.close_editor()}>"Cancel"</button>
-        <button class="primary">"Save"</button>
-      </footer>
-    </form>
-  </Dialog>
+  <Form
+    kind={:task}
+    subject={id.map(it => Subject.task(it))}
+    name={edit @draft.name}
+    fields_problem={if @draft.rows.is_empty() { "Give it at least one step." } else { none }}
+    on.save={save(value)}
+  >
+    <label>
+      "Starting mode" <ModeSelect mode={@draft.start} on.choose={@draft.start = value}/>
+    </label>
+    <label>
+      <input type="checkbox" role="switch" checked={edit @draft.is_parked_only}/>"Parked only"
+    </label>
+    <StepList draft={edit @draft}/>
+  </Form>
 }
 
 fn stored_in(design: Design, id: TaskId?) -> TaskDraft {
