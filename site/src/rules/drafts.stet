@@ -1,7 +1,7 @@
 // While a form is open, another tab may change what it's about from `was` to `now`. The form's
 // draft takes those changes, except in the fields that were edited in it. `lost` has the modes that
-// the other tab deleted or replaced, whose ids may now be other modes'.
-import ./design { Command, CommandId, Mode, ModeId, Task, the_map }
+// the other tab deleted or replaced, and `lost_steps` has such commands.
+import ./design { Command, CommandId, Effect, Mode, ModeId, Task, the_map }
 
 pub fn updated_command(draft: Command, was: Command, now: Command, lost: [ModeId]) -> Command {
   // If only one side has edits, the draft has just those, unless it opens a lost mode.
@@ -16,10 +16,9 @@ pub fn updated_command(draft: Command, was: Command, now: Command, lost: [ModeId
     draft.effect == :opens(mode) and not lost.has(mode)
   }
 
-  is_lost = draft.effect != was.effect and draft.effect is :opens(mode) and lost.has(mode)
   Command {
     name: updated(draft.name, was.name, now.name),
-    effect: if is_lost { :stays } else { updated(draft.effect, was.effect, now.effect) },
+    effect: updated_effect(draft.effect, was.effect, now.effect, lost),
     is_locked: updated(draft.is_locked, was.is_locked, now.is_locked),
     is_urgent: updated(draft.is_urgent, was.is_urgent, now.is_urgent),
     changes_trip: updated(draft.changes_trip, was.changes_trip, now.changes_trip),
@@ -32,7 +31,7 @@ pub fn updated_mode(draft: Mode, was: Mode, now: Mode, lost: [ModeId]) -> Mode {
   Mode {
     ..now,
     name: updated(draft.name, was.name, now.name),
-    parent: updated_choice(draft.parent, was.parent, now.parent, lost),
+    parent: updated_mode_field(draft.parent, was.parent, now.parent, lost),
     picture: updated(draft.picture, was.picture, now.picture),
   }
 }
@@ -59,15 +58,20 @@ pub fn TaskDraft.add_step(edit self, command: CommandId) {
   @rows.push(StepRow { id: (@rows.map(row => row.id).max() else 0) + 1, command })
 }
 
-// The steps count as one field.
-pub fn updated_task(draft: TaskDraft, was: TaskDraft, now: TaskDraft, lost: [ModeId]) -> TaskDraft {
+pub fn updated_task(
+  draft: TaskDraft,
+  was: TaskDraft,
+  now: TaskDraft,
+  lost: [ModeId],
+  lost_steps: [CommandId],
+) -> TaskDraft {
   claim if draft.start != was.start { is_own_or_map(result.start, draft.start, lost) }
 
   TaskDraft {
     name: updated(draft.name, was.name, now.name),
-    start: updated_choice(draft.start, was.start, now.start, lost),
+    start: updated_mode_field(draft.start, was.start, now.start, lost),
     is_parked_only: updated(draft.is_parked_only, was.is_parked_only, now.is_parked_only),
-    rows: if draft.steps() == was.steps() { now.rows } else { draft.rows },
+    rows: updated_steps(draft, was, now, lost_steps),
   }
 }
 
@@ -76,10 +80,43 @@ spec fn is_own_or_map(field: ModeId, chosen: ModeId, lost: [ModeId]) -> Bool {
   field == if lost.has(chosen) { the_map } else { chosen }
 }
 
-fn updated_choice(draft: ModeId, was: ModeId, now: ModeId, lost: [ModeId]) -> ModeId {
-  if draft != was and lost.has(draft) { the_map } else { updated(draft, was, now) }
-}
-
 fn updated<T: Equal + Copy + Owned>(draft: T, was: T, now: T) -> T {
   if draft == was { now } else { draft }
+}
+
+// A form lets go of whatever is lost, since its id may now be something else's. The three kinds of
+// field below each have their own thing to put in its place: the map, staying put, or a gap.
+fn unless_lost<Id: Equal + Copy + Owned>(id: Id, lost: [Id]) -> Id? {
+  if lost.has(id) { none } else { id }
+}
+
+fn updated_mode_field(draft: ModeId, was: ModeId, now: ModeId, lost: [ModeId]) -> ModeId {
+  if draft == was { return now }
+  unless_lost(draft, lost) else the_map
+}
+
+fn updated_effect(draft: Effect, was: Effect, now: Effect, lost: [ModeId]) -> Effect {
+  if draft == was { return now }
+  :opens(mode) = draft else return draft
+  :opens(unless_lost(mode, lost) else return :stays)
+}
+
+// The steps count as one field. Swapping one lost command for another is no edit, since both are
+// gaps now.
+fn updated_steps(
+  draft: TaskDraft,
+  was: TaskDraft,
+  now: TaskDraft,
+  lost: [CommandId],
+) -> List<StepRow> {
+  edited = with_gaps(draft, lost)
+  if edited.steps() == with_gaps(was, lost).steps() { now.rows } else { edited.rows }
+}
+
+fn with_gaps(take draft: TaskDraft, lost: [CommandId]) -> TaskDraft {
+  for edit row in draft.rows {
+    if row.command is some(id) { row.command = unless_lost(id, lost) }
+  }
+
+  draft
 }

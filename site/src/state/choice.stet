@@ -51,6 +51,11 @@ pub fn lost_modes(was: Design, now: Design) -> List<ModeId> {
   was.modes.keys().filter(id => not is_kept(:mode(id), was, now))
 }
 
+// Only the commands of these steps are looked at, since each may cost a copy of the design.
+pub fn lost_commands(steps: [CommandId?], was: Design, now: Design) -> List<CommandId> {
+  steps.filter_map(step => step).filter(id => not is_kept(:command(id), was, now))
+}
+
 pub fn name_in(design: Design, subject: Subject?) -> Text? {
   match try subject {
     :mode(id) => design.modes.get(id)?.name

@@ -1,5 +1,4 @@
 // Where the designer is in the page.
-import widgets/toasts
 import ../rules/controls { Input }
 import ../rules/design { CommandId, ModeId, TaskId }
 import ./choice { choice }
@@ -46,8 +45,3 @@ pub fn count_from(id: ModeId) { @chosen_origin.choose(:mode(id)) }
 pub fn open_editor(subject: Editing) { @editing = subject }
 
 pub fn close_editor() { @editing = none }
-
-pub fn close_lost_editor() {
-  toasts.show("Another tab has deleted what you were editing.", kind: :warning)
-  close_editor()
-}

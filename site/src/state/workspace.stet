@@ -26,6 +26,19 @@ pub live is_unreadable = @store.is_unreadable
 pub live can_undo = @history.can_undo()
 pub live can_redo = @history.can_redo()
 
+// Calls `on.change` with the design as it was, whenever that changes, and before its owner is drawn
+// with the new one. It also does so once at the start, when nothing has changed.
+pub helper watch_design(on.change: Design) {
+  var last_seen = copy @design
+
+  task follow_the_design {
+    restart on @design
+
+    on.change(@last_seen)
+    @last_seen = @design
+  }
+}
+
 // The saved text that couldn't be read. If another tab has saved since, and this one missed that,
 // the slot has moved it aside.
 pub fn unreadable_text() -> Text? {

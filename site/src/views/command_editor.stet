@@ -11,14 +11,11 @@ import ./wording
 pub view CommandEditor(id: CommandId?) {
   live stored = stored_in(workspace.design, id)
   var draft = copy @stored
-  var last_seen = copy workspace.design
+  live watcher = workspace.watch_design(on.change: follow_other_tab(value))
 
-  task follow_other_tabs {
-    restart on workspace.design
-
-    lost = choice.lost_modes(@last_seen, workspace.design)
-    @draft = drafts.updated_command(@draft, stored_in(@last_seen, id), @stored, lost)
-    @last_seen = workspace.design
+  fn follow_other_tab(was: Design) {
+    lost = choice.lost_modes(was, workspace.design)
+    @draft = drafts.updated_command(@draft, stored_in(was, id), @stored, lost)
   }
 
   fn save(name: Text) {

@@ -1,27 +1,17 @@
-import ../state/place
+import widgets/toasts
+import ../rules/design { Design }
+import ../state/choice
+import ../state/place { Editing }
 import ../state/workspace
 import ./command_editor { CommandEditor }
 import ./mode_editor { ModeEditor }
 import ./slot_picker { SlotPicker }
 import ./task_editor { TaskEditor }
 
-// Draws the open dialog, unless another tab has deleted what it's about.
+// Draws the open dialog, and closes it if another tab takes away what it's about.
 pub view Editors() {
-  live is_subject_gone = match place.editing {
-    some(:slot(mode, _)) | some(:mode(mode)) => not workspace.design.modes.has(mode)
-    some(:command(id)) => not workspace.design.commands.has(id)
-    some(:task(id)) => not workspace.design.tasks.has(id)
-    some(:new_command) | some(:new_mode) | some(:new_task) | none => false
-  }
+  live watcher = workspace.watch_design(on.change: close_if_gone(value))
 
-  // Hiding it isn't enough, since the id may come back, and for something else.
-  task close_for_good {
-    run while @is_subject_gone
-
-    place.close_lost_editor()
-  }
-
-  if @is_subject_gone { return }
   match place.editing {
     some(:slot(mode, input)) => <SlotPicker mode={mode} input={input}/>
     some(:command(id)) => <CommandEditor key={id} id={id}/>
@@ -31,5 +21,25 @@ pub view Editors() {
     some(:task(id)) => <TaskEditor key={id} id={id}/>
     some(:new_task) => <TaskEditor id={none}/>
     none => {}
+  }
+}
+
+// Hiding the dialog isn't enough, since the id may come back, and for something else.
+fn close_if_gone(was: Design) {
+  if place.editing is some(editing) and is_gone(editing, was, workspace.design) {
+    toasts.show("Another tab has deleted what you were editing.", kind: :warning)
+    place.close_editor()
+  }
+}
+
+// If something else has taken the id, a form stays open and says what it now edits. A slot's dialog
+// has no such notice, so it closes then too.
+fn is_gone(editing: Editing, was: Design, now: Design) -> Bool {
+  match editing {
+    :slot(mode, _) => not choice.is_kept(:mode(mode), was, now)
+    :command(id) => not now.commands.has(id)
+    :mode(id) => not now.modes.has(id)
+    :task(id) => not now.tasks.has(id)
+    :new_command | :new_mode | :new_task => false
   }
 }

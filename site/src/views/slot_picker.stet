@@ -6,7 +6,6 @@ import ../rules/controls { Input }
 import ../rules/design { CommandId, ModeId }
 import ../rules/habits
 import ../rules/review
-import ../state/choice
 import ../state/place
 import ../state/workspace
 import ./keys { Marks }
@@ -14,15 +13,6 @@ import ./wording
 
 pub view SlotPicker(mode: ModeId, input: Input) {
   var query = ""
-  var last_seen = copy workspace.design
-
-  // Another tab may open a design in which another mode has this one's id.
-  task close_if_replaced {
-    restart on workspace.design
-
-    if not choice.is_kept(:mode(mode), @last_seen, workspace.design) { place.close_lost_editor() }
-    @last_seen = workspace.design
-  }
 
   live design = workspace.design
   live current = @design.assigned(mode, input)

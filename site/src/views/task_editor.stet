@@ -12,16 +12,13 @@ import ./step_list { StepList }
 pub view TaskEditor(id: TaskId?) {
   live stored = stored_in(workspace.design, id)
   var draft = copy @stored
-  var last_seen = copy workspace.design
+  live watcher = workspace.watch_design(on.change: follow_other_tab(value))
 
-  task follow_other_tabs {
-    restart on workspace.design
-
-    edited = with_gaps(@draft, @last_seen, workspace.design)
-    was = with_gaps(stored_in(@last_seen, id), @last_seen, workspace.design)
-    @draft =
-      drafts.updated_task(edited, was, @stored, choice.lost_modes(@last_seen, workspace.design))
-    @last_seen = workspace.design
+  fn follow_other_tab(was: Design) {
+    earlier = stored_in(was, id)
+    lost = choice.lost_modes(was, workspace.design)
+    lost_steps = choice.lost_commands(@draft.steps() + earlier.steps(), was, workspace.design)
+    @draft = drafts.updated_task(@draft, earlier, @stored, lost, lost_steps)
   }
 
   fn save(name: Text) {
@@ -60,13 +57,4 @@ fn stored_in(design: Design, id: TaskId?) -> TaskDraft {
   } else {
     TaskDraft {}
   }
-}
-
-// Another tab may delete a command that the form has, and a new one may get its id.
-fn with_gaps(take draft: TaskDraft, was: Design, now: Design) -> TaskDraft {
-  for edit row in draft.rows {
-    if row.command is some(id) and not choice.is_kept(:command(id), was, now) { row.command = none }
-  }
-
-  draft
 }
