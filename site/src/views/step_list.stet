@@ -1,5 +1,4 @@
 // The part of a task's form in which its steps are added, changed, reordered and removed.
-import browser
 import icons { Icon }
 import unicode
 import extra/sortable
@@ -8,6 +7,7 @@ import ../rules/design { CommandId, most_steps }
 import ../rules/drafts { StepRow, TaskDraft }
 import ../state/workspace
 import ./keys { Marks }
+import ./lifted_step { KeepLiftedStep }
 import ./wording
 
 pub view StepList(edit draft: TaskDraft) {
@@ -20,32 +20,14 @@ pub view StepList(edit draft: TaskDraft) {
   live lists = [copy @draft.rows]
   live board = sortable.board(@lists, row => row.id, name_of, on.move: move_step(value))
 
-  // The move of a step that's lifted, and that no pointer is dragging.
-  live unfinished = if @board.is_pressed { none } else { @board.planned }
-
-  // The list cancels a move when its handle is left, so the order that's shown is kept first.
-  fn keep_move() {
-    if @unfinished is some(move) { move_step(move) }
-  }
-
-  // A click on the handle is a real drop, so a screen reader isn't told that the move was canceled.
-  action put_down() {
-    skip if running
-
-    if document.active_element?.as<HTMLElement>() is some(handle) { await handle.click() }
-  }
-
-  // The list hears these before any handler in the markup could.
-  task finish_moves {
-    window.on_keydown(
-      key => if key.key == "Tab" and @unfinished is not none { put_down() },
-      capture: true,
-    )
-    window.on_click(_ => keep_move(), capture: true)
-    await until false
-  }
-
-  <div class="steps" role="group" aria-label="Steps" tabindex="-1" on.focusout={keep_move()}>
+  <KeepLiftedStep
+    class="steps"
+    role="group"
+    aria-label="Steps"
+    tabindex="-1"
+    steps={@board}
+    on.keep={move_step(value)}
+  >
     <span>"Steps"</span>
     <MoveHint is_lifted={@board.planned is not none} is_dragged={@board.is_pressed}/>
     <sortable.Column board={@board} index={0} label="Steps in order" by_handle_only>
@@ -64,7 +46,7 @@ pub view StepList(edit draft: TaskDraft) {
     } else {
       <small class="muted">"A task has at most {most_steps} steps."</small>
     }
-  </div>
+  </KeepLiftedStep>
 }
 
 fn name_of(row: StepRow) -> Text { wording.step(workspace.design, row.command) }

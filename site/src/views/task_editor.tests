@@ -104,6 +104,15 @@ test "a lifted step has a hint until Enter or Tab puts it down, or Escape puts i
   expect tab.value("Step 1") == first and tab.has_text(css(".steps [aria-live]"), news)
 }
 
+test "a lifted step is kept by a click that moves no focus, and by focus that moves by itself" {
+  set_time_limit(120s)
+  tab = open_with_lifted_step()
+  if each(true, false) { tab.fire_event(css("dialog h2"), "click") } else { tab.focus("Name") }
+
+  // These are Next item and Find a charger.
+  expect (tab.value("Step 1"), tab.value("Step 3")) == ("25", "18")
+}
+
 // What's done between moving a lifted step and Save.
 type Ending = nothing | enter | escape | tab_on | tab_back | click_away | focus_away | other_tab
 
