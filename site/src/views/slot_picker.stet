@@ -1,6 +1,4 @@
 // The dialog in which a slot is given its command.
-import unicode
-import widgets/combobox { Combobox }
 import widgets/dialog { Dialog }
 import ../rules/controls { Input }
 import ../rules/design { CommandId, ModeId }
@@ -8,7 +6,7 @@ import ../rules/habits
 import ../rules/review
 import ../state/place
 import ../state/workspace
-import ./keys { Marks }
+import ./command_search { CommandSearch }
 import ./wording
 
 pub view SlotPicker(mode: ModeId, input: Input) {
@@ -23,10 +21,6 @@ pub view SlotPicker(mode: ModeId, input: Input) {
   live ranked = @design.commands.keys().sorted_by(id => {
     (@current != id, not @unassigned.has(id), -habits.times_on(@design, input, id))
   })
-
-  live matches = @ranked.filter(
-    id => unicode.lower(@design.commands[id].name).contains(unicode.lower(unicode.trim(@query)))
-  )
 
   fn fill(command: CommandId?) {
     (target, slot) = (mode, input)
@@ -44,27 +38,23 @@ pub view SlotPicker(mode: ModeId, input: Input) {
 
   <Dialog class="picker" aria-label={@title} on.close={place.close_editor()}>
     <h2>{@title}</h2>
-    <Combobox
+    <CommandSearch
       aria-label="Command"
       placeholder="Find a command"
       autofocus
       mode={:always_open}
-      text={@query}
-      options={@matches}
-      no_options="No command has that name. You can add one under Press counts."
-      on.input={@query = value}
+      query={edit @query}
+      commands={@ranked}
       on.pick={pick(value)}
       on.keydown.enter={if event.repeat { pick.stop() }}
     >
-      view row(id) {
+      view details(id) {
         command = @design.commands.get(id) else return
-        <span class="option-name">{command.name}</span>
-        <Marks command={command}/>
         if @current == id { <span class="badge primary">"Here now"</span> }
         if @unassigned.has(id) { <span class="badge warning">"On no slot"</span> }
         <small class="muted effect">{wording.effect(@design, command.effect)}</small>
       }
-    </Combobox>
+    </CommandSearch>
     <footer>
       <button type="button" disabled={@current is none} on.click={fill(none)}>
         "Empty this slot"

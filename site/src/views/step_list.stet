@@ -1,12 +1,10 @@
 // The part of a task's form in which its steps are added, changed, reordered and removed.
 import icons { Icon }
-import unicode
 import extra/sortable
-import widgets/combobox { Combobox }
 import ../rules/design { CommandId, most_steps }
 import ../rules/drafts { StepRow, TaskDraft }
 import ../state/workspace
-import ./keys { Marks }
+import ./command_search { CommandSearch }
 import ./lifted_step { KeepLiftedStep }
 import ./wording
 
@@ -94,33 +92,19 @@ view StepFields(number: Int, command: CommandId?, on.choose: CommandId?, on.remo
 view StepAdder(on.add: CommandId) {
   var query = ""
 
-  live matches = workspace.design.commands
-    .filter(
-      (_, command) => unicode.lower(command.name).contains(unicode.lower(unicode.trim(@query)))
-    )
-    .keys()
-
   fn add(command: CommandId) {
     @query = ""
     on.add(command)
   }
 
   // Enter here only ever picks. It would otherwise save the form, without what was typed.
-  <Combobox
+  <CommandSearch
     aria-label="Add a step"
     placeholder="Add a step: find a command"
     mode={:auto_highlight}
-    text={@query}
-    options={@matches}
-    no_options="No command has that name. You can add one under Press counts."
-    on.input={@query = value}
+    query={edit @query}
+    commands={workspace.design.commands.keys()}
     on.pick={add(value)}
     on.keydown.enter={event.prevent_default()}
-  >
-    view row(id) {
-      command = workspace.design.commands.get(id) else return
-      <span class="option-name">{command.name}</span>
-      <Marks command={command}/>
-    }
-  </Combobox>
+  />
 }
