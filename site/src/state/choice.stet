@@ -6,21 +6,21 @@ import ./workspace
 
 pub type Subject = mode(ModeId) | command(CommandId) | task(TaskId)
 
-// While what was picked isn't in the design, the choice is the map, or no command or task.
-pub helper choice() {
-  var chosen: Subject? = none
+// Remembers a T, such as a mode's id. `subject_of` says what in the design that stands for.
+pub helper choice<T: Owned + Copy>(subject_of: fn(T) -> Subject) {
+  var chosen: T? = none
   var name: Text? = none
   var last_seen = copy workspace.design
   var edits_seen = workspace.edit_count
 
-  live current = if name_in(workspace.design, @chosen) == @name { @chosen } else { none }
-  pub live mode = if @current is some(:mode(id)) { id } else { the_map }
-  pub live command: CommandId? = if @current is some(:command(id)) { id } else { none }
-  pub live task_id: TaskId? = if @current is some(:task(id)) { id } else { none }
+  live subject = @chosen.map(subject_of)
 
-  pub fn choose(subject: Subject?) {
-    @name = name_in(workspace.design, subject)
-    @chosen = if @name is none { none } else { subject }
+  // It's none while what was picked isn't in the design.
+  pub live current = if name_in(workspace.design, @subject) == @name { @chosen } else { none }
+
+  pub fn choose(picked: T?) {
+    @name = name_in(workspace.design, picked.map(subject_of))
+    @chosen = if @name is none { none } else { picked }
     @last_seen = workspace.design
     @edits_seen = workspace.edit_count
   }
@@ -28,10 +28,10 @@ pub helper choice() {
   task follow_the_design {
     restart on workspace.design
 
-    if name_in(@last_seen, @chosen) != @name {
+    if name_in(@last_seen, @subject) != @name {
       // It had gone. Undo may bring it back, but an edit can only add another of the same name.
       if workspace.edit_count != @edits_seen { choose(none) }
-    } else if is_edit_of(@chosen, @last_seen, workspace.design) {
+    } else if is_edit_of(@subject, @last_seen, workspace.design) {
       choose(@chosen)
     }
 

@@ -1,28 +1,51 @@
 // The test drive. Only its presses are kept, so a change to the design replays them.
 import ../rules/attempt { Attempt, attempt }
 import ../rules/controls { Input }
-import ../rules/design { ModeId, Situation, TaskId, the_map }
+import ../rules/design { CommandId, ModeId, Situation, TaskId, the_map }
 import ../rules/replay { replay }
 import ./choice { Subject, choice }
 import ./workspace
 
+pub type Goal = command(CommandId) | task(TaskId)
+
+fn Goal.subject(self) -> Subject {
+  match self {
+    :command(id) => :command(id)
+    :task(id) => :task(id)
+  }
+}
+
 pub var situation = Situation.driving
-live chosen_start = choice()
-live chosen_goal = choice()
+live chosen_start = choice<ModeId>(id => :mode(id))
+live chosen_goal = choice<Goal>(goal => goal.subject())
 var presses: List<Input> = []
 
 // The input that a demonstration is about to use.
 var cue: Input? = none
 
-// The goal is a command or a task, or neither.
-pub live goal = @chosen_goal.command
-pub live task_goal = @chosen_goal.task_id
-live task_start = @task_goal.map(id => workspace.design.tasks[id].start)
+pub live goal = @chosen_goal.current
 
-pub live start = @task_start else @chosen_start.mode
+live task_start: ModeId? = if @goal is some(:task(id)) {
+  workspace.design.tasks[id].start
+} else {
+  none
+}
+
+pub live start = @task_start else @chosen_start.current else the_map
 pub live steps = replay(workspace.design, @situation, @start, @presses)
 pub live mode = @steps.last()?.mode else @start
 pub live lit = if demonstrate.running { @cue } else { none }
+
+// The shortest way to a command, or the quickest through a task.
+pub fn best_way() -> List<Input>? {
+  match try @goal {
+    :command(id) => workspace.survey.way_to_command(id, @start, @situation)
+    :task(id) => {
+      :way(way) = workspace.survey.timing(id, @situation) else return none
+      way.presses
+    }
+  }
+}
 
 pub fn attempt_at(id: TaskId) -> Attempt {
   attempt(workspace.design, @situation, workspace.design.tasks[id], @presses)
@@ -35,7 +58,7 @@ pub fn press(input: Input) {
 
 pub fn start_from(mode: ModeId) {
   demonstrate.stop()
-  @chosen_start.choose(:mode(mode))
+  @chosen_start.choose(mode)
   @presses = []
 }
 
@@ -49,9 +72,9 @@ pub fn set_situation(chosen: Situation) {
   @situation = chosen
 }
 
-pub fn set_goal(subject: Subject?) {
+pub fn set_goal(goal: Goal?) {
   showing = @mode
-  @chosen_goal.choose(subject)
+  @chosen_goal.choose(goal)
   start_from(@task_start else showing)
 }
 
@@ -70,13 +93,16 @@ pub action demonstrate() {
 }
 
 fn next_press() -> Input? {
-  if @task_goal is some(id) {
-    // If a change has made another way the quickest, the demonstration stops.
-    :way(way) = workspace.survey.timing(id, @situation) else return none
-    return if way.presses.starts_with(@presses) { way.presses.get(@presses.size) } else { none }
-  }
+  match try @goal {
+    :command(id) => {
+      if @steps.any(step => step.outcome == :ran(id)) { return none }
+      (try workspace.survey.way_to_command(id, @mode, @situation)).first()
+    }
 
-  command = try @goal
-  if @steps.any(step => step.outcome == :ran(command)) { return none }
-  (try workspace.survey.way_to_command(command, @mode, @situation)).first()
+    // If a change has made another way the quickest, the demonstration stops.
+    :task(_) => {
+      way = try best_way()
+      if way.starts_with(@presses) { way.get(@presses.size) } else { none }
+    }
+  }
 }

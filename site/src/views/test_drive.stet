@@ -2,11 +2,9 @@
 import icons { Icon }
 import widgets/menus
 import widgets/shortcuts
-import ../rules/controls { Input }
 import ../rules/design { CommandId, TaskId, the_map }
 import ../rules/replay { Outcome }
-import ../state/choice { Subject }
-import ../state/drive
+import ../state/drive { Goal }
 import ../state/workspace
 import ./cockpit { Cockpit }
 import ./display { Display }
@@ -42,24 +40,24 @@ view Toolbar() {
     <select
       aria-label="Goal"
       on.keydown={pass_to_wheel(event)}
-      value={goal_option()}
+      value={drive.goal.map(option_for) else ""}
       on.change={drive.set_goal(goal_for(value))}
     >
       <option value="">"Pick a goal…"</option>
       if not workspace.design.tasks.is_empty() {
         <optgroup label="Whole tasks">
           for id, task in workspace.design.tasks {
-            <option value="task-{Int(id)}">{task.name}</option>
+            <option value={option_for(:task(id))}>{task.name}</option>
           }
         </optgroup>
       }
       <optgroup label="Commands">
         for id, command in workspace.design.commands {
-          <option value="{Int(id)}">{command.name}</option>
+          <option value={option_for(:command(id))}>{command.name}</option>
         }
       </optgroup>
     </select>
-    <button disabled={not has_way()} on.click={drive.demonstrate()}>
+    <button disabled={drive.best_way() is none} on.click={drive.demonstrate()}>
       <Icon name={icons.play}/>"Show me"
     </button>
     <button class="ghost end" on.click={drive.start_over()}>
@@ -72,15 +70,19 @@ view Toolbar() {
   </div>
 }
 
-fn goal_option() -> Text {
-  drive.task_goal.map(id => "task-{Int(id)}") else drive.goal.map(id => "{Int(id)}") else ""
+// A goal's value in the list of goals.
+fn option_for(goal: Goal) -> Text {
+  match goal {
+    :command(id) => "command-{Int(id)}"
+    :task(id) => "task-{Int(id)}"
+  }
 }
 
-fn goal_for(option: Str) -> Subject? {
-  match option.strip_prefix("task-") {
-    some(number) => :task(TaskId(try number.to_int()))
-    none => :command(CommandId(try option.to_int()))
-  }
+fn goal_for(option: Str) -> Goal? {
+  design = workspace.design
+  goals =
+    design.tasks.map((id, _) => Goal.task(id)) + design.commands.map((id, _) => Goal.command(id))
+  goals.first_where(goal => option_for(goal) == option)
 }
 
 // The list of goals keeps the focus after a pick, and would take the wheel's keys for a search.
@@ -107,21 +109,10 @@ fn describe(outcome: Outcome) -> Text {
   }
 }
 
-fn shortest_way() -> List<Input>? {
-  workspace.survey.way_to_command(try drive.goal, drive.start, drive.situation)
-}
-
-fn has_way() -> Bool {
-  match drive.task_goal {
-    some(id) => workspace.survey.timing(id, drive.situation) is :way(_)
-    none => shortest_way() is not none
-  }
-}
-
 fn verdict() -> Text {
   is_stuck = workspace.survey.way_to_mode(the_map, drive.mode, drive.situation) is none
   warning = "You're trapped: no presses lead back to the map while {drive.situation.name}."
-  match drive.task_goal.map(task_progress) else drive.goal.map(progress) {
+  match drive.goal.map(progress) {
     some(text) if is_stuck => "{text} {warning}"
     some(text) => text
     none if is_stuck => warning
@@ -129,12 +120,19 @@ fn verdict() -> Text {
   }
 }
 
-fn progress(goal: CommandId) -> Text {
-  name = workspace.design.commands[goal].name
+fn progress(goal: Goal) -> Text {
+  match goal {
+    :command(id) => command_progress(id)
+    :task(id) => task_progress(id)
+  }
+}
+
+fn command_progress(id: CommandId) -> Text {
+  name = workspace.design.commands[id].name
   start = workspace.design.modes[drive.start].name
-  way = shortest_way()
+  way = drive.best_way()
     else return "There's no way to {name} from {start} while {drive.situation.name}."
-  match drive.steps.find_where(step => step.outcome == :ran(goal)) {
+  match drive.steps.find_where(step => step.outcome == :ran(id)) {
     none => "{name} is {wording.presses(way.size)} from {start}. Can you find it?"
     some(index) if index + 1 == way.size =>
       "Reached {name} in {wording.presses(way.size)}. There's no shorter way."
