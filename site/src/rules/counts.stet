@@ -4,7 +4,7 @@ import ./faults { can_run, changes_trip, is_buried, is_driver_mode, is_within }
 import ./review { driver_modes }
 import ./routes { ends_in, ends_with, is_allowed, lead_up, times_changed }
 import ./survey { Survey }
-import ./warnings { marked_commands, trip_changes }
+import ./warnings { marked_commands, warning_for }
 import ./controls { Input }
 
 part proofs/counts
@@ -69,7 +69,7 @@ pub data Directions { presses: List<Input>, situation: Situation, warning: List<
 pub fn directions(survey: Survey, command: CommandId, from: ModeId) -> Directions? {
   require survey.design.modes.has(from)
 
-  // They run the command, and have no locked step unless they're marked as for a parked car.
+  // They run the command, and have no locked step unless they're given for a parked car.
   claim if result is some(way) {
     ends_with(survey.design, way.situation, from, way.presses) == command
       and is_allowed(survey.design, way.situation, from, way.presses)
@@ -119,7 +119,7 @@ pub fn directions(survey: Survey, command: CommandId, from: ModeId) -> Direction
   }
 
   presses = try survey.way_to_command(command, from, situation)
-  warning = trip_changes(survey.design, situation, from, presses[..presses.size - 1])
+  warning = warning_for(survey.design, situation, from, presses[..presses.size - 1])
   Directions { presses, situation, warning }
 }
 
@@ -148,7 +148,7 @@ pub fn directions_to_mode(
   claim if result is some(way) { warns_of(survey.design, from, way, way.presses) }
 
   presses = try survey.way_to_mode(mode, from, situation)
-  warning = trip_changes(survey.design, situation, from, presses)
+  warning = warning_for(survey.design, situation, from, presses)
   Directions { presses, situation, warning }
 }
 

@@ -24,7 +24,9 @@ pub data Command {
   effect: Effect = :stays,
   is_locked: Bool = false,  // It's refused while the car is moving.
   is_urgent: Bool = false,
-  changes_trip: Bool = false,  // A driver shouldn't have to run it to get back to the map.
+  // A command that has this is called marked. A driver shouldn't have to run it on the way to
+  // anything else, be that a mode, another command or a task's next step.
+  changes_trip: Bool = false,
 }
 
 // A deliberate slot is one that the designer has said may differ from the other modes.

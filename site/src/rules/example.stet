@@ -61,7 +61,8 @@ table Stock     | label: Str           | lead: Lead     | tag: Tag {
   update        | "Update maps"        | :stay          | :locked
 }
 
-const trip_changes: List<Stock> = [:cancel, :go_home, :start, :add_stop, :detour, :tolls, :highways]
+// The commands that change the trip.
+const marked_stock: List<Stock> = [:cancel, :go_home, :start, :add_stop, :detour, :tolls, :highways]
 
 // What every screen has, except for the two that were meant only for a parked car.
 const common_slots: List<(Input, Stock)> = [
@@ -118,7 +119,7 @@ fn Stock.command(self) -> Command {
     effect,
     is_locked: @tag == :locked,
     is_urgent: @tag == :urgent,
-    changes_trip: trip_changes.has(self),
+    changes_trip: marked_stock.has(self),
   }
 }
 

@@ -25,7 +25,7 @@ pub spec fn changes_trip(
 }
 
 // A driver has a way to the map on which no command is locked, and none changes the trip.
-pub spec fn can_leave_freely(design: Design, mode: ModeId) -> Bool {
+pub spec fn can_leave_harmlessly(design: Design, mode: ModeId) -> Bool {
   opaque
   any presses: List<Input> {
     ends_in(design, :driving, mode, presses) == the_map
@@ -37,7 +37,7 @@ pub spec fn can_leave_freely(design: Design, mode: ModeId) -> Bool {
 pub spec fn is_costly_exit(design: Design, mode: ModeId) -> Bool {
   design.modes.has(mode)
     and not is_stuck(design, :driving, mode)
-    and not can_leave_freely(design, mode)
+    and not can_leave_harmlessly(design, mode)
 }
 
 pub spec fn is_openable(design: Design, mode: ModeId) -> Bool {
@@ -61,7 +61,12 @@ pub spec fn is_within(design: Design, command: CommandId, mode: ModeId, most: In
 }
 
 // A driver can do that with no change to the trip before the last press.
-pub spec fn is_freely_within(design: Design, command: CommandId, mode: ModeId, most: Int) -> Bool {
+pub spec fn is_harmlessly_within(
+  design: Design,
+  command: CommandId,
+  mode: ModeId,
+  most: Int,
+) -> Bool {
   opaque
   any presses: List<Input> {
     presses.size <= most
@@ -82,7 +87,8 @@ pub spec fn is_buried(design: Design, command: CommandId) -> Bool {
 }
 
 pub spec fn is_costly_from(design: Design, command: CommandId, mode: ModeId) -> Bool {
-  is_driver_mode(design, mode) and not is_freely_within(design, command, mode, design.urgent_limit)
+  is_driver_mode(design, mode)
+    and not is_harmlessly_within(design, command, mode, design.urgent_limit)
 }
 
 // It's urgent and near enough, but from some mode every way within the limit changes the trip.
@@ -191,9 +197,9 @@ pub spec fn is_excused(design: Design, mode: ModeId, input: Input) -> Bool {
 pub spec fn is_safe_to_drive(design: Design) -> Bool {
   every mode, _ in design.modes {
     not is_stuck(design, :driving, mode)
-      and can_leave_freely(design, mode)
+      and can_leave_harmlessly(design, mode)
       and every id, command in design.commands {
-        if command.is_urgent { is_freely_within(design, id, mode, design.urgent_limit) }
+        if command.is_urgent { is_harmlessly_within(design, id, mode, design.urgent_limit) }
       }
   }
 }

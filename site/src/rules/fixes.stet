@@ -7,7 +7,7 @@ import ./survey { Survey }
 
 // No fix that's suggested takes a command out of a mode, unlocks one, or changes a deliberate slot.
 pub type Fix =
-  // Puts a command on an input that's free in all these modes.
+  // Puts a command on an input that's empty in all these modes.
   | fill(command: CommandId, input: Input, modes: List<ModeId>)
   // Puts a command on an input, and moves whatever was there to the spare one.
   | displace(command: CommandId, input: Input, mode: ModeId, spare: Input)
@@ -40,7 +40,7 @@ pub fn suggest(survey: Survey, finding: Finding) -> Fix? {
 
     // One kind of bad exit isn't mended by turning it into another.
     if finding is :trap(mode) | :driving_trap(mode) | :costly_exit(mode)
-        and not after.has_free_exit(mode) {
+        and not after.has_harmless_exit(mode) {
       continue
     }
 
@@ -88,7 +88,7 @@ fn candidates(survey: Survey, finding: Finding) -> List<Fix> {
 // Of the ways out that leave the trip alone, the one that the most modes have.
 fn best_exit(survey: Survey, mode: ModeId) -> CommandId? {
   design = survey.design
-  can_go_back = survey.has_free_exit(design.modes[mode].parent)
+  can_go_back = survey.has_harmless_exit(design.modes[mode].parent)
   exits = design.commands.filter((_, command) => {
     not command.is_locked
       and not command.changes_trip
@@ -100,26 +100,26 @@ fn best_exit(survey: Survey, mode: ModeId) -> CommandId? {
 
 // Prefers an input that already has the command elsewhere, and then one that few modes use.
 fn fills(design: Design, command: CommandId, modes: List<ModeId>) -> List<Fix> {
-  var free = free_inputs(design, modes)
-  free.sort_by(input => {
+  var empty = empty_inputs(design, modes)
+  empty.sort_by(input => {
     (-habits.times_on(design, input, command), habits.times_filled(design, input))
   })
 
-  free.truncate(inputs_to_try)
-  free.map(input => Fix.fill(command, input, copy modes))
+  empty.truncate(inputs_to_try)
+  empty.map(input => Fix.fill(command, input, copy modes))
 }
 
-// Gives an odd input its usual command. The other one takes that command's slot, or a free one
+// Gives an odd input its usual command. The other one takes that command's slot, or an empty one
 // nearby.
 fn restorations(design: Design, mode: ModeId, input: Input) -> List<Fix> {
   usual = habits.usual_command(design, input) else return []
-  nearby = free_inputs(design, [mode])
+  nearby = empty_inputs(design, [mode])
     .sorted_by(other => (other.control != input.control, other.gesture != :hold))
   var spares = design.modes[mode].inputs_for(usual) + nearby
   spares.truncate(inputs_to_try)
   spares.map(spare => Fix.displace(usual, input, mode, spare))
 }
 
-fn free_inputs(design: Design, modes: [ModeId]) -> List<Input> {
+fn empty_inputs(design: Design, modes: [ModeId]) -> List<Input> {
   Input.all.filter(input => modes.all(mode => design.slot(mode, input) is none))
 }

@@ -23,7 +23,7 @@ test "a trap isn't offered a way out that changes the trip" {
   expect suggest(Survey(design), :trap(settings)) is none
 }
 
-test "a commoner exit that's marked gives way to going back, if the parent's own exit is free" {
+test "a commoner exit that's marked gives way to going back, if the parent's own exit is harmless" {
   var design = sound_design()
   design.put_command(show_map, Command { ..design.commands[show_map], changes_trip: true })
   design.assign(preview, :back, none)
@@ -102,7 +102,7 @@ test "in a tangled design, a fix clears its finding and makes no way longer" (se
   // A trap isn't mended by turning it into the other kind, or into a costly exit.
   if finding is :trap(mode) | :driving_trap(mode) | :costly_exit(mode) {
     expect model.fewest(fixed, :driving, mode, :mode(the_map)) is not none
-    expect model.free_modes(fixed).has(mode)
+    expect model.modes_with_harmless_exit(fixed).has(mode)
   }
 
   for from, _ in design.modes {

@@ -202,18 +202,18 @@ pub fn chosen_way(design: Design, situation: Situation, from: ModeId, goal: Goal
 
 // The modes from which a driver can get to the map with no marked command, found from the map
 // outward.
-pub fn free_modes(design: Design) -> Set<ModeId> {
-  var free = Set.of([the_map])
+pub fn modes_with_harmless_exit(design: Design) -> Set<ModeId> {
+  var harmless = Set.of([the_map])
   for _ in 0..design.modes.size {
     for mode, _ in design.modes {
       for input in Input.all {
         (command, next) = press(design, :driving, mode, input) else continue
-        if free.has(next) and not design.commands[command].changes_trip { free.add(mode) }
+        if harmless.has(next) and not design.commands[command].changes_trip { harmless.add(mode) }
       }
     }
   }
 
-  free
+  harmless
 }
 
 // Whether a driver can run the command in `most` presses or fewer, with no marked command before
@@ -340,9 +340,9 @@ pub fn findings(design: Design) -> List<Finding> {
     }
   }
 
-  free = free_modes(design)
+  harmless = modes_with_harmless_exit(design)
   for mode, _ in design.modes {
-    if fewest(design, :driving, mode, :mode(the_map)) is not none and not free.has(mode) {
+    if fewest(design, :driving, mode, :mode(the_map)) is not none and not harmless.has(mode) {
       found.push(:costly_exit(mode))
     }
   }

@@ -6,7 +6,7 @@ import ./routes { ends_in, ends_with }
 pub type Outcome = ran(CommandId) | refused(CommandId) | nothing
 
 // `mode` is the one that's showing after the press.
-pub data Step { input: Input, outcome: Outcome, mode: ModeId }
+pub data Press { input: Input, outcome: Outcome, mode: ModeId }
 
 fn outcome(design: Design, situation: Situation, mode: ModeId, input: Input) -> Outcome {
   claim if situation == :driving and result is :ran(id) { not design.commands[id].is_locked }
@@ -15,49 +15,51 @@ fn outcome(design: Design, situation: Situation, mode: ModeId, input: Input) -> 
   if design.assigned(mode, input) is some(command) { :refused(command) } else { :nothing }
 }
 
-// The step is what the last of these presses does.
-spec fn is_step(
+// `press` says what the last of these presses does.
+spec fn is_last_press(
   design: Design,
   situation: Situation,
   from: ModeId,
   presses: [Input],
-  step: Step,
+  press: Press,
 ) -> Bool {
-  presses.last() == step.input
-    and step.mode == ends_in(design, situation, from, presses)
+  presses.last() == press.input
+    and press.mode == ends_in(design, situation, from, presses)
     and match ends_with(design, situation, from, presses) {
-      some(command) => step.outcome == :ran(command)
-      none => step.outcome is not :ran(_)
+      some(command) => press.outcome == :ran(command)
+      none => press.outcome is not :ran(_)
     }
 }
 
-pub fn replay(design: Design, situation: Situation, from: ModeId, presses: [Input]) -> List<Step> {
+pub fn replay(design: Design, situation: Situation, from: ModeId, presses: [Input]) -> List<Press> {
   // The drive ends where the search takes these presses to end.
   claim result.size == presses.size
   claim (result.last()?.mode else from) == ends_in(design, situation, from, presses)
 
-  // So does each step, and it runs just the command that the search takes it to.
-  claim every at, step in result { is_step(design, situation, from, presses[..at + 1], step) }
+  // So does each press, and it runs just the command that the search takes it to.
+  claim every at, press in result {
+    is_last_press(design, situation, from, presses[..at + 1], press)
+  }
 
-  // No step runs a locked command for a driver.
-  claim every step in result {
-    if situation == :driving and step.outcome is :ran(id) {
+  // No press runs a locked command for a driver.
+  claim every press in result {
+    if situation == :driving and press.outcome is :ran(id) {
       design.commands.get(id)?.is_locked == false
     }
   }
 
-  var steps = List<Step>(), mode = from
+  var trail = List<Press>(), mode = from
   for at, input in presses {
     invariant mode == ends_in(design, situation, from, presses[..at])
-    invariant steps.size == at
-    invariant every done, step in steps {
-      is_step(design, situation, from, presses[..done + 1], step)
+    invariant trail.size == at
+    invariant every done, press in trail {
+      is_last_press(design, situation, from, presses[..done + 1], press)
     }
 
     next = design.mode_after(mode, input, situation)
-    steps.push(Step { input, outcome: outcome(design, situation, mode, input), mode: next })
+    trail.push(Press { input, outcome: outcome(design, situation, mode, input), mode: next })
     mode = next
   }
 
-  steps
+  trail
 }

@@ -162,7 +162,7 @@ fn costly_exits(survey: Survey) -> List<Finding> {
           and is_costly_exit(survey.design, done))
     }
 
-    if has_way_back(survey, mode, :driving) and not survey.has_free_exit(mode) {
+    if has_way_back(survey, mode, :driving) and not survey.has_harmless_exit(mode) {
       found.push(:costly_exit(mode))
     }
   }
@@ -380,7 +380,7 @@ pub fn costly_from(survey: Survey, command: CommandId) -> List<ModeId> {
   }
 
   driver_modes(survey)
-    .filter(mode => survey.free_way(command, mode, survey.design.urgent_limit) is none)
+    .filter(mode => survey.harmless_way(command, mode, survey.design.urgent_limit) is none)
 }
 
 fn is_within_limit(survey: Survey, command: CommandId, mode: ModeId) -> Bool {

@@ -37,7 +37,7 @@ test "an exit is costly only if every driving way changes the trip, at whatever 
   var design = sound_design()
   mark(edit design, [show_map])
 
-  // Going back is a free exit, though it's too long a way to Mute.
+  // Going back is a harmless exit, though it's too long a way to Mute.
   expect review_of(design) == [:costly_way(mute)]
 
   // Going back now ends in Search. Preview's Finish is unmarked, but it's locked.

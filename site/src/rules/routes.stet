@@ -80,7 +80,7 @@ pub spec fn has_shortest_to_modes(
   are_real = every mode, way in ways { leads_to(design, situation, from, way, mode) }
   are_real and every presses: List<Input> {
     changes = times_changed(design, situation, from, presses)
-    is_within(ways, ends_in(design, situation, from, presses), presses.size, changes)
+    has_way_as_short(ways, ends_in(design, situation, from, presses), presses.size, changes)
   }
 }
 
@@ -96,7 +96,7 @@ pub spec fn has_shortest_to_commands(
   are_real and every presses: List<Input> {
     if ends_with(design, situation, from, presses) is some(command) {
       changes = times_changed(design, situation, from, lead_up(presses))
-      is_within(ways, command, presses.size, changes)
+      has_way_as_short(ways, command, presses.size, changes)
     }
   }
 }
@@ -145,7 +145,7 @@ pub fn ways_to_modes(
   while not waiting.is_empty() {
     decreases (modes_left(design, ways), total_presses(ways), total_changes(ways), waiting.size)
     invariant every other in waiting { ways.has(other) }
-    invariant is_within(ways, from, 0, 0)
+    invariant has_way_as_short(ways, from, 0, 0)
     invariant every other, known in ways { leads_to(design, situation, from, known, other) }
     invariant every other, known in ways {
       waiting.has(other) or is_settled(design, situation, ways, other, known)
@@ -158,7 +158,7 @@ pub fn ways_to_modes(
       invariant every other in waiting { ways.has(other) }
       invariant is_better(design, ways, ways_before)
         or (identical(ways, ways_before) and waiting.size == waiting_before)
-      invariant is_within(ways, from, 0, 0)
+      invariant has_way_as_short(ways, from, 0, 0)
       invariant ways.get(mode) == way
       invariant every other, known in ways { leads_to(design, situation, from, known, other) }
       invariant every other, known in ways {
@@ -190,7 +190,7 @@ pub fn ways_to_modes(
 
   prove every presses: List<Input> {
     changes = times_changed(design, situation, from, presses)
-    is_within(ways, ends_in(design, situation, from, presses), presses.size, changes)
+    has_way_as_short(ways, ends_in(design, situation, from, presses), presses.size, changes)
   } by {
     settled_ways_are_shortest(design, situation, from, ways, presses)
   }
@@ -223,7 +223,7 @@ pub fn ways_to_commands(
       }
 
       invariant every command, known in before {
-        is_within(ways, command, known.presses.size, known.changes)
+        has_way_as_short(ways, command, known.presses.size, known.changes)
       }
 
       invariant every tried: Input {

@@ -2,8 +2,8 @@
 // tasks. Every count and time on the page is read from here.
 import ./controls { Input }
 import ./design { CommandId, Design, ModeId, Situation, TaskId, the_map }
-import ./faults { can_leave_freely, is_freely_within }
-import ./free_ways { are_free_ways }
+import ./faults { can_leave_harmlessly, is_harmlessly_within }
+import ./harmless_ways { are_harmless_ways }
 import ./routes {
   CountedWay, ends_in, ends_with, is_allowed, lead_up, times_changed, ways_to_commands,
   ways_to_modes,
@@ -18,13 +18,13 @@ pub type Survey {
   pub readonly design: Design,
   parked: Map<ModeId, Ways>,
   driving: Map<ModeId, Ways>,
-  free: Map<ModeId, Map<ModeId, CountedWay>>,
+  harmless: Map<ModeId, Map<ModeId, CountedWay>>,
   timings: Map<TaskId, Timings>,
 }
   // The ways are always those of this very design.
   claim covers(@parked, @design, :parked) and covers(@driving, @design, :driving)
   claim every from, _ in @design.modes {
-    @free.get(from) is some(ways) and are_free_ways(ways, @design, from)
+    @harmless.get(from) is some(ways) and are_harmless_ways(ways, @design, from)
   }
   claim covers_tasks(@timings, @design)
 
@@ -86,7 +86,7 @@ pub fn Survey.new(design: Design) -> Survey {
     design,
     parked: from_each_mode(design, :parked),
     driving: from_each_mode(design, :driving),
-    free: free_ways.from_each_mode(design),
+    harmless: harmless_ways.from_each_mode(design),
     timings: through_each_task(design),
   }
 }
@@ -164,20 +164,20 @@ pub fn Survey.way_to_mode(self, mode: ModeId, from: ModeId, situation: Situation
 }
 
 // Whether a driver can get back to the map without changing the trip.
-pub fn Survey.has_free_exit(self, from: ModeId) -> Bool {
+pub fn Survey.has_harmless_exit(self, from: ModeId) -> Bool {
   require @design.modes.has(from)
-  claim result == can_leave_freely(@design, from)
+  claim result == can_leave_harmlessly(@design, from)
 
-  @free[from].has(the_map)
+  @harmless[from].has(the_map)
 }
 
 // A driver's way to a command that has `most` presses or fewer, and leaves the trip alone until the
 // last.
-pub fn Survey.free_way(self, command: CommandId, from: ModeId, most: Int) -> List<Input>? {
+pub fn Survey.harmless_way(self, command: CommandId, from: ModeId, most: Int) -> List<Input>? {
   require @design.modes.has(from)
-  claim (result is not none) == is_freely_within(@design, command, from, most)
+  claim (result is not none) == is_harmlessly_within(@design, command, from, most)
 
-  ways = @free[from]
+  ways = @harmless[from]
   for mode, way in ways {
     invariant every other, known in ways {
       _rest.has(other)
@@ -189,11 +189,11 @@ pub fn Survey.free_way(self, command: CommandId, from: ModeId, most: Int) -> Lis
     last =
       Input.all.first_where(input => @design.runs(mode, input, :driving) == command) else continue
     presses = way.presses + [last]
-    proof free_ways.one_last_press(@design, from, way.presses, last, presses, most)
+    proof harmless_ways.one_last_press(@design, from, way.presses, last, presses, most)
     return presses
   }
 
-  proof free_ways.no_free_way_is_missed(@design, from, ways, command, most)
+  proof harmless_ways.no_harmless_way_is_missed(@design, from, ways, command, most)
   none
 }
 

@@ -80,7 +80,7 @@ pub spec fn is_trip_change(design: Design, command: CommandId?) -> Bool {
   command is some(id) and design.commands.get(id)?.changes_trip == true
 }
 
-pub spec fn trip_changes(design: Design, commands: [CommandId?]) -> [CommandId?] {
+pub spec fn marked_among(design: Design, commands: [CommandId?]) -> [CommandId?] {
   commands.filter(command => is_trip_change(design, command))
 }
 
@@ -91,27 +91,27 @@ pub proof fn only_steps_change_the_trip(
   presses: [Input],
 ) {
   require keeps_turn(design, situation, task, presses)
-  claim trip_changes(design, commands_run(design, situation, task.start, presses))
-    == trip_changes(design, task.steps[..steps_done(design, situation, task, presses)])
+  claim marked_among(design, commands_run(design, situation, task.start, presses))
+    == marked_among(design, task.steps[..steps_done(design, situation, task, presses)])
 
   if presses.size > 0 {
     only_steps_change_the_trip(design, situation, task, presses[..presses.size - 1])
   }
 }
 
-// The steps that are done if just the marked presses count as steps. It's none if a marked press
-// doesn't run the step that's due, or an unmarked one changes the trip.
-pub spec fn steps_marked(
+// The steps that are done if just the picked presses count as steps. It's none if a picked press
+// doesn't run the step that's due, or any other changes the trip.
+pub spec fn steps_picked(
   design: Design,
   situation: Situation,
   task: Task,
   presses: [Input],
-  marks: [Bool],
+  picks: [Bool],
 ) -> Int? {
   if presses.is_empty() { return 0 }
-  done = try steps_marked(design, situation, task, presses[..presses.size - 1], marks)
+  done = try steps_picked(design, situation, task, presses[..presses.size - 1], picks)
   command = ends_with(design, situation, task.start, presses)
-  if marks.get(presses.size - 1) == true {
+  if picks.get(presses.size - 1) == true {
     if is_turn_of(task, done, try command) { done + 1 } else { none }
   } else {
     if is_trip_change(design, command) { none } else { done }
@@ -125,16 +125,16 @@ pub proof fn putting_off_a_step_gains_nothing(
   situation: Situation,
   task: Task,
   presses: [Input],
-  marks: [Bool],
+  picks: [Bool],
 ) {
   spec done = steps_done(design, situation, task, presses)
-  claim if steps_marked(design, situation, task, presses, marks) is some(marked) {
+  claim if steps_picked(design, situation, task, presses, picks) is some(picked) {
     keeps_turn(design, situation, task, presses)
-      and 0 <= marked <= done
-      and every step in marked..done { not is_trip_change(design, task.steps[step]) }
+      and 0 <= picked <= done
+      and every step in picked..done { not is_trip_change(design, task.steps[step]) }
   }
 
   if presses.size > 0 {
-    putting_off_a_step_gains_nothing(design, situation, task, presses[..presses.size - 1], marks)
+    putting_off_a_step_gains_nothing(design, situation, task, presses[..presses.size - 1], picks)
   }
 }

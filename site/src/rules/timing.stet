@@ -3,7 +3,7 @@ import ./controls { Input }
 import ./design { Design, ModeId, Situation, Task, most_steps }
 import ./routes { ends_in, is_allowed }
 import ./task_ways {
-  commands_run, is_way_through, keeps_turn, steps_done, time_taken, trip_changes,
+  commands_run, is_way_through, keeps_turn, marked_among, steps_done, time_taken,
 }
 import ./times { Tenths }
 
@@ -66,8 +66,8 @@ pub fn quickest(design: Design, situation: Situation, task: Task) -> Timing {
 
   // The way makes just the changes to the trip that the task asks for, and in the task's order.
   claim if result is :way(way) {
-    trip_changes(design, commands_run(design, situation, task.start, way.presses))
-      == trip_changes(design, task.steps)
+    marked_among(design, commands_run(design, situation, task.start, way.presses))
+      == marked_among(design, task.steps)
   } by {
     if result is :way(way) {
       task_ways.only_steps_change_the_trip(design, situation, task, way.presses)
@@ -94,7 +94,7 @@ fn ways_to_stages(design: Design, situation: Situation, task: Task) -> Map<Stage
   while not waiting.is_empty() {
     decreases (stages_left(stages, ways), total_time(ways), total_presses(ways), waiting.size)
     invariant every other in waiting { ways.has(other) }
-    invariant is_within(ways, start, 0, 0)
+    invariant has_way_as_quick(ways, start, 0, 0)
     invariant every other, known in ways { leads_to(design, situation, task, known, other) }
     invariant every other, known in ways {
       waiting.has(other) or is_settled(design, situation, task, ways, other, known)
@@ -112,7 +112,7 @@ fn ways_to_stages(design: Design, situation: Situation, task: Task) -> Map<Stage
       invariant every other in waiting { ways.has(other) }
       invariant is_better(stages, ways, ways_before)
         or (identical(ways, ways_before) and waiting.size == waiting_before)
-      invariant is_within(ways, start, 0, 0)
+      invariant has_way_as_quick(ways, start, 0, 0)
       invariant ways.get(stage) == way
       invariant every other, known in ways { leads_to(design, situation, task, known, other) }
       invariant every other, known in ways {

@@ -33,7 +33,7 @@ pub fn is_deeper_than(tree: [Branch], levels: Int) -> Bool {
   true
 }
 
-// The press does open that mode, and the branch is marked exactly when the press would be refused.
+// The press does open that mode, and the branch has a lock exactly when the press would be refused.
 spec fn is_real(design: Design, situation: Situation, branch: Branch) -> Bool {
   design.mode_after(branch.from, branch.input, :parked) == branch.to
     and design.command_on(branch.from, branch.input) is some(command)

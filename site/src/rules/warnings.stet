@@ -40,7 +40,7 @@ pub proof fn names_what_is_run(
   }
 }
 
-pub fn trip_changes(
+pub fn warning_for(
   design: Design,
   situation: Situation,
   from: ModeId,

@@ -32,8 +32,8 @@ live task_start: ModeId? = if @goal is some(:task(id)) {
 }
 
 pub live start = @task_start else @chosen_start.current else the_map
-pub live steps = replay(workspace.design, @situation, @start, @presses)
-pub live mode = @steps.last()?.mode else @start
+pub live trail = replay(workspace.design, @situation, @start, @presses)
+pub live mode = @trail.last()?.mode else @start
 pub live lit = if demonstrate.running { @cue } else { none }
 
 // The shortest way to a command, or the quickest through a task.
@@ -95,7 +95,7 @@ pub action demonstrate() {
 fn next_press() -> Input? {
   match try @goal {
     :command(id) => {
-      if @steps.any(step => step.outcome == :ran(id)) { return none }
+      if @trail.any(made => made.outcome == :ran(id)) { return none }
       (try workspace.survey.way_to_command(id, @mode, @situation)).first()
     }
 

@@ -13,7 +13,7 @@ import ./situation_switch { SituationSwitch }
 import ./wording
 
 pub view TestDrive() {
-  live last = drive.steps.last()?.outcome
+  live last = drive.trail.last()?.outcome
 
   <Toolbar/>
   <p class="verdict" role="status">{verdict()}</p>
@@ -25,7 +25,7 @@ pub view TestDrive() {
   >
     <Display mode={workspace.design.modes[drive.mode]} situation={drive.situation}>
       if @last is some(outcome) {
-        <p class="caption" class.refused={outcome is not :ran(_)} key={drive.steps.size}>
+        <p class="caption" class.refused={outcome is not :ran(_)} key={drive.trail.size}>
           {describe(outcome)}
         </p>
       }
@@ -92,10 +92,10 @@ fn pass_to_wheel(key: KeyEvent) {
 
 view Trail() {
   <ol class="trail" aria-label="Presses so far">
-    for i, step in drive.steps key i {
-      <li class.refused={step.outcome is not :ran(_)}>
-        <strong>"{i + 1}. {step.input.label} "</strong>
-        <span>{describe(step.outcome)}</span>
+    for i, press in drive.trail key i {
+      <li class.refused={press.outcome is not :ran(_)}>
+        <strong>"{i + 1}. {press.input.label} "</strong>
+        <span>{describe(press.outcome)}</span>
       </li>
     }
   </ol>
@@ -132,7 +132,7 @@ fn command_progress(id: CommandId) -> Text {
   start = workspace.design.modes[drive.start].name
   way = drive.best_way()
     else return "There's no way to {name} from {start} while {drive.situation.name}."
-  match drive.steps.find_where(step => step.outcome == :ran(id)) {
+  match drive.trail.find_where(press => press.outcome == :ran(id)) {
     none => "{name} is {wording.presses(way.size)} from {start}. Can you find it?"
     some(index) if index + 1 == way.size =>
       "Reached {name} in {wording.presses(way.size)}. There's no shorter way."

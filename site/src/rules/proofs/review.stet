@@ -13,7 +13,7 @@ proof fn a_clear_design_is_safe(design: Design) {
     prove not is_due(design, :never_opened(mode))
   }
 
-  prove every mode, _ in design.modes { faults.can_leave_freely(design, mode) } by {
+  prove every mode, _ in design.modes { faults.can_leave_harmlessly(design, mode) } by {
     prove not is_due(design, :costly_exit(mode))
   }
 

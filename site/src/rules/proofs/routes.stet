@@ -24,7 +24,13 @@ spec fn leads_to_run(
     and way.changes == times_changed(design, situation, from, lead_up(way.presses))
 }
 
-spec fn is_within<K: Key>(ways: Map<K, CountedWay>, goal: K, count: Int, changes: Int) -> Bool {
+// The goal has a way that's shorter than this, or as short with no more changes to the trip.
+spec fn has_way_as_short<K: Key>(
+  ways: Map<K, CountedWay>,
+  goal: K,
+  count: Int,
+  changes: Int,
+) -> Bool {
   ways.get(goal) is some(way)
     and (way.presses.size < count or (way.presses.size == count and way.changes <= changes))
 }
@@ -47,7 +53,7 @@ spec fn is_tried(
   input: Input,
 ) -> Bool {
   changes = way.changes + changes_at(design, situation, mode, input)
-  is_within(ways, design.mode_after(mode, input, situation), way.presses.size + 1, changes)
+  has_way_as_short(ways, design.mode_after(mode, input, situation), way.presses.size + 1, changes)
 }
 
 spec fn is_settled(
@@ -70,7 +76,7 @@ spec fn is_counted(
   way: CountedWay,
 ) -> Bool {
   if design.runs(mode, input, situation) is some(command) {
-    is_within(ways, command, way.presses.size + 1, way.changes)
+    has_way_as_short(ways, command, way.presses.size + 1, way.changes)
   } else {
     true
   }
@@ -104,11 +110,11 @@ proof fn settled_ways_are_shortest(
   ways: Map<ModeId, CountedWay>,
   presses: [Input],
 ) {
-  require is_within(ways, from, 0, 0)
+  require has_way_as_short(ways, from, 0, 0)
   require every mode, way in ways { is_settled(design, situation, ways, mode, way) }
 
   spec changes = times_changed(design, situation, from, presses)
-  claim is_within(ways, ends_in(design, situation, from, presses), presses.size, changes)
+  claim has_way_as_short(ways, ends_in(design, situation, from, presses), presses.size, changes)
 
   if presses.size > 0 {
     settled_ways_are_shortest(design, situation, from, ways, presses[..presses.size - 1])

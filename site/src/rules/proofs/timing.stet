@@ -22,7 +22,7 @@ spec fn leads_to(
 }
 
 // The stage has a way that's quicker than this time, or as quick with no more presses.
-spec fn is_within(ways: Map<Stage, TimedWay>, stage: Stage, time: Int, count: Int) -> Bool {
+spec fn has_way_as_quick(ways: Map<Stage, TimedWay>, stage: Stage, time: Int, count: Int) -> Bool {
   ways.get(stage) is some(way)
     and (way.time < time or (way.time == time and way.presses.size <= count))
 }
@@ -39,7 +39,7 @@ spec fn is_tried(
 ) -> Bool {
   next = stage_after(design, situation, task, stage, input) else return true
   time = way.time + design.times.of_press(input, changes_mode: next.mode != stage.mode)
-  is_within(ways, next, time, way.presses.size + 1)
+  has_way_as_quick(ways, next, time, way.presses.size + 1)
 }
 
 spec fn is_settled(
@@ -73,7 +73,7 @@ spec fn is_matched(
 ) -> Bool {
   time = time_taken(design, situation, task.start, presses)
   not keeps_turn(design, situation, task, presses)
-    or is_within(ways, stage_of(design, situation, task, presses), time, presses.size)
+    or has_way_as_quick(ways, stage_of(design, situation, task, presses), time, presses.size)
 }
 
 pub proof fn the_last_press(design: Design, situation: Situation, task: Task, presses: [Input]) {
@@ -99,7 +99,7 @@ proof fn settled_ways_are_quickest(
   ways: Map<Stage, TimedWay>,
   presses: [Input],
 ) {
-  require is_within(ways, Stage { mode: task.start, done: 0 }, 0, 0)
+  require has_way_as_quick(ways, Stage { mode: task.start, done: 0 }, 0, 0)
   require every stage, way in ways { is_settled(design, situation, task, ways, stage, way) }
   claim is_matched(design, situation, task, ways, presses)
 

@@ -1,23 +1,25 @@
-// Where a driver can get to without changing the trip. Such a way may be longer than the shortest.
+// Where a driver can get to by a harmless way, which is one that leaves the trip alone. It may be
+// longer than the shortest.
 import ./controls { Input }
 import ./design { Command, CommandId, Design, ModeId }
-import ./faults { changes_trip, is_freely_within }
+import ./faults { changes_trip, is_harmlessly_within }
 import ./routes { CountedWay, ends_in, is_allowed, ways_to_modes }
 
-part proofs/free_ways
+part proofs/harmless_ways
 
-spec fn is_free(design: Design, from: ModeId, presses: [Input]) -> Bool {
+spec fn is_harmless(design: Design, from: ModeId, presses: [Input]) -> Bool {
   is_allowed(design, :driving, from, presses) and not changes_trip(design, :driving, from, presses)
 }
 
-// Each way is free and opens its mode. Wherever free presses lead, there's a way that's as short.
-pub spec fn are_free_ways(ways: Map<ModeId, CountedWay>, design: Design, from: ModeId) -> Bool {
+// Each way is harmless and opens its mode. Wherever harmless presses lead, there's a way that's as
+// short.
+pub spec fn are_harmless_ways(ways: Map<ModeId, CountedWay>, design: Design, from: ModeId) -> Bool {
   are_real = every mode, way in ways {
-    is_free(design, from, way.presses) and ends_in(design, :driving, from, way.presses) == mode
+    is_harmless(design, from, way.presses) and ends_in(design, :driving, from, way.presses) == mode
   }
 
   are_real and every presses: List<Input> {
-    if is_free(design, from, presses) {
+    if is_harmless(design, from, presses) {
       ways.get(ends_in(design, :driving, from, presses)) is some(way)
         and way.presses.size <= presses.size
     }
@@ -26,7 +28,7 @@ pub spec fn are_free_ways(ways: Map<ModeId, CountedWay>, design: Design, from: M
 
 pub fn from_each_mode(design: Design) -> Map<ModeId, Map<ModeId, CountedWay>> {
   claim every from, _ in design.modes {
-    result.get(from) is some(ways) and are_free_ways(ways, design, from)
+    result.get(from) is some(ways) and are_harmless_ways(ways, design, from)
   }
 
   locked = with_trip_locked(design)
