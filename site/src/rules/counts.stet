@@ -1,7 +1,7 @@
 // The press counts and the ways, as the table, the printed sheet and Assign give them.
 import ./design { CommandId, Design, ModeId, Situation, the_map }
 import ./faults { can_run, changes_trip, is_buried, is_driver_mode, is_within }
-import ./review { driver_modes }
+import ./reach { driver_modes }
 import ./routes { ends_in, ends_with, is_allowed, lead_up, times_changed }
 import ./survey { Survey }
 import ./warnings { marked_commands, warning_for }

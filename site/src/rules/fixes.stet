@@ -2,7 +2,8 @@
 import ./controls { Input }
 import ./design { CommandId, Design, ModeId, the_map }
 import ./habits
-import ./review { Finding, costly_from, review, too_far_from }
+import ./reach { costly_from, too_far_from }
+import ./review { Finding, review }
 import ./survey { Survey }
 
 // No fix that's suggested takes a command out of a mode, unlocks one, or changes a deliberate slot.

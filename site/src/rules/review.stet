@@ -1,12 +1,12 @@
 // What's wrong with a design.
 import ./controls { Input }
-import ./design { CommandId, Design, ModeId, Picture, Situation, TaskId, the_map }
+import ./design { CommandId, Design, ModeId, Picture, TaskId }
 import ./faults {
-  breaks_habit, can_be_done, is_away_from_home, is_buried, is_costly_exit, is_costly_from,
-  is_costly_way, is_cut_off, is_driver_mode, is_excused, is_in_time, is_on_no_slot, is_openable,
-  is_stuck, is_too_far, is_within,
+  breaks_habit, can_be_done, is_away_from_home, is_buried, is_costly_exit, is_costly_way,
+  is_cut_off, is_driver_mode, is_excused, is_in_time, is_on_no_slot, is_openable, is_stuck,
 }
 import ./habits
+import ./reach { can_open, costly_from, has_way_back, is_behind_lock, too_far_from, unassigned }
 import ./survey { Survey }
 
 part proofs/review
@@ -114,13 +114,6 @@ pub fn review(survey: Survey) -> List<Finding> {
   }
 
   found
-}
-
-pub fn has_way_back(survey: Survey, mode: ModeId, situation: Situation) -> Bool {
-  require survey.design.modes.has(mode)
-  claim result == not is_stuck(survey.design, situation, mode)
-
-  survey.way_to_mode(the_map, mode, situation) is not none
 }
 
 fn traps(survey: Survey) -> List<Finding> {
@@ -257,31 +250,6 @@ fn inconsistencies(design: Design) -> List<Finding> {
   found
 }
 
-// Adding an empty mode never changes which slots are inconsistent.
-pub proof fn an_empty_mode_changes_no_inconsistency(
-  design: Design,
-  id: ModeId,
-  name: Str,
-  parent: ModeId,
-  picture: Picture,
-) {
-  require not design.modes.has(id)
-
-  spec larger = with_mode(design, id, name, parent, picture)
-  claim every finding: Finding {
-    if finding is :odd(_, _) | :moved(_, _) { is_due(larger, finding) == is_due(design, finding) }
-  }
-
-  if design.modes.has(parent) { habits.an_empty_mode_changes_no_habit(design, larger, id) }
-}
-
-// Only the claim above uses this. A spec function couldn't assume that the edit returns.
-fn with_mode(design: Design, id: ModeId, name: Str, parent: ModeId, picture: Picture) -> Design {
-  var larger = copy design
-  larger.put_mode(id, name, parent, picture)
-  larger
-}
-
 fn inconsistencies_in(design: Design, mode: ModeId) -> List<Finding> {
   claim every finding: Finding {
     result.has(finding)
@@ -346,61 +314,4 @@ fn commands_out_of_reach(survey: Survey) -> List<Finding> {
 
   if not unassigned(survey.design).is_empty() { found.push(:unassigned) }
   found
-}
-
-fn can_open(survey: Survey, mode: ModeId) -> Bool {
-  claim result == is_openable(survey.design, mode)
-
-  survey.way_to_mode(mode, the_map, :parked) is not none
-}
-
-// The modes that urgent commands are measured from. One that opens only when parked counts, since
-// the car can pull away while it's showing. A trap doesn't, since it has a finding of its own, and
-// would make every urgent command look buried.
-pub fn driver_modes(survey: Survey) -> List<ModeId> {
-  claim every mode: ModeId { result.has(mode) == is_driver_mode(survey.design, mode) }
-  claim result.has(the_map)
-
-  proof faults.a_driver_can_be_on_the_map(survey.design)
-  survey.design.modes.keys()
-    .filter(mode => can_open(survey, mode) and has_way_back(survey, mode, :driving))
-}
-
-// The driver's modes from which a command can't be run within the design's limit.
-pub fn too_far_from(survey: Survey, command: CommandId) -> List<ModeId> {
-  claim every mode: ModeId { result.has(mode) == is_too_far(survey.design, command, mode) }
-
-  driver_modes(survey).filter(mode => not is_within_limit(survey, command, mode))
-}
-
-// The driver's modes from which no way within that limit leaves the trip alone.
-pub fn costly_from(survey: Survey, command: CommandId) -> List<ModeId> {
-  claim every mode: ModeId {
-    result.has(mode) == is_costly_from(survey.design, command, mode)
-  }
-
-  driver_modes(survey)
-    .filter(mode => survey.harmless_way(command, mode, survey.design.urgent_limit) is none)
-}
-
-fn is_within_limit(survey: Survey, command: CommandId, mode: ModeId) -> Bool {
-  require survey.design.modes.has(mode)
-  claim result == is_within(survey.design, command, mode, survey.design.urgent_limit)
-
-  survey.way_to_command(command, mode, :driving) is some(way)
-    and way.size <= survey.design.urgent_limit
-}
-
-fn is_behind_lock(survey: Survey, command: CommandId) -> Bool {
-  claim result == is_cut_off(survey.design, command)
-
-  not survey.design.commands[command].is_locked
-    and survey.way_to_command(command, the_map, :parked) is not none
-    and survey.way_to_command(command, the_map, :driving) is none
-}
-
-pub fn unassigned(design: Design) -> List<CommandId> {
-  claim every command: CommandId { result.has(command) == is_on_no_slot(design, command) }
-
-  design.commands.keys().filter(id => not design.modes.any((_, mode) => mode.offers(id)))
 }

@@ -1,5 +1,5 @@
 import random
-import ./design { Command }
+import ./design { Command, the_map }
 import ./model
 import ./small {
   back, finish, mark, mute, open_preview, preview, results, say_it, search, show_map, sound_design,

@@ -171,11 +171,11 @@ pub fn Survey.has_harmless_exit(self, from: ModeId) -> Bool {
   @harmless[from].has(the_map)
 }
 
-// A driver's way to a command that has `most` presses or fewer, and leaves the trip alone until the
+// Whether a driver can run a command in `most` presses or fewer, and leave the trip alone until the
 // last.
-pub fn Survey.harmless_way(self, command: CommandId, from: ModeId, most: Int) -> List<Input>? {
+pub fn Survey.has_harmless_way(self, command: CommandId, from: ModeId, most: Int) -> Bool {
   require @design.modes.has(from)
-  claim (result is not none) == is_harmlessly_within(@design, command, from, most)
+  claim result == is_harmlessly_within(@design, command, from, most)
 
   ways = @harmless[from]
   for mode, way in ways {
@@ -188,13 +188,15 @@ pub fn Survey.harmless_way(self, command: CommandId, from: ModeId, most: Int) ->
     if way.presses.size >= most { continue }
     last =
       Input.all.first_where(input => @design.runs(mode, input, :driving) == command) else continue
+
+    // The claim is about real lists, whose size has a limit, so its proof needs this one built.
     presses = way.presses + [last]
     proof harmless_ways.one_last_press(@design, from, way.presses, last, presses, most)
-    return presses
+    return true
   }
 
   proof harmless_ways.no_harmless_way_is_missed(@design, from, ways, command, most)
-  none
+  false
 }
 
 // The quickest way through a task, or the step that stops it.

@@ -4,6 +4,7 @@ import ../rules/counts
 import ../rules/design { CommandId, Design, ModeId, Situation, TaskId, the_map }
 import ../rules/fixes { Fix }
 import ../rules/habits
+import ../rules/reach
 import ../rules/review { Finding }
 import ../rules/survey { Survey }
 import ./wording
@@ -46,7 +47,7 @@ pub fn title(design: Design, finding: Finding) -> Text {
     :behind_lock(command) => "{design.commands[command].name} is behind a locked step"
     :never_opened(mode) => "{design.modes[mode].name} can't be opened"
     :unassigned =>
-      "{review.unassigned(design).size.with_noun("command is", "commands are")} on no slot"
+      "{reach.unassigned(design).size.with_noun("command is", "commands are")} on no slot"
   }
 }
 
@@ -73,7 +74,7 @@ pub fn detail(survey: Survey, finding: Finding) -> Text {
     }
     :buried(command) => buried_detail(survey, command)
     :costly_way(command) => {
-      modes = review.costly_from(survey, command).map(mode => design.modes[mode].name).join(", ")
+      modes = reach.costly_from(survey, command).map(mode => design.modes[mode].name).join(", ")
       "The limit while driving is {wording.presses(design.urgent_limit)}. From {modes}, every way within it changes the trip."
     }
     :impossible(task) =>
@@ -101,7 +102,7 @@ pub fn detail(survey: Survey, finding: Finding) -> Text {
     }
     :behind_lock(_) => "It's allowed while driving, but a driver can't get to it from the map."
     :never_opened(_) => "No presses lead here from the map, even when parked."
-    :unassigned => "{review.unassigned(design).map(id => design.commands[id].name).join(", ")}."
+    :unassigned => "{reach.unassigned(design).map(id => design.commands[id].name).join(", ")}."
   }
 }
 
@@ -134,7 +135,7 @@ fn buried_detail(survey: Survey, command: CommandId) -> Text {
   }
 
   var modes_by_count = Map<Text, List<Text>>()
-  for mode in review.too_far_from(survey, command) {
+  for mode in reach.too_far_from(survey, command) {
     count = match survey.way_to_command(command, mode, :driving) {
       some(way) => "It takes {way.size}"
       none => "There's no way"

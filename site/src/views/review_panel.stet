@@ -3,6 +3,7 @@ import icons { Icon }
 import widgets/toasts
 import ../rules/design { ModeId, PressLimit }
 import ../rules/fixes { Fix }
+import ../rules/reach
 import ../rules/review { Finding }
 import ../state/place
 import ../state/workspace
@@ -99,7 +100,7 @@ fn mode_to_show(finding: Finding) -> ModeId? {
       | :moved(mode, _) => mode
     :buried(command) | :behind_lock(command) =>
       workspace.design.modes.keys().first_where(id => workspace.design.modes[id].offers(command))
-    :costly_way(command) => review.costly_from(workspace.survey, command).first()
+    :costly_way(command) => reach.costly_from(workspace.survey, command).first()
     :impossible(_) | :undrivable(_) | :too_slow(_) | :unassigned => none
   }
 }

@@ -3,7 +3,7 @@ import widgets/dialog { Dialog }
 import ../rules/controls { Input }
 import ../rules/design { CommandId, ModeId }
 import ../rules/habits
-import ../rules/review
+import ../rules/reach
 import ../state/place
 import ../state/workspace
 import ./command_search { CommandSearch }
@@ -14,7 +14,7 @@ pub view SlotPicker(mode: ModeId, input: Input) {
 
   live design = workspace.design
   live current = @design.assigned(mode, input)
-  live unassigned = review.unassigned(@design)
+  live unassigned = reach.unassigned(@design)
   live title = "{input.label} in {@design.modes[mode].name}"
 
   // The likeliest come first. The present one leads, so that a stray Enter changes nothing.

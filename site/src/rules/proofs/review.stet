@@ -51,3 +51,28 @@ proof fn a_clear_design_passes_its_tasks(design: Design) {
     prove not is_due(design, :too_slow(id))
   }
 }
+
+// Adding an empty mode never changes which slots are inconsistent.
+pub proof fn an_empty_mode_changes_no_inconsistency(
+  design: Design,
+  id: ModeId,
+  name: Str,
+  parent: ModeId,
+  picture: Picture,
+) {
+  require not design.modes.has(id)
+
+  spec larger = with_mode(design, id, name, parent, picture)
+  claim every finding: Finding {
+    if finding is :odd(_, _) | :moved(_, _) { is_due(larger, finding) == is_due(design, finding) }
+  }
+
+  if design.modes.has(parent) { habits.an_empty_mode_changes_no_habit(design, larger, id) }
+}
+
+// Only the claim above uses this. A spec function couldn't assume that the edit returns.
+fn with_mode(design: Design, id: ModeId, name: Str, parent: ModeId, picture: Picture) -> Design {
+  var larger = copy design
+  larger.put_mode(id, name, parent, picture)
+  larger
+}
