@@ -122,23 +122,15 @@ fn traps(survey: Survey) -> List<Finding> {
       == (finding is :trap(_) | :driving_trap(_) and is_due(survey.design, finding))
   }
 
-  var found = List<Finding>()
-  for mode, _ in survey.design.modes {
-    invariant every finding: Finding {
-      found.has(finding)
-        == (finding is :trap(done) | :driving_trap(done)
-          and not _rest.has(done)
-          and is_due(survey.design, finding))
-    }
+  survey.design.modes.keys().filter_map(mode => trap_finding(survey, mode))
+}
 
-    if not has_way_back(survey, mode, :parked) {
-      found.push(:trap(mode))
-    } else if not has_way_back(survey, mode, :driving) {
-      found.push(:driving_trap(mode))
-    }
-  }
+fn trap_finding(survey: Survey, mode: ModeId) -> Finding? {
+  require survey.design.modes.has(mode)
 
-  found
+  if not has_way_back(survey, mode, :parked) { return :trap(mode) }
+  if not has_way_back(survey, mode, :driving) { return :driving_trap(mode) }
+  none
 }
 
 fn costly_exits(survey: Survey) -> List<Finding> {
@@ -146,21 +138,9 @@ fn costly_exits(survey: Survey) -> List<Finding> {
     result.has(finding) == (finding is :costly_exit(mode) and is_costly_exit(survey.design, mode))
   }
 
-  var found = List<Finding>()
-  for mode, _ in survey.design.modes {
-    invariant every finding: Finding {
-      found.has(finding)
-        == (finding is :costly_exit(done)
-          and not _rest.has(done)
-          and is_costly_exit(survey.design, done))
-    }
-
-    if has_way_back(survey, mode, :driving) and not survey.has_harmless_exit(mode) {
-      found.push(:costly_exit(mode))
-    }
-  }
-
-  found
+  survey.design.modes.keys()
+    .filter(mode => has_way_back(survey, mode, :driving) and not survey.has_harmless_exit(mode))
+    .map(mode => Finding.costly_exit(mode))
 }
 
 fn buried_commands(survey: Survey) -> List<Finding> {
@@ -168,17 +148,16 @@ fn buried_commands(survey: Survey) -> List<Finding> {
     result.has(finding) == (finding is :buried(command) and is_buried(survey.design, command))
   }
 
-  var found = List<Finding>()
-  for id, command in survey.design.commands {
-    invariant every finding: Finding {
-      found.has(finding)
-        == (finding is :buried(done) and not _rest.has(done) and is_buried(survey.design, done))
-    }
+  survey.design.commands.keys()
+    .filter(id => lies_too_deep(survey, id))
+    .map(id => Finding.buried(id))
+}
 
-    if command.is_urgent and not too_far_from(survey, id).is_empty() { found.push(:buried(id)) }
-  }
+fn lies_too_deep(survey: Survey, id: CommandId) -> Bool {
+  require survey.design.commands.has(id)
+  claim result == is_buried(survey.design, id)
 
-  found
+  survey.design.commands[id].is_urgent and not too_far_from(survey, id).is_empty()
 }
 
 fn costly_ways(survey: Survey) -> List<Finding> {
@@ -187,23 +166,18 @@ fn costly_ways(survey: Survey) -> List<Finding> {
       == (finding is :costly_way(command) and is_costly_way(survey.design, command))
   }
 
-  var found = List<Finding>()
-  for id, command in survey.design.commands {
-    invariant every finding: Finding {
-      found.has(finding)
-        == (finding is :costly_way(done)
-          and not _rest.has(done)
-          and is_costly_way(survey.design, done))
-    }
+  survey.design.commands.keys()
+    .filter(id => has_costly_way(survey, id))
+    .map(id => Finding.costly_way(id))
+}
 
-    if command.is_urgent
-        and too_far_from(survey, id).is_empty()
-        and not costly_from(survey, id).is_empty() {
-      found.push(:costly_way(id))
-    }
-  }
+fn has_costly_way(survey: Survey, id: CommandId) -> Bool {
+  require survey.design.commands.has(id)
+  claim result == is_costly_way(survey.design, id)
 
-  found
+  survey.design.commands[id].is_urgent
+    and not lies_too_deep(survey, id)
+    and not costly_from(survey, id).is_empty()
 }
 
 fn failed_tasks(survey: Survey) -> List<Finding> {
@@ -278,19 +252,9 @@ fn unopened_modes(survey: Survey) -> List<Finding> {
     result.has(finding) == (finding is :never_opened(_) and is_due(survey.design, finding))
   }
 
-  var found = List<Finding>()
-  for id, _ in survey.design.modes {
-    invariant every finding: Finding {
-      found.has(finding)
-        == (finding is :never_opened(done)
-          and not _rest.has(done)
-          and is_due(survey.design, finding))
-    }
-
-    if not can_open(survey, id) { found.push(:never_opened(id)) }
-  }
-
-  found
+  survey.design.modes.keys()
+    .filter(mode => not can_open(survey, mode))
+    .map(mode => Finding.never_opened(mode))
 }
 
 fn commands_out_of_reach(survey: Survey) -> List<Finding> {
@@ -299,19 +263,10 @@ fn commands_out_of_reach(survey: Survey) -> List<Finding> {
       == (finding is :behind_lock(_) | :unassigned and is_due(survey.design, finding))
   }
 
-  var found = List<Finding>()
-  for id, command in survey.design.commands {
-    invariant every finding: Finding {
-      found.has(finding)
-        == (finding is :behind_lock(done)
-          and not _rest.has(done)
-          and is_due(survey.design, finding))
-    }
-
-    // An urgent command that's behind a lock has been reported as buried.
-    if not command.is_urgent and is_behind_lock(survey, id) { found.push(:behind_lock(id)) }
-  }
-
+  // An urgent command that's behind a lock has been reported as buried.
+  var found = survey.design.commands.keys()
+    .filter(id => not survey.design.commands[id].is_urgent and is_behind_lock(survey, id))
+    .map(id => Finding.behind_lock(id))
   if not unassigned(survey.design).is_empty() { found.push(:unassigned) }
   found
 }
