@@ -1,140 +1,236 @@
 # Steering Wheel Button Map
 
-A page for fitting a car's navigation commands onto six buttons and a knob. It works out the shortest way to every command, and flags traps, costly exits, inconsistent buttons and urgent commands that are buried too deep or can't be reached in time without changing the trip. It also times whole tasks against a driving limit. It opens on an example of nine modes, forty commands and three tasks, with six faults left in it to find.
+This page is for a designer who has to fit a car's navigation commands onto six buttons and a knob. You choose what each button does on each screen. The page counts the presses to every command, times whole tasks, and flags what would trap or surprise a driver. You can then try the design on a drawn wheel, and print it.
 
-    stet run --watch    # serves it at http://127.0.0.1:8080, and needs Node 22.15 or later
+To start it, run this with Node 22.15 or later, and open http://127.0.0.1:8080.
+
+    stet run --watch
+
+The page needs no server of its own, and saves your work in the browser. It's written in Stet, whose pages are experimental, and it has only been tried in Chromium.
+
+## The words it uses
+
+- A **mode** is one screen of the navigation system, such as Search. Every drive starts in the mode called the **map**.
+- A **command** is something that a driver can ask for, such as Zoom in.
+- An **input** is a short press or a hold of a button or the knob, or one click of the knob to the left or right. There are sixteen, and each counts as one press.
+- A **slot** is one input in one mode. It holds one command, or is empty.
+- A **way** is a run of presses that gets to a command or a mode.
+- A **locked** command is refused while the car is moving, as Type an address is.
+- An **urgent** command has to be within a few presses while driving, as Mute guidance does. That **limit** is two presses at first, and you can change it below the review.
+- A command **changes the trip** if it alters where or how the car is guided, as Cancel route does. You say which commands do, and they're then called **marked**. A way changes the trip at each press that runs one, except for the last press of a way to a command. A way that never does is **harmless**.
+- A **task** is a whole job of several commands, such as Drive to a charger.
+- The **review** is the panel beside every view. Each fault that it lists is a **finding**.
+
+## A first job: bring Cancel route within reach
+
+The page opens on an example with nine modes, forty commands and three tasks. If you've changed it, click **New**, **The example** and **Replace**, and reload the page.
+
+1. **Read a finding.** The review says "6 findings". Click **Cancel route is urgent, but too far away**. It explains: "The limit while driving is 2 presses. It takes 3 from Map, Results. It takes 4 from Search, Main menu, Traffic."
+
+2. **Look at the command's counts.** Click **Press counts**, type "Cancel" in the search field, and press Enter. The row that's left counts from the map, and its worst case from the farthest mode.
+
+   | Command | Parked | Driving | Worst case | Shortest way |
+   |-|-|-|-|-|
+   | Cancel route | 3 | 3 | Buried 4 | Hold OK, Knob, Hold Back |
+
+3. **Apply the fix.** The finding suggests: "Put “Cancel route” on Hold Back in Map." Click **Apply fix**. The review now says "5 findings", and the row changes.
+
+   | Command | Parked | Driving | Worst case | Shortest way |
+   |-|-|-|-|-|
+   | Cancel route | 1 | 1 | 2 | Hold Back |
+
+4. **Try it on the wheel.** Click **Test drive**, and then the wheel's **Menu** button, which opens Main menu. In **Pick a goal…**, choose Cancel route. The page says "Cancel route is 2 presses from Main menu. Can you find it?" Click the wheel's **Map** button, and then hold its **Back** button down for a second. The page says "Reached Cancel route in 2 presses. There's no shorter way."
+
+5. **Print.** Click **Print**, and then **Print the mapping**. On the sheet, a hold of Back in Map is Cancel route, its counts are 1 and 1, and the five other findings are at the end.
+
+## The views
+
+- **Assign** shows one mode. To fill a slot, click it, or press, hold or turn its control on the wheel. You add and edit modes here.
+- **All slots** puts the modes side by side. A slot is green if its input has that command in more than half of all the modes.
+- **Mode tree** draws how deep each mode lies, and which are dead ends.
+- **Press counts** gives each command's counts and shortest way, from any mode. Click a command to rename it, lock it, mark it, make it urgent or change where it leads.
+- **Tasks** gives each task's quickest way, and sets the times. Click a task to edit it.
+- **Test drive** makes the wheel work, by pointer, touch or keys.
+- **Print** shows the sheet, which has the mapping, the counts, the tasks, the times and the findings.
+
+## The rules
+
+### Modes and commands
+
+A command stays put, opens a mode, or goes back. Going back leads to the mode's fixed parent. There's no history of screens, and no cursor in a list.
+
+A new mode can start with "the slots that most modes share", which are those that are green in All slots.
+
+A mode, a command or a task needs a name that no other of its kind has. Case, and spaces at either end, don't make names differ. The forms take 40 characters for a mode or a command, and any number for a task.
+
+When you delete a command, its slots are emptied. When you delete a mode, the commands that opened it stay put, and the map takes its place as a parent and as a task's starting mode. The map can't be deleted. Emptying all the slots keeps the modes, commands, tasks and times.
+
+### Counts and ways
+
+A press count is the fewest presses that will do, and a driving count never uses a locked command. A command's **worst case** is its driving count from the farthest of the **driver's modes**. Those are the modes that can be opened, even if only when parked, and that have a way back to the map while driving.
+
+Wherever the page shows or plays a way to a command or a mode, it chooses like this.
+
+1. The way has the fewest presses.
+2. Of those, it changes the trip the fewest times. Running the same marked command again counts again.
+3. Of those, it has the earliest input at the first press where they differ. The order is Map, Menu, Voice, Star, Back, OK, Knob, the turns left and right, and then the holds in the same order.
+
+So a short way that changes the trip beats a longer, harmless one, and marks never change a count or a worst case.
+
+Press counts and the sheet give one way to each command. It's a driver's way whenever there is one, even if only a parked way would be harmless. Otherwise it says "parked only".
+
+In Press counts, in Assign and on the sheet, a way that changes the trip ends with a **warning**, such as "changes the trip: Edit route". That names the marked commands whose presses count, in their order, each once. Each count in the sheet's "Back to the map" has its own way's warning, in parentheses, and a finding that gives a way back names those commands too. Mode tree and the test drive give no such warning.
+
+In the driving tree, a mode that opens only when parked hangs from the mode before it on its parked way. So it may be drawn deeper than its parked count.
+
+### Tasks and times
+
+A task has a name, a starting mode, a switch "Parked only", and 1 to 20 **steps**. Each step is a command, and steps may repeat.
+
+A way through a task runs its steps in order from its starting mode, with any other presses before or between them. A press does one step at most, and may change the trip only if that's the step that's due. The page shows the quickest way, and on a tie the one with the fewest presses. It shows both the parked and the driving way, even for a task that's parked only.
+
+There are five times.
+
+| Time | At first |
+|-|-|
+| A short press, including the knob's | 1.0 s |
+| A hold | 1.8 s |
+| A click of the knob, either way | 0.5 s |
+| Reading a new screen, added to each press that changes the mode, even the last | 1.2 s |
+| The driving limit for a task | 12.0 s |
+
+Each may be from 0.1 to 60.0 seconds, in tenths, and a comma may stand for the point. A time is saved when you press Enter or leave its field. If it's refused, the old time stays. Tasks and times change no press count, no fix, and no finding but a task's.
+
+Deleting a command leaves a **gap** at each step that had it, and no new command takes its place. The task can't be done until you fill or remove the gap, but it can still be saved, downloaded and opened.
+
+To move a step, drag its handle, or press Enter there and use the arrow keys. Enter puts it down, and Escape puts it back. Save, Tab or leaving the list in any other way keeps it where it's shown.
+
+### Findings
+
+The review explains each finding, and lists them in this order. Within each kind, they follow the order of the modes, commands or tasks.
+
+1. **Trap.** A mode has no way back to the map, either at all or while driving. Even a mode that opens only when parked needs a driving way back, since the car can pull away while it's showing.
+2. **Costly exit.** A mode has a way back while driving, but every such way changes the trip at some press. It doesn't count as a trap. The finding gives the driving way back, and the marked commands on it.
+3. **Buried.** A driver can't run an urgent command within the limit from one of the driver's modes. The other modes are left out, since they have findings of their own.
+4. **Costly way.** An urgent command isn't buried, but from one of the driver's modes, no driving way to it within the limit is harmless. The finding gives the limit and names those modes.
+5. **Task.** A task gets the first of these that applies: it can't be done, it can't be done while driving, or driving takes more than the driving limit. One that's parked only can get just the first. The first two give the earliest step that no way gets through, and the third gives the time, the limit and the way.
+6. **Inconsistent.** A slot's input has another command in more than half of the modes where that input is filled. Or else the slot's mode lacks its command on the input where that's commonest, with a tie going to the earlier mode. Only these findings can be dismissed as deliberate.
+7. **Out of reach.** First come the modes that no presses open from the map, even when parked. Next are the commands that aren't locked, but can be run from the map only when parked, though an urgent one is called buried instead. Last are the commands that are on no slot. A command that's only in a mode that can't be opened has no finding of its own, unless it's urgent.
+
+Marks change no finding but costly exits, costly ways and those about tasks.
+
+The review offers a **fix** when it can find one, but never for a task. A fix clears its finding, and changes no deliberate slot. One for a trap or a costly exit has to leave that mode a harmless way back while driving. A costly way is fixed as a buried command is, but never by burying it. A fix may raise another finding, slow a task or use a marked command to open a mode, and its advice doesn't say so.
+
+### The test drive
+
+Pick a command or a task as the goal, and race the best way, or click "Show me" to watch it. The verdict on a command is about the number of presses alone.
+
+With a task as the goal, the drive goes to its starting mode when you pick it, click "Start over", or switch between parked and driving. Every press costs its time, even an empty or a refused one. Changing the trip out of turn fails the attempt. Once it's done or has failed, the wheel still works, but the result stands. "Show me" stops if a change to the design makes another way the quickest.
+
+### Saving, other tabs and choices
+
+**Saving.** The design is saved in the browser as you go, though one that crashes or is killed can lose the last minute. A click outside a form cancels it, with no question.
+
+If the saved design can't be read, the page warns you and opens the example. The warning has a button that downloads the saved text, unchanged. Your next change takes the warning away, and keeps that text under the storage key "design.unread".
+
+**Files.** Download writes the design to a file, and Open reads one, of any size. A file or a saved design is refused if any of these is true.
+
+- It isn't a whole design, has no map, or has an id or a slot twice.
+- It refers to a missing mode or command. A gap doesn't count as one.
+- Its limit is below one, or a task's steps or a time are outside the bounds above.
+
+A file is also refused if it has a blank or a taken name, but a design that's already saved in the browser loads whatever its names. Fields that the page doesn't know are ignored, so a switch that's misspelled is read as off. Older files and saves still open. Those from before marks have nothing marked, and those from before tasks have no tasks, and the first times.
+
+**Undo** is forgotten on a reload, or when another tab changes the design. A design that you replaced by New or Open is then gone, unless you downloaded it.
+
+**Other tabs** of the browser show the same design, and no edit undoes another tab's. If a tab missed a save, as a frozen one may, it refuses its next change, says so, and shows the newest design. But a browser has no lock on its storage, so two saves within a few milliseconds can still lose one.
+
+**A choice** of a mode, a command or a task stays with that very thing, even if it's renamed. If the thing is deleted or replaced, the choice is let go, and nothing that's added takes its place. A file or another tab's save is judged by how it looks. A new name is a renaming if the designs differ only in that one thing, and is otherwise a replacement. The map is never replaced.
+
+| Choice | What stands in when it's let go |
+|-|-|
+| The test drive's goal | No goal |
+| The drive's start, the mode in Assign, or "Count from" | The map |
+| A parent or a starting mode that you chose in an open form | The map |
+| A mode that you chose for a command to open, in its form | "Stays put" |
+| A step, in an open form whose steps you've edited | A gap |
+
+The choices in the first two rows last until the page is reloaded, whichever view is showing. An Undo straight afterwards brings one back, and so does another tab's save that has the thing again under the same name. Opening a file in this tab doesn't.
+
+**An open form** takes another tab's changes, except in the fields that you've edited in it. A task's steps count as one field. A form or a slot's dialog closes if what it's about is deleted. If that's replaced, a slot's dialog closes too, but a form stays open and says what it now edits.
+
+### Limits
+
+- With 40 modes and 200 commands, a change took about 0.4 s when it was measured. It took 0.6 to 0.8 s with 20 tasks of 20 steps, and 1.5 s with every command urgent. With 100 modes, 500 commands and those tasks, it took 3.6 s.
+- Mode tree draws up to 150 levels below the map, and says that a deeper tree is too deep to draw.
+- If you leave a lifted step by clicking elsewhere, a screen reader is told "Canceled", though the step keeps its new place.
+
+## How sure the answers are
+
+### What's proved
+
+These hold for every design, and for runs of presses of any length. **The proofs are about the working out, and not about what's on the screen.** The claims are in site/src/rules, where faults.stet and task_ways.stet define each fault and each way through a task without using the search.
+
+**Presses, counts and ways**
+
+- A press runs its slot's command, unless that's locked and the car is moving, and leads where the command says. A press that runs nothing goes nowhere.
+- Press counts are the true shortest paths, to commands and to modes. Each way does get there, no fewer presses can, and a count is missing only if no presses can.
+- A locked command is never in a driving way, even as its last press. Press counts and the sheet get a driver's way whenever there is one.
+- The worst case is as defined above, and each bar in Press counts has every command once, under its true count.
+- No way that's as short changes the trip fewer times than the chosen one, though a parked way may beat a driver's in that.
+- In Press counts, in Assign and on the sheet, a way has a warning exactly when it changes the trip, and it names just the commands described above.
+- Each branch of Mode tree is a press that opens its mode, and has a lock exactly when that press would be refused. Every mode that can be opened has a branch, apart from the map.
+
+**Tasks and the test drive**
+
+- A task's time is that of a real way through it. No way is quicker, and none that's as quick has fewer presses.
+- A task has no way only if no presses get through it. The step that's then given is the earliest that none get through.
+- The marked commands that a task's way runs are just its marked steps, in their order. A driver's way runs no locked command.
+- Counting a step at the first press that runs it when it's due never misses a way through.
+- A press in the test drive runs the same command, and leads to the same mode, as it does in the counts.
+- An attempt at a task has the true time and the true step due. It ends at the first press that finishes the task or changes the trip out of turn, and names that command if it failed.
+
+**Findings**
+
+- Every mode with no way back to the map, parked or driving, is flagged as a trap, and no other is. Each of the other six kinds is also raised exactly when its rule above says.
+- An urgent command is buried exactly when its worst case isn't within the limit.
+- Adding an empty mode never changes which slots are inconsistent.
+- If the review is empty, then from every mode a driver has a harmless way to the map, and a harmless way to each urgent command within the limit. Those may be longer than the ways that are shown.
+- If the review is empty, two modes that have a command also share an input for it, deliberate slots aside. Every task can be done, and within the driving limit unless it's parked only.
+
+**Edits**
+
+- A design always has its map, and never refers to a missing mode or command.
+- Filling a slot, saving a mode or a command, or setting a time changes no other. Saving or deleting a task changes nothing else.
+- Deleting a mode or a command, or emptying all the slots, does what's said above and no more. No edit of a slot, a mode or a command changes the design's name, limit or times, or changes a task in any other way.
+- When a command's form takes another tab's change, it gets that tab's "Lock it while driving", unless you changed that switch. No such update swaps a mode that you chose in a form for another, except for the map in place of one that's let go.
+
+The searches, the review, the worst case and the bars always end, and never panic. The other proofs are about calls that return.
+
+### What's checked at run time
+
+- Each fix is tried on a copy of the design, and is offered only if it clears its finding and keeps the other rules for fixes.
+- Each change, undo or redo is saved only if the saved design is the one that this tab is showing.
+- Each file and saved design is checked as it's read, for the faults under Files.
+
+### What's only tested
+
+- **The page itself.** Tests read back what it draws, saves and prints, parked and driving, and one follows the first job above. site/src/figures.tests compares four tangled designs with a slow, plain model. The other page tests use answers worked out by hand, and only they read the explanation of a finding that isn't about a task.
+- **That the claims mean what this file says.** The counts, ways, warnings, times and findings of generated designs are compared with that model, which shares no code with the rules or their claims.
+- **Order.** Tests cover ties between ways, the order of the findings, of a bar and of a sorted column, and the tree's depths. They check that no finding or mode appears twice, and that the tree and "Show me" follow the chosen way.
+- **Findings and fixes.** Tests cover what an explanation names, which fix is suggested, and that it takes no command out of a mode and makes no way longer. They check that marks, tasks and times change no other finding, and that tasks and times change no fix.
+- **Forms, choices and other tabs.** Tests cover names, typed times, lifted steps, what counts as replaced, and that open forms are updated at all. site/src/two_tabs.tests tries each kind of edit against all the others.
+- **Layout.** Tests check that warnings fit on a phone, and that notices leave the limit's buttons clear.
+
+## The code
+
     stet test           # some of the tests need Chromium
     stet prove
     stet release        # writes the site to site/dist
 
-It's written in Stet, whose pages are experimental. It has only been tried in Chromium.
+site/src/rules has plain functions and their claims. site/src/state has the design, the drive and the page's place, and site/src/views draws them. The page's tests share site/src/helpers.tests, and the rules' tests share site/src/rules/small.tests.
 
-## Using it
-
-- **Assign:** choose a mode, and click a slot, or press, hold or turn a control on the wheel, to give it a command. Modes are added and edited here.
-- **All slots** has every mode side by side, and **Mode tree** draws how deep each lies and which are dead ends.
-- **Press counts** has each command's shortest way from any mode, with a warning if it changes the trip. Click a command to rename it, lock it, mark it as urgent or as changing the trip, or change where it leads.
-- **Tasks** has each task's quickest way, parked and driving, and sets the five times. Click a task to change it. To move a step, drag its handle, or press Enter there and use the arrow keys. Enter puts it down, and Escape puts it back. Save, Tab or leaving the list in any other way keeps it where it's shown.
-- **Test drive** makes the wheel work, by pointer, touch or keys. Pick a command or a task as the goal and race the best way, or have it shown.
-- **Print** gives the mapping, the counts, the tasks, the times and the findings.
-- **Review** is always there. It explains each finding, and offers a fix when it can find one.
-
-The test drive's goal and start, the mode that's showing and the one that counts are from each stay with what was chosen until the page is reloaded, whichever view is showing, and even if it's renamed. If it's deleted, or the design is replaced by one that lacks it, there's no goal or the map stands in, and nothing that's added takes its place. An Undo straight afterwards brings the choice back. A file or another tab's save is judged by how it looks, so one that differs only in the chosen thing counts as a renaming. Another tab's save that has it again under the same name counts as an Undo, but opening a file in this tab doesn't bring back a choice that had gone.
-
-The design is saved in the browser as you go, and can be downloaded and opened as a file. A browser that crashes or is killed can lose the last minute of saves. If the saved design can't be read, the page warns and opens the example, and the warning has a button that downloads the saved text, unchanged. The next change takes the warning away, and keeps that text under the storage key "design.unread".
-
-## Where the brief is silent
-
-These were decided here, or by the owner in answer to a question.
-
-- A short press, a long press and one click of the knob each count as one press. The knob can also be pressed and held, so a mode has sixteen slots.
-- A command stays put, opens a mode, or goes back. Going back leads to the mode's fixed parent. There's no history of screens, and no cursor in a list.
-- A mode is checked for a way back while driving even if it opens only when parked, since the car can pull away while it's showing.
-- A command can be marked as one that **changes the trip**, as "Cancel route" does. Older files and saves have nothing marked. Marks help to choose a way, as the next section says. They change no press count or worst case, and no finding but costly exits, costly ways and those about tasks.
-- A mode is a **costly exit** if it has a way back to the map while driving, but every such way runs a marked command at some step. It isn't a trap. These findings come right after the traps, in the modes' order, and each gives the driving way back and the marked commands on it.
-- A fix for a trap or a costly exit is offered only if it leaves that mode with a driving way back that runs no marked command.
-- An urgent command is **buried** if, while driving, it can't be run within the limit (two presses at first) from some mode. Traps and modes that can't be opened are left out of that, since they have findings of their own.
-- An urgent command that isn't buried has a **costly way** if, from one of those same modes, every driving way to it within the limit changes the trip. The last press doesn't count. These findings come right after the buried commands, in the commands' order, and each gives the limit and names the modes. They're offered a fix as buried commands are, but never one that would bury the command.
-- A slot is **inconsistent** if its input has another command in more than half of the modes where that input is filled, or if its mode lacks that command on the input where it's commonest. A tie goes to the earlier mode. Only these findings can be dismissed as deliberate.
-- "Fill in the slots that most modes share", and the green in All slots, go by more than half of all the modes.
-- A mode is **out of reach** if no presses open it from the map, even when parked. A command is, if it's on no slot, or if it isn't locked but can be run from the map only when parked. An urgent one of that last kind is called buried instead. A command that's only in a mode that can't be opened has no finding of its own, unless it's urgent.
-- Deleting a command empties its slots. Deleting a mode makes the commands that opened it stay put, and the modes that went back to it go back to the map. The map can't be deleted.
-- Undo is forgotten on a reload, or when another tab changes the design. That holds even for a design that was replaced by New or Open, which is then gone unless it was downloaded.
-- The test drive's verdict on a command is about presses alone, and doesn't say whether they changed the trip.
-- A fix may use a marked command to open a mode, and may slow a task.
-- Open ignores fields that it doesn't know, so a switch that's misspelled in a file is read as off.
-- A click outside a form cancels it.
-- An open form takes another tab's changes, except in the fields that were edited in it. It closes if what it's about is deleted, and a slot's dialog also closes if its mode is replaced. Any other form stays open then, and says what it now edits. A mode that was chosen in a form falls back to "Stays put" or the map if another tab deletes or replaces it. That's judged as for the drive's goal, so a renaming that arrives along with other changes counts as replacing any mode but the map. A tab that missed another's save, as a frozen one may, refuses its next change, says so, and shows the newest design.
-- In the driving tree, a mode that opens only when parked hangs from the mode before it on its parked way, so it may be drawn deeper than its parked count.
-
-## How a way is chosen
-
-This goes for every way to a command or a mode: in Press counts, on the sheet, in Assign, along the branches of Mode tree, in the findings' explanations, and in the test drive. Tasks have their own rules, below.
-
-1. It has **the fewest presses**, so it's always as long as its count.
-2. Of those, it **changes the trip the fewest times**. It does so at each press that runs a marked command, even the same one again. The last press of a way to a command doesn't count, and every press of a way to a mode does.
-3. Of those, it has **the earliest input** at the first press where they differ. The order is Map, Menu, Voice, Star, Back, OK, Knob, the turns left and right, and then the holds in the same order.
-
-Press counts and the sheet have one way for each command. It's a driver's whenever a driver has one, even if a parked one would leave the trip alone.
-
-In Press counts, on the sheet and in Assign, a way that changes the trip is followed by a **warning**, such as "changes the trip: Edit route". It names the commands of the presses that count, in their order, each once, and comes after any "parked only". Each count in the sheet's "Back to the map" is followed by its own way's warning, in parentheses. The sheet also has the findings, so an explanation names those commands too if its way back changes the trip.
-
-The shortest way stays, with its warning, even where a longer one is harmless. If the slot for a press of Map in Route options is emptied, the way back is OK, with "changes the trip: Start guidance", though Menu, Map would harm nothing.
-
-## Tasks and times
-
-- A **task** has a name, a starting mode, a switch "Parked only", and 1 to 20 steps. Each step is a command, and may repeat. The name can't be blank or another task's, and may be of any length.
-- There are five **times**, each in tenths of a second from 0.1 to 60.0. At first a short press takes 1.0, the knob's included, a hold 1.8, and a click of the knob, which is a turn either way, 0.5. Each press that changes the mode, even the last, adds 1.2 for reading the screen. The driving limit is 12.0.
-- A time is saved at Enter, or when its field is left. One that's refused leaves the old time in place. A comma may stand for the point.
-- A **way** through a task runs its steps in order from its starting mode, with any other presses before or between them. A press does one step at most. It may run a command that changes the trip only if that's the step that's due. A driving way runs no locked command. The way that's shown is the quickest, and of equally quick ones it has the fewest presses. Both ways are shown even if the task is parked only.
-- A task gets the first of these findings that applies, and only the first if it's parked only: it **can't be done**, it **can't be done while driving**, or it **takes too long while driving**, which means more than the limit. The first two give the earliest step that no way gets through, and the third gives the time, the limit and the way. They follow the costly ways, in the tasks' order, have no fix, and can't be called deliberate.
-- Tasks and times change no press count, no other finding, and no fix that's suggested.
-- Deleting a command leaves a **gap** at each step that had it, and no new command takes its place. The task can't be done until the gap is filled or removed, but it can be saved, downloaded and opened meanwhile. A task whose starting mode is deleted starts from the map. Emptying all the slots keeps tasks and times. Older files and saves have no tasks, and the first times.
-- When a task is the test drive's goal, picking it, "Start over", and switching between parked and driving all go to its starting mode. Every press costs its time, even an empty or refused one. Changing the trip out of turn fails the attempt. Once it's done or has failed, the wheel still works, but the result stands. "Show me" stops if a change makes another way the quickest while it's playing.
-- In an open form, a task's steps count as one field. If they've been edited there, one becomes a gap when another tab deletes or replaces its command. That's judged as for the drive's goal, so a renaming that arrives along with other changes also leaves a gap in the form.
-
-## The rules, and what's proved
-
-These are proved for every design, and for runs of presses of any length. The code is in site/src/rules, where faults.stet and task_ways.stet say what each fault and each way through a task means without using the search. A marked command is one that changes the trip.
-
-1. **Press counts are the true shortest paths.** A command's way does run it, no fewer presses can, and a command has no count only if no presses can run it. The same goes for the ways to modes. The worst case is the driving count from the farthest mode that can be opened and isn't a trap, and each bar in Press counts has every command once, under its true count. (routes.stet, survey.stet, counts.stet)
-2. **A locked command is never a step in a driving path,** not even the last. The way that's chosen for Press counts and the sheet is a driver's whenever a driver has one, and is otherwise "parked only". (`is_allowed` in routes.stet, `directions` in counts.stet)
-3. **Every mode with no way back to the map is flagged,** whether that's always or only while driving, and no other mode is called a trap. (review.stet)
-4. **Every mode that a driver can leave for the map only by changing the trip is flagged as a costly exit,** and no other mode is. (review.stet, free_ways.stet)
-5. **Exactly the buried commands, the costly ways, the inconsistent slots and the things out of reach are flagged,** as they're defined above. An urgent command is buried exactly when its worst case isn't within the limit. Adding an empty mode never changes which slots are inconsistent. (`is_due` in review.stet, habits.stet, counts.stet)
-6. **If the review is empty, all of these hold.** (review.stet)
-   - From every mode, a driver has a way to the map that leaves the trip alone. It may be longer than the way back that's shown.
-   - From every mode, a driver can run each urgent command within the limit on presses, without changing the trip before the last press. That way may be longer than the one that's shown.
-   - Two modes that have a command share an input for it, deliberate slots aside.
-   - Every task can be done. Unless it's parked only, a driver can do it within the limit on time.
-7. **A task's time is that of a real way through it, and no way through it is quicker.** None that's as quick has fewer presses. A task has no way only if no presses get through it, and the step that's then given is the earliest that none get through. (timing.stet, survey.stet)
-8. **A task's way changes the trip only by its own steps, and a driver's never runs a locked command.** The marked commands that it runs are just the task's marked steps, in their order. (timing.stet)
-9. **Each task gets exactly the finding that's defined above,** or none. (`is_due` in review.stet)
-10. **No way that's as short changes the trip fewer times** than the one that's given to a command or a mode. A longer way may change it less, and so may a parked way where a driver's is given. That a tie goes to the earliest input is only tested. (routes.stet, survey.stet, counts.stet)
-11. **In Press counts, on the sheet and in Assign, a way to a command or a mode has a warning exactly when it changes the trip.** The last press of a way to a command doesn't count. The warning names just the marked commands that the counted presses run, in their order, each once. That includes the ways behind the sheet's "Back to the map". Mode tree's way back is only a count, and has no warning. (`directions` and `directions_to_mode` in counts.stet, warnings.stet)
-
-These are proved too:
-
-- A press runs the command on its slot, unless that's locked and the car is moving. It then stays put, opens the command's mode or goes back to the parent, as the command says. A press that runs nothing goes nowhere. (design.stet)
-- A design always has its map, and never refers to a missing mode or command. Filling a slot changes no other, saving a mode or a command changes no other, and deleting one does what's said above and no more. Emptying all the slots keeps the modes and commands. None of these changes the design's name, its limit or its times. (design.stet)
-- Saving or deleting a task changes nothing else, and setting a time changes no other. No other edit changes a task, except for the gaps and the starting mode that are described above. (design.stet, times.stet)
-- When a command's open form is updated with another tab's change, it gets that tab's "Lock it while driving", unless that switch was changed in the form. In any form, such an update never swaps a newly chosen mode for another, except for the map in place of one that's lost. That open forms are updated at all, and which modes count as lost, are only tested. (drafts.stet)
-- A press in the test drive runs the same command, and leads to the same mode, as it does in the press counts. (replay.stet)
-- An attempt at a task has the true time of its presses and the step that's truly due. It ends at the first press that finishes the task or changes the trip out of turn, and names that press's command if it failed. (attempt.stet)
-- A task's step counts as done at the first press that runs it when it's due. Waiting for a later press would never find another way through. (task_ways.stet)
-- Each branch of Mode tree is a press that opens its mode, and has a lock exactly when that press would be refused. Every mode that can be opened has a branch, apart from the map. (tree.stet)
-- The searches, the review, the worst case and the bars always end, and never panic. The other proofs are about calls that return.
-
-**What's proved is the working out, and not what's on the screen.** That the page asks about the right mode, parked or driving, and then draws or prints the answer that it got, is only tested.
-
-## What's checked at run time
-
-- A suggested fix is tried on a copy of the design, and is offered only if it clears its finding and changes no deliberate slot. One for a trap or a costly exit also has to leave a driving way back that runs no marked command. A fix may raise another finding.
-- A change, an undo or a redo is saved only if the saved design is the one that the tab is showing. A browser has no lock on its storage, so two saves within a few milliseconds can still lose one.
-- A file or a saved design is refused if it has no map, refers to a missing mode or command, or has a limit below one. So is one with a task of no steps or more than 20, or a time that's out of bounds or finer than a tenth. A gap isn't a missing command.
-- A file is also refused if a mode, a command or a task has a name that the forms would call blank or taken. Case, and spaces at either end, don't make names differ. A design that's already saved in the browser loads whatever its names.
-
-## What's only tested
-
-- All that the page draws, saves and prints. site/src/figures.tests opens four tangled designs, which have locked shortcuts and every kind of finding between them. It compares the counts, ways, warnings, bars, tree, tasks' times and findings on the page and the sheet with a slow, plain model's (rules/model.tests). The other page tests use answers worked out by hand, and only they read the explanation of a finding that isn't about a task.
-- That the claims mean what this file says. On generated designs, the counts, the ways, the warnings, the tasks' times and the findings are compared with that model, which shares no code with the rules or their claims.
-- That tasks and times change no other finding and no fix, and how a typed time is read.
-- That marks change no finding but costly exits, costly ways and tasks, and which commands and modes a finding's explanation names.
-- That a tie between ways goes to the earliest input, that the tree's branches and "Show me" follow the chosen way, and that warnings fit on a phone.
-- That Open and the forms agree about names, that a choice lasts through other views and never passes to another mode, command or task (choices.tests), and that notices leave the limit's buttons clear (notices.tests).
-- The order of the findings, and that none is listed twice. The order of a bar's parts, and of a sorted column.
-- That the tree has no mode twice, and has each at its true depth, apart from the parked-only ones above.
-- That Save keeps a lifted step where it's shown, however its handle is left (task_editor.tests).
-- That no edit undoes another tab's. site/src/two_tabs.tests tries each kind of edit against all the others.
-- Which fix is suggested, and that it takes no command out of a mode and makes no way longer.
-
-With 40 modes and 200 commands, a change took about 0.4 s when it was measured, 0.6 s with 20 tasks of 20 steps, and 1.5 s with every command urgent. A file may be of any size. Mode tree draws up to 150 levels below the map, and says that a deeper tree is too deep to draw.
-
-## The code
-
-site/src/rules has plain functions and their claims, site/src/state has the design, the drive and the page's place, and site/src/views draws them.
-
-The page uses Stet's look, icons, data_table, sortable, undo, uploads, tabs, dialog, combobox, menus, toasts, tooltips and shortcuts. It leaves out these parts:
+The page uses Stet's look, icons, data_table, sortable, undo, uploads, tabs, dialog, combobox, menus, toasts, tooltips and shortcuts. It leaves out three parts.
 
 - tree_view draws an indented outline, and the mode tree is a diagram with labeled branches.
 - zoomable isn't needed, since the tree scrolls at a size that can be read.
